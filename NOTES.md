@@ -1,0 +1,41 @@
+# Notes
+
+## Open questions
+The brief leaves these open. Each says what the app does today.
+
+- **Who is "everyone"?** Everyone on the count, which people join by the leader's link. It isn't everyone with an account, because a sighting can give away where a rare bird is.
+- **Who may lead?** Anyone with an account can start a count, and they lead that one.
+- **May the leader correct someone else's sighting?** No. So a wrong number stands until its watcher mends it, even if the leader has removed that watcher.
+- **Can a closed count be reopened?** No, since then sightings could change after it was closed.
+- **Which window is the earliest?** The window is tried at every minute from the count's start, and not just where a sighting is. With 5 minutes of travel, a lone sighting at 07:10 gets the window 07:06–07:10.
+
+## Rules that always hold
+### Who may see and do what
+- A visitor can only sign in, create an account or reset a password.
+- Anyone with an account can start a count, or join one whose link they have.
+- Only the people on a count see its plan, its watchers, its sightings and its results. They all see the same results.
+- A watcher reports sightings in their own name, and can edit or delete only their own. The leader is a watcher too.
+- Only the leader changes the plan, sees or replaces the link, removes a watcher, or closes or deletes the count. A count's leader never changes.
+- Staff and admins look after accounts. That gives them no way into a count.
+
+### Counting
+- A window is always shorter than the travel time. Two sightings that are the travel time apart, or more, are never added together.
+- Two reports from one post in one window are never added together. Only the largest counts.
+- A species' number is the highest total of any window, and the earliest window wins a tie.
+- If the reports and the travel time are true, the app never claims more birds than were there.
+
+### What's saved
+- Once a count is closed, no sighting in it is added, edited or deleted, and its plan stays as it was.
+- Every sighting is from one of its count's posts, within its count's hours. So the leader can't remove a post that has sightings, cut the hours short of one, or delete a count that has any.
+- No two posts in a count have the same name.
+
+## Other rules that you'd notice
+- Times are whole minutes on the park's 24-hour clock, and a count stays within one day. Its first and last minutes are both part of it.
+- Nothing depends on today's date. A count can be written up from notebooks days later, and stays open until the leader closes it.
+- Names of species and posts are compared without case, accents, spaces, hyphens or apostrophes. The results spell a species as its first report does.
+- A count has 1 to 30 posts and a travel time of 1 to 120 minutes. A sighting is of 1 to 1,000,000 birds.
+- A watcher may report from any post, as when they type in a partner's notes.
+- If a post's largest number was reported twice in a window, the earlier report is shown as the one that counts.
+- A closed count's link still works, so that the leader can share the results.
+- Removing a watcher replaces the link, so that they can't come back by the old one. Their sightings stay.
+- Closing is refused once if the sightings or the totals have changed since the leader looked.
