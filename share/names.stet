@@ -1,0 +1,30 @@
+// Comparing the names that people type for species and posts.
+import text_search
+
+// Names with the same key are the same name. Otherwise "Black-headed Gull" and "black headed gull"
+// would be two species, and one flock would be counted under each.
+pub fn key(name: Str) -> Text {
+  var kept = ""
+  for letter in text_search.fold(name).chars {
+    if not is_ignored(letter) { kept.push_char(letter) }
+  }
+
+  kept
+}
+
+// These include the curly, long and invisible forms that phones and pasted text bring.
+table is_ignored(letter: Char) -> Bool {
+  '\u{0}'..=' ' or '\u{a0}' or '\u{2000}'..='\u{200f}' or '\u{202f}' or '\u{3000}' => true
+  '-' or '\u{ad}' or '\u{2010}'..='\u{2015}' => true
+  '\'' or '‘' or '’'                         => true
+  else                                       => false
+}
+
+pub fn is_valid(name: Str, max_letters: Int) -> Bool {
+  name.char_count() <= max_letters and not key(name).is_empty()
+}
+
+expect key("Black-headed Gull") == key(" black headed\u{a0}gull ")
+expect key("Rüppell’s Warbler") == key("ruppells warbler")
+expect key("Great Tit") != key("Great Tern")
+expect not is_valid(" - ", 10) and is_valid("Tūī", 3) and not is_valid("Wren", 3)

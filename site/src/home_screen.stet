@@ -1,0 +1,35 @@
+// The counts that someone is on.
+import icons { Icon }
+import locale
+import ../../src/counts { Overview }
+import ./layout { Shell }
+
+view Home() at "/" in Shell {
+  live my_counts = await Server.counts.mine()
+
+  <main class="flow">
+    <header>
+      <h1>"Your counts"</h1>
+      <a class="button primary" href="/new"><Icon name={icons.plus}/>"Start a count"</a>
+    </header>
+    if @my_counts.is_empty() {
+      <div class="empty">
+        <Icon name={icons.binoculars}/>
+        <h2>"You aren't on a count yet"</h2>
+        <p>
+          "To join one, open the link from its leader. Or start your own, and invite the others."
+        </p>
+      </div>
+    }
+    <ul class="count-cards">
+      for count in @my_counts { <CountCard count={count}/> }
+    </ul>
+  </main>
+}
+
+view CountCard(count: Overview) {
+  <li class="card count-card">
+    <h3>{count.plan.title}</h3>
+    <p class="muted">"{locale.date(count.plan.date)} · {count.plan.hours()}"</p>
+  </li>
+}

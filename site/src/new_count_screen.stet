@@ -1,0 +1,44 @@
+// Starting a count.
+import editing { Draft }
+import locale
+import router
+import time
+import ../../share/clock
+import ../../share/plan { Plan }
+import ../../src/counts
+import ./layout { FormPage }
+import ./plan_fields { PlanFields }
+
+view NewCount() at "/new" in FormPage {
+  var today = locale.local_date(Clock.now())
+  var draft = Draft<Plan>.blank().preset((edit new) => suggest(edit new, @today))
+
+  <title>"Start a count"</title>
+  <hgroup>
+    <h1>"Start a count"</h1>
+    <p>"You'll lead it, and get a link to send to your watchers."</p>
+  </hgroup>
+  <form
+    class="card"
+    edits={edit @draft}
+    key={1}
+    on.submit={
+      _ = await Server.counts.start(form)
+      router.push("/")
+    }
+  >
+    <PlanFields plan={edit @draft}/>
+    <footer>
+      <button type="button" on.click={router.push("/")}>"Cancel"</button>
+      <button class="primary">"Start the count"</button>
+    </footer>
+  </form>
+}
+
+// The travel time is left blank, since a guess that's too long would count birds twice.
+fn suggest(edit draft: Draft<Plan>, today: time.Date?) {
+  if today is some(date) { draft.date.set(date) }
+  draft.starts.set(clock.time_at(7 * 60))
+  draft.ends.set(clock.time_at(10 * 60))
+  for id in 1..=2 { draft.posts.add().id.set(id) }
+}

@@ -1,0 +1,70 @@
+import test_tabs { BrowserTab, css }
+import time
+import server/scenarios
+import ../share/clock
+import ../share/plan { Post }
+import ./account { joined }
+import ./main { play }
+
+pub const hide = 1
+pub const reeds = 2
+pub const dam = 3
+
+pub fn marsh_plan() -> Plan {
+  Plan {
+    title: "Mill Marsh",
+    date: time.Date { year: 2027, month: 3, day: 1 },
+    starts: clock.time_at(7 * 60),
+    ends: clock.time_at(10 * 60),
+    travel_minutes: 5,
+    posts: [
+      Post { id: hide, name: "Hide" },
+      Post { id: reeds, name: "Reeds" },
+      Post { id: dam, name: "Dam" },
+    ],
+  }
+}
+
+fn fill_in_plan(tab: BrowserTab) {
+  tab.click("Start a count")
+  tab.type("Name of the count", "Mill Marsh")
+  tab.type("Post 1", "Hide")
+  tab.type("Post 2", "Reeds")
+  tab.type("Travel time in minutes", "5")
+}
+
+test "someone starts a count, and finds it in their list" with scenarios, test_tabs {
+  play(() => {
+    ann = joined("ann")
+    tab = ann.open_tab("/")
+    expect tab.is_visible("You aren't on a count yet")
+    fill_in_plan(tab)
+    tab.click("Add a post")
+    tab.type("Post 3", "Dam")
+    tab.click("Remove post 2")
+    tab.click("Start the count")
+
+    tab.visit("/")
+    expect tab.texts(css(".count-card h3")) == ["Mill Marsh"]
+    saved = copy ann.send(Server.counts.mine())[0].plan
+    expect saved.posts.map(post => Text(post.name)) == ["Hide", "Dam"] and saved.travel_minutes == 5
+  })
+}
+
+test "a plan that makes no sense is explained, and isn't saved" with scenarios, test_tabs {
+  play(() => {
+    (field, typed, message) = each(
+      ("Post 2", "hide ", "Give each post a name of its own."),
+      ("Post 2", " ", "Name the post, in up to 40 characters."),
+      ("Ends", "07:00", "The count has to end after it starts."),
+      ("Travel time in minutes", "0", "Enter from 1 to 120 minutes."),
+    )
+    ann = joined("ann")
+    tab = ann.open_tab("/")
+    fill_in_plan(tab)
+    tab.type(field, typed)
+    tab.click("Start the count")
+    expect tab.has_text(css("form"), message)
+    expect ann.send(Server.counts.mine()).is_empty()
+  })
+}
