@@ -1,11 +1,11 @@
 import server/access_test { Customer }
 import server/scenarios { anonymous }
 import server/two_worlds
-import ../share/plan { Plan }
+import ../share/plan { Plan, marsh_plan }
 import ./account { joined, signed_in }
-import ./counts { marsh_plan }
 import ./main { play }
 import ./people { invited }
+import ./counts
 
 // This fails if a user can see or change what's another's, or use what's only for staff. It finds
 // each export by itself. What the app is meant to share is listed here.

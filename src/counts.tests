@@ -1,29 +1,7 @@
 import test_tabs { BrowserTab, css }
-import time
 import server/scenarios
-import ../share/clock
-import ../share/plan { Post }
 import ./account { joined }
 import ./main { play }
-
-pub const hide = 1
-pub const reeds = 2
-pub const dam = 3
-
-pub fn marsh_plan() -> Plan {
-  Plan {
-    title: "Mill Marsh",
-    date: time.Date { year: 2027, month: 3, day: 1 },
-    starts: clock.time_at(7 * 60),
-    ends: clock.time_at(10 * 60),
-    travel_minutes: 5,
-    posts: [
-      Post { id: hide, name: "Hide" },
-      Post { id: reeds, name: "Reeds" },
-      Post { id: dam, name: "Dam" },
-    ],
-  }
-}
 
 fn fill_in_plan(tab: BrowserTab) {
   tab.click("Start a count")

@@ -1,6 +1,6 @@
 // These tests break each rule in `State.rules` on purpose. The mutations never do, so nothing else
 // would notice if a rule were weakened or removed.
-import ./counts { marsh_plan }
+import ../share/plan { marsh_plan }
 
 // Returns whether the rules let `user_id` make this edit, starting from a State in which Ann leads
 // one count.
