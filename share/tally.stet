@@ -1,6 +1,7 @@
 // Works out how many birds of one species must have been present. The server uses this for the
 // results, and the page to draw its chart.
 import ./clock { Minute }
+import ./never_too_many
 import ./plan { Plan }
 
 pub type BirdCount = Int where 1 <= it <= 1_000_000, "Enter a number from 1 to 1,000,000."
