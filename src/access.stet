@@ -1,8 +1,52 @@
 // Who may do what. Queries and mutations get their rows from these functions, and don't test the
 // user themselves.
+import calls
 import server/backend { User }
+import server/private_rows { Private, Reader }
 import ./state { Count, State }
 
-pub fn own_counts(db: State, user: User) -> List<(Text, Count)> {
-  db.counts.all().to_list().filter(((_, count)) => count.leader_id == user.id)
+// Someone who is on a count. Only this module can make one.
+pub check Viewer { reader: Reader, user_id: Text, pub readonly count: Count }
+
+// A stranger gets the same answer whether or not the count exists.
+pub fn viewer(db: State, user: User, count_id: Str) -> Viewer {
+  claim succeeds == (db.counts.has(count_id) and db.watchers.has((count_id, user.id)))
+  claim if succeeds {
+    result.reader.owner == count_id and result.user_id == user.id
+  }
+
+  if db.watchers.has((count_id, user.id)) and db.counts.get(count_id) is some(count) {
+    return Viewer { reader: private_rows.read_as(count_id), user_id: user.id, count }
+  }
+
+  fail calls.not_found("You aren't on that count, or it has been deleted.")
+}
+
+pub fn leader(db: State, user: User, count_id: Str) -> Viewer {
+  found = viewer(db, user, count_id)
+  if not found.is_leader() { fail calls.forbidden("Only the count's leader can do that.") }
+  found
+}
+
+pub fn Viewer.count_id(self) -> Str { @reader.owner }
+pub fn Viewer.is_leader(self) -> Bool { @count.leader_id == @user_id }
+
+pub fn own_count_ids(db: State, user: User) -> List<Text> {
+  db.watchers.all_with_key(it => it.user, user.id).keys().map(((count_id, _)) => Text(count_id))
+}
+
+// ## Links
+
+// Returns none for anyone but the leader.
+pub fn link_code(db: State, viewer: Viewer) -> Text? {
+  if not viewer.is_leader() { return none }
+  stored = try db.link_codes.get(viewer.count_id())
+  Text(try stored.read(viewer.reader))
+}
+
+// A link only shows which count it's for. Its holder has to join before they can be a Viewer.
+pub fn linked_count(db: State, count_id: Str, code: Str) -> Count {
+  is_current = db.link_codes.get(count_id) == Private(count_id, Text(code))
+  if is_current and db.counts.get(count_id) is some(count) { return count }
+  fail calls.not_found("That link doesn't work. Ask the count's leader for a new one.")
 }

@@ -1,10 +1,11 @@
 import server/access_test { Customer }
-import server/scenarios { anonymous }
+import server/scenarios { TestClient, anonymous }
 import server/two_worlds
 import ../share/plan { Plan, marsh_plan }
 import ./account { joined, signed_in }
 import ./main { play }
 import ./people { invited }
+import ./watchers { Marsh }
 import ./counts
 
 // This fails if a user can see or change what's another's, or use what's only for staff. It finds
@@ -14,6 +15,8 @@ test "each route keeps users apart" with scenarios {
   access_test.run(play, set_up_users, [
     :shared("/_calls/account/join"),
     :shared("/_calls/reset/*"),
+    :shared_input("/_calls/watchers/invitation", "code"),
+    :shared_input("/_calls/watchers/join", "code"),
   ])
 }
 
@@ -46,12 +49,28 @@ fn set_up_users(name: Str) -> Customer {
   expect signed_out.post("/_calls/sign_out", "").status() == 204
   ((clerk, _), (leaver, leaver_id)) =
     (invited("clerk-{name}", :staff), invited("left-{name}", :staff))
-  _ = user.send(Server.counts.start(Plan { ..marsh_plan(), title: "{name}'s marsh" }))
+  _ = set_up_count("{name}'s marsh", user, leaver)
+
+  // The test has the staff change other people's accounts, which signs them out. So the leader who
+  // removes a watcher afterward has to be the admin.
+  lake = set_up_count("{name}'s lake", admin, joined("guest-{name}"))
+  remove_guest = admin.new_call(Server.watchers.remove(lake.id, lake.id_of("guest-{name}")))
   Customer {
     people: [user],
     staff: [copy admin, copy clerk],  // They may see every user's data.
     staff_only: ["/_calls/people/*"],
     refused: [(signed_out, "/_calls/account/my_name"), (clerk, only_for_admins)],
-    leavers: [(leaver, admin.new_call(Server.people.set_disabled(leaver_id, true)))],
+    leavers: [
+      (leaver, admin.new_call(Server.people.set_disabled(leaver_id, true))),
+      (lake.bo, remove_guest),
+    ],
   }
+}
+
+fn set_up_count(title: Str, leader: TestClient, watcher: TestClient) -> Marsh {
+  id = leader.send(Server.counts.start(Plan { ..marsh_plan(), title }))
+  marsh = Marsh { id, ann: leader, bo: watcher }
+  watcher.send(Server.watchers.join(id, marsh.code()))
+  _ = leader.send(Server.watchers.invitation(id, marsh.code()))
+  marsh
 }

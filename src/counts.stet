@@ -1,19 +1,44 @@
-// Starting a count, and listing the ones that someone is on.
+// Starting a count and changing its plan, and what's shown at the top of each count.
+import calls { Edit }
 import server/backend { Tx, User }
 import ../share/plan { Plan }
-import ./access
-import ./state { Count, State }
+import ./access { Viewer }
+import ./account
+import ./state { Count, State, Watcher }
+import ./watchers
 
-pub data Overview { key id: Text, plan: Plan }
+pub data Overview { key id: Text, plan: Plan, leader_name: Text, is_leader: Bool }
+
+fn overview(db: State, viewer: Viewer) -> Overview {
+  Overview {
+    id: viewer.count_id(),
+    plan: viewer.count.plan,
+    leader_name: account.name_of(db, viewer.count.leader_id),
+    is_leader: viewer.is_leader(),
+  }
+}
+
+export query one(user: User, db: State, id: Text) -> Overview {
+  overview(db, access.viewer(db, user, id))
+}
 
 // The latest date comes first.
 export query mine(user: User, db: State) -> List<Overview> {
-  overviews = access.own_counts(db, user).map(((id, count)) => Overview { id, plan: count.plan })
-  overviews.sorted_by(overview => overview.plan.date).reversed()
+  overviews = access.own_count_ids(db, user).map(id => overview(db, access.viewer(db, user, id)))
+  overviews.sorted_by(count => count.plan.date).reversed()
 }
 
 export mutation start(user: User, edit db: State, edit tx: Tx, plan: Plan) -> Text {
   id = tx.new_id()
   db.counts.insert(id, Count { leader_id: user.id, plan })
+  db.watchers.insert((id, user.id), Watcher { joined_at: tx.now })
+  watchers.make_link(edit db, edit tx, id)
   id
+}
+
+export mutation change_plan(user: User, edit db: State, id: Text, change: Edit<Plan>) -> Plan {
+  viewer = access.leader(db, user, id)
+  new_plan = change.over(viewer.count.plan)
+  db.counts.put(id, Count { ..viewer.count, plan: new_plan })
+  new_plan
 }

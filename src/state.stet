@@ -1,6 +1,7 @@
 // What the server saves, and the rules that it follows. Rows are held in memory, and each change is
 // synced to a log on disk before the reply is sent.
 import server/members
+import server/private_rows { Private }
 import server/saved_state
 import server/store
 import ../share/plan { Plan }
@@ -12,10 +13,24 @@ pub type UserName = Text
 
 pub data Count { leader_id: Text, plan: Plan }
 
+pub data Watcher { joined_at: Moment }
+pub data WatcherIndexes { user: store.Index<Text> }
+
+pub WatcherIndexes is store.Indexes<(Text, Text), Watcher> {
+  fn add_keys(edit self, key: (Text, Text), _watcher: Watcher) { @user.add(key.1) }
+}
+
+// Each private row is owned by its count.
 pub type State {
   // By user id. Show these to others, and not email addresses.
   pub names: store.Table<Text, UserName> = store.Table(),
   pub counts: store.Table<Text, Count> = store.Table(),  // by id
+
+  // By count id and user id. A count's leader is one of its watchers.
+  pub watchers: store.Table<(Text, Text), Watcher, store.InMemory, WatcherIndexes> = store.Table(),
+
+  // The secret part of each count's link, by count id.
+  pub link_codes: store.Table<Text, Private<Text>> = store.Table(),
 }
 
 pub State is store.Tables
@@ -42,7 +57,7 @@ pub State is saved_state.Stored {
   // nothing is saved. state.tests breaks each one on purpose.
   fn rules(before: State, after: State, edit tx: saved_state.Tx) {
     // A new table won't compile until it's listed here.
-    State { names, counts } = after
+    State { names, counts, watchers, link_codes } = after
 
     only_own_name = names.all_changes(before.names, (member_id, _, _) => member_id == tx.user_id)
     tx.guard_rule(
@@ -53,5 +68,26 @@ pub State is saved_state.Stored {
     only_leader_edits = counts.all_old_rows(before.counts, count => count.leader_id == tx.user_id)
       and counts.all_new_values(before.counts, count => count.leader_id, id => id == tx.user_id)
     tx.guard_rule("whoever starts a count leads it, and only they can change it", only_leader_edits)
+
+    only_leader_removes = watchers.all_changes(
+      before.watchers,
+      ((count_id, user_id), _, watcher) => {
+        if watcher is none { before.is_led_by(count_id, tx.user_id) } else { user_id == tx.user_id }
+      },
+    )
+    tx.guard_rule(
+      "people join for themselves, and only the leader removes them",
+      only_leader_removes,
+    )
+
+    only_leader_links = link_codes.all_changes(before.link_codes, (count_id, _, _) => {
+      before.is_led_by(count_id, tx.user_id) or after.is_led_by(count_id, tx.user_id)
+    })
+
+    tx.guard_rule("only the leader can replace a count's link", only_leader_links)
   }
+}
+
+fn State.is_led_by(self, count_id: Str, user_id: Str) -> Bool {
+  @counts.get(count_id) is some(count) and count.leader_id == user_id
 }

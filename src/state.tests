@@ -3,10 +3,11 @@
 import ../share/plan { marsh_plan }
 
 // Returns whether the rules let `user_id` make this edit, starting from a State in which Ann leads
-// one count.
+// one count and Bo is on it.
 fn is_allowed(user_id: Str, role: Int = 0, make_edit: fn(edit State)) -> Bool {
   var before = State {}
   before.counts.insert("marsh", led_by("ann"))
+  for watcher_id in ["ann", "bo"] { join(edit before, watcher_id) }
   var after = copy before, tx = saved_state.fake_tx(user_id, Moment.epoch(), role)
   make_edit(edit after)
   saved_state.run_rules(before, after, edit tx)
@@ -25,6 +26,23 @@ test "whoever starts a count leads it, and only they can change it" {
   expect not is_allowed(each("ann", "bo"), db => db.counts.put("marsh", led_by("bo")))
   expect is_allowed("ann", db => slow_down(edit db, "marsh"))
   expect not is_allowed("bo", Role.admin.rank(), db => slow_down(edit db, "marsh"))
+}
+
+test "people join for themselves, and only the leader removes them" {
+  expect is_allowed("cy", db => join(edit db, "cy"))
+  expect not is_allowed("ann", db => join(edit db, "cy"))
+  expect is_allowed("ann", db => db.watchers.remove(("marsh", "bo")))
+  expect not is_allowed("bo", db => db.watchers.remove(("marsh", "ann")))
+}
+
+test "only the leader can replace a count's link" {
+  code = Private("marsh", Text("a code"))
+  expect is_allowed("ann", db => db.link_codes.put("marsh", code))
+  expect not is_allowed("bo", db => db.link_codes.put("marsh", code))
+}
+
+fn join(edit db: State, user_id: Str) {
+  db.watchers.put(("marsh", user_id), Watcher { joined_at: Moment.epoch() })
 }
 
 fn led_by(leader_id: Str) -> Count { Count { leader_id, plan: marsh_plan() } }
