@@ -2,6 +2,7 @@ import test_tabs { BrowserTab, css }
 import server/scenarios
 import ./account { joined }
 import ./main { play }
+import ./watchers { start_marsh }
 
 fn fill_in_plan(tab: BrowserTab) {
   tab.click("Start a count")
@@ -44,5 +45,21 @@ test "a plan that makes no sense is explained, and isn't saved" with scenarios, 
     tab.click("Start the count")
     expect tab.has_text(css("form"), message)
     expect ann.send(Server.counts.mine()).is_empty()
+  })
+}
+
+test "the leader changes the plan, and a watcher can only read it" with scenarios, test_tabs {
+  play(() => {
+    marsh = start_marsh()
+    ann = marsh.ann.open_tab("/counts/{marsh.id}/plan")
+    ann.type("Post 3", "Sluice")
+    ann.type("Travel time in minutes", "8")
+    ann.click("Save the plan")
+
+    bo = marsh.bo.open_tab("/counts/{marsh.id}/plan")
+    expect bo.texts(css(".posts li")) == ["Hide", "Reeds", "Sluice"]
+    expect bo.texts(css(".facts li"))
+      == ["Mar 1, 2027, 07:00–10:00", "3 posts, 8 min of travel", "Led by ann"]
+    expect not bo.is_visible("Save the plan")
   })
 }

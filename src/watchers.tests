@@ -1,6 +1,7 @@
-import server/scenarios { TestClient, anonymous }
+import test_tabs { css, open_tab }
+import server/scenarios { TestClient, anonymous, becomes_true }
 import ../share/plan { marsh_plan }
-import ./account { joined, signed_in }
+import ./account { join_by_form, joined, signed_in }
 import ./counts
 import ./main { play }
 
@@ -74,5 +75,46 @@ test "joining twice puts someone on the count once" {
     marsh.bo.send(Server.watchers.join(marsh.id, marsh.code()))
     members = marsh.bo.send(Server.watchers.team(marsh.id)).members
     expect members.map(member => Text(member.name)) == ["ann", "bo"]
+  })
+}
+
+// ## Through the page
+
+test "a newcomer follows the leader's link, makes an account, joins, and is removed"
+    with test_tabs {
+  play(() => {
+    marsh = start_marsh()
+    ann = marsh.ann.open_tab("/counts/{marsh.id}/watchers")
+    ann.click("Copy the link")
+    path = "/join/{marsh.id}/{marsh.code()}"
+    expect ann.copied() is some(link) and link.starts_with("http") and link.ends_with(path)
+
+    cy = open_tab(path, browser: "phone")
+    join_by_form(cy, "cy")
+    expect cy.is_visible("Mar 1, 2027, 07:00–10:00, led by ann")
+    cy.click("Join the count")
+    cy.click("Watchers")
+    expect cy.is_visible("3 watchers")
+    expect not cy.is_visible("Copy the link") and not cy.is_visible("Remove bo")
+
+    expect becomes_true(15s, () => ann.is_visible("Remove cy"))
+    ann.click("Remove cy")
+    ann.click(css("dialog .danger"))
+    expect becomes_true(
+      15s,
+      () => cy.is_visible("You aren't on that count, or it has been deleted."),
+    )
+  })
+}
+
+test "a link that has been replaced says so" with test_tabs {
+  play(() => {
+    marsh = start_marsh()
+    cy = joined("cy").open_tab("/join/{marsh.id}/{marsh.code()}")
+    ann = marsh.ann.open_tab("/counts/{marsh.id}/watchers")
+    ann.click("Replace the link")
+    ann.click("Replace")
+    cy.reload()
+    expect cy.is_visible("That link doesn't work. Ask the count's leader for a new one.")
   })
 }

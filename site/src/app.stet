@@ -5,10 +5,13 @@ import site
 import ./layout { Layout }
 import ./account_screen
 import ./home_screen
+import ./join_screen
 import ./new_count_screen
 import ./people_screen
+import ./plan_screen
 import ./reset_screens
 import ./sign_in { SignInForm }
+import ./watchers_screen
 
 // The page's settings, which an ordinary app leaves as they are.
 const config = site.Config {}

@@ -5,3 +5,10 @@
   padding: 0;
   list-style: none;
 }
+
+.count-card { position: relative; display: grid; gap: .25rem; margin: 0 }
+.count-card:hover { border-color: var(--primary) }
+.count-card h3 a { color: inherit; text-decoration: none }
+
+/* The title's link covers the whole card. */
+.count-card h3 a::after { content: ""; position: absolute; inset: 0 }

@@ -29,7 +29,7 @@ view Home() at "/" in Shell {
 
 view CountCard(count: Overview) {
   <li class="card count-card">
-    <h3>{count.plan.title}</h3>
+    <h3><a href="/counts/{count.id}/watchers">{count.plan.title}</a></h3>
     <p class="muted">"{locale.date(count.plan.date)} · {count.plan.hours()}"</p>
   </li>
 }

@@ -23,8 +23,8 @@ view NewCount() at "/new" in FormPage {
     edits={edit @draft}
     key={1}
     on.submit={
-      _ = await Server.counts.start(form)
-      router.push("/")
+      id = await Server.counts.start(form)
+      router.push("/counts/{id}/watchers")
     }
   >
     <PlanFields plan={edit @draft}/>

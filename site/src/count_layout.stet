@@ -1,0 +1,48 @@
+// The heading and the tabs that a count's screens share.
+import icons { Icon }
+import locale
+import router
+import widgets/tabs
+import ../../src/counts { Overview }
+import ./layout { Shell }
+
+table Section | label: Str {
+  watchers    | "Watchers"
+  plan        | "Plan"
+}
+
+pub view CountLayout(id: Text, children: view()) at "/counts/{id}" in Shell {
+  live count = await Server.counts.one(id)
+  live section = Section.from_name(router.segments().last() else "") else Section.all[0]
+
+  <title>{@count.plan.title}</title>
+  <main class="flow">
+    <header>
+      <div>
+        <h1>{@count.plan.title}</h1>
+        <Facts count={@count}/>
+      </div>
+    </header>
+    <tabs.Tabs
+      id="sections"
+      aria-label="Parts of the count"
+      items={Section.all}
+      selected={@section}
+      on.select={router.push("/counts/{id}/{value.name}")}
+    >
+      view label(tab) { {tab.label} }
+    </tabs.Tabs>
+    <tabs.Panel id="sections" class="stack section-body">children()</tabs.Panel>
+  </main>
+}
+
+view Facts(count: Overview) {
+  <ul class="facts muted">
+    <li><Icon name={icons.calendar}/>"{locale.date(count.plan.date)}, {count.plan.hours()}"</li>
+    <li>
+      <Icon name={icons.map_pin}/>
+      "{count.plan.posts.size.with_noun("post", "posts")}, {count.plan.travel_minutes} min of travel"
+    </li>
+    <li><Icon name={icons.flag}/>"Led by {count.leader_name}"</li>
+  </ul>
+}

@@ -1,0 +1,55 @@
+// A count's plan. The leader can change it, and the others read it.
+import editing { Draft }
+import widgets/toasts
+import ../../share/plan { Plan }
+import ../../src/counts { Overview }
+import ./count_layout { CountLayout }
+import ./plan_fields { PlanFields }
+
+view PlanScreen(id: Text) at "/counts/{id}/plan" in CountLayout {
+  live count = await Server.counts.one(id)
+
+  <div class="with-aside">
+    if @count.is_leader { <PlanEditor count={@count}/> } else { <PlanSummary plan={@count.plan}/> }
+    <aside class="stack">
+      <Method travel_minutes={@count.plan.travel_minutes}/>
+    </aside>
+  </div>
+}
+
+view PlanEditor(count: Overview) {
+  var draft = Draft.of(count.plan)
+
+  <form
+    class="card"
+    edits={edit @draft}
+    key={count.id}
+    on.submit={
+      await Server.counts.change_plan(count.id, form)
+      toasts.show("The plan has been saved.", kind: :success)
+    }
+  >
+    <PlanFields plan={edit @draft}/>
+    <footer><button class="primary">"Save the plan"</button></footer>
+  </form>
+}
+
+view PlanSummary(plan: Plan) {
+  <div class="card stack">
+    <h2>"Lookout posts"</h2>
+    <ul class="list posts">
+      for post in plan.posts { <li>{post.name}</li> }
+    </ul>
+  </div>
+}
+
+view Method(travel_minutes: Int) {
+  <h2>"How the birds are counted"</h2>
+  <p>
+    "A bird needs at least {travel_minutes.with_noun("minute", "minutes")} to move between any two posts. So if two posts report birds less than that apart, they can't be the same birds."
+  </p>
+  <p>
+    "For each species, a window just shorter than the travel time slides across the morning. In each window, the largest report from each post is added up. The highest total is the result, and the earliest window wins a tie."
+  </p>
+  <p>"It works best if everyone reports at agreed times, and whenever a flock grows."</p>
+}
