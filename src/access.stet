@@ -3,7 +3,7 @@
 import calls
 import server/backend { User }
 import server/private_rows { Private, Reader }
-import ./state { Count, State }
+import ./state { Count, Sighting, State }
 
 // Someone who is on a count. Only this module can make one.
 pub check Viewer { reader: Reader, user_id: Text, pub readonly count: Count }
@@ -49,4 +49,32 @@ pub fn linked_count(db: State, count_id: Str, code: Str) -> Count {
   is_current = db.link_codes.get(count_id) == Private(count_id, Text(code))
   if is_current and db.counts.get(count_id) is some(count) { return count }
   fail calls.not_found("That link doesn't work. Ask the count's leader for a new one.")
+}
+
+// ## Sightings
+
+// Everyone on a count may read all of its sightings. They're in the order that they were reported.
+pub fn sightings(db: State, viewer: Viewer) -> List<(Text, Sighting)> {
+  rows = db.sightings.all().under(viewer.count_id()).to_list()
+  rows.map((((_, id), stored)) => (Text(id), viewer.open(stored)))
+}
+
+pub fn sighting_to_edit(db: State, viewer: Viewer, id: Str) -> Sighting {
+  stored = db.sightings.get((viewer.count_id(), id))
+    else fail calls.not_found("That sighting has been deleted.")
+  sighting = viewer.open(stored)
+  if edit_refusal(viewer, sighting) is some(reason) { fail calls.forbidden(reason) }
+  sighting
+}
+
+// Returns why the viewer may not edit or delete a sighting, or none if they may. The list asks this
+// too, so the page offers only what the server would allow.
+pub fn edit_refusal(viewer: Viewer, sighting: Sighting) -> Str? {
+  if viewer.has_reported(sighting) { none } else { "You can only change your own sightings." }
+}
+
+pub fn Viewer.has_reported(self, sighting: Sighting) -> Bool { sighting.watcher_id == @user_id }
+
+fn Viewer.open(self, stored: Private<Sighting>) -> Sighting {
+  stored.read(@reader) else panic("a sighting is owned by the count in its key")
 }

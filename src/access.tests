@@ -1,11 +1,12 @@
 import server/access_test { Customer }
 import server/scenarios { TestClient, anonymous }
 import server/two_worlds
-import ../share/plan { Plan, marsh_plan }
+import ../share/plan { Plan, hide, marsh_plan }
 import ./account { joined, signed_in }
 import ./main { play }
 import ./people { invited }
-import ./watchers { Marsh }
+import ./sightings { report_all, seen }
+import ./watchers { Marsh, start_marsh }
 import ./counts
 
 // This fails if a user can see or change what's another's, or use what's only for staff. It finds
@@ -32,6 +33,21 @@ test "only staff can tell what a member's email address is" with scenarios {
       outsiders: [bo, anonymous()],
       () => admin.post_call(Server.people.invite("Ann", "ann@example.com", :member)),
       () => admin.post_call(Server.people.invite("Ann", "amy@example.com", :member)),
+    )
+  })
+}
+
+test "nobody outside a count can tell that a bird has been reported in it" with scenarios {
+  set_time_limit(5m)
+  two_worlds.run(play, worlds => {
+    (marsh, mal) = (start_marsh(), joined("mal"))
+    _ = set_up_count("Mal's pond", mal, marsh.bo)
+    _ = worlds.secretly(
+      owner: marsh.bo,
+      outsiders: [mal, signed_in("admin"), anonymous()],
+      () => marsh.bo.post_call(
+        Server.sightings.report(marsh.id, seen(1, "Bittern", hide, "08:00"))
+      ),
     )
   })
 }
@@ -72,5 +88,6 @@ fn set_up_count(title: Str, leader: TestClient, watcher: TestClient) -> Marsh {
   marsh = Marsh { id, ann: leader, bo: watcher }
   watcher.send(Server.watchers.join(id, marsh.code()))
   _ = leader.send(Server.watchers.invitation(id, marsh.code()))
+  report_all(marsh, leader, [seen(4, "{title} teal", hide, "08:00")])
   marsh
 }

@@ -1,7 +1,9 @@
 // Starting a count and changing its plan, and what's shown at the top of each count.
 import calls { Edit }
 import server/backend { Tx, User }
+import ../share/clock
 import ../share/plan { Plan }
+import ../share/sighting { Details }
 import ./access { Viewer }
 import ./account
 import ./state { Count, State, Watcher }
@@ -39,6 +41,25 @@ export mutation start(user: User, edit db: State, edit tx: Tx, plan: Plan) -> Te
 export mutation change_plan(user: User, edit db: State, id: Text, change: Edit<Plan>) -> Plan {
   viewer = access.leader(db, user, id)
   new_plan = change.over(viewer.count.plan)
+  for (_, saved) in access.sightings(db, viewer) {
+    check_still_fits(saved.details, viewer.count.plan, new_plan)
+  }
+
   db.counts.put(id, Count { ..viewer.count, plan: new_plan })
   new_plan
+}
+
+fn check_still_fits(details: Details, old_plan: Plan, new_plan: Plan) {
+  claim succeeds == details.fits(new_plan)
+
+  if not new_plan.has_post(details.post_id) {
+    fail calls.invalid(
+      "{old_plan.post_name(details.post_id)} has sightings, so it can't be removed."
+    )
+  }
+
+  if not new_plan.has_time(details.time) {
+    time = clock.label(clock.minute_of(details.time))
+    fail calls.invalid("There's a sighting at {time}, so the hours have to include that.")
+  }
 }

@@ -17,8 +17,9 @@ import ./people
 import ./routes
 import ./state { database }
 
-// Only someone who is on a count can look inside its private rows.
-claim never uses private_rows.read_as except [access.viewer]
+// Only someone who is on a count can look inside its private rows, apart from the rules, which
+// show nothing.
+claim never uses private_rows.read_as except [access.viewer, state.State.rules]
 
 fn main() {
   system.private_file_modes()  // so that this machine's other users can't read what it saves

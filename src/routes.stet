@@ -6,6 +6,7 @@ import ./account_mail
 import ./counts
 import ./people
 import ./reset
+import ./sightings
 import ./state { database }
 import ./watchers
 
@@ -22,6 +23,7 @@ pub fn add(edit router: backend.Router) {
   counts.add_routes(edit router)
   people.add_routes(edit router)
   reset.add_routes(edit router)
+  sightings.add_routes(edit router)
   watchers.add_routes(edit router)
   backend.add_sign_out(edit router, database)
   router.background(() => account_mail.send_codes(database))

@@ -1,10 +1,11 @@
 // What the server saves, and the rules that it follows. Rows are held in memory, and each change is
 // synced to a log on disk before the reply is sent.
 import server/members
-import server/private_rows { Private }
+import server/private_rows { Private, Reader }
 import server/saved_state
 import server/store
 import ../share/plan { Plan }
+import ../share/sighting { Details }
 import ./roles { Role }
 
 // A form shows the message that follows each `where`.
@@ -12,6 +13,8 @@ pub type UserName = Text
   where not it.is_blank() and it.char_count() <= 100, "Enter a name of up to 100 characters."
 
 pub data Count { leader_id: Text, plan: Plan }
+
+pub data Sighting { watcher_id: Text, details: Details }
 
 pub data Watcher { joined_at: Moment }
 pub data WatcherIndexes { user: store.Index<Text> }
@@ -31,6 +34,9 @@ pub type State {
 
   // The secret part of each count's link, by count id.
   pub link_codes: store.Table<Text, Private<Text>> = store.Table(),
+
+  // By count id and sighting id.
+  pub sightings: store.Table<(Text, Text), Private<Sighting>> = store.Table(),
 }
 
 pub State is store.Tables
@@ -57,7 +63,7 @@ pub State is saved_state.Stored {
   // nothing is saved. state.tests breaks each one on purpose.
   fn rules(before: State, after: State, edit tx: saved_state.Tx) {
     // A new table won't compile until it's listed here.
-    State { names, counts, watchers, link_codes } = after
+    State { names, counts, watchers, link_codes, sightings } = after
 
     only_own_name = names.all_changes(before.names, (member_id, _, _) => member_id == tx.user_id)
     tx.guard_rule(
@@ -85,9 +91,48 @@ pub State is saved_state.Stored {
     })
 
     tx.guard_rule("only the leader can replace a count's link", only_leader_links)
+
+    only_own_sightings = sightings.all_changes(
+      before.sightings,
+      ((count_id, _), old_row, new_row) => {
+        reader = private_rows.read_as(count_id)
+        watchers.has((count_id, tx.user_id))
+          and is_absent_or_by(old_row, reader, tx.user_id)
+          and is_absent_or_by(new_row, reader, tx.user_id)
+      },
+    )
+    tx.guard_rule(
+      "a count's watchers add, edit and delete only their own sightings",
+      only_own_sightings,
+    )
+
+    sightings_fit = sightings.all_changes(before.sightings, ((count_id, _), _, new_row) => {
+      stored = new_row else return true
+      after.fits_its_count(stored, private_rows.read_as(count_id))
+    })
+
+    tx.guard_rule("a sighting is from one of its count's posts, within its hours", sightings_fit)
+
+    plans_fit = counts.all_changes(before.counts, (count_id, _, _) => {
+      reader = private_rows.read_as(count_id)
+      sightings.all().under(count_id).values().all(stored => after.fits_its_count(stored, reader))
+    })
+
+    tx.guard_rule("a change to a count leaves none of its sightings out", plans_fit)
   }
 }
 
 fn State.is_led_by(self, count_id: Str, user_id: Str) -> Bool {
   @counts.get(count_id) is some(count) and count.leader_id == user_id
+}
+
+fn is_absent_or_by(row: Private<Sighting>?, reader: Reader, user_id: Str) -> Bool {
+  stored = row else return true
+  stored.read(reader) is some(saved) and saved.watcher_id == user_id
+}
+
+fn State.fits_its_count(self, stored: Private<Sighting>, reader: Reader) -> Bool {
+  stored.read(reader) is some(saved)
+    and @counts.get(reader.owner) is some(count)
+    and saved.details.fits(count.plan)
 }

@@ -1,13 +1,15 @@
 // These tests break each rule in `State.rules` on purpose. The mutations never do, so nothing else
 // would notice if a rule were weakened or removed.
-import ../share/plan { marsh_plan }
+import ../share/plan { at, hide, marsh_plan }
+import ./sightings { seen }
 
 // Returns whether the rules let `user_id` make this edit, starting from a State in which Ann leads
-// one count and Bo is on it.
+// one count and Bo has a sighting in it.
 fn is_allowed(user_id: Str, role: Int = 0, make_edit: fn(edit State)) -> Bool {
   var before = State {}
   before.counts.insert("marsh", led_by("ann"))
   for watcher_id in ["ann", "bo"] { join(edit before, watcher_id) }
+  before.sightings.insert(("marsh", "first"), teal_from("bo"))
   var after = copy before, tx = saved_state.fake_tx(user_id, Moment.epoch(), role)
   make_edit(edit after)
   saved_state.run_rules(before, after, edit tx)
@@ -39,6 +41,32 @@ test "only the leader can replace a count's link" {
   code = Private("marsh", Text("a code"))
   expect is_allowed("ann", db => db.link_codes.put("marsh", code))
   expect not is_allowed("bo", db => db.link_codes.put("marsh", code))
+}
+
+test "a count's watchers add, edit and delete only their own sightings" {
+  key = ("marsh", each("first", "new"))
+  expect is_allowed("bo", db => db.sightings.put(key, teal_from("bo", time: "09:00")))
+  expect not is_allowed("ann", db => db.sightings.put(key, teal_from("bo", time: "09:00")))
+  expect not is_allowed("bo", db => db.sightings.put(key, teal_from("ann")))
+  expect not is_allowed("cy", db => db.sightings.put(key, teal_from("cy")))
+  expect not is_allowed("ann", db => db.sightings.put(("marsh", "first"), teal_from("ann")))
+  expect not is_allowed("ann", db => db.sightings.remove(("marsh", "first")))
+}
+
+test "a sighting is from one of its count's posts, within its hours" {
+  stray = each(teal_from("bo", time: "10:01"), teal_from("bo", post_id: 99))
+  expect not is_allowed("bo", db => db.sightings.put(("marsh", "new"), stray))
+}
+
+test "a change to a count leaves none of its sightings out" {
+  var count = led_by("ann")
+  if each(true, false) { count.plan.starts = at("08:01") } else { count.plan.posts[0].id = 99 }
+  expect not is_allowed("ann", db => db.counts.put("marsh", count))
+  expect not is_allowed("ann", db => db.counts.remove("marsh"))
+}
+
+fn teal_from(watcher_id: Str, post_id: Int = hide, time: Str = "08:00") -> Private<Sighting> {
+  Private("marsh", Sighting { watcher_id, details: seen(4, "Teal", post_id, time) })
 }
 
 fn join(edit db: State, user_id: Str) {

@@ -1,0 +1,84 @@
+// Reporting sightings, and correcting your own.
+import calls { Edit, Seen }
+import server/backend { Tx, User }
+import server/private_rows { Private }
+import ../share/plan { Plan }
+import ../share/sighting { Details }
+import ./access
+import ./account
+import ./state { Sighting, State }
+
+pub data Listed {
+  key id: Text,
+  details: Details,
+  post_name: Text,
+  watcher_name: Text,
+  is_mine: Bool,
+  may_edit: Bool,
+}
+
+// The one that was reported last comes first.
+export query list(user: User, db: State, id: Text) -> List<Listed> {
+  viewer = access.viewer(db, user, id)
+  access.sightings(db, viewer).reversed().map(((sighting_id, saved)) => Listed {
+    id: sighting_id,
+    details: saved.details,
+    post_name: viewer.count.plan.post_name(saved.details.post_id),
+    watcher_name: account.name_of(db, saved.watcher_id),
+    is_mine: viewer.has_reported(saved),
+    may_edit: access.edit_refusal(viewer, saved) is none,
+  })
+}
+
+export mutation report(
+  user: User,
+  edit db: State,
+  edit tx: Tx,
+  id: Text,
+  details: Details,
+) -> Text {
+  viewer = access.viewer(db, user, id)
+  check_fits(viewer.count.plan, details)
+  sighting_id = tx.new_id()
+  db.sightings.insert((id, sighting_id), Private(id, Sighting { watcher_id: user.id, details }))
+  sighting_id
+}
+
+export mutation change(
+  user: User,
+  edit db: State,
+  id: Text,
+  sighting_id: Text,
+  change: Edit<Details>,
+) -> Details {
+  viewer = access.viewer(db, user, id)
+  saved = access.sighting_to_edit(db, viewer, sighting_id)
+  details = change.over(saved.details)
+  check_fits(viewer.count.plan, details)
+  db.sightings.put((id, sighting_id), Private(id, Sighting { ..saved, details }))
+  details
+}
+
+export mutation delete(
+  user: User,
+  edit db: State,
+  id: Text,
+  sighting_id: Text,
+  seen: Seen<Details>,
+) {
+  saved = access.sighting_to_edit(db, access.viewer(db, user, id), sighting_id)
+  seen.check_unchanged(saved.details)
+  db.sightings.remove((id, sighting_id))
+}
+
+fn check_fits(plan: Plan, details: Details) {
+  claim succeeds == details.fits(plan)
+
+  if not plan.has_post(details.post_id) {
+    fail calls.invalid("That post is no longer on the count. Choose another.", field: "post_id")
+  }
+
+  if not plan.has_time(details.time) {
+    fail calls.invalid("Enter a time within the count's hours, {plan.hours()}.", field: "time")
+  }
+}
