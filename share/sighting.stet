@@ -14,3 +14,7 @@ pub fn Details.report(self) -> Report {
 
 // A sighting that didn't fit would be in the raw total, and in no window.
 pub fn Details.fits(self, plan: Plan) -> Bool { plan.has_post(@post_id) and plan.has_time(@time) }
+
+pub fn Details.summary(self) -> Text {
+  "{@birds.with_commas()} {@species.trim()} at {clock.label(clock.minute_of(@time))}"
+}

@@ -1,7 +1,8 @@
 import tasks
-import server/scenarios { TestClient, kill, start }
+import test_tabs { BrowserTab, css, open_blank_tab }
+import server/scenarios { TestClient, becomes_true, kill, start, wait }
 import ../share/plan { at, dam, hide, marsh_plan, reeds }
-import ./account { joined }
+import ./account { joined, sign_in_by_form }
 import ./counts
 import ./main { play }
 import ./watchers { Marsh, start_marsh }
@@ -115,5 +116,136 @@ test "a sighting is saved once, even if the server crashes or its disk fails, an
     kill()
     start([])
     expect saved_details(marsh) == [teal]
+  })
+}
+
+// ## Through the page
+// A scene starts at 09:00 on the day of the count.
+
+// The table has a heading with the same words as this field's label.
+const species_field = css("#new-species")
+
+pub fn fill_in_report(tab: BrowserTab) {
+  tab.type(species_field, "Teal")
+  tab.type("How many", "12")
+  tab.type("Post", "Reeds")
+}
+
+// Returns the first five cells of each row in the screen's table.
+pub fn table_rows(tab: BrowserTab) -> List<Text> {
+  tab.texts(css("tbody tr > :nth-child(-n+5)")).chunks(5).map(cells => cells.join(" | "))
+}
+
+test "the form keeps the watcher's post and follows the clock, and others see each report"
+    with test_tabs {
+  play(() => {
+    Marsh { id, ann, bo } = start_marsh()
+    (leader, tab) = (ann.open_tab("/counts/{id}/sightings"), bo.open_tab("/counts/{id}/sightings"))
+    expect tab.is_visible("Nobody has reported a bird yet.")
+    fill_in_report(tab)
+    tab.click("Report")
+    expect tab.is_visible("Reported 12 Teal at 09:00.") and tab.value(species_field) == ""
+
+    wait(2m)
+    tab.type(species_field, "mall")
+    tab.click("Mallard")
+    tab.type("How many", "3")
+    expect tab.value("Time").starts_with("09:02")
+    wait(1m)
+    tab.click("Set the time to now, 09:03")
+    tab.click("Report")
+
+    expect table_rows(tab)
+      == ["Mallard | 3 | Reeds | 09:03 | You", "Teal | 12 | Reeds | 09:00 | You"]
+    expect becomes_true(
+      15s,
+      () => table_rows(leader)
+        == ["Mallard | 3 | Reeds | 09:03 | bo", "Teal | 12 | Reeds | 09:00 | bo"],
+    )
+    expect not leader.is_visible("Edit 12 Teal at 09:00")
+  })
+}
+
+test "a count from another day can be written up, and no time is suggested" with test_tabs {
+  play(() => {
+    ann = joined("ann")
+    date = marsh_plan().date.plus_days(each(-1, 1)) else never
+    id = ann.send(Server.counts.start(Plan { ..marsh_plan(), date }))
+    tab = ann.open_tab("/counts/{id}/sightings")
+    expect tab.value("Time") == ""
+    fill_in_report(tab)
+    tab.type("Time", "07:45")
+    tab.click("Report")
+    expect table_rows(tab) == ["Teal | 12 | Reeds | 07:45 | You"]
+  })
+}
+
+test "the suggested time is the one on the watcher's own clock" with test_tabs {
+  play(() => {
+    marsh = start_marsh()
+    tab = open_blank_tab()
+    tab.set_time_zone("Atlantic/Azores")
+    tab.visit("/counts/{marsh.id}/sightings")
+    sign_in_by_form(tab, "bo", "a-password")
+    expect tab.value("Time").starts_with("08:00")
+  })
+}
+
+test "a mistake is explained, and what was typed stays" with test_tabs {
+  play(() => {
+    (field, typed, message) = each(
+      (species_field, " - ", "Name the species, in up to 60 characters."),
+      ("How many", "0", "Enter a number from 1 to 1,000,000."),
+      ("Time", "19:10", "Enter a time within the count's hours, 07:00–10:00."),
+    )
+    marsh = start_marsh()
+    tab = marsh.bo.open_tab("/counts/{marsh.id}/sightings")
+    fill_in_report(tab)
+    tab.type(field, typed)
+    tab.press("escape")  // The list of species covers the button.
+    tab.click("Report")
+    expect tab.texts(css(".field-error")) == [message] and tab.value(field) == typed
+    expect saved_details(marsh).is_empty()
+  })
+}
+
+test "a sighting is reported once, whatever the network does" with test_tabs {
+  play(() => {
+    marsh = start_marsh()
+    tab = marsh.bo.open_tab("/counts/{marsh.id}/sightings")
+    fill_in_report(tab)
+    tab.set_network(each(:lost_request(1), :lost_reply(1), :repeat(5s)))
+    tab.click("Report")
+    wait(45s)
+    expect saved_details(marsh) == [seen(12, "Teal", reeds, "09:00")]
+  })
+}
+
+test "a report that's made with no signal keeps its time until it can be sent" with test_tabs {
+  play(() => {
+    marsh = start_marsh()
+    tab = marsh.bo.open_tab("/counts/{marsh.id}/sightings")
+    fill_in_report(tab)
+    tab.set_network(:offline)
+    tab.click("Report")
+    wait(3m)
+    tab.set_network(:ok)
+    tab.click("Report")
+    expect saved_details(marsh) == [seen(12, "Teal", reeds, "09:00")]
+  })
+}
+
+test "a watcher corrects a sighting, and then deletes it" with test_tabs {
+  play(() => {
+    marsh = start_marsh()
+    report_all(marsh, marsh.bo, [seen(40, "Teal", hide, "08:00"), seen(1, "Wren", dam, "07:30")])
+    tab = marsh.bo.open_tab("/counts/{marsh.id}/sightings")
+    tab.click("Edit 40 Teal at 08:00")
+    tab.type(css("dialog [inputmode=numeric]"), "4")
+    tab.click("Save")
+    expect table_rows(tab) == ["Teal | 4 | Hide | 08:00 | You", "Wren | 1 | Dam | 07:30 | You"]
+    tab.click("Delete 4 Teal at 08:00")
+    tab.click("Delete")
+    expect table_rows(tab) == ["Wren | 1 | Dam | 07:30 | You"]
   })
 }

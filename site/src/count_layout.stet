@@ -7,6 +7,7 @@ import ../../src/counts { Overview }
 import ./layout { Shell }
 
 table Section | label: Str {
+  sightings   | "Sightings"
   watchers    | "Watchers"
   plan        | "Plan"
 }

@@ -17,7 +17,7 @@ view JoinScreen(id: Text, code: Text) at "/join/{id}/{code}" in FormPage {
       class="primary"
       on.click={
         await Server.watchers.join(id, code)
-        router.replace("/counts/{id}/watchers")
+        router.replace("/counts/{id}/sightings")
       }
     >
       if @invitation.has_joined { "Open the count" } else { "Join the count" }
