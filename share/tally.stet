@@ -23,6 +23,10 @@ pub fn window_end(plan: Plan, start: Minute) -> Minute {
   min(start + plan.travel_minutes - 1, plan.last_minute())
 }
 
+pub fn window_label(plan: Plan, start: Minute) -> Text {
+  clock.span_label(start, window_end(plan, start))
+}
+
 // The most birds that one post reported at once in a window, or 0 if it reported none.
 pub fn largest_from(plan: Plan, reports: [Report], start: Minute, post_id: Int) -> Int {
   claim every report in reports {

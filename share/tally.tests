@@ -7,7 +7,7 @@ fn seen(birds: BirdCount, post_id: Int, time: Str) -> Report {
 // The marsh's count runs from 07:00 to 10:00, and its travel time is 5 minutes.
 fn best(reports: [Report], plan: Plan = marsh_plan()) -> Text {
   BestWindow { start, birds } = best_window(plan, reports)
-  "{birds} in {clock.span_label(start, window_end(plan, start))}"
+  "{birds} in {window_label(plan, start)}"
 }
 
 test "posts are added together only if no bird had time to move between them" {

@@ -1,3 +1,4 @@
+import calls { Edit, Seen }
 import server/access_test { Customer }
 import server/scenarios { TestClient, anonymous }
 import server/two_worlds
@@ -27,7 +28,7 @@ test "only staff can tell what a member's email address is" with scenarios {
   set_time_limit(5m)
   two_worlds.run(play, worlds => {
     (admin, (bo, _)) = (signed_in("admin"), invited("bo"))
-    _ = bo.send(Server.counts.start(marsh_plan()))
+    _ = set_up_count("Bo's pond", bo, admin)
     _ = worlds.secretly_either(
       owner: admin,
       outsiders: [bo, anonymous()],
@@ -41,7 +42,10 @@ test "nobody outside a count can tell that a bird has been reported in it" with 
   set_time_limit(5m)
   two_worlds.run(play, worlds => {
     (marsh, mal) = (start_marsh(), joined("mal"))
-    _ = set_up_count("Mal's pond", mal, marsh.bo)
+    _ = set_up_count("Mal's pond", mal, invited("cy").0)
+
+    // The outsiders try every value from the scene, and anyone who has the current link may join.
+    marsh.ann.send(Server.watchers.replace_link(marsh.id))
     _ = worlds.secretly(
       owner: marsh.bo,
       outsiders: [mal, signed_in("admin"), anonymous()],
@@ -88,6 +92,10 @@ fn set_up_count(title: Str, leader: TestClient, watcher: TestClient) -> Marsh {
   marsh = Marsh { id, ann: leader, bo: watcher }
   watcher.send(Server.watchers.join(id, marsh.code()))
   _ = leader.send(Server.watchers.invitation(id, marsh.code()))
-  report_all(marsh, leader, [seen(4, "{title} teal", hide, "08:00")])
+  teal = seen(4, "{title} teal", hide, "08:00")
+  report_all(marsh, leader, [copy teal])
+  spare_id = leader.send(Server.sightings.report(id, teal))
+  _ = leader.send(Server.sightings.change(id, spare_id, Edit.of(teal, teal)))
+  leader.send(Server.sightings.delete(id, spare_id, Seen.of(teal)))
   marsh
 }

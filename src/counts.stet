@@ -6,10 +6,11 @@ import ../share/plan { Plan }
 import ../share/sighting { Details }
 import ./access { Viewer }
 import ./account
+import ./results { Totals }
 import ./state { Count, State, Watcher }
 import ./watchers
 
-pub data Overview { key id: Text, plan: Plan, leader_name: Text, is_leader: Bool }
+pub data Overview { key id: Text, plan: Plan, leader_name: Text, is_leader: Bool, totals: Totals }
 
 fn overview(db: State, viewer: Viewer) -> Overview {
   Overview {
@@ -17,6 +18,7 @@ fn overview(db: State, viewer: Viewer) -> Overview {
     plan: viewer.count.plan,
     leader_name: account.name_of(db, viewer.count.leader_id),
     is_leader: viewer.is_leader(),
+    totals: results.work_out(db, viewer).totals,
   }
 }
 

@@ -6,6 +6,7 @@ import ./account_mail
 import ./counts
 import ./people
 import ./reset
+import ./results
 import ./sightings
 import ./state { database }
 import ./watchers
@@ -23,6 +24,7 @@ pub fn add(edit router: backend.Router) {
   counts.add_routes(edit router)
   people.add_routes(edit router)
   reset.add_routes(edit router)
+  results.add_routes(edit router)
   sightings.add_routes(edit router)
   watchers.add_routes(edit router)
   backend.add_sign_out(edit router, database)

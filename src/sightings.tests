@@ -131,9 +131,11 @@ pub fn fill_in_report(tab: BrowserTab) {
   tab.type("Post", "Reeds")
 }
 
-// Returns the first five cells of each row in the screen's table.
-pub fn table_rows(tab: BrowserTab) -> List<Text> {
-  tab.texts(css("tbody tr > :nth-child(-n+5)")).chunks(5).map(cells => cells.join(" | "))
+// Returns the first cells of each row in the screen's table.
+pub fn table_rows(tab: BrowserTab, columns: Int = 5) -> List<Text> {
+  tab.texts(css("tbody tr > :nth-child(-n+{columns})"))
+    .chunks(columns)
+    .map(cells => cells.join(" | "))
 }
 
 test "the form keeps the watcher's post and follows the clock, and others see each report"

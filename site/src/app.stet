@@ -10,6 +10,7 @@ import ./new_count_screen
 import ./people_screen
 import ./plan_screen
 import ./reset_screens
+import ./results_screen
 import ./sightings_screen
 import ./sign_in { SignInForm }
 import ./watchers_screen

@@ -7,6 +7,7 @@ import ../../src/counts { Overview }
 import ./layout { Shell }
 
 table Section | label: Str {
+  results     | "Results"
   sightings   | "Sightings"
   watchers    | "Watchers"
   plan        | "Plan"
@@ -14,7 +15,7 @@ table Section | label: Str {
 
 pub view CountLayout(id: Text, children: view()) at "/counts/{id}" in Shell {
   live count = await Server.counts.one(id)
-  live section = Section.from_name(router.segments().last() else "") else Section.all[0]
+  live section = Section.from_name(router.segments().last() else "") else :results
 
   <title>{@count.plan.title}</title>
   <main class="flow">
@@ -29,7 +30,9 @@ pub view CountLayout(id: Text, children: view()) at "/counts/{id}" in Shell {
       aria-label="Parts of the count"
       items={Section.all}
       selected={@section}
-      on.select={router.push("/counts/{id}/{value.name}")}
+      on.select={router.push(
+        if value is :results { "/counts/{id}" } else { "/counts/{id}/{value.name}" }
+      )}
     >
       view label(tab) { {tab.label} }
     </tabs.Tabs>

@@ -12,3 +12,6 @@
 
 /* The title's link covers the whole card. */
 .count-card h3 a::after { content: ""; position: absolute; inset: 0 }
+
+.totals { display: grid; margin-top: .75rem }
+.totals strong { font: 600 1.5rem var(--font-heading); color: var(--primary-text) }

@@ -29,7 +29,17 @@ view Home() at "/" in Shell {
 
 view CountCard(count: Overview) {
   <li class="card count-card">
-    <h3><a href="/counts/{count.id}/watchers">{count.plan.title}</a></h3>
+    <h3><a href="/counts/{count.id}">{count.plan.title}</a></h3>
     <p class="muted">"{locale.date(count.plan.date)} · {count.plan.hours()}"</p>
+    <p class="totals">
+      if count.totals.sightings == 0 {
+        <span class="muted">"No sightings"</span>
+      } else {
+        <strong>"At least {count.totals.at_least.with_noun("bird", "birds")}"</strong>
+        <span class="muted">
+          "{count.totals.species} species, from {count.totals.sightings.with_noun("sighting", "sightings")}"
+        </span>
+      }
+    </p>
   </li>
 }

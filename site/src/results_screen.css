@@ -1,0 +1,1 @@
+.headline dt + dd { color: var(--primary-text) }

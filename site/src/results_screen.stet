@@ -1,0 +1,67 @@
+// A count's totals, and each species' number.
+import fields
+import icons { Icon }
+import extra/data_table
+import ../../share/tally
+import ../../src/results { Results, Totals }
+import ./count_layout { CountLayout }
+
+view ResultsScreen(id: Text) at "/counts/{id}" in CountLayout {
+  live pooled = await Server.results.of_count(id)
+
+  if @pooled.species.is_empty() {
+    <div class="empty">
+      <Icon name={icons.binoculars}/>
+      <h2>"No birds have been reported"</h2>
+      <p>"Each species that's reported gets its number and a chart here."</p>
+      <a class="button" href="/counts/{id}/sightings">"Go to the sightings"</a>
+    </div>
+  } else {
+    <Figures totals={@pooled.totals}/>
+    <SpeciesTable pooled={@pooled}/>
+  }
+}
+
+view Figures(totals: Totals) {
+  <dl class="stats">
+    <div class="headline">
+      <dt>"At least"</dt>
+      <dd>{totals.at_least.with_commas()}</dd>
+      <dd>"must have been present"</dd>
+    </div>
+    <div>
+      <dt>"Raw total"</dt>
+      <dd>{totals.raw_total.with_commas()}</dd>
+      <dd>"if every report is added"</dd>
+    </div>
+    <div><dt>"Species"</dt><dd>{totals.species.with_commas()}</dd></div>
+    <div><dt>"Sightings"</dt><dd>{totals.sightings.with_commas()}</dd></div>
+  </dl>
+}
+
+const usual_page_size = data_table.Query {}.page_size
+
+data Row { id: Text, name: Text, at_least: Int, raw_total: Int, window: Text }
+
+Row is fields.Fields
+
+view SpeciesTable(pooled: Results) {
+  live columns = [
+    data_table.column("name", "Species", cell_class: "wrap"),
+    data_table.column("at_least", "At least"),
+    data_table.column("raw_total", "Raw"),
+    data_table.column("window", "Best window"),
+  ]
+  live rows = pooled.species.map(one => Row {
+    id: one.id,
+    name: one.name,
+    at_least: one.best.birds,
+    raw_total: one.raw_total,
+    window: tally.window_label(pooled.plan, one.best.start),
+  })
+
+  live table = data_table.table(@rows, row => row.id, @columns)
+
+  <data_table.Table table={@table} label="Results by species" cards={false}/>
+  if @rows.size > usual_page_size { <data_table.Footer table={@table}/> }
+}

@@ -1,0 +1,83 @@
+import calls { Edit }
+import tasks
+import test_tabs { BrowserTab, css }
+import server/scenarios { becomes_true }
+import ../share/plan { dam, hide, marsh_plan, reeds }
+import ./counts
+import ./main { play }
+import ./sightings { report_all, seen, table_rows }
+import ./watchers { Marsh, start_marsh }
+
+with scenarios
+
+// Worked out by hand, with 5 minutes of travel:
+// - The geese make 30 + 12 = 42 from 08:00 to 08:04. The 40 at the dam are a minute too late to be
+//   added to the 12, and the 42 at 09:30 only tie. The raw total is 144.
+// - The coots make 3, and a raw total of 5. The wren makes 1.
+pub fn busy_marsh() -> Marsh {
+  marsh = start_marsh()
+  report_all(marsh, marsh.ann, [
+    seen(1, "Wren", dam, "07:01"),
+    seen(42, "Canada Goose", hide, "09:30"),
+    seen(20, "Canada Goose", hide, "08:02"),
+    seen(3, "American Coot", dam, "09:00"),
+  ])
+  report_all(marsh, marsh.bo, [
+    seen(30, "canada goose ", hide, "08:00"),
+    seen(12, "Canada-Goose", reeds, "08:04"),
+    seen(40, "Canada Goose", dam, "08:09"),
+    seen(2, "American Coot", reeds, "08:01"),
+  ])
+  marsh
+}
+
+fn figures(tab: BrowserTab) -> List<Text> { tab.texts(css(".stats dt, .stats dt + dd")) }
+
+test "everyone sees each species' best window beside its raw total" with test_tabs {
+  play(() => {
+    marsh = busy_marsh()
+    for person in [copy marsh.ann, copy marsh.bo] {
+      tab = person.open_tab("/")
+      expect tab.texts(css(".count-card .totals > *"))
+        == ["At least 46 birds", "3 species, from 8 sightings"]
+      tab.click("Mill Marsh")
+      expect figures(tab)
+        == ["At least", "46", "Raw total", "150", "Species", "3", "Sightings", "8"]
+      expect table_rows(tab, columns: 4) == [
+        "Canada Goose | 42 | 144 | 08:00–08:04",
+        "American Coot | 3 | 5 | 08:56–09:00",
+        "Wren | 1 | 1 | 07:00–07:04",
+      ]
+    }
+  })
+}
+
+test "the results follow a change to the travel time" with test_tabs {
+  play(() => {
+    marsh = busy_marsh()
+    tab = marsh.bo.open_tab("/counts/{marsh.id}")
+    slower = Plan { ..marsh_plan(), travel_minutes: 6 }
+    _ = marsh.ann.send(Server.counts.change_plan(marsh.id, Edit.of(marsh_plan(), slower)))
+    expect becomes_true(
+      15s,
+      () => table_rows(tab, columns: 4)[0] == "Canada Goose | 52 | 144 | 08:04–08:09",
+    )
+  })
+}
+
+test "an empty count fills in as several watchers report at once" with test_tabs {
+  play(() => {
+    marsh = start_marsh()
+    tab = marsh.bo.open_tab("/counts/{marsh.id}")
+    expect tab.is_visible("No birds have been reported")
+
+    (people, posts) = ([copy marsh.ann, copy marsh.bo], [hide, reeds, dam])
+    _ = tasks.map_index(6, i => {
+      people[i % 2].post_call(
+        Server.sightings.report(marsh.id, seen(i + 1, "Teal", posts[i % 3], "08:00"))
+      )
+    })
+
+    expect becomes_true(15s, () => table_rows(tab, columns: 4) == ["Teal | 15 | 21 | 07:56–08:00"])
+  })
+}
