@@ -9,6 +9,8 @@ pub type BirdCount = Int where 1 <= it <= 1_000_000, "Enter a number from 1 to 1
 // The part of a sighting that the arithmetic needs.
 pub data Report { post_id: Int, minute: Minute, birds: BirdCount }
 
+pub fn Report.label(self) -> Text { "{@birds.with_commas()} at {clock.label(@minute)}" }
+
 // A window is known by its first minute.
 pub data BestWindow { start: Minute, birds: Int }
 
@@ -50,6 +52,16 @@ pub fn largest_from(plan: Plan, reports: [Report], start: Minute, post_id: Int) 
   }
 
   largest
+}
+
+// The position of the one report that counts for a post in a window. The first wins a tie.
+pub fn counted_report(plan: Plan, reports: [Report], start: Minute, post_id: Int) -> Size? {
+  largest = largest_from(plan, reports, start, post_id)
+  reports.find_where(report => {
+    report.post_id == post_id
+      and is_in_window(plan, start, report.minute)
+      and report.birds == largest
+  })
 }
 
 pub fn window_total(plan: Plan, reports: [Report], start: Minute) -> Int {

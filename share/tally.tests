@@ -20,6 +20,17 @@ test "of two reports from one post, only the larger counts" {
   expect best(reports) == "9 in 07:57–08:01" and raw_total(reports) == 19
 }
 
+test "of two equal reports from one post, the first is the one that counts" {
+  reports = [
+    seen(9, hide, "07:59"),
+    seen(9, dam, "08:00"),
+    seen(9, hide, "08:01"),
+    seen(9, hide, "08:02"),
+  ]
+  expect counted_report(marsh_plan(), reports, 8 * 60, hide) == 2
+  expect counted_report(marsh_plan(), reports, 8 * 60, reeds) is none
+}
+
 test "a chain of close reports isn't one window" {
   reports = [seen(5, hide, "08:00"), seen(1, reeds, "08:03"), seen(6, dam, "08:06")]
   expect best(reports) == "7 in 08:02–08:06"

@@ -5,6 +5,9 @@
 
 :root {
   --font-heading: "Iowan Old Style", "Palatino Linotype", Charter, Georgia, serif;
+  --counted: var(--primary-text);
+  --window: light-dark(#f2b53c47, #f2b53c33);
+  --raw: light-dark(#c4bcae, #6b655b);
 }
 
 h1, h2, h3 { overflow-wrap: anywhere }

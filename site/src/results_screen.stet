@@ -5,20 +5,34 @@ import extra/data_table
 import ../../share/tally
 import ../../src/results { Results, Totals }
 import ./count_layout { CountLayout }
+import ./species_panel { SpeciesPanel }
 
-view ResultsScreen(id: Text) at "/counts/{id}" in CountLayout {
+view ResultsScreen(id: Text, edit species: Text = "") at "/counts/{id}" in CountLayout {
   live pooled = await Server.results.of_count(id)
+  live chosen = @pooled.species.first_where(one => one.id == @species) else @pooled.species.first()
 
-  if @pooled.species.is_empty() {
+  if @chosen is some(chosen) {
+    <Figures totals={@pooled.totals}/>
+    <div class="results">
+      <SpeciesPanel key={chosen.id} plan={@pooled.plan} species={chosen}/>
+      <div class="stack">
+        <SpeciesTable
+          pooled={@pooled}
+          chosen_id={chosen.id}
+          on.choose={
+            @species = value
+            Window.scroll_into_view("chart")
+          }
+        />
+      </div>
+    </div>
+  } else {
     <div class="empty">
       <Icon name={icons.binoculars}/>
       <h2>"No birds have been reported"</h2>
       <p>"Each species that's reported gets its number and a chart here."</p>
       <a class="button" href="/counts/{id}/sightings">"Go to the sightings"</a>
     </div>
-  } else {
-    <Figures totals={@pooled.totals}/>
-    <SpeciesTable pooled={@pooled}/>
   }
 }
 
@@ -45,7 +59,7 @@ data Row { id: Text, name: Text, at_least: Int, raw_total: Int, window: Text }
 
 Row is fields.Fields
 
-view SpeciesTable(pooled: Results) {
+view SpeciesTable(pooled: Results, chosen_id: Text, on.choose: Text) {
   live columns = [
     data_table.column("name", "Species", cell_class: "wrap"),
     data_table.column("at_least", "At least"),
@@ -62,6 +76,20 @@ view SpeciesTable(pooled: Results) {
 
   live table = data_table.table(@rows, row => row.id, @columns)
 
-  <data_table.Table table={@table} label="Results by species" cards={false}/>
+  <data_table.Table table={@table} label="Results by species" cards={false}>
+    view cell(row, field) {
+      if field == "name" {
+        <button
+          class="link row-link"
+          aria-current={if row.id == chosen_id { "true" }}
+          on.click={on.choose(row.id)}
+        >
+          {row.name}
+        </button>
+      } else {
+        <span class.at-least={field == "at_least"}>{@table.cell_text(row, field)}</span>
+      }
+    }
+  </data_table.Table>
   if @rows.size > usual_page_size { <data_table.Footer table={@table}/> }
 }

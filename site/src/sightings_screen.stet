@@ -47,7 +47,7 @@ fn Row.new(listed: Listed) -> Row {
 view SightingTable(count_id: Text, all: List<Listed>, on.choose: Text) {
   live columns = [
     data_table.column("species", "Species", filter: true),
-    data_table.column("birds", "Birds"),
+    data_table.column("birds", "Birds", cell_class: "card-top"),
     data_table.column("post", "Seen from", filter: true),
     data_table.column("time", "Seen at"),
     data_table.column("watcher", "Watcher", filter: true),
