@@ -38,4 +38,4 @@ The brief leaves these open. Each says what the app does today.
 - If a post's largest number was reported twice in a window, the earlier report is shown as the one that counts.
 - A closed count's link still works, so that the leader can share the results.
 - Removing a watcher replaces the link, so that they can't come back by the old one. Their sightings stay.
-- Closing is refused once if the sightings or the totals have changed since the leader looked.
+- Closing is refused if the totals change while the leader is being asked to confirm it. They can then try again.

@@ -31,6 +31,12 @@ pub fn leader(db: State, user: User, count_id: Str) -> Viewer {
 pub fn Viewer.count_id(self) -> Str { @reader.owner }
 pub fn Viewer.is_leader(self) -> Bool { @count.leader_id == @user_id }
 
+const closed_message = "The leader has closed this count, so it can't be changed."
+
+pub fn Viewer.check_open(self) {
+  if @count.is_closed { fail calls.forbidden(closed_message) }
+}
+
 pub fn own_count_ids(db: State, user: User) -> List<Text> {
   db.watchers.all_with_key(it => it.user, user.id).keys().map(((count_id, _)) => Text(count_id))
 }
@@ -70,6 +76,9 @@ pub fn sighting_to_edit(db: State, viewer: Viewer, id: Str) -> Sighting {
 // Returns why the viewer may not edit or delete a sighting, or none if they may. The list asks this
 // too, so the page offers only what the server would allow.
 pub fn edit_refusal(viewer: Viewer, sighting: Sighting) -> Str? {
+  claim (result is none) == (sighting.watcher_id == viewer.user_id and not viewer.count.is_closed)
+
+  if viewer.count.is_closed { return closed_message }
   if viewer.has_reported(sighting) { none } else { "You can only change your own sightings." }
 }
 

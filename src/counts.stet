@@ -1,5 +1,5 @@
-// Starting a count and changing its plan, and what's shown at the top of each count.
-import calls { Edit }
+// Starting, changing, closing and deleting a count, and what's shown at the top of each count.
+import calls { Edit, Seen }
 import server/backend { Tx, User }
 import ../share/clock
 import ../share/plan { Plan }
@@ -10,7 +10,14 @@ import ./results { Totals }
 import ./state { Count, State, Watcher }
 import ./watchers
 
-pub data Overview { key id: Text, plan: Plan, leader_name: Text, is_leader: Bool, totals: Totals }
+pub data Overview {
+  key id: Text,
+  plan: Plan,
+  leader_name: Text,
+  is_leader: Bool,
+  is_closed: Bool,
+  totals: Totals,
+}
 
 fn overview(db: State, viewer: Viewer) -> Overview {
   Overview {
@@ -18,6 +25,7 @@ fn overview(db: State, viewer: Viewer) -> Overview {
     plan: viewer.count.plan,
     leader_name: account.name_of(db, viewer.count.leader_id),
     is_leader: viewer.is_leader(),
+    is_closed: viewer.count.is_closed,
     totals: results.work_out(db, viewer).totals,
   }
 }
@@ -42,6 +50,7 @@ export mutation start(user: User, edit db: State, edit tx: Tx, plan: Plan) -> Te
 
 export mutation change_plan(user: User, edit db: State, id: Text, change: Edit<Plan>) -> Plan {
   viewer = access.leader(db, user, id)
+  viewer.check_open()
   new_plan = change.over(viewer.count.plan)
   for (_, saved) in access.sightings(db, viewer) {
     check_still_fits(saved.details, viewer.count.plan, new_plan)
@@ -49,6 +58,29 @@ export mutation change_plan(user: User, edit db: State, id: Text, change: Edit<P
 
   db.counts.put(id, Count { ..viewer.count, plan: new_plan })
   new_plan
+}
+
+// Closing can't be undone, so it has to be of the totals that the leader saw.
+export mutation close(user: User, edit db: State, id: Text, seen: Seen<Totals>) {
+  viewer = access.leader(db, user, id)
+  if viewer.count.is_closed { return }
+  seen.check_unchanged(
+    results.work_out(db, viewer).totals,
+    message: "The totals have just changed, so the count is still open. Look at them, and close it again.",
+  )
+  db.counts.put(id, Count { ..viewer.count, is_closed: true })
+}
+
+// For a count that was started by mistake, or rained off.
+export mutation delete(user: User, edit db: State, id: Text) {
+  access.leader(db, user, id).check_open()
+  if db.sightings.count_under(id) > 0 {
+    fail calls.invalid("This count has sightings, so it can't be deleted.")
+  }
+
+  for key in db.watchers.all().under(id).keys() { db.watchers.remove(key) }
+  db.link_codes.remove(id)
+  db.counts.remove(id)
 }
 
 fn check_still_fits(details: Details, old_plan: Plan, new_plan: Plan) {

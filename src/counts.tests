@@ -1,8 +1,11 @@
+import tasks
 import test_tabs { BrowserTab, css }
-import server/scenarios
+import server/scenarios { becomes_true }
+import ../share/plan { hide, marsh_plan }
 import ./account { joined }
 import ./main { play }
-import ./watchers { start_marsh }
+import ./sightings { fill_in_report, report_all, saved_details, seen }
+import ./watchers { Marsh, start_marsh }
 
 fn fill_in_plan(tab: BrowserTab) {
   tab.click("Start a count")
@@ -61,5 +64,103 @@ test "the leader changes the plan, and a watcher can only read it" with scenario
     expect bo.texts(css(".facts li"))
       == ["Mar 1, 2027, 07:00–10:00", "3 posts, 8 min of travel", "Led by ann"]
     expect not bo.is_visible("Save the plan")
+  })
+}
+
+// ## Closing and deleting
+
+fn closing(marsh: Marsh) -> calls.ExportCall<()> {
+  Server.counts.close(marsh.id, Seen.of(marsh.ann.send(Server.counts.one(marsh.id)).totals))
+}
+
+const is_closed = "The leader has closed this count, so it can't be changed."
+
+test "only the leader can close a count, and then nothing in it changes, even after a restart"
+    with scenarios {
+  play(() => {
+    (marsh, teal) = (start_marsh(), seen(4, "Teal", hide, "08:00"))
+    Marsh { id, ann, bo } = marsh
+    sighting_id = bo.send(Server.sightings.report(id, teal))
+    expect bo.send(closing(marsh)) fails e and e.message == "Only the count's leader can do that."
+    ann.send(closing(marsh))
+    scenarios.kill()
+    scenarios.start([])
+
+    more_teal = Edit.of(teal, seen(5, "Teal", hide, "08:00"))
+    slower = Edit.of(marsh_plan(), Plan { ..marsh_plan(), travel_minutes: 9 })
+    expect ann.send(Server.sightings.report(id, teal)) fails e and e.message == is_closed
+    expect bo.send(Server.sightings.change(id, sighting_id, more_teal)) fails e
+      and e.message == is_closed
+    expect bo.send(Server.sightings.delete(id, sighting_id, Seen.of(teal))) fails e
+      and e.message == is_closed
+    expect ann.send(Server.counts.change_plan(id, slower)) fails e and e.message == is_closed
+    expect ann.send(Server.counts.delete(id)) fails e and e.message == is_closed
+    expect saved_details(marsh) == [teal]
+  })
+}
+
+test "of a report and the closing at the same time, just one is saved" with scenarios {
+  play(() => {
+    marsh = start_marsh()
+    close_empty = closing(marsh)
+    _ = simulate(only: [], () => tasks.map_index(2, i => match i {
+      0 => marsh.ann.post_call(close_empty)
+      else => marsh.bo.post_call(Server.sightings.report(marsh.id, seen(4, "Teal", hide, "08:00")))
+    }))
+
+    count = marsh.bo.send(Server.counts.one(marsh.id))
+    expect count.is_closed == (count.totals.sightings == 0)
+  })
+}
+
+test "the leader is stopped if a sighting comes in while they're confirming"
+    with scenarios, test_tabs {
+  play(() => {
+    marsh = start_marsh()
+    tab = marsh.ann.open_tab("/counts/{marsh.id}/plan")
+    tab.click("Close the count")
+    report_all(marsh, marsh.bo, [seen(4, "Teal", hide, "08:00")])
+    tab.click("Close it")
+    expect tab.has_text(css("body"), "The totals have just changed, so the count is still open.")
+    tab.click("Close the count")
+    expect tab.has_text(css("dialog"), "It stands at 4 birds or more, from 1 sighting.")
+    tab.click("Close it")
+    expect tab.is_visible("Closed. These results are final.")
+      and not tab.is_visible("Save the plan")
+  })
+}
+
+test "a watcher whose report is overtaken by the closing is told so" with scenarios, test_tabs {
+  play(() => {
+    marsh = start_marsh()
+    report_all(marsh, marsh.bo, [seen(1, "Wren", hide, "08:00")])
+    tab = marsh.bo.open_tab("/counts/{marsh.id}/sightings")
+    expect tab.is_visible("Edit 1 Wren at 08:00") and not tab.is_visible("Close the count")
+    fill_in_report(tab)
+    tab.set_network(:late_request(2s))
+    tab.click("Report")
+    marsh.ann.send(closing(marsh))
+    expect becomes_true(15s, () => tab.has_text(css("body"), is_closed))
+    expect becomes_true(
+      15s,
+      () => not tab.is_visible("Edit 1 Wren at 08:00") and not tab.is_visible("Report"),
+    )
+    expect saved_details(marsh).size == 1
+  })
+}
+
+test "only the leader can delete a count, and only while it has no sightings"
+    with scenarios, test_tabs {
+  play(() => {
+    (Marsh { id, ann, bo }, teal) = (start_marsh(), seen(4, "Teal", hide, "08:00"))
+    expect bo.send(Server.counts.delete(id)) fails e and e.kind is :forbidden
+    sighting_id = bo.send(Server.sightings.report(id, teal))
+    expect ann.send(Server.counts.delete(id)) fails e and e.message.contains("has sightings")
+    bo.send(Server.sightings.delete(id, sighting_id, Seen.of(teal)))
+
+    tab = ann.open_tab("/counts/{id}/plan")
+    tab.click("Delete this count")
+    tab.click("Delete")
+    expect tab.is_visible("You aren't on a count yet") and bo.send(Server.counts.mine()).is_empty()
   })
 }

@@ -38,6 +38,7 @@ export mutation report(
   details: Details,
 ) -> Text {
   viewer = access.viewer(db, user, id)
+  viewer.check_open()
   check_fits(viewer.count.plan, details)
   sighting_id = tx.new_id()
   db.sightings.insert((id, sighting_id), Private(id, Sighting { watcher_id: user.id, details }))

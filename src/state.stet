@@ -12,7 +12,7 @@ import ./roles { Role }
 pub type UserName = Text
   where not it.is_blank() and it.char_count() <= 100, "Enter a name of up to 100 characters."
 
-pub data Count { leader_id: Text, plan: Plan }
+pub data Count { leader_id: Text, plan: Plan, is_closed: Bool = false }
 
 pub data Sighting { watcher_id: Text, details: Details }
 
@@ -106,6 +106,10 @@ pub State is saved_state.Stored {
       only_own_sightings,
     )
 
+    closed_is_final = counts.all_old_rows(before.counts, count => not count.is_closed)
+      and sightings.all_changes(before.sightings, ((count_id, _), _, _) => before.is_open(count_id))
+    tx.guard_rule("a closed count and its sightings never change", closed_is_final)
+
     sightings_fit = sightings.all_changes(before.sightings, ((count_id, _), _, new_row) => {
       stored = new_row else return true
       after.fits_its_count(stored, private_rows.read_as(count_id))
@@ -124,6 +128,10 @@ pub State is saved_state.Stored {
 
 fn State.is_led_by(self, count_id: Str, user_id: Str) -> Bool {
   @counts.get(count_id) is some(count) and count.leader_id == user_id
+}
+
+fn State.is_open(self, count_id: Str) -> Bool {
+  @counts.get(count_id) is some(count) and not count.is_closed
 }
 
 fn is_absent_or_by(row: Private<Sighting>?, reader: Reader, user_id: Str) -> Bool {

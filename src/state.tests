@@ -5,9 +5,14 @@ import ./sightings { seen }
 
 // Returns whether the rules let `user_id` make this edit, starting from a State in which Ann leads
 // one count and Bo has a sighting in it.
-fn is_allowed(user_id: Str, role: Int = 0, make_edit: fn(edit State)) -> Bool {
+fn is_allowed(
+  user_id: Str,
+  role: Int = 0,
+  is_closed: Bool = false,
+  make_edit: fn(edit State),
+) -> Bool {
   var before = State {}
-  before.counts.insert("marsh", led_by("ann"))
+  before.counts.insert("marsh", Count { ..led_by("ann"), is_closed })
   for watcher_id in ["ann", "bo"] { join(edit before, watcher_id) }
   before.sightings.insert(("marsh", "first"), teal_from("bo"))
   var after = copy before, tx = saved_state.fake_tx(user_id, Moment.epoch(), role)
@@ -51,6 +56,18 @@ test "a count's watchers add, edit and delete only their own sightings" {
   expect not is_allowed("cy", db => db.sightings.put(key, teal_from("cy")))
   expect not is_allowed("ann", db => db.sightings.put(("marsh", "first"), teal_from("ann")))
   expect not is_allowed("ann", db => db.sightings.remove(("marsh", "first")))
+}
+
+test "a closed count and its sightings never change" {
+  key = ("marsh", each("first", "new"))
+  expect not is_allowed(
+    "bo",
+    is_closed: true,
+    db => db.sightings.put(key, teal_from("bo", time: "09:00")),
+  )
+  expect not is_allowed("bo", is_closed: true, db => db.sightings.remove(("marsh", "first")))
+  expect not is_allowed("ann", is_closed: true, db => slow_down(edit db, "marsh"))
+  expect not is_allowed("ann", is_closed: true, db => db.counts.put("marsh", led_by("ann")))
 }
 
 test "a sighting is from one of its count's posts, within its hours" {

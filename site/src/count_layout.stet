@@ -1,9 +1,12 @@
 // The heading and the tabs that a count's screens share.
+import calls { Seen }
 import icons { Icon }
 import locale
 import router
+import widgets/dialog
 import widgets/tabs
 import ../../src/counts { Overview }
+import ../../src/results { Totals }
 import ./layout { Shell }
 
 table Section | label: Str {
@@ -24,6 +27,13 @@ pub view CountLayout(id: Text, children: view()) at "/counts/{id}" in Shell {
         <h1>{@count.plan.title}</h1>
         <Facts count={@count}/>
       </div>
+      if @count.is_closed {
+        <span class="badge"><Icon name={icons.lock}/>"Closed. These results are final."</span>
+      } else if @count.is_leader {
+        <CloseButton count={@count}/>
+      } else {
+        <span class="status success">"Open for sightings"</span>
+      }
     </header>
     <tabs.Tabs
       id="sections"
@@ -38,6 +48,20 @@ pub view CountLayout(id: Text, children: view()) at "/counts/{id}" in Shell {
     </tabs.Tabs>
     <tabs.Panel id="sections" class="stack section-body">children()</tabs.Panel>
   </main>
+}
+
+view CloseButton(count: Overview) {
+  // The totals keep changing all morning, so the leader decides on those in the question.
+  action close(totals: Totals) {
+    skip if running
+
+    detail = "It stands at {totals.at_least.with_noun("bird", "birds")} or more, from {totals.sightings.with_noun("sighting", "sightings")}. Nobody will be able to add or change a sighting, and it can't be reopened."
+    if await dialog.confirm("Close the count?", detail, accept: "Close it", decline: "Not yet") {
+      await Server.counts.close(count.id, Seen.of(totals))
+    }
+  }
+
+  <button on.click={close(count.totals)}><Icon name={icons.lock}/>"Close the count"</button>
 }
 
 view Facts(count: Overview) {

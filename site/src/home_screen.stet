@@ -41,5 +41,13 @@ view CountCard(count: Overview) {
         </span>
       }
     </p>
+    <p class="row">
+      <span class="status" class.success={not count.is_closed}>
+        if count.is_closed { "Closed" } else { "Open" }
+      </span>
+      <small class="muted end">
+        "Led by {if count.is_leader { "you" } else { count.leader_name }}"
+      </small>
+    </p>
   </li>
 }

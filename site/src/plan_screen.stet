@@ -1,5 +1,7 @@
-// A count's plan. The leader can change it, and the others read it.
+// A count's plan. The leader can change it until it's closed, and the others read it.
 import editing { Draft }
+import router
+import widgets/dialog
 import widgets/toasts
 import ../../share/plan { Plan }
 import ../../src/counts { Overview }
@@ -8,11 +10,13 @@ import ./plan_fields { PlanFields }
 
 view PlanScreen(id: Text) at "/counts/{id}/plan" in CountLayout {
   live count = await Server.counts.one(id)
+  live may_change = @count.is_leader and not @count.is_closed
 
   <div class="with-aside">
-    if @count.is_leader { <PlanEditor count={@count}/> } else { <PlanSummary plan={@count.plan}/> }
+    if @may_change { <PlanEditor count={@count}/> } else { <PlanSummary plan={@count.plan}/> }
     <aside class="stack">
       <Method travel_minutes={@count.plan.travel_minutes}/>
+      if @may_change and @count.totals.sightings == 0 { <DeleteButton count={@count}/> }
     </aside>
   </div>
 }
@@ -32,6 +36,25 @@ view PlanEditor(count: Overview) {
     <PlanFields plan={edit @draft}/>
     <footer><button class="primary">"Save the plan"</button></footer>
   </form>
+}
+
+view DeleteButton(count: Overview) {
+  <div>
+    <button
+      on.click={
+        if await dialog.confirm(
+          "Delete {count.plan.title}?",
+          accept: "Delete",
+          is_destructive: true,
+        ) {
+          await Server.counts.delete(count.id)
+          router.replace("/")
+        }
+      }
+    >
+      "Delete this count"
+    </button>
+  </div>
 }
 
 view PlanSummary(plan: Plan) {

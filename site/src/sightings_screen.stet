@@ -17,7 +17,13 @@ view SightingsScreen(id: Text) at "/counts/{id}/sightings" in CountLayout {
   live latest = @all.first_where(listed => listed.is_mine).map(listed => copy listed.details)
   var editing_id: Text? = none
 
-  <ReportForm key={id} count={@count} latest={@latest} reported={@reported}/>
+  if @count.is_closed {
+    <p class="alert" role="status">
+      "The leader has closed this count, so sightings can't be added or changed."
+    </p>
+  } else {
+    <ReportForm key={id} count={@count} latest={@latest} reported={@reported}/>
+  }
   <SightingTable count_id={id} all={@all} on.choose={@editing_id = value}/>
   if @all.first_where(listed => listed.id == @editing_id) is some(chosen) {
     <SightingEditor
