@@ -60,7 +60,8 @@ pub State is saved_state.Stored {
   staff_role = Role.staff.rank()  // The lowest rank for an export that takes `Staff`.
 
   // This runs after every change, whichever mutation, job or sign-up made it. If a rule is broken,
-  // nothing is saved. state.tests breaks each one on purpose.
+  // nothing is saved. state.tests breaks each one on purpose. Those with a `proved require` are
+  // also proved for every mutation.
   fn rules(before: State, after: State, edit tx: saved_state.Tx) {
     // A new table won't compile until it's listed here.
     State { names, counts, watchers, link_codes, sightings } = after
@@ -73,7 +74,11 @@ pub State is saved_state.Stored {
 
     only_leader_edits = counts.all_old_rows(before.counts, count => count.leader_id == tx.user_id)
       and counts.all_new_values(before.counts, count => count.leader_id, id => id == tx.user_id)
-    tx.guard_rule("whoever starts a count leads it, and only they can change it", only_leader_edits)
+    kept_only_leader_edits = tx.keeps_rule(
+      "whoever starts a count leads it, and only they can change it",
+      only_leader_edits,
+    )
+    proved require kept_only_leader_edits
 
     only_leader_removes = watchers.all_changes(
       before.watchers,
@@ -81,16 +86,19 @@ pub State is saved_state.Stored {
         if watcher is none { before.is_led_by(count_id, tx.user_id) } else { user_id == tx.user_id }
       },
     )
-    tx.guard_rule(
+    kept_only_leader_removes = tx.keeps_rule(
       "people join for themselves, and only the leader removes them",
       only_leader_removes,
     )
+    proved require kept_only_leader_removes
 
     only_leader_links = link_codes.all_changes(before.link_codes, (count_id, _, _) => {
       before.is_led_by(count_id, tx.user_id) or after.is_led_by(count_id, tx.user_id)
     })
 
-    tx.guard_rule("only the leader can replace a count's link", only_leader_links)
+    kept_only_leader_links =
+      tx.keeps_rule("only the leader can replace a count's link", only_leader_links)
+    proved require kept_only_leader_links
 
     only_own_sightings = sightings.all_changes(
       before.sightings,
@@ -101,22 +109,28 @@ pub State is saved_state.Stored {
           and is_absent_or_by(new_row, reader, tx.user_id)
       },
     )
-    tx.guard_rule(
+    kept_only_own_sightings = tx.keeps_rule(
       "a count's watchers add, edit and delete only their own sightings",
       only_own_sightings,
     )
+    proved require kept_only_own_sightings
 
     closed_is_final = counts.all_old_rows(before.counts, count => not count.is_closed)
       and sightings.all_changes(before.sightings, ((count_id, _), _, _) => before.is_open(count_id))
-    tx.guard_rule("a closed count and its sightings never change", closed_is_final)
+    kept_closed_is_final =
+      tx.keeps_rule("a closed count and its sightings never change", closed_is_final)
+    proved require kept_closed_is_final
 
     sightings_fit = sightings.all_changes(before.sightings, ((count_id, _), _, new_row) => {
       stored = new_row else return true
       after.fits_its_count(stored, private_rows.read_as(count_id))
     })
 
-    tx.guard_rule("a sighting is from one of its count's posts, within its hours", sightings_fit)
+    kept_sightings_fit =
+      tx.keeps_rule("a sighting is from one of its count's posts, within its hours", sightings_fit)
+    proved require kept_sightings_fit
 
+    // This one is only checked as each change is saved, since it rests on the rows already stored.
     plans_fit = counts.all_changes(before.counts, (count_id, _, _) => {
       reader = private_rows.read_as(count_id)
       sightings.all().under(count_id).values().all(stored => after.fits_its_count(stored, reader))

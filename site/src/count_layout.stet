@@ -51,12 +51,12 @@ pub view CountLayout(id: Text, children: view()) at "/counts/{id}" in Shell {
 }
 
 view CloseButton(count: Overview) {
-  // The totals keep changing all morning, so the leader decides on those in the question.
   action close(totals: Totals) {
     skip if running
 
     detail = "It stands at {totals.at_least.with_noun("bird", "birds")} or more, from {totals.sightings.with_noun("sighting", "sightings")}. Nobody will be able to add or change a sighting, and it can't be reopened."
     if await dialog.confirm("Close the count?", detail, accept: "Close it", decline: "Not yet") {
+      // allow(unchecked-edit): The totals change all morning, and these are the ones in the question.
       await Server.counts.close(count.id, Seen.of(totals))
     }
   }

@@ -54,8 +54,10 @@ view MemberRow(count_id: Text, member: Member) {
 }
 
 view Link(count_id: Text, code: Text) {
-  var origin = window.origin
+  var origin = ""
   live link = "{@origin}/join/{count_id}/{code}"
+
+  task find_origin { @origin = window.origin }
 
   action copy_link() {
     skip if running
