@@ -82,6 +82,22 @@ test "an empty count fills in as several watchers report at once" with test_tabs
   })
 }
 
+test "the spreadsheet has each species' result" with test_tabs {
+  play(() => {
+    marsh = busy_marsh()
+    tab = marsh.bo.open_tab("/counts/{marsh.id}")
+    tab.click("Download a spreadsheet")
+    file = copy tab.downloads()[0]
+    expect file.name == "bird-count-2027-03-01.csv" and file.body.starts_with("\u{feff}")
+    expect file.text().replace("\"", "").lines().map(line => Text(line.trim())) == [
+      "Species,At least,Raw total,Sightings,Window from,Window through",
+      "Canada Goose,42,144,5,08:00,08:04",
+      "American Coot,3,5,2,08:56,09:00",
+      "Wren,1,1,1,07:00,07:04",
+    ]
+  })
+}
+
 // ## The chart
 
 // Returns a length in an element's style, such as its `left`, to the nearest tenth of a percent.

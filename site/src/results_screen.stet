@@ -1,4 +1,5 @@
 // A count's totals, and each species' number.
+import browser
 import fields
 import icons { Icon }
 import extra/data_table
@@ -6,6 +7,7 @@ import ../../share/tally
 import ../../src/results { Results, Totals }
 import ./count_layout { CountLayout }
 import ./species_panel { SpeciesPanel }
+import ./spreadsheet
 
 view ResultsScreen(id: Text, edit species: Text = "") at "/counts/{id}" in CountLayout {
   live pooled = await Server.results.of_count(id)
@@ -24,6 +26,7 @@ view ResultsScreen(id: Text, edit species: Text = "") at "/counts/{id}" in Count
             Window.scroll_into_view("chart")
           }
         />
+        <div><DownloadButton pooled={@pooled}/></div>
       </div>
     </div>
   } else {
@@ -34,6 +37,13 @@ view ResultsScreen(id: Text, edit species: Text = "") at "/counts/{id}" in Count
       <a class="button" href="/counts/{id}/sightings">"Go to the sightings"</a>
     </div>
   }
+}
+
+view DownloadButton(pooled: Results) {
+  <button on.click={Files.download(File([spreadsheet.contents(pooled)], spreadsheet.file_name(pooled)))}>
+    <Icon name={icons.download}/>
+    "Download a spreadsheet"
+  </button>
 }
 
 view Figures(totals: Totals) {
