@@ -67,6 +67,27 @@ test "the leader changes the plan, and a watcher can only read it" with scenario
   })
 }
 
+test "a watcher repeats a closed count a week later, and leads the new one"
+    with scenarios, test_tabs {
+  play(() => {
+    marsh = start_marsh()
+    report_all(marsh, marsh.bo, [seen(1, "Teal", hide, "08:00")])
+    marsh.ann.send(closing(marsh))
+    scenarios.wait(24h * 7)
+    tab = marsh.bo.open_tab("/counts/{marsh.id}/plan")
+    tab.click("Start another like this")
+    tab.click("Start the count")
+    expect tab.is_visible("1 watcher") and tab.is_visible("3 posts, 5 min of travel")
+
+    tab.visit("/")
+    lines = tab.texts(css(".count-card :is(h3 + p, .totals > :first-child, .row > *)"))
+    expect lines.chunks(4).map(card => card.join(" | ")) == [
+      "Mar 8, 2027 · 07:00–10:00 | No sightings | Open | Led by you",
+      "Mar 1, 2027 · 07:00–10:00 | At least 1 bird | Closed | Led by ann",
+    ]
+  })
+}
+
 // ## Closing and deleting
 
 fn closing(marsh: Marsh) -> calls.ExportCall<()> {

@@ -1,4 +1,4 @@
-// Starting a count.
+// Starting a count, from nothing or from an earlier one's plan.
 import editing { Draft }
 import locale
 import router
@@ -9,9 +9,17 @@ import ../../src/counts
 import ./layout { FormPage }
 import ./plan_fields { PlanFields }
 
-view NewCount() at "/new" in FormPage {
+view NewCount() at "/new" in FormPage { <NewCountForm earlier={none}/> }
+
+view RepeatedCount(id: Text) at "/repeat/{id}" in FormPage {
+  live count = await Server.counts.one(id)
+
+  <NewCountForm key={id} earlier={@count.plan}/>
+}
+
+view NewCountForm(earlier: Plan?) {
   var today = locale.local_date(Clock.now())
-  var draft = Draft<Plan>.blank().preset((edit new) => suggest(edit new, @today))
+  var draft = Draft<Plan>.blank().preset((edit new) => suggest(edit new, earlier, @today))
 
   <title>"Start a count"</title>
   <hgroup>
@@ -35,10 +43,15 @@ view NewCount() at "/new" in FormPage {
   </form>
 }
 
-// The travel time is left blank, since a guess that's too long would count birds twice.
-fn suggest(edit draft: Draft<Plan>, today: time.Date?) {
+fn suggest(edit draft: Draft<Plan>, earlier: Plan?, today: time.Date?) {
+  if earlier is some(same) {
+    draft.set(same)
+  } else {
+    // The travel time is left blank, since a guess that's too long would count birds twice.
+    draft.starts.set(clock.time_at(7 * 60))
+    draft.ends.set(clock.time_at(10 * 60))
+    for id in 1..=2 { draft.posts.add().id.set(id) }
+  }
+
   if today is some(date) { draft.date.set(date) }
-  draft.starts.set(clock.time_at(7 * 60))
-  draft.ends.set(clock.time_at(10 * 60))
-  for id in 1..=2 { draft.posts.add().id.set(id) }
 }

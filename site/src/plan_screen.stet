@@ -16,7 +16,10 @@ view PlanScreen(id: Text) at "/counts/{id}/plan" in CountLayout {
     if @may_change { <PlanEditor count={@count}/> } else { <PlanSummary plan={@count.plan}/> }
     <aside class="stack">
       <Method travel_minutes={@count.plan.travel_minutes}/>
-      if @may_change and @count.totals.sightings == 0 { <DeleteButton count={@count}/> }
+      <div class="row">
+        <a class="button" href="/repeat/{id}">"Start another like this"</a>
+        if @may_change and @count.totals.sightings == 0 { <DeleteButton count={@count}/> }
+      </div>
     </aside>
   </div>
 }
@@ -39,22 +42,18 @@ view PlanEditor(count: Overview) {
 }
 
 view DeleteButton(count: Overview) {
-  <div>
-    <button
-      on.click={
-        if await dialog.confirm(
-          "Delete {count.plan.title}?",
-          accept: "Delete",
-          is_destructive: true,
-        ) {
-          await Server.counts.delete(count.id)
-          router.replace("/")
-        }
+  live question = "Delete {count.plan.title}?"
+
+  <button
+    on.click={
+      if await dialog.confirm(@question, accept: "Delete", is_destructive: true) {
+        await Server.counts.delete(count.id)
+        router.replace("/")
       }
-    >
-      "Delete this count"
-    </button>
-  </div>
+    }
+  >
+    "Delete this count"
+  </button>
 }
 
 view PlanSummary(plan: Plan) {
