@@ -90,6 +90,7 @@ test "a newcomer follows the leader's link, makes an account, joins, and is remo
     expect ann.copied() is some(link) and link.starts_with("http") and link.ends_with(path)
 
     cy = open_tab(path, browser: "phone")
+    expect cy.has_text(css("main"), "You've been invited to a count.")
     join_by_form(cy, "cy")
     expect cy.is_visible("Mar 1, 2027, 07:00–10:00, led by ann")
     cy.click("Join the count")

@@ -40,7 +40,9 @@ view ResultsScreen(id: Text, edit species: Text = "") at "/counts/{id}" in Count
 }
 
 view DownloadButton(pooled: Results) {
-  <button on.click={Files.download(File([spreadsheet.contents(pooled)], spreadsheet.file_name(pooled)))}>
+  <button
+    on.click={Files.download(File([spreadsheet.contents(pooled)], spreadsheet.file_name(pooled)))}
+  >
     <Icon name={icons.download}/>
     "Download a spreadsheet"
   </button>

@@ -8,7 +8,9 @@ pub fn file_name(pooled: Results) -> Text { "bird-count-{pooled.plan.date}.csv" 
 
 pub fn contents(pooled: Results) -> Text {
   var sheet = csv.Writer.for_people(',', [:words, :general, :general, :general, :general, :general])
-  sheet.write_row(["Species", "At least", "Raw total", "Sightings", "Window from", "Window through"])
+  sheet.write_row([
+    "Species", "At least", "Raw total", "Sightings", "Window from", "Window through",
+  ])
   for species in pooled.species {
     sheet.write_row([
       species.name,
