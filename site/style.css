@@ -14,6 +14,7 @@ h1, h2, h3 { overflow-wrap: anywhere }
 .brand { font-family: var(--font-heading) }
 .account-link { display: flex; align-items: center; gap: .5rem; color: inherit; text-decoration: none }
 
+.narrow > form { max-width: none }
 .with-aside { display: grid; grid-template-columns: minmax(0, 1fr); gap: 2rem; align-items: start }
 @media (min-width: 56rem) { .with-aside { grid-template-columns: minmax(0, 1fr) 23rem } }
 

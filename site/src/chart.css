@@ -23,8 +23,8 @@ path { fill: color-mix(in oklab, var(--counted) 35%, transparent) }
 .window-bar { position: absolute; inset: auto 0 0; border-radius: 3px 3px 0 0; background: var(--counted) }
 .window-bar b { bottom: 100%; left: 50%; translate: -50% }
 
-.comparison { row-gap: .4rem }
-.track { padding-inline-end: 3.5rem }
+.comparison { row-gap: .4rem; padding-top: .5rem }
+.track { padding-inline-end: 4rem }
 .track .bar { height: 1.5rem; min-width: 3px; border-radius: 0 4px 4px 0 }
 .track b { top: 50%; left: 100%; translate: .5rem -50% }
 .best-bar { background: var(--counted) }

@@ -54,7 +54,8 @@ pub view Timeline(plan: Plan, species: SpeciesResult, start: Minute) {
   </div>
 }
 
-// Every window's total, drawn at the middle of that window.
+// Every window's total, drawn at the middle of that window. The first one's reaches back to the
+// edge.
 view Outline(plan: Plan, species: SpeciesResult) {
   <svg viewBox="0 0 100 100" preserveAspectRatio="none" aria-hidden="true">
     <path d={outline(plan, species)}/>
@@ -66,7 +67,8 @@ fn outline(plan: Plan, species: SpeciesResult) -> Text {
   for start in plan.first_minute()..=plan.last_minute() {
     total = tally.window_total(plan, species.reports, start)
     if total == previous { continue }
-    x = across(plan, F64(start + tally.window_end(plan, start)) / 2.0)
+    middle = F64(start + tally.window_end(plan, start)) / 2.0
+    x = if start == plan.first_minute() { 0.0 } else { across(plan, middle) }
     y = 100.0 - percent(total, species.best.birds)
     path.add(" H{x.to_fixed(1)} V{y.to_fixed(1)}")
     previous = total

@@ -23,7 +23,8 @@ pub view CountLayout(id: Text, children: view()) at "/counts/{id}" in Shell {
   <title>{@count.plan.title}</title>
   <main class="flow">
     <header>
-      <div>
+      <div class="heading">
+        <a class="back muted" href="/"><Icon name={icons.arrow_left}/>"Your counts"</a>
         <h1>{@count.plan.title}</h1>
         <Facts count={@count}/>
       </div>

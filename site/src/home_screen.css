@@ -8,6 +8,8 @@
 
 .count-card { position: relative; display: grid; grid-template-rows: auto auto 1fr; gap: .25rem; margin: 0 }
 .count-card:hover { border-color: var(--primary) }
+.count-card h3 { font-size: 1.05rem }
+.count-card h3 + p { margin: 0 }
 .count-card h3 a { color: inherit; text-decoration: none }
 
 /* The title's link covers the whole card. */

@@ -30,7 +30,7 @@ pub view PlanFields(edit plan: Draft<Plan>) {
           value={edit @plan.travel_minutes}
           required
         />
-        "minutes"
+        <span class="muted">"minutes"</span>
       </span>
     </label>
   </div>

@@ -77,18 +77,20 @@ view RowButtons(count_id: Text, listed: Listed, on.choose) {
   live decision = calls.deciding_on(listed.details)
   live summary = listed.details.summary()
 
-  <button class="ghost icon small" aria-label="Edit {@summary}" on.click={on.choose()}>
-    <Icon name={icons.pencil}/>
-  </button>
-  <button
-    class="ghost icon small"
-    aria-label="Delete {@summary}"
-    on.click={
-      if await dialog.confirm("Delete {@summary}?", accept: "Delete", is_destructive: true) {
-        await Server.sightings.delete(count_id, listed.id, @decision.seen)
+  <span class="row-buttons">
+    <button class="ghost icon small" aria-label="Edit {@summary}" on.click={on.choose()}>
+      <Icon name={icons.pencil}/>
+    </button>
+    <button
+      class="ghost icon small"
+      aria-label="Delete {@summary}"
+      on.click={
+        if await dialog.confirm("Delete {@summary}?", accept: "Delete", is_destructive: true) {
+          await Server.sightings.delete(count_id, listed.id, @decision.seen)
+        }
       }
-    }
-  >
-    <Icon name={icons.trash_2}/>
-  </button>
+    >
+      <Icon name={icons.trash_2}/>
+    </button>
+  </span>
 }

@@ -33,6 +33,9 @@ pub view SpeciesPanel(plan: Plan, species: SpeciesResult) {
         on.input={@tried = value}
       />
     </div>
+    <small class="muted">
+      "Each circle is a report. The filled ones count in the shaded window."
+    </small>
     <div class="row window-heading">
       <h3>{tally.window_label(plan, @start)}</h3>
       if @is_best {
