@@ -51,6 +51,21 @@ test "a plan that makes no sense is explained, and isn't saved" with scenarios, 
   })
 }
 
+test "the server refuses a plan that the form wouldn't send" with scenarios {
+  play(() => {
+    posts = `{"id":1,"name":"Hide"},{"id":2,"name":"Dam"}`
+    body = `{"plan":{"title":"Marsh","date":"2027-03-01","starts":"07:00","ends":"10:00",`
+      + `"travel_minutes":5,"posts":[`
+      + posts
+      + `]}}`
+    (good, bad) =
+      each((":5", ":0"), ("10:00", "06:00"), ("Dam", "HIDE"), (":2", ":1"), (posts[..], ""))
+    ann = joined("ann").with_header("idempotency-key", "new-count")
+    expect ann.post("/_calls/counts/start", body.replace(good, bad)).status() == 400
+    expect ann.post("/_calls/counts/start", body).status() == 200
+  })
+}
+
 test "the leader changes the plan, and a watcher can only read it" with scenarios, test_tabs {
   play(() => {
     marsh = start_marsh()

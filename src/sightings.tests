@@ -74,6 +74,22 @@ test "a sighting has to be from one of the posts, within the hours" {
   })
 }
 
+test "the server refuses a sighting that the form wouldn't send" {
+  play(() => {
+    marsh = start_marsh()
+    details = `{"species":"Teal","post_id":1,"time":"08:00","birds":4}`
+    (good, bad) =
+      each((":4", ":0"), (":4", ":-4"), (":4", ":1000001"), ("Teal", " "), ("08:00", "08:00:30"))
+    for (sent, status) in [(Text(details), 200), (details.replace(good, bad), 400)] {
+      body = `{"id":"` + marsh.id + `","details":` + sent + `}`
+      expect marsh.bo.with_header("idempotency-key", "key-{status}")
+          .post("/_calls/sightings/report", body)
+          .status()
+        == status
+    }
+  })
+}
+
 test "the leader can't change the plan so that a sighting is left out" {
   play(() => {
     marsh = start_marsh()

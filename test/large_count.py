@@ -1,0 +1,100 @@
+#!/usr/bin/env python3
+"""Runs a count with the largest plan through the built server, and checks every result."""
+import http.client
+import json
+import os
+import random
+import re
+import subprocess
+import tempfile
+import time
+import uuid
+
+PORT = int(os.environ["PORT"])
+POSTS, TRAVEL, MINUTES, SIGHTINGS = 30, 120, 24 * 60, 3000
+
+
+class Client:
+    cookie = ""
+
+    def call(self, export, **arguments):
+        connection = http.client.HTTPConnection("127.0.0.1", PORT, timeout=30)
+        connection.request("POST", f"/_calls/{export}", json.dumps(arguments), {
+            "content-type": "application/json",
+            "cookie": self.cookie,
+            "idempotency-key": str(uuid.uuid4()),
+            "origin": f"http://127.0.0.1:{PORT}",
+        })
+        reply = connection.getresponse()
+        body = reply.read()
+        connection.close()
+        assert reply.status == 200, (export, reply.status, body)
+        self.cookie = reply.getheader("set-cookie", self.cookie).split(";")[0]
+        return json.loads(body)
+
+
+def keep_trying(attempt, failure):
+    for _ in range(300):
+        try:
+            return attempt()
+        except failure:
+            time.sleep(0.1)
+    return attempt()
+
+
+def join(client, log_path):
+    def printed_code():
+        with open(log_path) as log:
+            return re.findall(r"(?<![\w-])\w{4}-\w{4}-\w{4}(?![\w-])", log.read())[-1]
+
+    person = {"name": "Ann", "email": "ann@example.com", "password": "a-password"}
+    keep_trying(lambda: client.call("account/join", **person, code=None), ConnectionError)
+    client.call("account/join", **person, code=keep_trying(printed_code, IndexError))
+
+
+def best_window(reports):
+    totals = []
+    for start in range(MINUTES):
+        largest = {}
+        for post, minute, birds in reports:
+            if start <= minute < start + TRAVEL:
+                largest[post] = max(birds, largest.get(post, 0))
+        totals.append(sum(largest.values()))
+    return {"start": totals.index(max(totals)), "birds": max(totals)}
+
+
+def run_count(client):
+    count_id = client.call("counts/start", plan={
+        "title": "Big day", "date": "2027-03-01", "starts": "00:00", "ends": "23:59",
+        "travel_minutes": TRAVEL, "posts": [{"id": i, "name": f"Post {i}"} for i in range(POSTS)],
+    })
+
+    draw = random.Random(1).randrange
+    by_species = {}
+    for number in range(SIGHTINGS):
+        species = "Starling" if number % 2 else f"Species {draw(200)}"
+        post, minute, birds = draw(POSTS), draw(MINUTES), draw(1_000_000) + 1
+        by_species.setdefault(species, []).append((post, minute, birds))
+        client.call("sightings/report", id=count_id, details={
+            "species": species, "post_id": post, "birds": birds,
+            "time": f"{minute // 60:02}:{minute % 60:02}",
+        })
+
+    began = time.monotonic()
+    results = client.call("results/of_count", id=count_id)
+    print(f"The results of {SIGHTINGS} sightings took {time.monotonic() - began:.3f} s.")
+    expected = {species: best_window(reports) for species, reports in by_species.items()}
+    assert {one["name"]: one["best"] for one in results["species"]} == expected
+
+
+with tempfile.TemporaryDirectory() as folder, open(f"{folder}/log", "w") as log:
+    settings = {"PORT": str(PORT), "SMTP": "log"}  # It prints its mail, with the code to join.
+    server = subprocess.Popen(
+        [os.environ["PROGRAM"]], cwd=folder, env=settings, stdout=log, stderr=log)
+    try:
+        leader = Client()
+        join(leader, log.name)
+        run_count(leader)
+    finally:
+        server.terminate()
+        server.wait()
