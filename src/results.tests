@@ -100,9 +100,9 @@ test "the spreadsheet has each species' result" with test_tabs {
 
 // ## The chart
 
-// Returns a length in an element's style, such as its `left`, to the nearest tenth of a percent.
-fn percent_of(tab: BrowserTab, selector: Str, property: Str) -> Text {
-  style = tab.attribute(css(selector), "style") else ""
+// Returns a length in an element's style, such as its `left`, to a tenth of a percent or a rem.
+fn length_of(tab: BrowserTab, selector: Str, property: Str) -> Text {
+  style = (tab.attribute(css(selector), "style") else "").replace("rem", "%")
   number = style.cut_text("{property}:").1?.cut('%').0.trim().to_float()
   (number else panic("there's no such length")).to_fixed(1)
 }
@@ -115,16 +115,20 @@ test "the chart draws the best window beside the raw total, and the sum is writt
     expect tab.is_visible("At least 42 Canada Goose")
     expect tab.is_visible("The best window is 08:00–08:04. The raw total is 144, from 5 reports.")
     expect tab.texts(css(".comparison > *")) == ["Best window", "42", "Raw total", "144"]
-    expect percent_of(tab, ".best-bar", "width") == "29.2"
+    expect length_of(tab, ".best-bar", "width") == "29.2"
     expect tab.texts(css(".axis span")) == ["07:00", "08:00", "09:00", "10:00"]
 
     // The timeline is 181 minutes wide and 42 birds high.
-    expect percent_of(tab, ".totals .band", "left") == "33.1"
-    expect percent_of(tab, ".totals .band", "width") == "2.8"
-    expect percent_of(tab, ".window-bar", "height") == "100.0"
-    expect percent_of(tab, `.counted[data-tip="30 at 08:00"]`, "left") == "33.4"
-    expect percent_of(tab, `.counted[data-tip="12 at 08:04"]`, "left") == "35.6"
+    expect length_of(tab, ".totals .band", "left") == "33.1"
+    expect length_of(tab, ".totals .band", "width") == "2.8"
+    expect length_of(tab, ".window-bar", "height") == "100.0"
+    expect length_of(tab, `.counted[data-tip="30 at 08:00"]`, "left") == "33.4"
+    expect length_of(tab, `.counted[data-tip="12 at 08:04"]`, "left") == "35.6"
     expect tab.count(css(".dot")) == 5 and tab.count(css(".dot.counted")) == 2
+    expect tab.texts(css(".timeline .label"))[1..] == ["Hide", "Reeds", "Dam"]
+    expect [4, 6, 8].map(child => tab.count(css(".lane:nth-child({child}) .dot"))) == [3, 1, 1]
+    expect length_of(tab, `.dot[data-tip="42 at 09:30"]`, "width") == "1.5"
+    expect length_of(tab, `.dot[data-tip="12 at 08:04"]`, "width") == "1.0"
 
     expect tab.texts(css(".sum .badge")) == ["30 at 08:00", "12 at 08:04"]
     expect tab.texts(css(".sum del")) == ["20 at 08:02"]
@@ -141,7 +145,7 @@ test "sliding the window changes the sum, and not the result" with test_tabs {
     expect tab.texts(css(".sum b")) == ["20", "12", "0", "32"]
     expect tab.texts(css(".bar")) == ["42", "144", "32"]
       and tab.is_visible("At least 42 Canada Goose")
-    expect percent_of(tab, ".window-bar", "height") == "76.2"
+    expect length_of(tab, ".window-bar", "height") == "76.2"
     tab.click("Back to the best window")
     expect tab.texts(css(".bar")) == ["42", "144", "42"]
   })
@@ -151,12 +155,24 @@ test "choosing a species draws its chart, which lasts through a reload" with tes
   play(() => {
     marsh = busy_marsh()
     tab = marsh.bo.open_tab("/counts/{marsh.id}")
+    tab.type("Slide the window", "{7 * 60}")
     tab.click("American Coot")
+    expect tab.texts(css(".window-heading h3")) == ["08:56–09:00"]
     tab.reload()
     expect tab.is_visible("At least 3 American Coot")
 
     // The outline is 2 coots high from 07:59 to 08:04, and 3 high from 08:58 to 09:03.
     expect tab.attribute(css(".chart path"), "d")
       == "M0 100 H32.6 V33.3 H35.4 V100.0 H65.2 V0.0 H68.0 V100.0 H100 V100"
+  })
+}
+
+test "of a post's two equal reports, the earlier counts, even if it was sent later" with test_tabs {
+  play(() => {
+    marsh = start_marsh()
+    report_all(marsh, marsh.bo, [seen(6, "Teal", hide, "07:03"), seen(6, "Teal", hide, "07:01")])
+    tab = marsh.bo.open_tab("/counts/{marsh.id}")
+    expect tab.texts(css(".sum .badge")) == ["6 at 07:01"]
+    expect tab.texts(css(".sum del")) == ["6 at 07:03"]
   })
 }

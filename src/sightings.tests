@@ -180,7 +180,7 @@ test "the form keeps the watcher's post and follows the clock, and others see ea
       () => table_rows(leader)
         == ["Mallard | 3 | Reeds | 09:03 | bo", "Teal | 12 | Reeds | 09:00 | bo"],
     )
-    expect not leader.is_visible("Edit 12 Teal at 09:00")
+    expect not leader.is_visible("Edit 12 Teal at 09:00") and leader.value("Post") == ""
   })
 }
 

@@ -96,6 +96,7 @@ test "a newcomer follows the leader's link, makes an account, joins, and is remo
     cy.click("Join the count")
     cy.click("Watchers")
     expect cy.is_visible("3 watchers")
+    expect cy.texts(css(".member, .list .badge")) == ["ann", "Leader", "bo", "cy"]
     expect not cy.is_visible("Copy the link") and not cy.is_visible("Remove bo")
 
     expect becomes_true(15s, () => ann.is_visible("Remove cy"))
