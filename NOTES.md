@@ -22,7 +22,7 @@ The brief leaves these open. Each says what the app does today.
 - A window is always shorter than the travel time. Two sightings that are the travel time apart, or more, are never added together.
 - Two reports from one post in one window are never added together. Only the largest counts.
 - A species' number is the highest total of any window, and the earliest window wins a tie.
-- If the reports and the travel time are true, the app never claims more birds than were there.
+- If the reports and the travel time are true, and each species goes by one name, the app never claims more birds than were there.
 
 ### What's saved
 - Once a count is closed, no sighting in it is added, edited or deleted, and its plan stays as it was.
