@@ -32,7 +32,7 @@ The brief leaves these open. Each says what the app does today.
 ## Other rules that you'd notice
 - Times are whole minutes on the park's 24-hour clock, and a count stays within one day. Its first and last minutes are both part of it.
 - Nothing depends on today's date. A count can be written up from notebooks days later, and stays open until the leader closes it.
-- Names of species and posts are compared without case, accents, spaces, hyphens or apostrophes. The results spell a species as its first report does.
+- Names of species and posts are compared without case, accents, spaces, dashes, apostrophes or invisible characters. The results spell a species as its first report does.
 - A count has 1 to 30 posts and a travel time of 1 to 120 minutes. A sighting is of 1 to 1,000,000 birds.
 - A watcher may report from any post, as when they type in a partner's notes.
 - If a post's largest number was reported twice in a window, the earlier report is shown as the one that counts.

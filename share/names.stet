@@ -1,9 +1,29 @@
 // Comparing the names that people type for species and posts.
 import text_search
+import unicode
 
 // Names with the same key are the same name. Otherwise "Black-headed Gull" and "black headed gull"
 // would be two species, and one flock would be counted under each.
 pub fn key(name: Str) -> Text {
+  var kept = ""
+  for letter in rough_key(unicode.name_key(name)).chars {
+    if not is_also_ignored(letter) { kept.push_char(letter) }
+  }
+
+  kept
+}
+
+// The spaces, dashes, apostrophes and invisible characters that `rough_key` leaves in.
+fn is_also_ignored(letter: Char) -> Bool {
+  unicode.category(letter).label is "Zs" | "Zl" | "Zp" | "Cc" | "Pd"
+    or unicode.is_default_ignorable(letter)
+    or letter is '`' | '´' | '‛' | '⁓' | '⁻' | '₋'
+}
+
+// This agrees with `key` on everyday names, and spares the page from downloading Unicode's tables.
+// The saved types' limits use it, so if it ignored any more, saved rows might no longer be
+// readable.
+pub fn rough_key(name: Str) -> Text {
   var kept = ""
   for letter in text_search.fold(name).chars {
     if not is_ignored(letter) { kept.push_char(letter) }
@@ -21,7 +41,7 @@ table is_ignored(letter: Char) -> Bool {
 }
 
 pub fn is_valid(name: Str, max_letters: Int) -> Bool {
-  name.char_count() <= max_letters and not key(name).is_empty()
+  name.char_count() <= max_letters and not rough_key(name).is_empty()
 }
 
 expect key("Black-headed Gull") == key(" black headed\u{a0}gull ")

@@ -31,7 +31,12 @@ pub data Plan {
 // One place that's listed twice would have its birds counted twice.
 fn are_distinct(posts: [Post]) -> Bool {
   Set.of(posts.map(post => post.id)).size == posts.size
-    and Set.of(posts.map(post => names.key(post.name))).size == posts.size
+    and Set.of(posts.map(post => names.rough_key(post.name))).size == posts.size
+}
+
+// The server asks this too, for the rare pair of names that `are_distinct` lets through.
+pub fn Plan.has_distinct_names(self) -> Bool {
+  Set.of(@posts.map(post => names.key(post.name))).size == @posts.size
 }
 
 pub fn Plan.first_minute(self) -> Minute { clock.minute_of(@starts) }

@@ -41,6 +41,7 @@ export query mine(user: User, db: State) -> List<Overview> {
 }
 
 export mutation start(user: User, edit db: State, edit tx: Tx, plan: Plan) -> Text {
+  check_post_names(plan)
   id = tx.new_id()
   db.counts.insert(id, Count { leader_id: user.id, plan })
   db.watchers.insert((id, user.id), Watcher { joined_at: tx.now })
@@ -52,6 +53,7 @@ export mutation change_plan(user: User, edit db: State, id: Text, change: Edit<P
   viewer = access.leader(db, user, id)
   viewer.check_open()
   new_plan = change.over(viewer.count.plan)
+  check_post_names(new_plan)
   for (_, saved) in access.sightings(db, viewer) {
     check_still_fits(saved.details, viewer.count.plan, new_plan)
   }
@@ -81,6 +83,10 @@ export mutation delete(user: User, edit db: State, id: Text) {
   for key in db.watchers.all().under(id).keys() { db.watchers.remove(key) }
   db.link_codes.remove(id)
   db.counts.remove(id)
+}
+
+fn check_post_names(plan: Plan) {
+  if not plan.has_distinct_names() { fail calls.invalid("Give each post a name of its own.") }
 }
 
 fn check_still_fits(details: Details, old_plan: Plan, new_plan: Plan) {

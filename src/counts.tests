@@ -66,6 +66,18 @@ test "the server refuses a plan that the form wouldn't send" with scenarios {
   })
 }
 
+test "two posts can't differ only by a character that nobody can see" with scenarios {
+  play(() => {
+    Marsh { id, ann, .. } = start_marsh()
+    var twice = marsh_plan()
+    twice.posts[2].name = "\u{feff}Hide"
+    expect ann.send(Server.counts.start(twice)) fails e
+      and e.message == "Give each post a name of its own."
+    expect ann.send(Server.counts.change_plan(id, Edit.of(marsh_plan(), twice))) fails e
+      and e.message == "Give each post a name of its own."
+  })
+}
+
 test "the leader changes the plan, and a watcher can only read it" with scenarios, test_tabs {
   play(() => {
     marsh = start_marsh()

@@ -52,6 +52,22 @@ test "everyone sees each species' best window beside its raw total" with test_ta
   })
 }
 
+test "a flock is counted once, however its name was typed or pasted" {
+  play(() => {
+    marsh = start_marsh()
+    spellings: [Str] = [
+      "Ross's Goose",
+      "Ross´s goose",
+      "ross`s goose",
+      "\u{feff}Ross’s\u{2060} Goose",
+    ]
+    report_all(marsh, marsh.bo, spellings.map(name => seen(9, name, hide, "08:00")))
+    pooled = marsh.ann.send(Server.results.of_count(marsh.id))
+    expect pooled.totals == Totals { at_least: 9, raw_total: 36, species: 1, sightings: 4 }
+    expect pooled.species[0].name == "Ross's Goose"
+  })
+}
+
 test "the results follow a change to the travel time" with test_tabs {
   play(() => {
     marsh = busy_marsh()

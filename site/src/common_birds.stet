@@ -24,10 +24,10 @@ const common = """
 
 // The names that are already in the count come first, so that everyone uses the same ones.
 pub fn suggest(typed: Str, reported: [Text]) -> List<Text> {
-  wanted = names.key(typed)
+  wanted = names.rough_key(typed)
   var offered = Set<Text>(), found = List<Text>()
   for name in reported + common.split(',').list().map(listed => Text(listed.trim())) {
-    key = names.key(name)
+    key = names.rough_key(name)
     if key.contains(wanted) and offered.add(key) { found.push(name) }
     if found.size == max_suggestions { break }
   }
