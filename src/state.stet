@@ -16,7 +16,9 @@ pub data Count { leader_id: Text, plan: Plan, is_closed: Bool = false }
 
 pub data Sighting { watcher_id: Text, details: Details }
 
-pub data Watcher { joined_at: Moment }
+// `link_code` is the one that they joined with, which a leader doesn't need. It's saved because the
+// rules can't see a request.
+pub data Watcher { joined_at: Moment, link_code: Private<Text>? = none }
 pub data WatcherIndexes { user: store.Index<Text> }
 
 pub WatcherIndexes is store.Indexes<(Text, Text), Watcher> {
@@ -91,6 +93,40 @@ pub State is saved_state.Stored {
       only_leader_removes,
     )
     proved require kept_only_leader_removes
+
+    joins_by_link = watchers.all_changes(
+      before.watchers,
+      ((count_id, user_id), old_row, new_row) => {
+        watcher = new_row else return true
+        old_row is not none
+          or after.is_led_by(count_id, user_id)
+          or (watcher.link_code is not none
+            and before.link_codes.get(count_id) == watcher.link_code)
+      },
+    )
+
+    kept_joins_by_link = tx.keeps_rule("joining a count takes its current link", joins_by_link)
+    proved require kept_joins_by_link
+
+    leader_joins = counts.all_changes(before.counts, (count_id, old_count, new_count) => {
+      count = new_count else return true
+      old_count is not none or watchers.has((count_id, count.leader_id))
+    })
+
+    leader_stays = watchers.all_changes(before.watchers, ((count_id, user_id), _, watcher) => {
+      watcher is not none or not after.is_led_by(count_id, user_id)
+    })
+
+    kept_leader_watches =
+      tx.keeps_rule("a count's leader is one of its watchers", leader_joins and leader_stays)
+    proved require kept_leader_watches
+
+    // This one is only checked, since a proof doesn't know that a new code differs from the old.
+    removal_ends_link = watchers.all_changes(before.watchers, ((count_id, _), _, watcher) => {
+      watcher is not none or link_codes.get(count_id) != before.link_codes.get(count_id)
+    })
+
+    tx.guard_rule("removing a watcher ends the link that they had", removal_ends_link)
 
     only_leader_links = link_codes.all_changes(before.link_codes, (count_id, _, _) => {
       before.is_led_by(count_id, tx.user_id) or after.is_led_by(count_id, tx.user_id)

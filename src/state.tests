@@ -3,22 +3,32 @@
 import ../share/plan { at, hide, marsh_plan }
 import ./sightings { seen }
 
-// Returns whether the rules let `user_id` make this edit, starting from a State in which Ann leads
-// one count and Bo has a sighting in it.
+// Returns the first rule that stops `user_id` making this edit, starting from a State in which Ann
+// leads one count and Bo has a sighting in it.
+fn broken_rule(
+  user_id: Str,
+  role: Int = 0,
+  is_closed: Bool = false,
+  make_edit: fn(edit State),
+) -> Text? {
+  var before = State {}
+  before.counts.insert("marsh", Count { ..led_by("ann"), is_closed })
+  for watcher_id in ["ann", "bo"] { join(edit before, watcher_id) }
+  before.link_codes.insert("marsh", link("current"))
+  before.sightings.insert(("marsh", "first"), teal_from("bo"))
+  var after = copy before, tx = saved_state.fake_tx(user_id, Moment.epoch(), role)
+  make_edit(edit after)
+  saved_state.run_rules(before, after, edit tx)
+  tx.broken_rule.map(error => Text(error.text()))
+}
+
 fn is_allowed(
   user_id: Str,
   role: Int = 0,
   is_closed: Bool = false,
   make_edit: fn(edit State),
 ) -> Bool {
-  var before = State {}
-  before.counts.insert("marsh", Count { ..led_by("ann"), is_closed })
-  for watcher_id in ["ann", "bo"] { join(edit before, watcher_id) }
-  before.sightings.insert(("marsh", "first"), teal_from("bo"))
-  var after = copy before, tx = saved_state.fake_tx(user_id, Moment.epoch(), role)
-  make_edit(edit after)
-  saved_state.run_rules(before, after, edit tx)
-  tx.broken_rule is none  // It's an Error, whose text() is the rule's message, or else its name.
+  broken_rule(user_id, role, is_closed, make_edit) is none
 }
 
 test "only staff can set someone else's name" {
@@ -28,8 +38,9 @@ test "only staff can set someone else's name" {
 }
 
 test "whoever starts a count leads it, and only they can change it" {
-  expect is_allowed("bo", db => db.counts.put("new", led_by("bo")))
-  expect not is_allowed("bo", db => db.counts.put("new", led_by("ann")))
+  expect is_allowed("bo", db => start_count(edit db, "bo"))
+  expect broken_rule("bo", db => start_count(edit db, "ann"))
+    == "whoever starts a count leads it, and only they can change it"
   expect not is_allowed(each("ann", "bo"), db => db.counts.put("marsh", led_by("bo")))
   expect is_allowed("ann", db => slow_down(edit db, "marsh"))
   expect not is_allowed("bo", Role.admin.rank(), db => slow_down(edit db, "marsh"))
@@ -38,8 +49,29 @@ test "whoever starts a count leads it, and only they can change it" {
 test "people join for themselves, and only the leader removes them" {
   expect is_allowed("cy", db => join(edit db, "cy"))
   expect not is_allowed("ann", db => join(edit db, "cy"))
-  expect is_allowed("ann", db => db.watchers.remove(("marsh", "bo")))
-  expect not is_allowed("bo", db => db.watchers.remove(("marsh", "ann")))
+  expect is_allowed("ann", db => remove(edit db, "bo"))
+  expect broken_rule("bo", db => db.watchers.remove(("marsh", each("ann", "bo"))))
+    == "people join for themselves, and only the leader removes them"
+}
+
+test "joining a count takes its current link" {
+  link_code: Private<Text>? = each(none, some(link("old")), some(Private("lake", Text("current"))))
+  key = (each("marsh", "no such count"), "cy")
+  expect broken_rule("cy", db => db.watchers.put(key, Watcher {
+    joined_at: Moment.epoch(),
+    link_code,
+  })) == "joining a count takes its current link"
+}
+
+test "a count's leader is one of its watchers" {
+  rule = "a count's leader is one of its watchers"
+  expect broken_rule("ann", db => remove(edit db, "ann")) == rule
+  expect broken_rule("bo", db => db.counts.put("new", led_by("bo"))) == rule
+}
+
+test "removing a watcher ends the link that they had" {
+  expect broken_rule("ann", db => db.watchers.remove(("marsh", "bo")))
+    == "removing a watcher ends the link that they had"
 }
 
 test "only the leader can replace a count's link" {
@@ -87,7 +119,22 @@ fn teal_from(watcher_id: Str, post_id: Int = hide, time: Str = "08:00") -> Priva
 }
 
 fn join(edit db: State, user_id: Str) {
-  db.watchers.put(("marsh", user_id), Watcher { joined_at: Moment.epoch() })
+  db.watchers.put(("marsh", user_id), Watcher {
+    joined_at: Moment.epoch(),
+    link_code: link("current"),
+  })
+}
+
+fn remove(edit db: State, user_id: Str) {
+  db.watchers.remove(("marsh", user_id))
+  db.link_codes.put("marsh", link("next"))
+}
+
+fn link(code: Str) -> Private<Text> { Private("marsh", Text(code)) }
+
+fn start_count(edit db: State, leader_id: Str) {
+  db.counts.put("new", led_by(leader_id))
+  db.watchers.put(("new", leader_id), Watcher { joined_at: Moment.epoch() })
 }
 
 fn led_by(leader_id: Str) -> Count { Count { leader_id, plan: marsh_plan() } }

@@ -46,9 +46,13 @@ export query invitation(user: User, db: State, id: Text, code: Text) -> Invitati
 }
 
 export mutation join(user: User, edit db: State, edit tx: Tx, id: Text, code: Text) {
+  // The current link always works, even for a closed count, and no other does.
+  claim succeeds == ((old db).counts.has(id) and (old db).link_codes.row(id) == Private(id, code))
+  claim if succeeds { db.watchers.has((id, user.id)) }
+
   _ = access.linked_count(db, id, code)
   if db.watchers.has((id, user.id)) { return }
-  db.watchers.insert((id, user.id), Watcher { joined_at: tx.now })
+  db.watchers.insert((id, user.id), Watcher { joined_at: tx.now, link_code: Private(id, code) })
 }
 
 export mutation replace_link(user: User, edit db: State, edit tx: Tx, id: Text) {
