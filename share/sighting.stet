@@ -9,11 +9,30 @@ pub type Species = Text where names.is_valid(it, 60), "Name the species, in up t
 pub data Details { species: Species, post_id: Int, time: ClockTime, birds: BirdCount }
 
 pub fn Details.report(self) -> Report {
+  claim result.post_id == @post_id and result.birds == @birds
+  claim result.minute / 60 == @time.hour and result.minute % 60 == @time.minute
+
   Report { post_id: @post_id, minute: clock.minute_of(@time), birds: @birds }
 }
 
 // A sighting that didn't fit would be in the raw total, and in no window.
-pub fn Details.fits(self, plan: Plan) -> Bool { plan.has_post(@post_id) and plan.has_time(@time) }
+pub fn Details.fits(self, plan: Plan) -> Bool {
+  claim result == @is_within(plan)
+
+  plan.has_post(@post_id) and plan.has_time(@time)
+}
+
+// What fitting means. This calls none of the code that it judges, so that one slip can't change
+// both.
+pub spec fn Details.is_within(self, plan: Plan) -> Bool {
+  (any post in plan.posts { post.id == @post_id })
+    and is_no_later(plan.starts, @time)
+    and is_no_later(@time, plan.ends)
+}
+
+spec fn is_no_later(one: ClockTime, other: ClockTime) -> Bool {
+  one.hour < other.hour or (one.hour == other.hour and one.minute <= other.minute)
+}
 
 pub fn Details.summary(self) -> Text {
   "{@birds.with_commas()} {@species.trim()} at {clock.label(clock.minute_of(@time))}"

@@ -61,6 +61,21 @@ pub fn linked_count(db: State, count_id: Str, code: Str) -> Count {
 
 // Everyone on a count may read all of its sightings. They're in the order that they were reported.
 pub fn sightings(db: State, viewer: Viewer) -> List<(Text, Sighting)> {
+  // It has each of the count's sightings once, and no others.
+  claim result.size == db.sightings.count_under(viewer.reader.owner)
+  claim every id: Text {
+    if db.sightings.row((viewer.reader.owner, id)) is some(stored) {
+      any found in result {
+        found.0 == id and stored.read(viewer.reader) == some(found.1)
+      }
+    }
+  }
+
+  claim every found in result {
+    db.sightings.row((viewer.reader.owner, found.0)) is some(stored)
+      and stored.read(viewer.reader) == some(found.1)
+  }
+
   rows = db.sightings.all().under(viewer.count_id()).to_list()
   rows.map((((_, id), stored)) => (Text(id), viewer.open(stored)))
 }

@@ -166,15 +166,31 @@ pub State is saved_state.Stored {
       tx.keeps_rule("a sighting is from one of its count's posts, within its hours", sightings_fit)
     proved require kept_sightings_fit
 
-    // This one is only checked as each change is saved, since it rests on the rows already stored.
     plans_fit = counts.all_changes(before.counts, (count_id, _, _) => {
       reader = private_rows.read_as(count_id)
       sightings.all().under(count_id).values().all(stored => after.fits_its_count(stored, reader))
     })
 
     tx.guard_rule("a change to a count leaves none of its sightings out", plans_fit)
+
+    // So whatever is saved, whether a sighting, a plan or a deletion, every sighting still fits.
+    if not tx.skips_proof {
+      proved require if before.all_sightings_fit() { after.all_sightings_fit() }
+    }
   }
 }
+
+spec fn State.all_sightings_fit(self) -> Bool {
+  every key: (Text, Text) {
+    if @sightings.row(key) is some(stored) {
+      stored.read(private_rows.read_as(key.0)) is some(saved)
+        and @counts.row(key.0) is some(count)
+        and saved.details.is_within(count.plan)
+    }
+  }
+}
+
+pub proof fn sightings_fit_at_first() { claim State {}.all_sightings_fit() }
 
 fn State.is_led_by(self, count_id: Str, user_id: Str) -> Bool {
   @counts.get(count_id) is some(count) and count.leader_id == user_id
