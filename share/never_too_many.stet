@@ -6,7 +6,7 @@ import ./tally { Report }
 
 // A real bird, and each post and minute at which it could be seen.
 pub data Visit { post_id: Int, minute: Minute }
-pub data Bird { visits: List<Visit> }
+pub data Bird { species_id: Text, visits: List<Visit> }
 
 pub spec fn keeps_travel_time(bird: Bird, travel_minutes: Int) -> Bool {
   every one in bird.visits {

@@ -3,10 +3,11 @@ import calls { Edit, Seen }
 import server/backend { Tx, User }
 import ../share/clock
 import ../share/plan { Plan }
+import ../share/pooling { Totals }
 import ../share/sighting { Details }
 import ./access { Viewer }
 import ./account
-import ./results { Totals }
+import ./results
 import ./state { Count, State, Watcher }
 import ./watchers
 
@@ -31,11 +32,17 @@ fn overview(db: State, viewer: Viewer) -> Overview {
 }
 
 export query one(user: User, db: State, id: Text) -> Overview {
+  claim if succeeds { result.totals == results.of_count(user, db, id).totals }
+
   overview(db, access.viewer(db, user, id))
 }
 
 // The latest date comes first.
 export query mine(user: User, db: State) -> List<Overview> {
+  claim if succeeds {
+    every count in result { db.watchers.has((count.id, user.id)) }
+  }
+
   overviews = access.own_count_ids(db, user).map(id => overview(db, access.viewer(db, user, id)))
   overviews.sorted_by(count => count.plan.date).reversed()
 }

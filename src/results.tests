@@ -2,7 +2,8 @@ import calls { Edit }
 import tasks
 import test_tabs { BrowserTab, css }
 import server/scenarios { becomes_true }
-import ../share/plan { dam, hide, marsh_plan, reeds }
+import ../share/plan { Plan, dam, hide, marsh_plan, reeds }
+import ../share/pooling { Totals }
 import ./counts
 import ./main { play }
 import ./sightings { report_all, seen, table_rows }

@@ -2,7 +2,7 @@
 import ../../share/clock { Minute }
 import ../../share/plan { Plan }
 import ../../share/tally { Report }
-import ../../src/results { SpeciesResult }
+import ../../share/pooling { SpeciesResult }
 
 // The best window beside the raw total, on one scale.
 pub view Comparison(species: SpeciesResult) {

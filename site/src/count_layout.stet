@@ -6,7 +6,7 @@ import router
 import widgets/dialog
 import widgets/tabs
 import ../../src/counts { Overview }
-import ../../src/results { Totals }
+import ../../share/pooling { Totals }
 import ./layout { Shell }
 
 table Section | label: Str {

@@ -4,10 +4,11 @@ import fields
 import icons { Icon }
 import extra/data_table
 import ../../share/tally
-import ../../src/results { Results, Totals }
+import ../../share/pooling { Results, Totals }
 import ./count_layout { CountLayout }
 import ./species_panel { SpeciesPanel }
 import ./spreadsheet
+import ../../src/results
 
 view ResultsScreen(id: Text, edit species: Text = "") at "/counts/{id}" in CountLayout {
   live pooled = await Server.results.of_count(id)

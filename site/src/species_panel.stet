@@ -2,7 +2,7 @@
 import ../../share/clock { Minute }
 import ../../share/plan { Plan, Post }
 import ../../share/tally { Report }
-import ../../src/results { SpeciesResult }
+import ../../share/pooling { SpeciesResult }
 import ./chart { Comparison, Timeline }
 
 pub view SpeciesPanel(plan: Plan, species: SpeciesResult) {

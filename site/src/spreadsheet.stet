@@ -2,7 +2,7 @@
 import csv
 import ../../share/clock
 import ../../share/tally
-import ../../src/results { Results }
+import ../../share/pooling { Results }
 
 pub fn file_name(pooled: Results) -> Text { "bird-count-{pooled.plan.date}.csv" }
 

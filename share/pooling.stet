@@ -1,0 +1,116 @@
+// Pools a count's sightings into a number for each species, and adds those up.
+import ./headline
+import ./plan { Plan }
+import ./tally { BestWindow, Report }
+
+// A sighting, as the results need it. `species_id` is the same however the name is spelled.
+pub data Entry { species_id: Text, name: Text, report: Report }
+
+// The reports are in order of time.
+pub data SpeciesResult {
+  key id: Text,
+  name: Text,
+  best: BestWindow,
+  raw_total: Int,
+  reports: List<Report>,
+}
+
+pub data Totals { at_least: Int, raw_total: Int, species: Int, sightings: Int }
+
+// This has the plan that it was worked out from, so that a chart never mixes two.
+pub data Results { plan: Plan, species: List<SpeciesResult>, totals: Totals }
+
+pub spec fn reports_of(entries: [Entry], species_id: Str) -> [Report] {
+  entries.filter(entry => entry.species_id == species_id).map(entry => entry.report)
+}
+
+// A species' numbers come from all of its sightings, and no others.
+pub spec fn is_pooled_from(one: SpeciesResult, plan: Plan, entries: [Entry]) -> Bool {
+  one.reports.size > 0
+    and is_permutation(one.reports, reports_of(entries, one.id))
+    and one.best == tally.best_window(plan, one.reports)
+    and one.raw_total == one.reports.sum(report => report.birds)
+}
+
+// The most numerous species comes first.
+pub fn pool(plan: Plan, entries: [Entry]) -> Results {
+  claim identical(result.plan, plan)
+
+  // Each sighting lands in just one species.
+  claim every entry in entries {
+    any one in result.species { one.id == entry.species_id }
+  }
+
+  claim result.species.all_distinct(one => one.id)
+
+  claim every one in result.species { is_pooled_from(one, plan, entries) }
+  claim result.totals.at_least == result.species.sum(one => one.best.birds)
+  claim result.totals.raw_total == entries.sum(entry => entry.report.birds)
+  claim result.totals.species == result.species.size
+  claim result.totals.sightings == entries.size
+
+  var species = each_species(plan, entries)
+  species.sort_by(one => (-one.best.birds, one.id[..]))
+  Results { plan, totals: add_up(species), species }
+}
+
+fn each_species(plan: Plan, entries: [Entry]) -> List<SpeciesResult> {
+  claim every entry in entries {
+    any one in result { one.id == entry.species_id }
+  }
+
+  claim result.all_distinct(one => one.id)
+  claim every one in result { is_pooled_from(one, plan, entries) }
+  claim result.sum(one => one.raw_total) == entries.sum(entry => entry.report.birds)
+  claim result.sum(one => one.reports.size) == entries.size
+
+  group_by_species(entries).map((id, group) => result_for(plan, id, group))
+}
+
+data Group { name: Text, reports: List<Report> = [] }
+
+fn group_by_species(entries: [Entry]) -> Map<Text, Group> {
+  claim every entry in entries { result.has(entry.species_id) }
+  claim every id, group in result {
+    group.reports.size > 0 and group.reports == reports_of(entries, id)
+  }
+
+  claim result.values().sum(group => group.reports.size) == entries.size
+  claim result.values().sum(group => group.reports.sum(report => report.birds))
+    == entries.sum(entry => entry.report.birds)
+
+  var groups = Map<Text, Group>()
+  for done, entry in entries {
+    invariant groups.values().sum(group => group.reports.sum(report => report.birds))
+      == entries[..done].sum(earlier => earlier.report.birds)
+
+    groups.get_or_insert(entry.species_id, Group { name: entry.name }).reports.push(entry.report)
+  }
+
+  groups
+}
+
+fn result_for(plan: Plan, id: Str, group: Group) -> SpeciesResult {
+  claim result.id == id and is_permutation(result.reports, group.reports)
+  claim result.reports.size == group.reports.size
+  claim result.raw_total == group.reports.sum(report => report.birds)
+
+  reports = group.reports.sorted_by(report => report.minute)
+  SpeciesResult {
+    id,
+    name: group.name,
+    best: tally.best_window(plan, reports),
+    raw_total: tally.raw_total(reports),
+    reports,
+  }
+}
+
+// No bird is of two species, so these can be added whatever their windows are.
+fn add_up(species: [SpeciesResult]) -> Totals {
+  Totals {
+    at_least: species.sum(one => one.best.birds),
+    raw_total: species.sum(one => one.raw_total),
+    species: species.size,
+    sightings: species.sum(one => one.reports.size),
+  }
+}
