@@ -2,7 +2,7 @@ import calls { Edit, Seen }
 import server/access_test { Customer }
 import server/scenarios { TestClient, anonymous }
 import server/two_worlds
-import ../share/plan { Plan, hide, marsh_plan }
+import ../share/plan { Plan, Post, at, hide, marsh_plan }
 import ./account { joined, signed_in }
 import ./main { play }
 import ./people { invited }
@@ -52,6 +52,47 @@ test "nobody outside a count can tell that a bird has been reported in it" with 
       () => marsh.bo.post_call(
         Server.sightings.report(marsh.id, seen(1, "Bittern", hide, "08:00"))
       ),
+    )
+  })
+}
+
+test "nobody outside a count, even a removed watcher, can tell that its plan has changed"
+    with scenarios {
+  set_time_limit(5m)
+  two_worlds.run(play, worlds => {
+    // The outsiders try every value that the owner is sent, so that's Cy, who isn't sent the link.
+    (marsh, (cy, _)) = (start_marsh(), invited("cy"))
+    cy.send(Server.watchers.join(marsh.id, marsh.code()))
+    _ = set_up_count("Bo's pond", marsh.bo, cy)
+    marsh.ann.send(Server.watchers.remove(marsh.id, marsh.id_of("bo")))
+    var secret = Plan {
+      ..marsh_plan(),
+      title: "Bittern watch",
+      ends: at("11:00"),
+      travel_minutes: 9,
+    }
+
+    secret.posts.push(Post { id: 4, name: "Nest" })
+    _ = worlds.secretly(
+      owner: cy,
+      outsiders: [copy marsh.bo, signed_in("admin"), anonymous()],
+      () => marsh.ann.post_call(Server.counts.change_plan(marsh.id, Edit.of(marsh_plan(), secret))),
+    )
+  })
+}
+
+test "nobody outside a count can tell who is on it" with scenarios {
+  set_time_limit(5m)
+  two_worlds.run(play, worlds => {
+    // Mal shares another count with Bo, and so knows his id.
+    (marsh, (mal, _)) = (start_marsh(), invited("mal"))
+    _ = set_up_count("Mal's pond", mal, marsh.bo)
+    removal = Server.watchers.remove(marsh.id, marsh.id_of("bo"))
+    marsh.ann.send(Server.watchers.replace_link(marsh.id))
+    _ = worlds.secretly(
+      owner: marsh.bo,
+      outsiders: [mal, signed_in("admin"), anonymous()],
+      () => marsh.ann.post_call(removal),
     )
   })
 }

@@ -8,7 +8,7 @@ import ../share/sighting { Details }
 import ./access { Viewer }
 import ./account
 import ./results
-import ./state { Count, State, Watcher }
+import ./state { Count, Sighting, State, Watcher }
 import ./watchers
 
 pub data Overview {
@@ -61,10 +61,7 @@ export mutation change_plan(user: User, edit db: State, id: Text, change: Edit<P
   viewer.check_open()
   new_plan = change.over(viewer.count.plan)
   check_post_names(new_plan)
-  for (_, saved) in access.sightings(db, viewer) {
-    check_still_fits(saved.details, viewer.count.plan, new_plan)
-  }
-
+  check_all_still_fit(access.sightings(db, viewer), viewer.count.plan, new_plan)
   db.counts.put(id, Count { ..viewer.count, plan: new_plan })
   new_plan
 }
@@ -94,6 +91,12 @@ export mutation delete(user: User, edit db: State, id: Text) {
 
 fn check_post_names(plan: Plan) {
   if not plan.has_distinct_names() { fail calls.invalid("Give each post a name of its own.") }
+}
+
+fn check_all_still_fit(sightings: [(Text, Sighting)], old_plan: Plan, new_plan: Plan) {
+  claim succeeds == sightings.all(((_, saved)) => saved.details.is_within(new_plan))
+
+  for (_, saved) in sightings { check_still_fits(saved.details, old_plan, new_plan) }
 }
 
 fn check_still_fits(details: Details, old_plan: Plan, new_plan: Plan) {
