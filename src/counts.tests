@@ -147,6 +147,22 @@ test "only the leader can close a count, and then nothing in it changes, even af
   })
 }
 
+test "a closed count's link still lets a newcomer see the results, but not add to them"
+    with scenarios, test_tabs {
+  play(() => {
+    (marsh, cy, teal) = (start_marsh(), joined("cy"), seen(4, "Teal", hide, "08:00"))
+    report_all(marsh, marsh.bo, [copy teal])
+    link = "/join/{marsh.id}/{marsh.code()}"
+    marsh.ann.send(closing(marsh))
+
+    tab = cy.open_tab(link)
+    tab.click("Join the count")
+    tab.click("Results")
+    expect tab.is_visible("At least 4 Teal") and tab.is_visible("Closed. These results are final.")
+    expect cy.send(Server.sightings.report(marsh.id, teal)) fails e and e.message == is_closed
+  })
+}
+
 test "of a report and the closing at the same time, just one is saved" with scenarios {
   play(() => {
     marsh = start_marsh()

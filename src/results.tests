@@ -69,6 +69,17 @@ test "a flock is counted once, however its name was typed or pasted" {
   })
 }
 
+test "a removed watcher's sightings still count, under their name" {
+  play(() => {
+    marsh = busy_marsh()
+    marsh.ann.send(Server.watchers.remove(marsh.id, marsh.id_of("bo")))
+    expect marsh.ann.send(Server.results.of_count(marsh.id)).totals
+      == Totals { at_least: 46, raw_total: 150, species: 3, sightings: 8 }
+    expect marsh.ann.send(Server.sightings.list(marsh.id)).count(row => row.watcher_name == "bo")
+      == 4
+  })
+}
+
 test "the results follow a change to the travel time" with test_tabs {
   play(() => {
     marsh = busy_marsh()

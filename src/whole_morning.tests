@@ -1,0 +1,319 @@
+// Three people make a drawn run of calls on two counts. Each reply, and all that each of them can
+// then see, is compared with a plain model, which is written from SPEC.md and NOTES.md and calls
+// none of the app's code.
+import calls { Edit, Seen }
+import random
+import time
+import server/scenarios { Reply, TestClient }
+import ../share/plan { Plan, Post, marsh_plan }
+import ../share/pooling { Totals }
+import ../share/sighting { Details }
+import ./counts
+import ./main { play }
+import ./people { invited }
+import ./results
+import ./sightings
+import ./watchers
+
+with scenarios
+
+type Person = ann | bo | cy
+
+// Each spelling, and the species that it means.
+const spellings: List<(Text, Text)> = [
+  ("Teal", "teal"), ("TEAL", "teal"), ("Ross's Goose", "goose"), ("ross´s-goose", "goose"),
+  ("Wren", "wren"),
+]
+
+data Row { id: Text, watcher: Person, details: Details }
+
+type Action =
+  | report(Details)
+  | correct(Row, Details)
+  | withdraw(Row)
+  | change_plan(Plan)
+  | join(code: Text)
+  | remove(Person)
+  | replace_link
+  | close
+  | delete
+
+table Answer | status: Int {
+  done       | 200
+  invalid    | 400
+  forbidden  | 403
+  not_found  | 404
+}
+
+// ## The model
+
+data Model {
+  id: Text,
+  leader: Person,
+  plan: Plan,
+  watchers: List<Person>,  // A deleted count has none.
+  codes: List<Text>,       // The last is the current one.
+  rows: List<Row> = [],
+  is_closed: Bool = false,
+}
+
+fn is_in_plan(details: Details, plan: Plan) -> Bool {
+  plan.posts.any(post => post.id == details.post_id) and plan.starts <= details.time <= plan.ends
+}
+
+fn valid_if(is_valid: Bool) -> Answer {
+  if is_valid { :done } else { :invalid }
+}
+
+fn Model.answer(self, person: Person, action: Action) -> Answer {
+  match action {
+    :join(code) if not @watchers.is_empty() and @codes.last() == code => :done
+    :join(_) => :not_found
+    _ if not @watchers.has(person) => :not_found
+    :correct(row, _) | :withdraw(row) if not @rows.has(row) => :not_found
+    :correct(row, _) | :withdraw(row) if row.watcher != person => :forbidden
+    :change_plan(_) | :remove(_) | :replace_link | :close | :delete if person != @leader =>
+      :forbidden
+    :remove(other) => valid_if(other != @leader)
+    :replace_link | :close => :done
+    _ if @is_closed => :forbidden
+    :report(details) | :correct(_, details) => valid_if(is_in_plan(details, @plan))
+    :withdraw(_) => :done
+    :change_plan(plan) => valid_if(@rows.all(row => is_in_plan(row.details, plan)))
+    :delete => valid_if(@rows.is_empty())
+  }
+}
+
+// The model can't foresee a sighting's id or a link's code, so it's given those.
+fn Model.apply(edit self, person: Person, action: Action, new_id: Str, new_code: Str) {
+  match action {
+    :report(details) => @rows.push(Row { id: new_id, watcher: person, details })
+    :correct(row, details) => for edit saved in @rows {
+      if saved.id == row.id { saved.details = details }
+    }
+    :withdraw(row) => @rows.retain(saved => saved.id != row.id)
+    :change_plan(plan) => @plan = plan
+    :join(_) => if not @watchers.has(person) { @watchers.push(person) }
+    :remove(other) => if @watchers.has(other) {
+      @watchers.retain(watcher => watcher != other)
+      @codes.push(new_code)
+    }
+    :replace_link => @codes.push(new_code)
+    :close => @is_closed = true
+    :delete => @watchers.clear()
+  }
+}
+
+data Line { name: Text, at_least: Int, start: Int, raw_total: Int, sightings: Int }
+
+fn meaning(name: Str) -> Text {
+  spellings.first_where(spelling => spelling.0 == name)?.1 else panic("that isn't a spelling")
+}
+
+fn Model.lines(self) -> List<Line> {
+  var lines = List<Line>()
+  for species in ["goose", "teal", "wren"] {
+    seen = @rows.map(row => copy row.details).filter(one => meaning(one.species) == species)
+    first = seen.first() else continue
+    var line = Line {
+      name: first.species,
+      at_least: 0,
+      start: 0,
+      raw_total: seen.sum(one => one.birds),
+      sightings: seen.size,
+    }
+
+    // Every drawn time is within the hour from 07:00.
+    for start in Int(@plan.starts.minute)..=Int(@plan.ends.minute) {
+      inside = seen.filter(one => 0 <= Int(one.time.minute) - start < @plan.travel_minutes)
+      birds = @plan.posts.sum(
+        post => inside.filter(one => one.post_id == post.id).map(one => Int(one.birds)).max() else 0
+      )
+      if birds > line.at_least {
+        line.at_least = birds
+        line.start = 7 * 60 + start
+      }
+    }
+
+    lines.push(line)
+  }
+
+  lines.sorted_by(line => -line.at_least)
+}
+
+fn Model.totals(self) -> Totals {
+  Totals {
+    at_least: @lines().sum(line => line.at_least),
+    raw_total: @rows.sum(row => row.details.birds),
+    species: @lines().size,
+    sightings: @rows.size,
+  }
+}
+
+// ## Drawing a run
+
+fn past_seven(minutes: Int) -> time.TimeOfDay {
+  time.TimeOfDay { hour: 7, minute: minutes, second: 0, ms: 0 }
+}
+
+// Some of these are at a post or a time that the plan doesn't have.
+fn draw_details(edit rng: random.Rng) -> Details {
+  Details {
+    species: spellings[rng.below(spellings.size)].0,
+    post_id: rng.below(4),
+    time: past_seven(rng.below(16)),
+    birds: rng.below(4) + 1,
+  }
+}
+
+fn draw_plan(edit rng: random.Rng) -> Plan {
+  (left_out, name) = (rng.below(8), ["Hide", "Gate"][rng.below(2)])
+  Plan {
+    ..marsh_plan(),
+    starts: past_seven(rng.below(3)),
+    ends: past_seven(13 + rng.below(3)),
+    travel_minutes: rng.below(8) + 1,
+    posts: [0, 1, 2, 3].filter(id => id != left_out).map(id => Post { id, name: "{name} {id}" }),
+  }
+}
+
+fn draw_action(edit rng: random.Rng, model: Model, may_close: Bool) -> Action {
+  (details, person) = (draw_details(edit rng), Person.all[rng.below(3)])
+  rows = model.rows + [Row { id: "no such sighting", watcher: person, details }]
+  row = rows[rng.below(rows.size)]
+  match rng.below(if may_close { 25 } else { 22 }) {
+    0..=6 => :report(details)
+    7..=9 => :correct(row, details)
+    10..=11 => :withdraw(row)
+    12..=14 => :change_plan(draw_plan(edit rng))
+    15..=17 => :join(model.codes[model.codes.size - 1])
+    18 => :join(model.codes[rng.below(model.codes.size)])
+    19 => :remove(person)
+    20 => :replace_link
+    21 => :delete
+    else => :close
+  }
+}
+
+// ## The server
+
+data Account { client: TestClient, id: Text }
+
+fn send(client: TestClient, model: Model, action: Action, accounts: [Account]) -> Reply {
+  id = model.id
+  match action {
+    :report(details) => client.post_call(Server.sightings.report(id, details))
+    :correct(row, details) =>
+      client.post_call(Server.sightings.change(id, row.id, Edit.of(row.details, details)))
+    :withdraw(row) => client.post_call(Server.sightings.delete(id, row.id, Seen.of(row.details)))
+    :change_plan(plan) => client.post_call(Server.counts.change_plan(id, Edit.of(model.plan, plan)))
+    :join(code) => client.post_call(Server.watchers.join(id, code))
+    :remove(other) => client.post_call(Server.watchers.remove(id, accounts[Int(other)].id))
+    :replace_link => client.post_call(Server.watchers.replace_link(id))
+    :close => client.post_call(Server.counts.close(id, Seen.of(model.totals())))
+    :delete => client.post_call(Server.counts.delete(id))
+  }
+}
+
+fn current_code(leader: TestClient, id: Str) -> Text {
+  leader.send(Server.watchers.team(id)).link_code else panic("the leader has the link")
+}
+
+fn expect_same_view(client: TestClient, person: Person, model: Model) {
+  id = model.id
+  replies = [
+    client.post_call(Server.counts.one(id)),
+    client.post_call(Server.results.of_count(id)),
+    client.post_call(Server.sightings.list(id)),
+    client.post_call(Server.watchers.team(id)),
+  ]
+
+  mine = client.send(Server.counts.mine()).filter(count => count.id == id)
+  if not model.watchers.has(person) {
+    expect mine.is_empty() and replies.all(reply => reply.status() == 404)
+    return
+  }
+
+  is_leader = person == model.leader
+  overview = client.send(Server.counts.one(id))
+  expect mine == [overview] and overview.is_leader == is_leader
+  expect overview.plan == model.plan and overview.is_closed == model.is_closed
+
+  pooled = client.send(Server.results.of_count(id))
+  expect pooled.totals == model.totals() and overview.totals == model.totals()
+  lines = pooled.species.map(one => Line {
+    name: one.name,
+    at_least: one.best.birds,
+    start: one.best.start,
+    raw_total: one.raw_total,
+    sightings: one.reports.size,
+  })
+
+  expect lines == model.lines()
+
+  listed = client.send(Server.sightings.list(id)).reversed()
+  expect listed.size == model.rows.size
+  for i, row in model.rows {
+    expect listed[i].id == row.id and listed[i].details == row.details
+    expect listed[i].watcher_name == row.watcher.name
+      and listed[i].is_mine == (row.watcher == person)
+    expect listed[i].may_edit == (row.watcher == person and not model.is_closed)
+    expect model.plan.posts.has(Post { id: row.details.post_id, name: listed[i].post_name })
+  }
+
+  team = client.send(Server.watchers.team(id))
+  expect team.members.map(member => Text(member.name))
+    == model.watchers.map(watcher => Text(watcher.name))
+  expect if is_leader {
+    team.link_code == model.codes.last()
+  } else {
+    not replies.any(reply => model.codes.any(code => reply.contains(code)))
+  }
+}
+
+const steps = 80
+
+test "the server agrees with a plain model, whatever people do" (seed: u32) {
+  set_time_limit(5m)
+  play(() => {
+    var rng = random.new(seed), models = List<Model>()
+    accounts =
+      Person.all.map(person => invited(person.name)).map(((client, id)) => Account { client, id })
+    for leader in [Person.ann, :bo] {
+      (client, plan) = (accounts[Int(leader)].client, draw_plan(edit rng))
+      id = client.send(Server.counts.start(plan))
+      models.push(Model { id, leader, plan, watchers: [leader], codes: [current_code(client, id)] })
+    }
+
+    for step in 0..steps {
+      // The first count is the busier, and neither is closed until late in the run.
+      (person, which) = (Person.all[rng.below(3)], rng.below(4) / 3)
+      edit model = models[which]
+      action = draw_action(edit rng, model, may_close: step > steps * 2 / 3)
+      answer = model.answer(person, action)
+      reply = send(accounts[Int(person)].client, model, action, accounts)
+      expect reply.status() == answer.status
+      if answer is :done {
+        code = if action is :delete {
+          ""
+        } else {
+          current_code(accounts[Int(model.leader)].client, model.id)
+        }
+
+        model.apply(person, action, reply.body.replace("\"", ""), code)
+        expect Set.of(model.codes).size == model.codes.size
+      }
+
+      if rng.below(30) == 0 {
+        scenarios.kill()
+        scenarios.start([])
+      }
+
+      for viewer in Person.all {
+        for each_model in models {
+          expect_same_view(accounts[Int(viewer)].client, viewer, each_model)
+        }
+      }
+    }
+  })
+}
