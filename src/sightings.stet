@@ -37,6 +37,17 @@ export mutation report(
   id: Text,
   details: Details,
 ) -> Text {
+  // The rules would be kept by refusing every report, so this says that a good one is saved as
+  // sent.
+  claim succeeds
+    == ((old db).watchers.has((id, user.id))
+      and (old db).counts.row(id) is some(count)
+      and not count.is_closed
+      and details.is_within(count.plan))
+  claim if succeeds {
+    db.sightings.row((id, result)) == Private(id, Sighting { watcher_id: user.id, details })
+  }
+
   viewer = access.viewer(db, user, id)
   viewer.check_open()
   check_fits(viewer.count.plan, details)
