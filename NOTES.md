@@ -8,6 +8,7 @@ The brief leaves these open. Each says what the app does today.
 - **May the leader correct someone else's sighting?** No. So a wrong number stands until its watcher mends it, even if the leader has removed that watcher.
 - **Can a closed count be reopened?** No, since then sightings could change after it was closed.
 - **Which window is the earliest?** The window is tried at every minute from the count's start, and not just where a sighting is. With 5 minutes of travel, a lone sighting at 07:10 gets the window 07:06–07:10.
+- **Does other punctuation make a new name?** Yes. "Teal", "Teal." and "Teal?" are three species, so one flock that's reported in all three ways is counted three times.
 
 ## Rules that always hold
 ### Who may see and do what

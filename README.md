@@ -11,28 +11,51 @@ A leader lists the lookout posts and the travel time between them, and sends a l
 
 These need Node 22.15 or later, and a few tests need Chromium. To try it, create an account with the code that `stet run` prints, and start a count. A built server also starts with no settings, but nobody can create an account until it can send mail, or has SMTP=log to print it.
 
-NOTES.md has the rules and the open questions. Start reading the code at share/tally.stet, which counts, src/state.stet, which has the data and its rules, and src/access.stet, which says who may do what. The page is in site/.
+NOTES.md has the rules and the open questions. Start reading the code at share/tally.stet and share/pooling.stet, which count, src/state.stet, which has the data and its rules, and src/access.stet, which says who may do what. The page is in site/.
 
 ## What's proved
-Of the function that turns one species' reports into its number (share/tally.stet and share/never_too_many.stet):
+The proofs cover calls that return, and not a panic or how long a reply takes. They trust Stet's store and sign-in.
+
+**One species' number** (share/tally.stet and share/never_too_many.stet):
 - A window is shorter than the travel time, and takes just the largest report from each post.
 - No window that starts in the count's hours has more birds than the best one, and every earlier one has fewer.
 - The number is never more than the birds that were really there, however they moved, as long as none beat the travel time and no report overstates what was at its post.
 - The number is never more than the raw total.
 
-Of every change that the server can save (src/state.stet):
+**The results that people are sent** (share/pooling.stet, share/headline.stet and src/results.stet):
+- Everyone on a count can get them, and nobody else. They come from its saved plan and all of its saved sightings.
+- Each sighting lands in just one species, and a species' number and raw total come from all of its sightings and no others.
+- The headline "At least" is the sum of the species' numbers. It's never more than the raw total, nor, on the same conditions as above, more than the birds that were there.
+
+These take it that each species goes by one name, and which spellings are one name is only tested. They stop at the server's reply.
+
+**Every change that the server can save** (src/state.stet):
 - Only a count's watchers add sightings to it, and each adds, edits and deletes only their own.
 - A closed count's plan and sightings never change, and it's never reopened.
 - Only the leader changes, closes or deletes a count, replaces its link or removes a watcher.
-- A sighting is only saved if it passes the check of its post and time. That check itself is only tested.
+- The leader is on the count from its start, and can't be taken off it. Anyone else has to join for themselves, with its current link.
+- Every sighting is from one of its count's posts and within its hours, and stays so through any new plan. share/sighting.stet says what that means apart from the code that checks it.
 
-## What isn't proved
-That a new plan leaves no sighting out is checked on every save, and so are the limits on names, numbers and posts.
+These don't cover rows that another release saved. Since a server that refused everything would keep them too, it's also proved that the current link lets its holder join, and that a watcher's report that fits an open count is saved as it was sent.
 
-These are only tested:
-- Sorting the sightings into species, adding up the species, and all that the page shows.
-- That a stranger can't see a count, or join it without its link. Sightings and links are also private rows, which only a count's watchers and the rules can open.
-- That what people may do works, with lost replies, crashes, stale screens and several of them at once.
+**What's kept secret** (src/privacy.stet):
+- Someone who isn't on a count, and calls about it without its current link, gets the same answer as if there were no counts at all. A person's list has only counts that they're on.
+- Unless you lead a count, its link makes no difference to the overview, results, sightings or watchers that you're sent, or to the reply to a change that you try. Trying a link does tell you whether it's the current one.
+
+These cover the exports that src/privacy.stet lists, one call at a time. The second leaves out the copy of the link that's saved when a watcher joins.
+
+## What's checked at run time
+These aren't proved, but a call that would break one saves nothing:
+- The limits on names, numbers and posts, and that no two posts have the same name.
+- Removing a watcher ends the link that they had.
+- Only staff can set someone else's name.
+
+## What's only tested
+- Which names are the same. share/names.tests tries every space, dash, invisible character and cased letter in Unicode, and the usual accents and apostrophes.
+- That the other things that people may do are accepted and saved rightly, and the order and spelling of the species. src/whole_morning.tests plays drawn runs by three people on two counts against a plain model. It also checks that no link is in what an ordinary watcher reads.
+- That a count's sightings, plan and watchers don't show in any other reply to a stranger, such as one about a count of their own (src/access.tests).
+- Lost replies, crashes, stale screens and several people at once.
+- Accounts, the totals in a person's list, and all that the page shows.
 
 The app can't know that two different names, such as "Teal" and "Eurasian Teal", mean one species. It suggests the names that are already in the count, so that watchers agree.
 
