@@ -151,5 +151,14 @@ pub fn mutation_tells_nothing_of_link(
   other_db.link_codes.put(id, Private(id, other_code))
   told = outcome(() => send(user, edit db, edit tx, asked_id, sent))
   told_otherwise = outcome(() => send(user, edit other_db, edit other_tx, asked_id, sent))
-  proof_only(identical(told, told_otherwise))
+
+  // The search is too long unless it takes a few mutations at a time.
+  spec is_same = identical(told, told_otherwise)
+  prove if sent is :change_plan(_) { is_same }
+  prove if sent is :close(_) { is_same }
+  prove if sent is :delete_count { is_same }
+  prove if sent is :report(_) { is_same }
+  prove if sent is :change_sighting(_, _) | :delete_sighting(_, _) { is_same }
+  prove if sent is :replace_link | :remove_watcher(_) { is_same }
+  proof_only(is_same)
 }
