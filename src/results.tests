@@ -69,6 +69,16 @@ test "a flock is counted once, however its name was typed or pasted" {
   })
 }
 
+test "a flock is counted once, whatever the punctuation or the width of its letters" {
+  play(() => {
+    marsh = start_marsh()
+    spellings: [Str] = ["Teal", "Teal.", "Teal?", "カモ", "ｶﾓ"]
+    report_all(marsh, marsh.bo, spellings.map(name => seen(9, name, hide, "08:00")))
+    pooled = marsh.ann.send(Server.results.of_count(marsh.id))
+    expect pooled.species.map(one => "{one.best.birds} {one.name}") == ["9 Teal", "9 カモ"]
+  })
+}
+
 test "a removed watcher's sightings still count, under their name" {
   play(() => {
     marsh = busy_marsh()
