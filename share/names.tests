@@ -38,6 +38,20 @@ test "nothing that's typed for an apostrophe makes a new name" {
   expect codes_where(extra => "'‘’‛ʼʻ`´′＇".contains("{extra}") and makes_a_new_name(extra)) == []
 }
 
+test "no punctuation makes a new name" {
+  expect codes_where(extra => {
+    unicode.category(extra).label.starts_with("P") and makes_a_new_name(extra)
+  }) == []
+}
+
+test "a point inside a number is part of the name" {
+  expect key("Km 1.5") != key("Km 15") and key("Km. 1.5.") == key("km 1.5")
+}
+
+test "a letter is the same in its wide, narrow and decorative forms" {
+  expect codes_where(letter => key(unicode.nfkc("{letter}")) != key("{letter}")) == []
+}
+
 test "a letter is the same in either case" {
   expect codes_where(letter => {
     (unicode.is_upper(letter) or unicode.is_lower(letter))
