@@ -8,7 +8,8 @@ The brief leaves these open. Each says what the app does today.
 - **May the leader correct someone else's sighting?** No. So a wrong number stands until its watcher mends it, even if the leader has removed that watcher.
 - **Can a closed count be reopened?** No, since then sightings could change after it was closed.
 - **Which window is the earliest?** The window is tried at every minute from the count's start, and not just where a sighting is. With 5 minutes of travel, a lone sighting at 07:10 gets the window 07:06–07:10.
-- **Does other punctuation make a new name?** Yes. "Teal", "Teal." and "Teal?" are three species, so one flock that's reported in all three ways is counted three times.
+- **Does a doubtful sighting count?** Yes. "Teal?" is counted as Teal, since as a species of its own it would put one flock in the headline twice. It could be refused instead.
+- **What about names that overlap?** "Teal", "Eurasian Teal", "Teal (female)" and "duck sp." are four species, so the headline can count one flock four times. Ruling that out would take a fixed list of species, or a way for the leader to merge names.
 
 ## Rules that always hold
 ### Who may see and do what
@@ -33,7 +34,7 @@ The brief leaves these open. Each says what the app does today.
 ## Other rules that you'd notice
 - Times are whole minutes on the park's 24-hour clock, and a count stays within one day. Its first and last minutes are both part of it.
 - Nothing depends on today's date. A count can be written up from notebooks days later, and stays open until the leader closes it.
-- Names of species and posts are compared without case, accents, spaces, dashes, apostrophes or invisible characters. The results spell a species as its first report does.
+- Names of species and posts are compared without case, accents, spaces, punctuation or invisible characters, though a point inside a number counts, as in "Km 1.5". Wide and narrow forms of a letter are the same. The results spell a species as its first report does.
 - A count has 1 to 30 posts and a travel time of 1 to 120 minutes. A sighting is of 1 to 1,000,000 birds.
 - A watcher may report from any post, as when they type in a partner's notes.
 - If a post's largest number was reported twice in a window, the earlier report is shown as the one that counts.

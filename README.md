@@ -51,7 +51,7 @@ These aren't proved, but a call that would break one saves nothing:
 - Only staff can set someone else's name.
 
 ## What's only tested
-- Which names are the same. share/names.tests tries every space, dash, invisible character and cased letter in Unicode, and the usual accents and apostrophes.
+- Which names are the same. share/names.tests tries every space, punctuation mark, invisible character, cased letter and other form of a letter in Unicode, and the usual accents and apostrophes.
 - That the other things that people may do are accepted and saved rightly, and the order and spelling of the species. src/whole_morning.tests plays drawn runs by three people on two counts against a plain model. It also checks that no link is in what an ordinary watcher reads.
 - That a count's sightings, plan and watchers don't show in any other reply to a stranger, such as one about a count of their own (src/access.tests).
 - Lost replies, crashes, stale screens and several people at once.

@@ -5,24 +5,34 @@ import unicode
 // Names with the same key are the same name. Otherwise "Black-headed Gull" and "black headed gull"
 // would be two species, and one flock would be counted under each.
 pub fn key(name: Str) -> Text {
+  var letters = List<Char>()
+  for letter in rough_key(unicode.name_key(unicode.nfkc(name))).chars {
+    if not is_also_ignored(letter) { letters.push(letter) }
+  }
+
   var kept = ""
-  for letter in rough_key(unicode.name_key(name)).chars {
-    if not is_also_ignored(letter) { kept.push_char(letter) }
+  for i, letter in letters {
+    is_punctuation = unicode.category(letter).label.starts_with("P")
+    if not is_punctuation or is_inside_number(letters, i) { kept.push_char(letter) }
   }
 
   kept
+}
+
+// The posts "Km 1.5" and "Km 15" are different places.
+fn is_inside_number(letters: [Char], i: Size) -> Bool {
+  0 < i < letters.size - 1 and letters[i - 1].is_digit() and letters[i + 1].is_digit()
 }
 
 // The spaces, dashes, apostrophes and invisible characters that `rough_key` leaves in.
 fn is_also_ignored(letter: Char) -> Bool {
   unicode.category(letter).label is "Zs" | "Zl" | "Zp" | "Cc" | "Pd"
     or unicode.is_default_ignorable(letter)
-    or letter is '`' | '´' | '‛' | '⁓' | '⁻' | '₋'
+    or letter is '`' | '‛' | '⁓'
 }
 
-// This agrees with `key` on everyday names, and spares the page from downloading Unicode's tables.
-// The saved types' limits use it, so if it ignored any more, saved rows might no longer be
-// readable.
+// This ignores less than `key`, and spares the page from downloading Unicode's tables. The saved
+// types' limits use it, so if it ignored any more, saved rows might no longer be readable.
 pub fn rough_key(name: Str) -> Text {
   var kept = ""
   for letter in text_search.fold(name).chars {

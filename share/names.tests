@@ -72,12 +72,19 @@ test "no accent makes a new name" {
     == ["0345"]
 }
 
+// Unicode lists these as letters, but they're forms of Arabic's optional vowel marks, which are
+// ignored like any accent.
+const arabic_accents: List<Text> = [
+  "fc5e", "fc5f", "fc60", "fc61", "fc62", "fc63", "fcf2", "fcf3", "fcf4", "fe70", "fe71", "fe72",
+  "fe74", "fe76", "fe77", "fe78", "fe79", "fe7a", "fe7b", "fe7c", "fe7d", "fe7e", "fe7f",
+]
+
 test "no letter or digit is dropped" {
   expect codes_where(
     letter => unicode.category(letter).label is "Lu" | "Ll" | "Lo" | "Nd"
       and not unicode.is_default_ignorable(letter)
       and key("{letter}").is_empty()
-  ) == []
+  ) == arabic_accents
 }
 
 test "names that differ in a letter, a digit or a vowel sign stay apart" {
