@@ -78,6 +78,18 @@ test "two posts can't differ only by a character that nobody can see" with scena
   })
 }
 
+test "a post needs a name that can be read" with scenarios {
+  play(() => {
+    Marsh { id, ann, .. } = start_marsh()
+    var nameless = marsh_plan()
+    nameless.posts[2].name = "\u{feff}"
+    expect ann.send(Server.counts.start(nameless)) fails e
+      and e.message == "Give each post a name of its own."
+    expect ann.send(Server.counts.change_plan(id, Edit.of(marsh_plan(), nameless))) fails e
+      and e.message == "Give each post a name of its own."
+  })
+}
+
 test "the leader changes the plan, and a watcher can only read it" with scenarios, test_tabs {
   play(() => {
     marsh = start_marsh()

@@ -90,6 +90,18 @@ test "the server refuses a sighting that the form wouldn't send" {
   })
 }
 
+test "a species needs a name that can be read" {
+  play(() => {
+    (Marsh { id, bo, .. }, teal) = (start_marsh(), seen(4, "Teal", hide, "08:00"))
+    nameless = seen(4, each("\u{feff}", "`", "?"), hide, "08:00")
+    sighting_id = bo.send(Server.sightings.report(id, teal))
+    expect bo.send(Server.sightings.report(id, nameless)) fails e
+      and e.message == "Name the species."
+    expect bo.send(Server.sightings.change(id, sighting_id, Edit.of(teal, nameless))) fails e
+      and e.message == "Name the species."
+  })
+}
+
 test "the leader can't change the plan so that a sighting is left out" {
   play(() => {
     marsh = start_marsh()
