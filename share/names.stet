@@ -50,6 +50,8 @@ table is_ignored(letter: Char) -> Bool {
   else                                       => false
 }
 
+pub fn is_readable(name: Str) -> Bool { not key(name).is_empty() }
+
 pub fn is_valid(name: Str, max_letters: Int) -> Bool {
   name.char_count() <= max_letters and not rough_key(name).is_empty()
 }

@@ -39,6 +39,8 @@ pub fn Plan.has_distinct_names(self) -> Bool {
   Set.of(@posts.map(post => names.key(post.name))).size == @posts.size
 }
 
+pub fn Plan.has_named_posts(self) -> Bool { @posts.all(post => names.is_readable(post.name)) }
+
 pub fn Plan.first_minute(self) -> Minute { clock.minute_of(@starts) }
 pub fn Plan.last_minute(self) -> Minute { clock.minute_of(@ends) }
 pub fn Plan.hours(self) -> Text { clock.span_label(@first_minute(), @last_minute()) }

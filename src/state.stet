@@ -173,6 +173,23 @@ pub State is saved_state.Stored {
 
     tx.guard_rule("a change to a count leaves none of its sightings out", plans_fit)
 
+    // The types let a few more names through, so that old rows stay readable.
+    posts_are_named = counts.all_new_values(
+      before.counts,
+      count => count.plan,
+      plan => { plan.has_distinct_names() and plan.has_named_posts() },
+    )
+
+    species_are_named = sightings.all_changes(before.sightings, ((count_id, _), _, new_row) => {
+      stored = new_row else return true
+      stored.read(private_rows.read_as(count_id)) is some(saved) and saved.details.has_name()
+    })
+
+    tx.guard_rule(
+      "each post and species has a name of its own",
+      posts_are_named and species_are_named,
+    )
+
     // So whatever is saved, whether a sighting, a plan or a deletion, every sighting still fits.
     if not tx.skips_proof {
       proved require if before.all_sightings_fit() { after.all_sightings_fit() }

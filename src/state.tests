@@ -114,6 +114,27 @@ test "a change to a count leaves none of its sightings out" {
   expect not is_allowed("ann", db => db.counts.remove("marsh"))
 }
 
+test "each post and species has a name of its own" {
+  rule = "each post and species has a name of its own"
+  var count = led_by("ann")
+  count.plan.posts[2].name = each("\u{feff}", "Reeds.")
+  expect broken_rule("ann", db => db.counts.put("marsh", count)) == rule
+
+  nameless = Private("marsh", Sighting { watcher_id: "bo", details: seen(4, "?", hide, "08:00") })
+  expect broken_rule("bo", db => db.sightings.put(("marsh", "new"), nameless)) == rule
+}
+
+test "a count that an earlier release saved with look-alike posts can still be closed" {
+  var before = State {}, count = led_by("ann")
+  count.plan.posts[2].name = "Reeds."
+  before.counts.insert("marsh", count)
+  before.sightings.insert(("marsh", "first"), teal_from("bo", post_id: count.plan.posts[2].id))
+  var after = copy before, tx = saved_state.fake_tx("ann", Moment.epoch(), 0)
+  after.counts.put("marsh", Count { ..count, is_closed: true })
+  saved_state.run_rules(before, after, edit tx)
+  expect tx.broken_rule is none
+}
+
 fn teal_from(watcher_id: Str, post_id: Int = hide, time: Str = "08:00") -> Private<Sighting> {
   Private("marsh", Sighting { watcher_id, details: seen(4, "Teal", post_id, time) })
 }
