@@ -34,12 +34,11 @@ fn are_distinct(posts: [Post]) -> Bool {
     and Set.of(posts.map(post => names.rough_key(post.name))).size == posts.size
 }
 
-// The server asks this too, for the rare pair of names that `are_distinct` lets through.
+// The server asks this too, for the names that only `names.key` finds to be blank or the same.
 pub fn Plan.has_distinct_names(self) -> Bool {
-  Set.of(@posts.map(post => names.key(post.name))).size == @posts.size
+  @posts.all(post => names.is_readable(post.name))
+    and Set.of(@posts.map(post => names.key(post.name))).size == @posts.size
 }
-
-pub fn Plan.has_named_posts(self) -> Bool { @posts.all(post => names.is_readable(post.name)) }
 
 pub fn Plan.first_minute(self) -> Minute { clock.minute_of(@starts) }
 pub fn Plan.last_minute(self) -> Minute { clock.minute_of(@ends) }

@@ -43,6 +43,7 @@ export mutation report(
     == ((old db).watchers.has((id, user.id))
       and (old db).counts.row(id) is some(count)
       and not count.is_closed
+      and details.has_name()
       and details.is_within(count.plan))
   claim if succeeds {
     db.sightings.row((id, result)) == Private(id, Sighting { watcher_id: user.id, details })
@@ -50,7 +51,7 @@ export mutation report(
 
   viewer = access.viewer(db, user, id)
   viewer.check_open()
-  check_fits(viewer.count.plan, details)
+  check_details(viewer.count.plan, details)
   sighting_id = tx.new_id()
   db.sightings.insert((id, sighting_id), Private(id, Sighting { watcher_id: user.id, details }))
   sighting_id
@@ -66,7 +67,7 @@ export mutation change(
   viewer = access.viewer(db, user, id)
   saved = access.sighting_to_edit(db, viewer, sighting_id)
   details = change.over(saved.details)
-  check_fits(viewer.count.plan, details)
+  check_details(viewer.count.plan, details)
   db.sightings.put((id, sighting_id), Private(id, Sighting { ..saved, details }))
   details
 }
@@ -83,9 +84,10 @@ export mutation delete(
   db.sightings.remove((id, sighting_id))
 }
 
-fn check_fits(plan: Plan, details: Details) {
-  claim succeeds == details.fits(plan)
+fn check_details(plan: Plan, details: Details) {
+  claim succeeds == (details.has_name() and details.fits(plan))
 
+  if not details.has_name() { fail calls.invalid("Name the species.", field: "species") }
   if not plan.has_post(details.post_id) {
     fail calls.invalid("That post is no longer on the count. Choose another.", field: "post_id")
   }

@@ -174,12 +174,8 @@ pub State is saved_state.Stored {
     tx.guard_rule("a change to a count leaves none of its sightings out", plans_fit)
 
     // The types let a few more names through, so that old rows stay readable.
-    posts_are_named = counts.all_new_values(
-      before.counts,
-      count => count.plan,
-      plan => { plan.has_distinct_names() and plan.has_named_posts() },
-    )
-
+    posts_are_named =
+      counts.all_new_values(before.counts, count => count.plan, plan => plan.has_distinct_names())
     species_are_named = sightings.all_changes(before.sightings, ((count_id, _), _, new_row) => {
       stored = new_row else return true
       stored.read(private_rows.read_as(count_id)) is some(saved) and saved.details.has_name()
