@@ -1,7 +1,7 @@
 import tasks
 import test_tabs { BrowserTab, css, open_blank_tab }
 import server/scenarios { TestClient, becomes_true, kill, start, wait }
-import ../share/plan { at, dam, hide, marsh_plan, reeds }
+import ../share/plan { Post, at, dam, hide, marsh_plan, reeds }
 import ./account { joined, sign_in_by_form }
 import ./counts
 import ./main { play }
@@ -119,6 +119,21 @@ test "the leader can't change the plan so that a sighting is left out" {
     expect marsh.ann.send(
       Server.counts.change_plan(marsh.id, Edit.of(marsh_plan(), new_plan))
     ) fails e and e.message == message
+  })
+}
+
+test "the leader can't move a watcher's sighting by swapping two posts' names" {
+  play(() => {
+    marsh = start_marsh()
+    report_all(marsh, marsh.bo, [seen(30, "Teal", hide, "08:00")])
+    posts: List<Post> = [Post { id: hide, name: "Reeds" }, Post { id: reeds, name: "Hide" }]
+    swapped = Plan { ..marsh_plan(), posts }
+    expect marsh.ann.send(
+      Server.counts.change_plan(marsh.id, Edit.of(marsh_plan(), swapped))
+    ) fails e
+      and e.message
+        == "Hide can't be renamed Reeds, since sightings would then be at the wrong post."
+    expect marsh.bo.send(Server.sightings.list(marsh.id))[0].post_name == "Hide"
   })
 }
 
