@@ -61,6 +61,13 @@ fn is_in_plan(details: Details, plan: Plan) -> Bool {
   plan.posts.any(post => post.id == details.post_id) and plan.starts <= details.time <= plan.ends
 }
 
+// A sighting's post may get a new name, but not another post's, and no other may get its old one.
+fn stays_at_its_post(details: Details, before: Plan, after: Plan) -> Bool {
+  before.posts.all(was => after.posts.all(now => {
+    was.name != now.name or (was.id == details.post_id) == (now.id == details.post_id)
+  }))
+}
+
 fn valid_if(is_valid: Bool) -> Answer {
   if is_valid { :done } else { :invalid }
 }
@@ -79,7 +86,9 @@ fn Model.answer(self, person: Person, action: Action) -> Answer {
     _ if @is_closed => :forbidden
     :report(details) | :correct(_, details) => valid_if(is_in_plan(details, @plan))
     :withdraw(_) => :done
-    :change_plan(plan) => valid_if(@rows.all(row => is_in_plan(row.details, plan)))
+    :change_plan(plan) => valid_if(@rows.all(row => {
+      is_in_plan(row.details, plan) and stays_at_its_post(row.details, @plan, plan)
+    }))
     :delete => valid_if(@rows.is_empty())
   }
 }
@@ -168,12 +177,16 @@ fn draw_details(edit rng: random.Rng) -> Details {
 
 fn draw_plan(edit rng: random.Rng) -> Plan {
   (left_out, name) = (rng.below(8), ["Hide", "Gate"][rng.below(2)])
+  var numbers = [0, 1, 2, 3]
+  if rng.below(2) == 0 { numbers.swap(0, 1) }
   Plan {
     ..marsh_plan(),
     starts: past_seven(rng.below(3)),
     ends: past_seven(13 + rng.below(3)),
     travel_minutes: rng.below(8) + 1,
-    posts: [0, 1, 2, 3].filter(id => id != left_out).map(id => Post { id, name: "{name} {id}" }),
+    posts: [0, 1, 2, 3]
+      .filter(id => id != left_out)
+      .map(id => Post { id, name: "{name} {numbers[id]}" }),
   }
 }
 
