@@ -29,6 +29,7 @@ The brief leaves these open. Each says what the app does today.
 ### What's saved
 - Once a count is closed, no sighting in it is added, edited or deleted, and its plan stays as it was.
 - Every sighting is from one of its count's posts, within its count's hours. So the leader can't remove a post that has sightings, cut the hours short of one, or delete a count that has any.
+- A post can be renamed, but one change of the plan can't pass a name from one post to another if either has sightings.
 - No two posts in a count have the same name. The name of a post or a species has more in it than punctuation and invisible characters.
 
 ## Other rules that you'd notice

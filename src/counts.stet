@@ -2,6 +2,7 @@
 import calls { Edit, Seen }
 import server/backend { Tx, User }
 import ../share/clock
+import ../share/names
 import ../share/plan { Plan }
 import ../share/pooling { Totals }
 import ../share/sighting { Details }
@@ -61,7 +62,9 @@ export mutation change_plan(user: User, edit db: State, id: Text, change: Edit<P
   viewer.check_open()
   new_plan = change.over(viewer.count.plan)
   check_post_names(new_plan)
-  check_all_still_fit(access.sightings(db, viewer), viewer.count.plan, new_plan)
+  sightings = access.sightings(db, viewer)
+  check_all_still_fit(sightings, viewer.count.plan, new_plan)
+  check_none_moves(sightings, viewer.count.plan, new_plan)
   db.counts.put(id, Count { ..viewer.count, plan: new_plan })
   new_plan
 }
@@ -111,5 +114,18 @@ fn check_still_fits(details: Details, old_plan: Plan, new_plan: Plan) {
   if not new_plan.has_time(details.time) {
     time = clock.label(clock.minute_of(details.time))
     fail calls.invalid("There's a sighting at {time}, so the hours have to include that.")
+  }
+}
+
+// Watchers know a post by its name. If that passed from one post to another, their sightings would
+// seem to move, and one place's reports could be added together.
+fn check_none_moves(sightings: [(Text, Sighting)], old_plan: Plan, new_plan: Plan) {
+  used_ids = Set.of(sightings.map(((_, saved)) => saved.details.post_id))
+  old_ids = Map.of(old_plan.posts, post => (names.key(post.name), post.id))
+  for post in new_plan.posts {
+    old_id = old_ids.get(names.key(post.name)) else continue
+    if old_id != post.id and (used_ids.has(old_id) or used_ids.has(post.id)) {
+      fail calls.invalid("Giving the name {post.name} to another post would misplace sightings.")
+    }
   }
 }

@@ -130,9 +130,7 @@ test "the leader can't move a watcher's sighting by swapping two posts' names" {
     swapped = Plan { ..marsh_plan(), posts }
     expect marsh.ann.send(
       Server.counts.change_plan(marsh.id, Edit.of(marsh_plan(), swapped))
-    ) fails e
-      and e.message
-        == "Hide can't be renamed Reeds, since sightings would then be at the wrong post."
+    ) fails e and e.message == "Giving the name Reeds to another post would misplace sightings."
     expect marsh.bo.send(Server.sightings.list(marsh.id))[0].post_name == "Hide"
   })
 }
