@@ -209,6 +209,36 @@ test "the form keeps the watcher's post and follows the clock, and others see ea
   })
 }
 
+test "choosing a post doesn't stop the time from following the clock" with test_tabs {
+  play(() => {
+    marsh = start_marsh()
+    tab = marsh.bo.open_tab("/counts/{marsh.id}/sightings")
+    tab.type("Post", "Reeds")
+    wait(2m)
+    tab.type(species_field, "Teal")
+    tab.type("How many", "12")
+    tab.click("Report")
+    expect saved_details(marsh) == [seen(12, "Teal", reeds, "09:02")]
+  })
+}
+
+test "a report that's begun while the last is being sent is from the same post" with test_tabs {
+  play(() => {
+    marsh = start_marsh()
+    report_all(marsh, marsh.bo, [seen(1, "Coot", hide, "08:00")])
+    tab = marsh.bo.open_tab("/counts/{marsh.id}/sightings")
+    fill_in_report(tab)
+    tab.set_network(:late_request(5s))
+    tab.click("Report")
+    tab.type(species_field, "Wren")
+    tab.set_network(:ok)
+    wait(10s)
+    tab.type("How many", "2")
+    tab.click("Report")
+    expect saved_details(marsh)[0] == seen(2, "Wren", reeds, "09:00")
+  })
+}
+
 test "a count from another day can be written up, and no time is suggested" with test_tabs {
   play(() => {
     ann = joined("ann")
