@@ -15,7 +15,17 @@ import ./layout { Field }
 // `latest` is this watcher's last report, and `reported` has the count's species so far.
 pub view ReportForm(count: Overview, latest: Details?, reported: List<Text>) {
   var now = time_in_count(count.plan)
-  var draft = Draft<Details>.blank().preset((edit new) => suggest(edit new, latest, @now))
+  var post_id = latest?.post_id
+  var is_time_typed = false
+  var draft = Draft<Details>.blank().preset((edit new) => suggest(edit new, @post_id, @now))
+  live is_begun =
+    @is_time_typed or not (@draft.species.text().is_empty() and @draft.birds.text().is_empty())
+
+  task follow_post {
+    restart on latest?.post_id
+
+    @post_id = latest?.post_id
+  }
 
   task follow_clock {
     loop {
@@ -29,9 +39,16 @@ pub view ReportForm(count: Overview, latest: Details?, reported: List<Text>) {
     aria-label="Report a sighting"
     edits={edit @draft}
     key={count.id}
+    on.input={
+      @post_id = @draft.post_id.value()
+
+      // Any edit stops a draft from following its preset, and so the time from following the clock.
+      if not @is_begun { form.reset() }
+    }
     on.submit={
       _ = await Server.sightings.report(count.id, form)
       if @draft.value() is some(sent) { toasts.show("Reported {sent.summary()}.", kind: :success) }
+      @is_time_typed = false
       form.reset()
       Window.focus("new-species")
     }
@@ -42,6 +59,7 @@ pub view ReportForm(count: Overview, latest: Details?, reported: List<Text>) {
       plan={count.plan}
       reported={reported}
       species_id="new-species"
+      on.type_time={@is_time_typed = true}
     />
     <div class="row">
       <button class="primary">"Report"</button>
@@ -66,8 +84,8 @@ fn time_in_count(plan: Plan) -> ClockTime? {
 
 // Outside the count's hours the time is left blank, since a stale one that's sent by mistake would
 // put two sightings in the same window.
-fn suggest(edit draft: Draft<Details>, latest: Details?, now: ClockTime?) {
-  if latest is some(report) { draft.post_id.set(report.post_id) }
+fn suggest(edit draft: Draft<Details>, post_id: Int?, now: ClockTime?) {
+  if post_id is some(id) { draft.post_id.set(id) }
   if now is some(time) { draft.time.set(time) }
 }
 
@@ -103,6 +121,7 @@ view SightingFields(
   plan: Plan,
   reported: List<Text>,
   species_id: HtmlName,
+  on.type_time,
 ) {
   <div class="sighting-fields">
     <div class="species-field">
@@ -129,6 +148,6 @@ view SightingFields(
         </select>
       </label>
     </div>
-    <Field label="Time" type="time" value={edit @details.time} required/>
+    <Field label="Time" type="time" value={edit @details.time} on.input={on.type_time()} required/>
   </div>
 }
