@@ -308,6 +308,20 @@ test "a report that's made with no signal keeps its time until it can be sent" w
   })
 }
 
+test "an unsent report and its time outlast a look at the results" with test_tabs {
+  play(() => {
+    marsh = start_marsh()
+    tab = marsh.bo.open_tab("/counts/{marsh.id}/sightings")
+    fill_in_report(tab)
+    tab.click("Results")
+    wait(2m)
+    tab.back()
+    tab.click("Continue here")
+    tab.click("Report")
+    expect saved_details(marsh) == [seen(12, "Teal", reeds, "09:00")]
+  })
+}
+
 test "a watcher corrects a sighting, and then deletes it" with test_tabs {
   play(() => {
     marsh = start_marsh()
