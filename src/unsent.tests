@@ -1,0 +1,102 @@
+// What someone has entered is still there when they come back, however they left.
+import calls { Seen }
+import test_tabs { BrowserTab, css }
+import server/scenarios { TestClient, becomes_true, wait }
+import ../share/plan { hide, reeds }
+import ./account { sign_in_by_form }
+import ./counts
+import ./main { play }
+import ./sightings { fill_in_report, report_all, saved_details, seen }
+import ./watchers { start_marsh }
+
+with scenarios, test_tabs
+
+type Way = by_another_section | by_link | by_reload | by_closing_the_tab
+
+fn leave_and_return(person: TestClient, tab: BrowserTab, path: Str, way: Way) -> BrowserTab {
+  match way {
+    :by_another_section => tab.click("Results")
+    :by_link => tab.click("Your account")
+    :by_reload => {}
+    :by_closing_the_tab => tab.close()
+  }
+
+  wait(1m)
+  match way {
+    :by_another_section | :by_link => tab.back()
+    :by_reload => tab.reload()
+    :by_closing_the_tab => return person.open_tab(path)
+  }
+
+  tab
+}
+
+test "a report is kept with its post and its time, and is gone once it's sent" {
+  play(() => {
+    marsh = start_marsh()
+    report_all(marsh, marsh.bo, [seen(1, "Wren", hide, "08:00")])
+    path = "/counts/{marsh.id}/sightings"
+    first = marsh.bo.open_tab(path)
+    first.type("Post", "Reeds")
+    fill_in_report(first)
+    tab = leave_and_return(marsh.bo, first, path, each(Way.all))
+    tab.click("Continue here")
+    tab.click("Report")
+    expect saved_details(marsh)[0] == seen(12, "Teal", reeds, "09:00")
+    tab.reload()
+    expect tab.value("How many") == "" and not tab.is_visible("Discard")
+  })
+}
+
+test "a post is kept before anything has been reported from it" {
+  play(() => {
+    marsh = start_marsh()
+    report_all(marsh, marsh.bo, [seen(1, "Wren", hide, "08:00")])
+    path = "/counts/{marsh.id}/sightings"
+    first = marsh.bo.open_tab(path)
+    first.type("Post", "Reeds")
+    tab = leave_and_return(marsh.bo, first, path, each(Way.all))
+    expect tab.value("Post") == "{reeds}" and tab.value("Time").starts_with("09:01")
+  })
+}
+
+test "a plan is kept with the posts that were added to it" {
+  set_time_limit(2m)
+  play(() => {
+    marsh = start_marsh()
+    (path, way) = (each("/counts/{marsh.id}/plan", "/repeat/{marsh.id}"), each(Way.all))
+    if way is :by_another_section and path.starts_with("/repeat") { return }
+    first = marsh.ann.open_tab(path)
+    first.type("Travel time in minutes", "8")
+    first.click("Add a post")
+    first.type("Post 4", "Gate")
+    tab = leave_and_return(marsh.ann, first, path, way)
+    expect tab.value("Travel time in minutes") == "8" and tab.value("Post 4") == "Gate"
+  })
+}
+
+test "a report can still be read if the count is closed before it's sent" {
+  play(() => {
+    marsh = start_marsh()
+    tab = marsh.bo.open_tab("/counts/{marsh.id}/sightings")
+    fill_in_report(tab)
+    totals = marsh.ann.send(Server.counts.one(marsh.id)).totals
+    marsh.ann.send(Server.counts.close(marsh.id, Seen.of(totals)))
+    expect becomes_true(
+      15s,
+      () => not tab.is_visible("Report") and tab.has_text(css("body"), "Teal"),
+    )
+  })
+}
+
+test "canceling or signing out erases what was typed" {
+  play(() => {
+    tab = start_marsh().bo.open_tab("/new")
+    tab.type("Name of the count", "Bittern watch")
+    button = each("Cancel", "Sign out")
+    tab.click(button)
+    if button == "Sign out" { sign_in_by_form(tab, "bo", "a-password") }
+    tab.click("Start a count")
+    expect tab.value("Name of the count") == "" and not tab.is_visible("Discard")
+  })
+}
