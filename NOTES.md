@@ -38,6 +38,7 @@ The brief leaves these open. Each says what the app does today.
 - Names of species and posts are compared without case, accents, spaces, punctuation or invisible characters, though a point inside a number counts, as in "Km 1.5". Wide and narrow forms of a letter are the same. The results spell a species as its first report does.
 - A count has 1 to 30 posts and a travel time of 1 to 120 minutes. A sighting is of 1 to 1,000,000 birds.
 - During the count, a report's time follows the device's clock until the watcher types a species, a number or a time. It follows again if they erase the report, unless they typed the time. Their post stays until they choose another.
+- An unsent report or plan stays on the device until it's sent or discarded, or its writer signs out. A report comes back with the time that it had.
 - A watcher may report from any post, as when they type in a partner's notes.
 - If a post's largest number was reported twice in a window, the earlier report is shown as the one that counts.
 - A closed count's link still works, so that the leader can share the results.

@@ -48,6 +48,25 @@ test "a report is kept with its post and its time, and is gone once it's sent" {
   })
 }
 
+test "a report that's kept isn't erased by choosing a post, or by sending another" {
+  play(() => {
+    marsh = start_marsh()
+    path = "/counts/{marsh.id}/sightings"
+    first = marsh.bo.open_tab(path)
+    fill_in_report(first)
+    tab = leave_and_return(marsh.bo, first, path, :by_reload)
+    tab.type("Post", "Hide")
+    tab.type(css("#new-species"), "Coot")
+    tab.type("How many", "3")
+    tab.click("Report")
+    wait(1s)
+    tab.click("Continue here")
+    tab.click("Report")
+    expect saved_details(marsh)
+      == [seen(12, "Teal", reeds, "09:00"), seen(3, "Coot", hide, "09:01")]
+  })
+}
+
 test "a post is kept before anything has been reported from it" {
   play(() => {
     marsh = start_marsh()

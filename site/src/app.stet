@@ -15,8 +15,8 @@ import ./sightings_screen
 import ./watchers_screen
 import ./welcome { Welcome }
 
-// The page's settings, which an ordinary app leaves as they are.
-const config = site.Config {}
+// An unsent sighting can give away a rare bird, so it isn't left for the device's next user.
+const config = site.Config { erase_unsent_at_sign_out: true }
 
 // This takes a screen's place if there's no such address, or if a query that the screen awaits is
 // refused.

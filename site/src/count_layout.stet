@@ -1,5 +1,6 @@
 // The heading and the tabs that a count's screens share.
 import calls { Seen }
+import drafts
 import icons { Icon }
 import locale
 import router
@@ -47,6 +48,7 @@ pub view CountLayout(id: Text, children: view()) at "/counts/{id}" in Shell {
     >
       view label(tab) { {tab.label} }
     </tabs.Tabs>
+    <drafts.UnsavedDrafts/>
     <tabs.Panel id="sections" class="stack section-body">children()</tabs.Panel>
   </main>
 }

@@ -1,4 +1,5 @@
 // Starting a count, from nothing or from an earlier one's plan.
+import drafts
 import editing { Draft }
 import locale
 import router
@@ -35,9 +36,10 @@ view NewCountForm(earlier: Plan?) {
       router.push("/counts/{id}/watchers")
     }
   >
+    <drafts.Autosave name="plan"/>
     <PlanFields plan={edit @draft}/>
     <footer>
-      <button type="button" on.click={router.push("/")}>"Cancel"</button>
+      <button type="button" on.click={form.reset(); router.push("/")}>"Cancel"</button>
       <button class="primary">"Start the count"</button>
     </footer>
   </form>

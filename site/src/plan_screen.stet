@@ -1,4 +1,5 @@
 // A count's plan. The leader can change it until it's closed, and the others read it.
+import drafts
 import editing { Draft }
 import router
 import widgets/dialog
@@ -36,6 +37,7 @@ view PlanEditor(count: Overview) {
       toasts.show("The plan has been saved.", kind: :success)
     }
   >
+    <drafts.Autosave name="plan"/>
     <PlanFields plan={edit @draft}/>
     <footer><button class="primary">"Save the plan"</button></footer>
   </form>

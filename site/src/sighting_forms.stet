@@ -1,6 +1,9 @@
 // The forms for reporting a sighting and for correcting one.
+import drafts
 import editing { Draft }
+import json { Json }
 import locale
+import storage
 import widgets/combobox
 import widgets/dialog
 import widgets/toasts
@@ -12,20 +15,23 @@ import ../../src/sightings { Listed }
 import ./common_birds
 import ./layout { Field }
 
+// The post that a watcher has chosen since their last report, whose id is `latest_id`.
+data ChosenPost { count_id: Text = "", latest_id: Text? = none, post_id: Int? = none }
+
+ChosenPost is Json
+
+live chosen_post = storage.slot("chosen-post", ChosenPost {})
+
 // `latest` is this watcher's last report, and `reported` has the count's species so far.
-pub view ReportForm(count: Overview, latest: Details?, reported: List<Text>) {
+pub view ReportForm(count: Overview, latest: Listed?, reported: List<Text>) {
   var now = time_in_count(count.plan)
-  var post_id = latest?.post_id
-  var is_time_typed = false
+  var typed_time: Text? = none
+  live chosen = @chosen_post.value
+  live has_moved = @chosen.count_id == count.id and @chosen.latest_id == latest?.id
+  live post_id = if @has_moved { @chosen.post_id } else { latest?.details.post_id }
   var draft = Draft<Details>.blank().preset((edit new) => suggest(edit new, @post_id, @now))
   live is_begun =
-    @is_time_typed or not (@draft.species.text().is_empty() and @draft.birds.text().is_empty())
-
-  task follow_post {
-    restart on latest?.post_id
-
-    @post_id = latest?.post_id
-  }
+    @typed_time == @draft.time.text() or not (@draft.species.text().is_empty() and @draft.birds.text().is_empty())
 
   task follow_clock {
     loop {
@@ -40,7 +46,7 @@ pub view ReportForm(count: Overview, latest: Details?, reported: List<Text>) {
     edits={edit @draft}
     key={count.id}
     on.input={
-      @post_id = @draft.post_id.value()
+      @chosen_post.set(ChosenPost { count_id: count.id, latest_id: latest?.id, post_id: @draft.post_id.value() })
 
       // Any edit stops a draft from following its preset, and so the time from following the clock.
       if not @is_begun { form.reset() }
@@ -48,18 +54,19 @@ pub view ReportForm(count: Overview, latest: Details?, reported: List<Text>) {
     on.submit={
       _ = await Server.sightings.report(count.id, form)
       if @draft.value() is some(sent) { toasts.show("Reported {sent.summary()}.", kind: :success) }
-      @is_time_typed = false
+      @typed_time = none
       form.reset()
       Window.focus("new-species")
     }
   >
     <h2>"What have you seen?"</h2>
+    <drafts.Autosave name="report"/>
     <SightingFields
       details={edit @draft}
       plan={count.plan}
       reported={reported}
       species_id="new-species"
-      on.type_time={@is_time_typed = true}
+      on.type_time={@typed_time = Text(@draft.time.text())}
     />
     <div class="row">
       <button class="primary">"Report"</button>

@@ -14,7 +14,7 @@ view SightingsScreen(id: Text) at "/counts/{id}/sightings" in CountLayout {
   live count = await Server.counts.one(id)
   live all = await Server.sightings.list(id)
   live reported = @all.map(listed => Text(listed.details.species))
-  live latest = @all.first_where(listed => listed.is_mine).map(listed => copy listed.details)
+  live latest = @all.first_where(listed => listed.is_mine)
   var editing_id: Text? = none
 
   if @count.is_closed {
