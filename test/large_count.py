@@ -1,5 +1,5 @@
 #!/usr/bin/env python3
-"""Runs a count with the largest plan through the built server, and checks every result."""
+"""Runs counts with the largest plan through the built server, and checks their results and cost."""
 import http.client
 import json
 import os
@@ -8,6 +8,7 @@ import re
 import subprocess
 import tempfile
 import time
+import timeit
 import uuid
 
 PORT = int(os.environ["PORT"])
@@ -63,28 +64,54 @@ def best_window(reports):
     return {"start": totals.index(max(totals)), "birds": max(totals)}
 
 
-def run_count(client):
-    count_id = client.call("counts/start", plan={
+def start_count(client):
+    return client.call("counts/start", plan={
         "title": "Big day", "date": "2027-03-01", "starts": "00:00", "ends": "23:59",
         "travel_minutes": TRAVEL, "posts": [{"id": i, "name": f"Post {i}"} for i in range(POSTS)],
     })
 
+
+def report(client, count_id, species, post, minute, birds):
+    client.call("sightings/report", id=count_id, details={
+        "species": species, "post_id": post, "birds": birds,
+        "time": f"{minute // 60:02}:{minute % 60:02}",
+    })
+
+
+def run_count(client):
+    count_id = start_count(client)
     draw = random.Random(1).randrange
     by_species = {}
     for number in range(SIGHTINGS):
         species = "Starling" if number % 2 else f"Species {draw(200)}"
         post, minute, birds = draw(POSTS), draw(MINUTES), draw(1_000_000) + 1
         by_species.setdefault(species, []).append((post, minute, birds))
-        client.call("sightings/report", id=count_id, details={
-            "species": species, "post_id": post, "birds": birds,
-            "time": f"{minute // 60:02}:{minute % 60:02}",
-        })
+        report(client, count_id, species, post, minute, birds)
 
     began = time.monotonic()
     results = client.call("results/of_count", id=count_id)
     print(f"The results of {SIGHTINGS} sightings took {time.monotonic() - began:.3f} s.")
     expected = {species: best_window(reports) for species, reports in by_species.items()}
     assert {one["name"]: one["best"] for one in results["species"]} == expected
+
+
+def least_seconds(client, export, count_id):
+    return min(timeit.repeat(lambda: client.call(export, id=count_id), number=1, repeat=9))
+
+
+def check_cost(client, species_count):
+    """Closing works out the totals while everyone's saves wait, so that has to be cheap. It's
+    compared with listing the same sightings, so that the machine's speed doesn't matter."""
+    count_id = start_count(client)
+    draw = random.Random(1).randrange
+    for number in range(1000):
+        species = f"Species {number % species_count}"
+        report(client, count_id, species, draw(POSTS), draw(MINUTES), 1)
+
+    totals = least_seconds(client, "counts/one", count_id)
+    ratio = totals / least_seconds(client, "sightings/list", count_id)
+    print(f"The totals of {species_count} species took {ratio:.1f} times as long as the list.")
+    assert ratio < 12
 
 
 with tempfile.TemporaryDirectory() as folder, open(f"{folder}/log", "w") as log:
@@ -95,6 +122,7 @@ with tempfile.TemporaryDirectory() as folder, open(f"{folder}/log", "w") as log:
         leader = Client()
         join(leader, log.name)
         run_count(leader)
+        check_cost(leader, 1000)
     finally:
         server.terminate()
         server.wait()
