@@ -14,6 +14,9 @@ import uuid
 PORT = int(os.environ["PORT"])
 POSTS, TRAVEL, MINUTES, SIGHTINGS = 30, 120, 24 * 60, 3000
 
+# The second has the most characters that fit beside a number, and none of them is plain.
+NAMES = ["Species", "Ǖ" * 56]
+
 
 class Client:
     cookie = ""
@@ -99,13 +102,13 @@ def least_seconds(client, export, count_id):
     return min(timeit.repeat(lambda: client.call(export, id=count_id), number=1, repeat=9))
 
 
-def check_cost(client, species_count):
+def check_cost(client, name, species_count):
     """Closing works out the totals while everyone's saves wait, so that has to be cheap. It's
     compared with listing the same sightings, so that the machine's speed doesn't matter."""
     count_id = start_count(client)
     draw = random.Random(1).randrange
     for number in range(1000):
-        species = f"Species {number % species_count}"
+        species = f"{name} {number % species_count}"
         report(client, count_id, species, draw(POSTS), draw(MINUTES), 1)
 
     totals = least_seconds(client, "counts/one", count_id)
@@ -122,7 +125,9 @@ with tempfile.TemporaryDirectory() as folder, open(f"{folder}/log", "w") as log:
         leader = Client()
         join(leader, log.name)
         run_count(leader)
-        check_cost(leader, 1000)
+        for name in NAMES:
+            for species_count in [1, 30, 1000]:
+                check_cost(leader, name, species_count)
     finally:
         server.terminate()
         server.wait()
