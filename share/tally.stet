@@ -89,11 +89,26 @@ pub fn best_window(plan: Plan, reports: [Report]) -> BestWindow {
   first = plan.first_minute()
   var best = BestWindow { start: first, birds: window_total(plan, reports, first) }
   for start in first + 1..=plan.last_minute() {
+    if not gains_a_report(plan, reports, start) {
+      proof no_more_than_window_before(plan, reports, start)
+      continue
+    }
+
     birds = window_total(plan, reports, start)
     if birds > best.birds { best = BestWindow { start, birds } }
   }
 
   best
+}
+
+// Most windows don't, and skipping those keeps a species with few reports cheap.
+fn gains_a_report(plan: Plan, reports: [Report], start: Minute) -> Bool {
+  reports.any(report => report.minute == start + plan.travel_minutes - 1)
+}
+
+proof fn no_more_than_window_before(plan: Plan, reports: [Report], start: Minute) {
+  require start > 0 and not gains_a_report(plan, reports, start)
+  claim window_total(plan, reports, start) <= window_total(plan, reports, start - 1)
 }
 
 // What you'd get by adding up every report, however often the same birds were seen.
