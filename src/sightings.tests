@@ -102,6 +102,15 @@ test "a species needs a name that can be read" {
   })
 }
 
+test "a name's limit counts all the letters that a ligature stands for" {
+  play(() => {
+    Marsh { id, bo, .. } = start_marsh()
+    _ = bo.send(Server.sightings.report(id, seen(4, "ﬀ".repeat(30), hide, "08:00")))
+    too_long = seen(4, each("ﬀ", "\u{fdfa}").repeat(31), hide, "08:00")
+    expect bo.send(Server.sightings.report(id, too_long)) fails e and e.kind is :invalid
+  })
+}
+
 test "the leader can't change the plan so that a sighting is left out" {
   play(() => {
     marsh = start_marsh()
