@@ -39,7 +39,15 @@ view NewCountForm(earlier: Plan?) {
     <drafts.Autosave name="plan"/>
     <PlanFields plan={edit @draft}/>
     <footer>
-      <button type="button" on.click={form.reset(); router.push("/")}>"Cancel"</button>
+      <button
+        type="button"
+        on.click={
+          form.reset()
+          router.push("/")
+        }
+      >
+        "Cancel"
+      </button>
       <button class="primary">"Start the count"</button>
     </footer>
   </form>

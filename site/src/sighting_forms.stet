@@ -30,8 +30,8 @@ pub view ReportForm(count: Overview, latest: Listed?, reported: List<Text>) {
   live has_moved = @chosen.count_id == count.id and @chosen.latest_id == latest?.id
   live post_id = if @has_moved { @chosen.post_id } else { latest?.details.post_id }
   var draft = Draft<Details>.blank().preset((edit new) => suggest(edit new, @post_id, @now))
-  live is_begun =
-    @typed_time == @draft.time.text() or not (@draft.species.text().is_empty() and @draft.birds.text().is_empty())
+  live is_begun = @typed_time == @draft.time.text()
+    or not (@draft.species.text().is_empty() and @draft.birds.text().is_empty())
 
   task follow_clock {
     loop {
@@ -46,7 +46,11 @@ pub view ReportForm(count: Overview, latest: Listed?, reported: List<Text>) {
     edits={edit @draft}
     key={count.id}
     on.input={
-      @chosen_post.set(ChosenPost { count_id: count.id, latest_id: latest?.id, post_id: @draft.post_id.value() })
+      @chosen_post.set(ChosenPost {
+        count_id: count.id,
+        latest_id: latest?.id,
+        post_id: @draft.post_id.value(),
+      })
 
       // Any edit stops a draft from following its preset, and so the time from following the clock.
       if not @is_begun { form.reset() }
