@@ -50,7 +50,10 @@ table is_ignored(letter: Char) -> Bool {
   else                                       => false
 }
 
-pub fn is_readable(name: Str) -> Bool { not key(name).is_empty() }
+// A ligature can stand for many letters, and each one costs time whenever the results are read.
+pub fn is_readable(name: Str, max_letters: Int) -> Bool {
+  1 <= key(name).char_count() <= max_letters
+}
 
 pub fn is_valid(name: Str, max_letters: Int) -> Bool {
   name.char_count() <= max_letters and not rough_key(name).is_empty()

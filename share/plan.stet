@@ -34,9 +34,9 @@ fn are_distinct(posts: [Post]) -> Bool {
     and Set.of(posts.map(post => names.rough_key(post.name))).size == posts.size
 }
 
-// The server asks this too, for the names that only `names.key` finds to be blank or the same.
+// The server asks this too, for the names that only `names.key` finds blank, too long or alike.
 pub fn Plan.has_distinct_names(self) -> Bool {
-  @posts.all(post => names.is_readable(post.name))
+  @posts.all(post => names.is_readable(post.name, 40))
     and Set.of(@posts.map(post => names.key(post.name))).size == @posts.size
 }
 

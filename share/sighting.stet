@@ -8,7 +8,7 @@ pub type Species = Text where names.is_valid(it, 60), "Name the species, in up t
 
 pub data Details { species: Species, post_id: Int, time: ClockTime, birds: BirdCount }
 
-pub fn Details.has_name(self) -> Bool { names.is_readable(@species) }
+pub fn Details.has_name(self) -> Bool { names.is_readable(@species, 60) }
 
 pub fn Details.report(self) -> Report {
   claim result.post_id == @post_id and result.birds == @birds

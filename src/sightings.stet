@@ -87,7 +87,10 @@ export mutation delete(
 fn check_details(plan: Plan, details: Details) {
   claim succeeds == (details.has_name() and details.fits(plan))
 
-  if not details.has_name() { fail calls.invalid("Name the species.", field: "species") }
+  if not details.has_name() {
+    fail calls.invalid("Name the species, in up to 60 characters.", field: "species")
+  }
+
   if not plan.has_post(details.post_id) {
     fail calls.invalid("That post is no longer on the count. Choose another.", field: "post_id")
   }

@@ -96,9 +96,9 @@ test "a species needs a name that can be read" {
     nameless = seen(4, each("\u{feff}", "`", "?"), hide, "08:00")
     sighting_id = bo.send(Server.sightings.report(id, teal))
     expect bo.send(Server.sightings.report(id, nameless)) fails e
-      and e.message == "Name the species."
+      and e.message == "Name the species, in up to 60 characters."
     expect bo.send(Server.sightings.change(id, sighting_id, Edit.of(teal, nameless))) fails e
-      and e.message == "Name the species."
+      and e.message == "Name the species, in up to 60 characters."
   })
 }
 
