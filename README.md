@@ -36,7 +36,7 @@ These take it that each species goes by one name, and which spellings are one na
 - The leader is on the count from its start, and can't be taken off it. Anyone else has to join for themselves, with its current link.
 - Every sighting is from one of its count's posts and within its hours, and stays so through any new plan. share/sighting.stet says what that means apart from the code that checks it.
 
-These don't cover rows that another release saved. Since a server that refused everything would keep them too, it's also proved that the current link lets its holder join, and that a watcher's report that names a species and fits an open count is saved as it was sent.
+These don't cover rows that another release saved. Since a server that refused everything would keep them too, it's also proved that the current link lets its holder join, and that a watcher's report that names a species and fits an open count is saved as it was sent. A closing, a removal or a sighting's deletion that's accepted has taken effect, and a correction is saved as its reply says.
 
 **What's kept secret** (src/privacy.stet):
 - Someone who isn't on a count, and calls about it without its current link, gets the same answer as if there were no counts at all. A person's list has only counts that they're on.

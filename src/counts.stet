@@ -71,6 +71,9 @@ export mutation change_plan(user: User, edit db: State, id: Text, change: Edit<P
 
 // Closing can't be undone, so it has to be of the totals that the leader saw.
 export mutation close(user: User, edit db: State, id: Text, seen: Seen<Totals>) {
+  // The rules only protect a count that's closed, so they'd be kept by leaving it open.
+  claim if succeeds { db.counts.row(id) is some(count) and count.is_closed }
+
   viewer = access.leader(db, user, id)
   if viewer.count.is_closed { return }
   seen.check_unchanged(

@@ -64,6 +64,11 @@ export mutation change(
   sighting_id: Text,
   change: Edit<Details>,
 ) -> Details {
+  claim if succeeds {
+    db.sightings.row((id, sighting_id))
+      == Private(id, Sighting { watcher_id: user.id, details: result })
+  }
+
   viewer = access.viewer(db, user, id)
   saved = access.sighting_to_edit(db, viewer, sighting_id)
   details = change.over(saved.details)
@@ -79,6 +84,8 @@ export mutation delete(
   sighting_id: Text,
   seen: Seen<Details>,
 ) {
+  claim if succeeds { not db.sightings.has((id, sighting_id)) }
+
   saved = access.sighting_to_edit(db, access.viewer(db, user, id), sighting_id)
   seen.check_unchanged(saved.details)
   db.sightings.remove((id, sighting_id))

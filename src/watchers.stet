@@ -61,6 +61,8 @@ export mutation replace_link(user: User, edit db: State, edit tx: Tx, id: Text) 
 }
 
 export mutation remove(user: User, edit db: State, edit tx: Tx, id: Text, watcher_id: Text) {
+  claim if succeeds { not db.watchers.has((id, watcher_id)) }
+
   viewer = access.leader(db, user, id)
   if watcher_id == viewer.count.leader_id { fail calls.invalid("A count can't lose its leader.") }
   if not db.watchers.has((id, watcher_id)) { return }
