@@ -90,6 +90,15 @@ test "a post needs a name that can be read" with scenarios {
   })
 }
 
+test "either of two look-alike posts that an earlier release saved can be renamed" {
+  var old_plan = marsh_plan()
+  old_plan.posts[1].name = "Hide."
+  var new_plan = copy old_plan
+  new_plan.posts[each(0, 1)].name = "Gate"
+  saved = Sighting { watcher_id: "bo", details: seen(4, "Teal", hide, "08:00") }
+  check_none_moves([("first", saved)], old_plan, new_plan)
+}
+
 test "the leader changes the plan, and a watcher can only read it" with scenarios, test_tabs {
   play(() => {
     marsh = start_marsh()
