@@ -124,10 +124,10 @@ fn check_still_fits(details: Details, old_plan: Plan, new_plan: Plan) {
 // seem to move, and one place's reports could be added together.
 fn check_none_moves(sightings: [(Text, Sighting)], old_plan: Plan, new_plan: Plan) {
   used_ids = Set.of(sightings.map(((_, saved)) => saved.details.post_id))
-  old_ids = Map.of(old_plan.posts, post => (names.key(post.name), post.id))
   for post in new_plan.posts {
-    old_id = old_ids.get(names.key(post.name)) else continue
-    if old_id != post.id and (used_ids.has(old_id) or used_ids.has(post.id)) {
+    key = names.key(post.name)
+    holders = old_plan.posts.filter(was => names.key(was.name) == key).map(was => was.id)
+    if not holders.has(post.id) and holders.any(id => used_ids.has(id) or used_ids.has(post.id)) {
       fail calls.invalid("Giving the name {post.name} to another post would misplace sightings.")
     }
   }
