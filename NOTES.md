@@ -8,6 +8,12 @@ The brief leaves these open. Each says what the app does today.
 - **May the leader correct someone else's sighting?** No. So a wrong number stands until its watcher mends it, even if the leader has removed that watcher.
 - **Can a closed count be reopened?** No, since then sightings could change after it was closed.
 - **Which window is the earliest?** The window is tried at every minute from the count's start, and not just where a sighting is. With 5 minutes of travel, a lone sighting at 07:10 gets the window 07:06–07:10.
+- **Should closing freeze the results too?** It freezes the sightings and the plan, and the results are worked out on each read. So a release that compares names differently can change a total that was shown as final.
+- **May the leader change the date or a post's name once there are sightings?** Yes, to mend a slip. That changes what other people's sightings say, and in two saves the leader can still swap two posts' names.
+- **What of look-alike posts that an earlier release saved?** "Hide" and "Hide." stay two posts, whose reports are added together. The count can be closed, but its plan can't be saved again until one is renamed.
+- **What if the leader is gone?** Nobody else can close the count or take it over, even if the leader's account is disabled. Nor can a watcher leave a count by themselves.
+- **Is there a limit on sightings or counts?** No. Anyone can create an account and add as many as they like, and each sighting adds a little to every read of its count.
+- **Whose clock is it?** A count has no time zone. A phone that's set to another zone suggests the wrong time, and on the night that the clocks go back, the repeated hour is taken as one.
 - **Does a doubtful sighting count?** Yes. "Teal?" is counted as Teal, since as a species of its own it would put one flock in the headline twice. It could be refused instead.
 - **What about names that overlap?** "Teal", "Eurasian Teal", "Teal (female)" and "duck sp." are four species, so the headline can count one flock four times. Ruling that out would take a fixed list of species, or a way for the leader to merge names.
 

@@ -36,7 +36,7 @@ These take it that each species goes by one name, and which spellings are one na
 - The leader is on the count from its start, and can't be taken off it. Anyone else has to join for themselves, with its current link.
 - Every sighting is from one of its count's posts and within its hours, and stays so through any new plan. share/sighting.stet says what that means apart from the code that checks it.
 
-These don't cover rows that another release saved. Since a server that refused everything would keep them too, it's also proved that the current link lets its holder join, and that a watcher's report that names a species and fits an open count is saved as it was sent. A closing, a removal or a sighting's deletion that's accepted has taken effect, and a correction is saved as its reply says.
+These don't cover rows that another release saved. The rule on joining only sees the link that a mutation saves, so that the caller really sent it is proved of `join` alone. A sighting's row has its post's id, so these rules don't stop the leader from renaming that post. Since a server that refused everything would keep them too, it's also proved that the current link lets its holder join, and that a watcher's report that names a species and fits an open count is saved as it was sent. A closing, a removal or a sighting's deletion that's accepted has taken effect, and a correction is saved as its reply says.
 
 **What's kept secret** (src/privacy.stet):
 - Someone who isn't on a count, and calls about it without its current link, gets the same answer as if there were no counts at all. A person's list has only counts that they're on.
@@ -54,13 +54,16 @@ These aren't proved, but a call that would break one saves nothing:
 - Which names are the same. share/names.tests tries every space, punctuation mark, invisible character, cased letter and other form of a letter in Unicode, and the usual accents and apostrophes.
 - That the other things that people may do are accepted and saved rightly, and the order and spelling of the species. src/whole_morning.tests plays drawn runs by three people on two counts against a plain model. It also checks that no link is in what an ordinary watcher reads.
 - That a count's sightings, plan and watchers don't show in any other reply to a stranger, such as one about a count of their own (src/access.tests).
+- That a new plan doesn't pass a name between posts that have sightings (the same model).
+- That a report has the post and the time that its watcher meant (src/report_form.tests), and that unsent reports and plans are kept (src/unsent.tests).
+- That working out the totals costs less than twelve times what listing the sightings does (test/large_count.py).
 - Lost replies, crashes, stale screens and several people at once.
-- Accounts, the totals in a person's list, and all that the page shows.
+- Accounts, that a person's list has all of their counts and the right totals, and all that the page shows.
 
 The app can't know that two different names, such as "Teal" and "Eurasian Teal", mean one species. It suggests the names that are already in the count, so that watchers agree.
 
 ## Parts
-The page uses Stet's look, data_table, combobox, dialog, tabs, toasts, tooltips, avatar and icons. The chart is drawn by hand, since there's no part for one. These were left:
+The page uses Stet's look, data_table, combobox, dialog, drafts, tabs, toasts, tooltips, avatar and icons. The chart is drawn by hand, since there's no part for one. These were left:
 - MultiSelect, for the posts, because a post has to keep its id when it's renamed.
 - sortable, because the order of the posts changes no result.
 - range_slider, because the window has a fixed length, and so needs one thumb.
