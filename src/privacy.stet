@@ -149,6 +149,7 @@ pub fn mutation_tells_nothing_of_link(
 
   if db.counts.get(id) is some(count) and count.leader_id == user.id { return proof_only(true) }
   other_db.link_codes.put(id, Private(id, other_code))
+  prove db.sightings.count_under(asked_id) == other_db.sightings.count_under(asked_id)
   told = outcome(() => send(user, edit db, edit tx, asked_id, sent))
   told_otherwise = outcome(() => send(user, edit other_db, edit other_tx, asked_id, sent))
 
