@@ -3,46 +3,41 @@
 ## Open questions
 The brief leaves these open. Each says what the app does today.
 
-- **Who is "everyone"?** Everyone on the count, which people join by the leader's link. It isn't everyone with an account, because a sighting can give away where a rare bird is.
-- **Who may lead?** Anyone with an account can start a count, and they lead that one.
-- **May the leader correct someone else's sighting?** No. So a wrong number stands until its watcher mends it, even if the leader has removed that watcher.
-- **Can a closed count be reopened?** No, since then sightings could change after it was closed.
-- **Which window is the earliest?** The window is tried at every minute from the count's start, and not just where a sighting is. With 5 minutes of travel, a lone sighting at 07:10 gets the window 07:06–07:10.
+- **What of a removed watcher's wrong number?** It stands, since only they could mend it, and they're no longer on the count.
 - **Should closing freeze the results too?** It freezes the sightings and the plan, and the results are worked out on each read. So a release that compares names differently can change a total that was shown as final.
-- **May the leader change the date or a post's name once there are sightings?** Yes, to mend a slip. That changes what other people's sightings say, and in two saves the leader can still swap two posts' names.
-- **What of look-alike posts that an earlier release saved?** "Hide" and "Hide." stay two posts, whose reports are added together. The count can be closed, but its plan can't be saved again until one is renamed.
-- **What if the leader is gone?** Nobody else can close the count or take it over, even if the leader's account is disabled. Nor can a watcher leave a count by themselves.
-- **Is there a limit on sightings or counts?** No. Anyone can create an account and add as many as they like, and each sighting adds a little to every read of its count.
-- **Whose clock is it?** A count has no time zone. A phone that's set to another zone suggests the wrong time, and on the night that the clocks go back, the repeated hour is taken as one.
+- **May the leader change a post's name once there are sightings?** Yes, to mend a slip. That changes what other people's sightings say, and in two saves the leader can still swap two posts' names.
 - **Does a doubtful sighting count?** Yes. "Teal?" is counted as Teal, since as a species of its own it would put one flock in the headline twice. It could be refused instead.
 - **What about names that overlap?** "Teal", "Eurasian Teal", "Teal (female)" and "duck sp." are four species, so the headline can count one flock four times. Ruling that out would take a fixed list of species, or a way for the leader to merge names.
 
 ## Rules that always hold
 ### Who may see and do what
 - A visitor can only sign in, create an account or reset a password.
-- Anyone with an account can start a count, or join one whose link they have.
-- Only the people on a count see its plan, its watchers, its sightings and its results. They all see the same results.
-- A watcher reports sightings in their own name, and can edit or delete only their own. The leader is a watcher too.
+- Anyone with an account can start a count, which they then lead, or join one whose link they have.
+- Only the people on a count see its plan, its watchers, its sightings and its results. They're the brief's "everyone", and all see the same results.
+- A watcher reports sightings in their own name, and can edit or delete only their own. The leader is a watcher too, and never edits another's sighting.
 - Only the leader changes the plan, sees or replaces the link, removes a watcher, or closes or deletes the count. A count's leader never changes.
 - Staff and admins look after accounts. That gives them no way into a count.
 
 ### Counting
 - A window is always shorter than the travel time. Two sightings that are the travel time apart, or more, are never added together.
 - Two reports from one post in one window are never added together. Only the largest counts.
-- A species' number is the highest total of any window, and the earliest window wins a tie.
+- A species' number is the highest total of any window, and the earliest window wins a tie. Windows start at every minute, so with 5 minutes of travel, a lone sighting at 07:10 gets 07:06–07:10.
 - If the reports and the travel time are true, and each species goes by one name, the app never claims more birds than were there.
 
 ### What's saved
-- Once a count is closed, no sighting in it is added, edited or deleted, and its plan stays as it was.
+- Once a count is closed, no sighting in it is added, edited or deleted, and its plan stays as it was. It's never reopened.
 - Every sighting is from one of its count's posts, within its count's hours. So the leader can't remove a post that has sightings, cut the hours short of one, or delete a count that has any.
 - A post can be renamed, but one change of the plan can't pass a name from one post to another if either has sightings.
 - No two posts in a count have the same name. The name of a post or a species has more in it than punctuation and invisible characters.
 
 ## Other rules that you'd notice
 - Times are whole minutes on the park's 24-hour clock, and a count stays within one day. Its first and last minutes are both part of it.
-- Nothing depends on today's date. A count can be written up from notebooks days later, and stays open until the leader closes it.
+- A count has no time zone. A phone that's set to another zone suggests the wrong time, and on the night that the clocks go back, the repeated hour is taken as one.
+- Nothing depends on today's date. A count can be written up from notebooks days later, and stays open until the leader closes it. The leader may correct the date of an open count.
+- Nobody else can close a count or take it over, even if its leader's account is disabled. Nor can a watcher leave a count by themselves.
 - Names of species and posts are compared without case, accents, spaces, punctuation or invisible characters, though a point inside a number counts, as in "Km 1.5". Wide and narrow forms of a letter are the same. The results spell a species as its first report does.
-- A count has 1 to 30 posts and a travel time of 1 to 120 minutes. A sighting is of 1 to 1,000,000 birds.
+- Look-alike posts that are already saved, such as "Hide" and "Hide.", stay two posts, whose reports are added together. The count can be closed, but its plan can't be saved again until one is renamed.
+- A count has 1 to 30 posts and a travel time of 1 to 120 minutes. A sighting is of 1 to 1,000,000 birds. There's no limit on sightings or counts.
 - During the count, a report's time follows the device's clock until the watcher types a species, a number or a time. It follows again if they erase the report, unless they typed the time. Their post stays until they choose another.
 - An unsent report or plan stays on the device until it's sent or discarded, or its writer signs out. A report comes back with the time that it had.
 - A watcher may report from any post, as when they type in a partner's notes.
