@@ -4,7 +4,6 @@
 The brief leaves these open. Each says what the app does today.
 
 - **What of a removed watcher's wrong number?** It stands, since only they could mend it, and they're no longer on the count.
-- **Should closing freeze the results too?** It freezes the sightings and the plan, and the results are worked out on each read. So a release that compares names differently can change a total that was shown as final.
 - **May the leader change a post's name once there are sightings?** Yes, to mend a slip. That changes what other people's sightings say, and in two saves the leader can still swap two posts' names.
 - **Does a doubtful sighting count?** Yes. "Teal?" is counted as Teal, since as a species of its own it would put one flock in the headline twice. It could be refused instead.
 - **What about names that overlap?** "Teal", "Eurasian Teal", "Teal (female)" and "duck sp." are four species, so the headline can count one flock four times. Ruling that out would take a fixed list of species, or a way for the leader to merge names.
@@ -26,6 +25,8 @@ The brief leaves these open. Each says what the app does today.
 
 ### What's saved
 - Once a count is closed, no sighting in it is added, edited or deleted, and its plan stays as it was. It's never reopened.
+- A closed count shows the results that it was closed with, for good, even if a later version compares names or counts birds differently. Those are the totals that the leader confirmed, the species with their spelling and order, and each one's number, raw total, best window and charted reports. An open count always follows the current rules.
+- A count that was closed before results were saved keeps those that it showed then. They're saved as the server starts.
 - Every sighting is from one of its count's posts, within its count's hours. So the leader can't remove a post that has sightings, cut the hours short of one, or delete a count that has any.
 - A post can be renamed, but one change of the plan can't pass a name from one post to another if either has sightings.
 - No two posts in a count have the same name. The name of a post or a species has more in it than punctuation and invisible characters.

@@ -3,7 +3,7 @@
 import calls
 import server/backend { User }
 import server/private_rows { Private, Reader }
-import ./state { Count, Sighting, State }
+import ./state { Count, FinalResults, Sighting, State }
 
 // Someone who is on a count. Only this module can make one.
 pub check Viewer { reader: Reader, user_id: Text, pub readonly count: Count }
@@ -26,6 +26,11 @@ pub fn leader(db: State, user: User, count_id: Str) -> Viewer {
   found = viewer(db, user, count_id)
   if not found.is_leader() { fail calls.forbidden("Only the count's leader can do that.") }
   found
+}
+
+// The server has no user as it starts, so it reads as the leader. main.stet says what may use this.
+pub fn viewer_at_start(count_id: Str, count: Count) -> Viewer {
+  Viewer { reader: private_rows.read_as(count_id), user_id: count.leader_id, count }
 }
 
 pub fn Viewer.count_id(self) -> Str { @reader.owner }
@@ -55,6 +60,13 @@ pub fn linked_count(db: State, count_id: Str, code: Str) -> Count {
   is_current = db.link_codes.get(count_id) == Private(count_id, Text(code))
   if is_current and db.counts.get(count_id) is some(count) { return count }
   fail calls.not_found("That link doesn't work. Ask the count's leader for a new one.")
+}
+
+// ## Results
+
+pub fn final_results(db: State, viewer: Viewer) -> FinalResults {
+  stored = db.final_results.get(viewer.count_id()) else panic("a closed count has its results")
+  stored.read(viewer.reader) else panic("results are owned by the count in their key")
 }
 
 // ## Sightings

@@ -28,7 +28,7 @@ fn overview(db: State, viewer: Viewer) -> Overview {
     leader_name: account.name_of(db, viewer.count.leader_id),
     is_leader: viewer.is_leader(),
     is_closed: viewer.count.is_closed,
-    totals: results.work_out(db, viewer).totals,
+    totals: results.shown_to(db, viewer).totals,
   }
 }
 
@@ -76,10 +76,12 @@ export mutation close(user: User, edit db: State, id: Text, seen: Seen<Totals>) 
 
   viewer = access.leader(db, user, id)
   if viewer.count.is_closed { return }
+  pooled = results.work_out(db, viewer)
   seen.check_unchanged(
-    results.work_out(db, viewer).totals,
+    pooled.totals,
     message: "The totals have just changed, so the count is still open. Look at them, and close it again.",
   )
+  results.make_final(edit db, id, pooled)
   db.counts.put(id, Count { ..viewer.count, is_closed: true })
 }
 

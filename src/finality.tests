@@ -1,14 +1,20 @@
 // A closed count's results, as another version of the app meets them.
 import calls { Seen }
+import test_tabs { BrowserTab, css }
 import server/backend
 import server/private_rows { Private }
+import server/rules
 import server/saved_state
+import server/scenarios
+import ../share/sighting { Details }
 import ../share/plan { hide, marsh_plan, reeds }
-import ../share/pooling { Totals }
+import ../share/pooling { Entry, Results, Totals }
 import ./counts
 import ./results
-import ./sightings { seen }
-import ./state { Sighting, State }
+import ./sightings { report_all, seen, table_rows }
+import ./state { Count, Sighting, State, database }
+import ./main { play_beside }
+import ./watchers { start_marsh }
 
 test "a closed count keeps its results when its names are compared differently, unlike an open one" {
   (ann, is_closed) = (backend.fake_user("ann"), each(true, false))
@@ -30,4 +36,90 @@ test "a closed count keeps its results when its names are compared differently, 
   } else {
     expect shown.totals == Totals { at_least: 18, raw_total: 18, species: 2, sightings: 2 }
   }
+}
+
+// ## Counts that another version closed
+
+// Stands in for another version of the app, which closes each count in its own way.
+fn other_version(name: Str) -> u8 {
+  {
+    with saved_state.Store = database.open_in("data", state.store_options) {
+      for (id, count) in database.state().counts.all().to_list() {
+        database.change(rules.no_caller(), (db, tx) => {
+          saved_state.act_as(edit tx, count.leader_id)
+          db.counts.put(id, Count { ..count, is_closed: true })
+          if name == "counts-differently" { results.make_final(edit db, id, two_kinds_of_teal()) }
+        })
+      }
+    }
+  } catch _ {
+    return 1
+  }
+
+  0
+}
+
+// What a version in which a full stop makes a new name has for the two sightings.
+fn two_kinds_of_teal() -> Results {
+  pooling.pool(
+    marsh_plan(),
+    two_teal().map(details => Entry {
+      species_id: details.species,
+      name: details.species,
+      report: details.report(),
+    }),
+  )
+}
+
+fn two_teal() -> List<Details> {
+  [seen(9, "Teal", hide, "08:00"), seen(9, "Teal.", reeds, "08:20")]
+}
+
+fn close_in(version: Str) {
+  scenarios.kill()
+  expect scenarios.run_command("", program: version).exit_code == 0
+  scenarios.start([])
+}
+
+// What the home screen, the results screen and the spreadsheet say.
+fn all_that_is_shown(tab: BrowserTab) -> List<Text> {
+  home = tab.texts(css(".count-card .totals > *"))
+  tab.click("Mill Marsh")
+  tab.click("Download a spreadsheet")
+  sheet = tab.downloads()[0].text().replace("\"", "").lines()[1..].map(line => Text(line.trim()))
+  home + tab.texts(css(".stats dt + dd")) + table_rows(tab, columns: 4) + sheet
+}
+
+test "a count shows what it was closed with, though this version would make one species of it"
+    with scenarios, test_tabs {
+  play_beside(other_version, () => {
+    marsh = start_marsh()
+    report_all(marsh, marsh.bo, two_teal())
+    close_in("counts-differently")
+    expect all_that_is_shown(marsh.bo.open_tab("/")) == [
+      "At least 18 birds", "2 species, from 2 sightings",
+      "18", "18", "2", "2",
+      "Teal | 9 | 9 | 07:56–08:00", "Teal. | 9 | 9 | 08:16–08:20",
+      "Teal,9,9,1,07:56,08:00", "Teal.,9,9,1,08:16,08:20",
+    ]
+  })
+}
+
+// A release that changes these answers has to keep today's rules for `finish_closing`.
+test "a count that was closed before results were saved has them fixed as the server starts"
+    with scenarios, test_tabs {
+  play_beside(other_version, () => {
+    marsh = start_marsh()
+    report_all(marsh, marsh.bo, two_teal())
+    before = marsh.bo.send(Server.results.of_count(marsh.id))
+    close_in("saves-no-results")
+    expect scenarios.stored_rows("final_results").size == 1
+    expect marsh.bo.send(Server.results.of_count(marsh.id)) == before
+    expect all_that_is_shown(marsh.bo.open_tab("/")) == [
+      "At least 9 birds", "1 species, from 2 sightings",
+      "9", "18", "1", "2",
+      "Teal | 9 | 18 | 07:56–08:00",
+      "Teal,9,18,2,07:56,08:00",
+    ]
+  })
 }

@@ -16,12 +16,13 @@ import ./access
 import ./finality
 import ./people
 import ./privacy
+import ./results
 import ./routes
 import ./state { database }
 
-// Only someone who is on a count can look inside its private rows, apart from the rules, which
-// show nothing.
-claim never uses private_rows.read_as except [access.viewer, state.State.rules]
+// Only someone who is on a count can look inside its private rows, apart from the rules and
+// `finish_closing`, which show nothing.
+claim never uses private_rows.read_as except [access.viewer, results.finish_closing, state.State.rules]
 
 fn main() {
   system.private_file_modes()  // so that this machine's other users can't read what it saves
@@ -33,6 +34,7 @@ fn main() {
     // After a deploy, a returning visitor then downloads only what has changed in the scripts.
     earlier_pages.remember(edit page, database.upload_folder().path)
     people.add_first_admin()
+    results.finish_earlier_closings()
 
     // Up to four cores serve requests. They share what's provided above, and each has its own
     // copy of anything that's created inside this call (stet doc SERVICE.cores).

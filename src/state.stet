@@ -5,6 +5,7 @@ import server/private_rows { Private, Reader }
 import server/saved_state
 import server/store
 import ../share/plan { Plan }
+import ../share/pooling { SpeciesResult, Totals }
 import ../share/sighting { Details }
 import ./roles { Role }
 
@@ -15,6 +16,8 @@ pub type UserName = Text
 pub data Count { leader_id: Text, plan: Plan, is_closed: Bool = false }
 
 pub data Sighting { watcher_id: Text, details: Details }
+
+pub data FinalResults { species: List<SpeciesResult>, totals: Totals }
 
 // `link_code` is the one that they joined with, which a leader doesn't need. It's saved because the
 // rules can't see a request.
@@ -39,6 +42,9 @@ pub type State {
 
   // By count id and sighting id.
   pub sightings: store.Table<(Text, Text), Private<Sighting>> = store.Table(),
+
+  // What each closed count was closed with, by count id. A later version may count differently.
+  pub final_results: store.Table<Text, Private<FinalResults>> = store.Table(),
 }
 
 pub State is store.Tables
@@ -66,7 +72,7 @@ pub State is saved_state.Stored {
   // also proved for every mutation.
   fn rules(before: State, after: State, edit tx: saved_state.Tx) {
     // A new table won't compile until it's listed here.
-    State { names, counts, watchers, link_codes, sightings } = after
+    State { names, counts, watchers, link_codes, sightings, final_results } = after
 
     only_own_name = names.all_changes(before.names, (member_id, _, _) => member_id == tx.user_id)
     tx.guard_rule(
@@ -156,6 +162,24 @@ pub State is saved_state.Stored {
     kept_closed_is_final =
       tx.keeps_rule("a closed count and its sightings never change", closed_is_final)
     proved require kept_closed_is_final
+
+    results_are_final = final_results.all_changes(before.final_results, (count_id, old_row, _) => {
+      old_row is none and counts.get(count_id)?.is_closed == true
+    })
+
+    kept_results_are_final = tx.keeps_rule(
+      "only a closed count has final results, and they never change",
+      results_are_final,
+    )
+    proved require kept_results_are_final
+
+    // This is proved and not also checked, so that a test can close a count as earlier releases
+    // did.
+    if not tx.skips_proof {
+      proved require counts.all_changes(before.counts, (count_id, _, new_count) => {
+        new_count?.is_closed != true or final_results.has(count_id)
+      })
+    }
 
     sightings_fit = sightings.all_changes(before.sightings, ((count_id, _), _, new_row) => {
       stored = new_row else return true

@@ -13,6 +13,7 @@ fn broken_rule(
 ) -> Text? {
   var before = State {}
   before.counts.insert("marsh", Count { ..led_by("ann"), is_closed })
+  if is_closed { before.final_results.insert("marsh", at_least(4)) }
   for watcher_id in ["ann", "bo"] { join(edit before, watcher_id) }
   before.link_codes.insert("marsh", link("current"))
   before.sightings.insert(("marsh", "first"), teal_from("bo"))
@@ -102,6 +103,20 @@ test "a closed count and its sightings never change" {
   expect not is_allowed("ann", is_closed: true, db => db.counts.put("marsh", led_by("ann")))
 }
 
+test "only a closed count has final results, and they never change" {
+  rule = "only a closed count has final results, and they never change"
+  closed = Count { ..led_by("ann"), is_closed: true }
+  expect is_allowed("ann", db => {
+    db.counts.put("marsh", closed)
+    db.final_results.put("marsh", at_least(4))
+  })
+
+  expect broken_rule("ann", db => db.final_results.put(each("marsh", "lake"), at_least(4))) == rule
+  expect broken_rule("ann", is_closed: true, db => db.final_results.put("marsh", at_least(5)))
+    == rule
+  expect broken_rule("ann", is_closed: true, db => db.final_results.remove("marsh")) == rule
+}
+
 test "a sighting is from one of its count's posts, within its hours" {
   stray = each(teal_from("bo", time: "10:01"), teal_from("bo", post_id: 99))
   expect not is_allowed("bo", db => db.sightings.put(("marsh", "new"), stray))
@@ -137,6 +152,11 @@ test "a count that an earlier release saved with look-alike posts can still be c
 
 fn teal_from(watcher_id: Str, post_id: Int = hide, time: Str = "08:00") -> Private<Sighting> {
   Private("marsh", Sighting { watcher_id, details: seen(4, "Teal", post_id, time) })
+}
+
+fn at_least(birds: Int) -> Private<FinalResults> {
+  totals = Totals { at_least: birds, raw_total: birds, species: 0, sightings: 0 }
+  Private("marsh", FinalResults { species: [], totals })
 }
 
 fn join(edit db: State, user_id: Str) {
