@@ -7,7 +7,7 @@ import server/rules
 import server/saved_state
 import server/scenarios
 import ../share/sighting { Details }
-import ../share/plan { hide, marsh_plan, reeds }
+import ../share/plan { Plan, hide, marsh_plan, reeds }
 import ../share/pooling { Entry, Results, Totals }
 import ./counts
 import ./results
@@ -41,14 +41,14 @@ test "a closed count keeps its results when its names are compared differently, 
 // ## Counts that another version closed
 
 // Stands in for another version of the app, which closes each count in its own way.
-fn other_version(name: Str) -> u8 {
+fn other_version(version: Str) -> u8 {
   {
     with saved_state.Store = database.open_in("data", state.store_options) {
       for (id, count) in database.state().counts.all().to_list() {
         database.change(rules.no_caller(), (db, tx) => {
           saved_state.act_as(edit tx, count.leader_id)
           db.counts.put(id, Count { ..count, is_closed: true })
-          if name == "counts-differently" { results.make_final(edit db, id, two_kinds_of_teal()) }
+          if results_in(version) is some(pooled) { results.make_final(edit db, id, pooled) }
         })
       }
     }
@@ -59,16 +59,23 @@ fn other_version(name: Str) -> u8 {
   0
 }
 
-// What a version in which a full stop makes a new name has for the two sightings.
-fn two_kinds_of_teal() -> Results {
-  pooling.pool(
-    marsh_plan(),
-    two_teal().map(details => Entry {
-      species_id: details.species,
-      name: details.species,
-      report: details.report(),
-    }),
-  )
+// Returns none for a version that saves no results. In the others, a full stop makes a new name.
+fn results_in(version: Str) -> Results? {
+  (plan, reported) = match version {
+    "full-stops" => (marsh_plan(), two_teal())
+    "short-windows" => (Plan { ..marsh_plan(), travel_minutes: 2 }, close_teal())
+    else => return none
+  }
+
+  pooling.pool(plan, reported.map(details => Entry {
+    species_id: details.species,
+    name: details.species,
+    report: details.report(),
+  }))
+}
+
+fn close_teal() -> List<Details> {
+  [seen(9, "Teal", hide, "08:00"), seen(4, "Teal", reeds, "08:03"), seen(2, "Teal", hide, "07:59")]
 }
 
 fn two_teal() -> List<Details> {
@@ -95,13 +102,36 @@ test "a count shows what it was closed with, though this version would make one 
   play_beside(other_version, () => {
     marsh = start_marsh()
     report_all(marsh, marsh.bo, two_teal())
-    close_in("counts-differently")
+    close_in("full-stops")
     expect all_that_is_shown(marsh.bo.open_tab("/")) == [
       "At least 18 birds", "2 species, from 2 sightings",
       "18", "18", "2", "2",
       "Teal | 9 | 9 | 07:56–08:00", "Teal. | 9 | 9 | 08:16–08:20",
       "Teal,9,9,1,07:56,08:00", "Teal.,9,9,1,08:16,08:20",
     ]
+  })
+}
+
+test "a count shows the best window that it was closed with, though this version's are longer"
+    with scenarios, test_tabs {
+  play_beside(other_version, () => {
+    marsh = start_marsh()
+    report_all(marsh, marsh.bo, close_teal())
+    close_in("short-windows")
+    tab = marsh.bo.open_tab("/")
+    expect all_that_is_shown(tab) == [
+      "At least 9 birds", "1 species, from 3 sightings", "9", "15", "1", "3",
+      "Teal | 9 | 15 | 07:59–08:00", "Teal,9,15,3,07:59,08:00",
+    ]
+
+    expect tab.is_visible("The best window is 07:59–08:00. The raw total is 15, from 3 reports.")
+    expect tab.attribute(css(".timeline"), "aria-label") == "Teal: 9 in the window 07:59–08:00"
+    expect tab.texts(css(".window-heading h3")) == ["07:59–08:00"]
+    expect tab.texts(css(".bar")) == ["9", "15", "9"]
+    expect tab.count(css(".dot")) == 3 and tab.count(css(".dot.counted")) == 1
+    expect tab.texts(css(".sum .badge")) == ["9 at 08:00"]
+    expect tab.texts(css(".sum del")) == ["2 at 07:59"]
+    expect tab.texts(css(".sum b")) == ["9", "0", "0", "9"]
   })
 }
 
