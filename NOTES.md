@@ -43,6 +43,7 @@ The brief leaves these open. Each says what the app does today.
 - An unsent report or plan stays on the device until it's sent or discarded, or its writer signs out. A report comes back with the time that it had.
 - A watcher may report from any post, as when they type in a partner's notes.
 - If a post's largest number was reported twice in a window, the earlier report is shown as the one that counts.
+- A closed count's best windows are saved, but the chart's outline and any other window that you slide to are worked out from its saved reports by the current rules.
 - A closed count's link still works, so that the leader can share the results.
 - Removing a watcher replaces the link, so that they can't come back by the old one. Their sightings stay.
 - Closing is refused if the totals change while the leader is being asked to confirm it. They can then try again.

@@ -1,7 +1,7 @@
 // Pools a count's sightings into a number for each species, and adds those up.
 import ./headline
 import ./plan { Plan }
-import ./tally { BestWindow, Report }
+import ./tally { Report, WindowSum }
 
 // A sighting, as the results need it. `species_id` is the same however the name is spelled.
 pub data Entry { species_id: Text, name: Text, report: Report }
@@ -10,7 +10,7 @@ pub data Entry { species_id: Text, name: Text, report: Report }
 pub data SpeciesResult {
   key id: Text,
   name: Text,
-  best: BestWindow,
+  best: WindowSum,
   raw_total: Int,
   reports: List<Report>,
 }

@@ -11,22 +11,21 @@ pub data Report { post_id: Int, minute: Minute, birds: BirdCount }
 
 pub fn Report.label(self) -> Text { "{@birds.with_commas()} at {clock.label(@minute)}" }
 
-// A window is known by its first minute.
-pub data BestWindow { start: Minute, birds: Int }
+// All that the page shows of a window, so that a closed count's needs no working out. `counted` has
+// the positions of the reports that make up `birds`.
+pub data WindowSum { start: Minute, end: Minute, birds: Int, counted: List<Size> }
+
+pub fn WindowSum.label(self) -> Text { clock.span_label(@start, @end) }
 
 // With 5 minutes of travel, the window from 07:00 has 07:04 but not 07:05. Whatever seconds the
 // watchers dropped, those are less than 5 minutes apart.
-pub fn is_in_window(plan: Plan, start: Int, minute: Minute) -> Bool {
+fn is_in_window(plan: Plan, start: Int, minute: Minute) -> Bool {
   minute - plan.travel_minutes < start <= minute
 }
 
 // A window's last minute, for showing it. It stops at the end of the count.
 pub fn window_end(plan: Plan, start: Minute) -> Minute {
   min(start + plan.travel_minutes - 1, plan.last_minute())
-}
-
-pub fn window_label(plan: Plan, start: Minute) -> Text {
-  clock.span_label(start, window_end(plan, start))
 }
 
 // The most birds that one post reported at once in a window, or 0 if it reported none.
@@ -55,7 +54,7 @@ pub fn largest_from(plan: Plan, reports: [Report], start: Minute, post_id: Int) 
 }
 
 // The position of the one report that counts for a post in a window. The first wins a tie.
-pub fn counted_report(plan: Plan, reports: [Report], start: Minute, post_id: Int) -> Size? {
+fn counted_report(plan: Plan, reports: [Report], start: Minute, post_id: Int) -> Size? {
   largest = largest_from(plan, reports, start, post_id)
   reports.find_where(report => {
     report.post_id == post_id
@@ -72,8 +71,17 @@ pub fn window_total(plan: Plan, reports: [Report], start: Minute) -> Int {
   plan.posts.sum(post => largest_from(plan, inside, start, post.id))
 }
 
+pub fn window_from(plan: Plan, reports: [Report], start: Minute) -> WindowSum {
+  WindowSum {
+    start,
+    end: window_end(plan, start),
+    birds: window_total(plan, reports, start),
+    counted: plan.posts.filter_map(post => counted_report(plan, reports, start, post.id)),
+  }
+}
+
 // Slides a window across the count's hours, a minute at a time.
-pub fn best_window(plan: Plan, reports: [Report]) -> BestWindow {
+pub fn best_window(plan: Plan, reports: [Report]) -> WindowSum {
   claim plan.first_minute() <= result.start <= plan.last_minute()
   claim result.birds == window_total(plan, reports, result.start)
 
@@ -87,7 +95,7 @@ pub fn best_window(plan: Plan, reports: [Report]) -> BestWindow {
   }
 
   first = plan.first_minute()
-  var best = BestWindow { start: first, birds: window_total(plan, reports, first) }
+  var best_start = first, most = window_total(plan, reports, first)
   for start in first + 1..=plan.last_minute() {
     if not gains_a_report(plan, reports, start) {
       proof no_more_than_window_before(plan, reports, start)
@@ -95,10 +103,13 @@ pub fn best_window(plan: Plan, reports: [Report]) -> BestWindow {
     }
 
     birds = window_total(plan, reports, start)
-    if birds > best.birds { best = BestWindow { start, birds } }
+    if birds > most {
+      best_start = start
+      most = birds
+    }
   }
 
-  best
+  window_from(plan, reports, best_start)
 }
 
 // Most windows don't, and skipping those keeps a species with few reports cheap.

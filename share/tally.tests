@@ -6,8 +6,8 @@ fn seen(birds: BirdCount, post_id: Int, time: Str) -> Report {
 
 // The marsh's count runs from 07:00 to 10:00, and its travel time is 5 minutes.
 fn best(reports: [Report], plan: Plan = marsh_plan()) -> Text {
-  BestWindow { start, birds } = best_window(plan, reports)
-  "{birds} in {window_label(plan, start)}"
+  window = best_window(plan, reports)
+  "{window.birds} in {window.label()}"
 }
 
 test "posts are added together only if no bird had time to move between them" {
@@ -76,5 +76,11 @@ test "the best window matches the best group of reports" (drawn: List<(u8, u8, u
     birds: birds % 9 + 1,
   })
 
-  expect best_window(plan, reports).birds == best_by_groups(reports, plan.travel_minutes)
+  window = best_window(plan, reports)
+  expect window.birds == best_by_groups(reports, plan.travel_minutes)
+
+  counted = window.counted.map(i => reports[i])
+  expect counted.sum(report => report.birds) == window.birds
+  expect counted.all(report => window.start <= report.minute <= window.end)
+  expect Set.of(counted.map(report => report.post_id)).size == counted.size
 }

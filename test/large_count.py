@@ -2,6 +2,7 @@
 """Runs counts with the largest plan through the built server, and checks their results and cost."""
 import http.client
 import json
+import operator
 import os
 import random
 import re
@@ -64,7 +65,8 @@ def best_window(reports):
             if start <= minute < start + TRAVEL:
                 largest[post] = max(birds, largest.get(post, 0))
         totals.append(sum(largest.values()))
-    return {"start": totals.index(max(totals)), "birds": max(totals)}
+    start = totals.index(max(totals))
+    return start, min(start + TRAVEL, MINUTES) - 1, max(totals)
 
 
 def start_count(client):
@@ -95,7 +97,8 @@ def run_count(client):
     results = client.call("results/of_count", id=count_id)
     print(f"The results of {SIGHTINGS} sightings took {time.monotonic() - began:.3f} s.")
     expected = {species: best_window(reports) for species, reports in by_species.items()}
-    assert {one["name"]: one["best"] for one in results["species"]} == expected
+    shown = operator.itemgetter("start", "end", "birds")
+    assert {one["name"]: shown(one["best"]) for one in results["species"]} == expected
 
 
 def least_seconds(client, export, count_id):

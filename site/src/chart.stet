@@ -1,7 +1,7 @@
 // One species' drawings. They're laid out in percentages, so their text stays readable on a phone.
 import ../../share/clock { Minute }
 import ../../share/plan { Plan }
-import ../../share/tally { Report }
+import ../../share/tally { Report, WindowSum }
 import ../../share/pooling { SpeciesResult }
 
 // The best window beside the raw total, on one scale.
@@ -18,24 +18,23 @@ pub view Comparison(species: SpeciesResult) {
   </div>
 }
 
-// The morning, with each window's total above a lane of reports for each post. `start` is the
-// window to mark.
-pub view Timeline(plan: Plan, species: SpeciesResult, start: Minute) {
-  live total = tally.window_total(plan, species.reports, start)
-  live left = across(plan, F64(start))
-  live width = across(plan, F64(tally.window_end(plan, start) + 1)) - @left
+// The morning, with each window's total above a lane of reports for each post, and one window
+// marked.
+pub view Timeline(plan: Plan, species: SpeciesResult, window: WindowSum) {
+  live left = across(plan, F64(window.start))
+  live width = across(plan, F64(window.end + 1)) - @left
 
   <div
     class="chart timeline"
     role="img"
-    aria-label="{species.name}: {@total} in the window {tally.window_label(plan, start)}"
+    aria-label="{species.name}: {window.birds} in the window {window.label()}"
   >
     <div class="label">"Birds in a window"</div>
     <div class="plot totals">
       <Outline plan={plan} species={species}/>
       <div class="band" style.left="{@left}%" style.width="{@width}%">
-        <div class="bar window-bar" style.height="{percent(@total, species.best.birds)}%">
-          <b>{@total.with_commas()}</b>
+        <div class="bar window-bar" style.height="{percent(window.birds, species.best.birds)}%">
+          <b>{window.birds.with_commas()}</b>
         </div>
       </div>
     </div>
@@ -43,7 +42,7 @@ pub view Timeline(plan: Plan, species: SpeciesResult, start: Minute) {
       <div class="label">{post.name}</div>
       <div class="plot lane">
         <div class="band" style.left="{@left}%" style.width="{@width}%"></div>
-        <Dots plan={plan} reports={species.reports} post_id={post.id} start={start}/>
+        <Dots plan={plan} reports={species.reports} post_id={post.id} window={window}/>
       </div>
     }
     <div class="axis">
@@ -77,9 +76,8 @@ fn outline(plan: Plan, species: SpeciesResult) -> Text {
   "{path} H100 V100"
 }
 
-view Dots(plan: Plan, reports: List<Report>, post_id: Int, start: Minute) {
+view Dots(plan: Plan, reports: List<Report>, post_id: Int, window: WindowSum) {
   live largest = reports.map(report => Int(report.birds)).max() else 1
-  live counted = tally.counted_report(plan, reports, start, post_id)
 
   for i, report in reports key i {
     if report.post_id != post_id { continue }
@@ -88,7 +86,7 @@ view Dots(plan: Plan, reports: List<Report>, post_id: Int, start: Minute) {
     size = 0.4 + 1.1 * (F64(report.birds) / F64(@largest)).sqrt()
     <span
       class="dot"
-      class.counted={@counted == i}
+      class.counted={window.counted.has(i)}
       data-tip={report.label()}
       style.left="{across(plan, F64(report.minute) + 0.5)}%"
       style.width="{size}rem"

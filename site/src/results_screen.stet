@@ -3,7 +3,6 @@ import browser
 import fields
 import icons { Icon }
 import extra/data_table
-import ../../share/tally
 import ../../share/pooling { Results, Totals }
 import ./count_layout { CountLayout }
 import ./species_panel { SpeciesPanel }
@@ -84,7 +83,7 @@ view SpeciesTable(pooled: Results, chosen_id: Text, on.choose: Text) {
     name: one.name,
     at_least: one.best.birds,
     raw_total: one.raw_total,
-    window: tally.window_label(pooled.plan, one.best.start),
+    window: one.best.label(),
   })
 
   live table = data_table.table(@rows, row => row.id, @columns)

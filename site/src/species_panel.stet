@@ -1,7 +1,7 @@
 // One species' result: its chart, a slider to try other windows, and the sum written out.
 import ../../share/clock { Minute }
 import ../../share/plan { Plan, Post }
-import ../../share/tally { Report }
+import ../../share/tally { Report, WindowSum }
 import ../../share/pooling { SpeciesResult }
 import ./chart { Comparison, Timeline }
 
@@ -12,15 +12,18 @@ pub view SpeciesPanel(plan: Plan, species: SpeciesResult) {
     (@tried else species.best.start).clamp(plan.first_minute(), plan.last_minute())
   live is_best = @start == species.best.start
 
+  // The best window comes from the server, since another version may have closed the count.
+  live window = if @is_best { species.best } else { tally.window_from(plan, species.reports, @start) }
+
   <article id="chart" class="card stack species-panel">
     <hgroup>
       <h2>"At least {species.best.birds.with_commas()} {species.name}"</h2>
       <p>
-        "The best window is {tally.window_label(plan, species.best.start)}. The raw total is {species.raw_total.with_commas()}, from {species.reports.size.with_noun("report", "reports")}."
+        "The best window is {species.best.label()}. The raw total is {species.raw_total.with_commas()}, from {species.reports.size.with_noun("report", "reports")}."
       </p>
     </hgroup>
     <Comparison species={species}/>
-    <Timeline plan={plan} species={species} start={@start}/>
+    <Timeline plan={plan} species={species} window={@window}/>
     <div class="slider">
       <label for="window-start">"Slide the window"</label>
       <input
@@ -29,7 +32,7 @@ pub view SpeciesPanel(plan: Plan, species: SpeciesResult) {
         min={plan.first_minute()}
         max={plan.last_minute()}
         value={@start}
-        aria-valuetext={tally.window_label(plan, @start)}
+        aria-valuetext={@window.label()}
         on.input={@tried = value}
       />
     </div>
@@ -37,7 +40,7 @@ pub view SpeciesPanel(plan: Plan, species: SpeciesResult) {
       "Each circle is a report. The filled ones count in the shaded window."
     </small>
     <div class="row window-heading">
-      <h3>{tally.window_label(plan, @start)}</h3>
+      <h3>{@window.label()}</h3>
       if @is_best {
         <span class="badge primary">"Best window"</span>
       } else {
@@ -46,25 +49,25 @@ pub view SpeciesPanel(plan: Plan, species: SpeciesResult) {
     </div>
     <ul class="sum">
       for post in plan.posts {
-        <PostLine plan={plan} reports={species.reports} post={post} start={@start}/>
+        <PostLine reports={species.reports} post={post} window={@window}/>
       }
       <li class="total">
         <span>"The largest from each post adds up to"</span>
-        <b>{tally.window_total(plan, species.reports, @start).with_commas()}</b>
+        <b>{@window.birds.with_commas()}</b>
       </li>
     </ul>
   </article>
 }
 
-view PostLine(plan: Plan, reports: List<Report>, post: Post, start: Minute) {
-  live counted = tally.counted_report(plan, reports, start, post.id)
+view PostLine(reports: List<Report>, post: Post, window: WindowSum) {
+  live counted = window.counted.first_where(i => reports[i].post_id == post.id)
 
   <li>
     <span>{post.name}</span>
     <span class="reports">
       if @counted is none { <span class="muted">"No reports"</span> }
       for i, report in reports key i {
-        if report.post_id != post.id or not tally.is_in_window(plan, start, report.minute) {
+        if report.post_id != post.id or not (window.start <= report.minute <= window.end) {
           continue
         }
         if @counted == i {
@@ -76,6 +79,6 @@ view PostLine(plan: Plan, reports: List<Report>, post: Post, start: Minute) {
         }
       }
     </span>
-    <b>{tally.largest_from(plan, reports, start, post.id).with_commas()}</b>
+    <b>{if @counted is some(i) { reports[i].birds.with_commas() } else { "0" }}</b>
   </li>
 }

@@ -1,7 +1,6 @@
 // A count's results as a file, for a club's records or a county recorder.
 import csv
 import ../../share/clock
-import ../../share/tally
 import ../../share/pooling { Results }
 
 pub fn file_name(pooled: Results) -> Text { "bird-count-{pooled.plan.date}.csv" }
@@ -18,7 +17,7 @@ pub fn contents(pooled: Results) -> Text {
       "{species.raw_total}",
       "{species.reports.size}",
       clock.label(species.best.start),
-      clock.label(tally.window_end(pooled.plan, species.best.start)),
+      clock.label(species.best.end),
     ])
   }
 
