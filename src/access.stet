@@ -3,7 +3,8 @@
 import calls
 import server/backend { User }
 import server/private_rows { Private, Reader }
-import ./state { Count, FinalResults, Sighting, State }
+import ../share/pooling { SpeciesResult, Totals }
+import ./state { Count, Sighting, State }
 
 // Someone who is on a count. Only this module can make one.
 pub check Viewer { reader: Reader, user_id: Text, pub readonly count: Count }
@@ -62,11 +63,16 @@ pub fn linked_count(db: State, count_id: Str, code: Str) -> Count {
   fail calls.not_found("That link doesn't work. Ask the count's leader for a new one.")
 }
 
-// ## Results
+// ## Final results
 
-pub fn final_results(db: State, viewer: Viewer) -> FinalResults {
-  stored = db.final_results.get(viewer.count_id()) else panic("a closed count has its results")
-  stored.read(viewer.reader) else panic("results are owned by the count in their key")
+pub fn final_totals(db: State, viewer: Viewer) -> Totals {
+  stored = db.final_totals.get(viewer.count_id())
+  viewer.open(stored else panic("a closed count has its totals")).totals
+}
+
+pub fn final_species(db: State, viewer: Viewer, place: Int) -> SpeciesResult {
+  stored = db.final_species.get((viewer.count_id(), place))
+  viewer.open(stored else panic("a closed count has each of its species")).species
 }
 
 // ## Sightings
@@ -111,6 +117,6 @@ pub fn edit_refusal(viewer: Viewer, sighting: Sighting) -> Str? {
 
 pub fn Viewer.has_reported(self, sighting: Sighting) -> Bool { sighting.watcher_id == @user_id }
 
-fn Viewer.open(self, stored: Private<Sighting>) -> Sighting {
-  stored.read(@reader) else panic("a sighting is owned by the count in its key")
+fn Viewer.open<T: Copy + Owned>(self, stored: Private<T>) -> T {
+  stored.read(@reader) else panic("a row is owned by the count in its key")
 }

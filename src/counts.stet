@@ -28,7 +28,7 @@ fn overview(db: State, viewer: Viewer) -> Overview {
     leader_name: account.name_of(db, viewer.count.leader_id),
     is_leader: viewer.is_leader(),
     is_closed: viewer.count.is_closed,
-    totals: results.shown_to(db, viewer).totals,
+    totals: results.totals_for(db, viewer),
   }
 }
 

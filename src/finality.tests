@@ -143,7 +143,7 @@ test "a count that was closed before results were saved has them fixed as the se
     report_all(marsh, marsh.bo, two_teal())
     before = marsh.bo.send(Server.results.of_count(marsh.id))
     close_in("saves-no-results")
-    expect scenarios.stored_rows("final_results").size == 1
+    expect scenarios.stored_rows("final_totals").size == 1
     expect marsh.bo.send(Server.results.of_count(marsh.id)) == before
     expect all_that_is_shown(marsh.bo.open_tab("/")) == [
       "At least 9 birds", "1 species, from 2 sightings",

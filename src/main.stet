@@ -22,7 +22,11 @@ import ./state { database }
 
 // Only someone who is on a count can look inside its private rows, apart from the rules and
 // `finish_closing`, which show nothing.
-claim never uses private_rows.read_as except [access.viewer, results.finish_closing, state.State.rules]
+claim never uses private_rows.read_as except [
+  access.viewer,
+  results.finish_closing,
+  state.State.rules,
+]
 
 fn main() {
   system.private_file_modes()  // so that this machine's other users can't read what it saves

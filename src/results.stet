@@ -3,9 +3,9 @@ import server/backend { User }
 import server/private_rows { Private }
 import server/rules
 import ../share/names
-import ../share/pooling { Entry, Results }
+import ../share/pooling { Entry, Results, Totals }
 import ./access { Viewer }
-import ./state { FinalResults, Sighting, State, database }
+import ./state { FinalSpecies, FinalTotals, Sighting, State, database }
 
 export query of_count(user: User, db: State, id: Text) -> Results {
   claim succeeds == (db.counts.has(id) and db.watchers.has((id, user.id)))
@@ -20,46 +20,22 @@ export query of_count(user: User, db: State, id: Text) -> Results {
 
   // No rule for names or for counting has a say in a closed count's.
   claim if succeeds and db.counts.row(id) is some(count) and count.is_closed {
-    db.final_results.row(id)
-      == Private(id, FinalResults { species: result.species, totals: result.totals })
+    are_saved_as_final(db, id, result)
   }
 
-  shown_to(db, access.viewer(db, user, id))
+  viewer = access.viewer(db, user, id)
+  if not viewer.count.is_closed { return work_out(db, viewer) }
+  totals = access.final_totals(db, viewer)
+  species = List.filled_by(totals.species, place => access.final_species(db, viewer, place))
+  Results { plan: viewer.count.plan, species, totals }
 }
 
-pub fn shown_to(db: State, viewer: Viewer) -> Results {
-  if not viewer.count.is_closed { return work_out(db, viewer) }
-  FinalResults { species, totals } = access.final_results(db, viewer)
-  Results { plan: viewer.count.plan, species, totals }
+pub fn totals_for(db: State, viewer: Viewer) -> Totals {
+  if viewer.count.is_closed { access.final_totals(db, viewer) } else { work_out(db, viewer).totals }
 }
 
 pub fn work_out(db: State, viewer: Viewer) -> Results {
   pooling.pool(viewer.count.plan, entries_for(access.sightings(db, viewer)))
-}
-
-pub fn make_final(edit db: State, id: Str, take pooled: Results) {
-  Results { species, totals, .. } = take pooled
-  db.final_results.insert(id, Private(id, FinalResults { species, totals }))
-}
-
-// Earlier releases closed a count without saving its results. This is done before any request, so
-// that they're fixed even if nobody looks at them until the rules have changed.
-pub fn finish_earlier_closings() {
-  for id in database.state().counts.all().keys() {
-    if lacks_final_results(database.state(), id) {
-      database.change(rules.no_caller(), (db, _) => finish_closing(edit db, id))
-    }
-  }
-}
-
-fn lacks_final_results(db: State, id: Str) -> Bool {
-  db.counts.get(id)?.is_closed == true and not db.final_results.has(id)
-}
-
-pub fn finish_closing(edit db: State, id: Str) {
-  if lacks_final_results(db, id) and db.counts.get(id) is some(count) {
-    make_final(edit db, id, work_out(db, access.viewer_at_start(id, count)))
-  }
 }
 
 fn entries_for(sightings: [(Text, Sighting)]) -> List<Entry> {
@@ -74,4 +50,42 @@ fn entries_for(sightings: [(Text, Sighting)]) -> List<Entry> {
     name: saved.details.species.trim(),
     report: saved.details.report(),
   })
+}
+
+// ## Final results
+
+pub spec fn are_saved_as_final(db: State, id: Str, pooled: Results) -> Bool {
+  db.final_totals.row(id) == Private(id, FinalTotals { totals: pooled.totals })
+    and pooled.species.size == pooled.totals.species
+    and every place in 0..pooled.species.size {
+      db.final_species.row((id, place))
+        == Private(id, FinalSpecies { species: pooled.species[place] })
+    }
+}
+
+pub fn make_final(edit db: State, id: Str, pooled: Results) {
+  db.final_totals.insert(id, Private(id, FinalTotals { totals: pooled.totals }))
+  for place, species in pooled.species {
+    db.final_species.insert((id, place), Private(id, FinalSpecies { species }))
+  }
+}
+
+// Earlier releases closed a count without saving its results. This is done before any request, so
+// that they're fixed even if nobody looks at them until the rules have changed.
+pub fn finish_earlier_closings() {
+  for id in database.state().counts.all().keys() {
+    if lacks_final_results(database.state(), id) {
+      database.change(rules.no_caller(), (db, _) => finish_closing(edit db, id))
+    }
+  }
+}
+
+fn lacks_final_results(db: State, id: Str) -> Bool {
+  db.counts.get(id)?.is_closed == true and not db.final_totals.has(id)
+}
+
+pub fn finish_closing(edit db: State, id: Str) {
+  if lacks_final_results(db, id) and db.counts.get(id) is some(count) {
+    make_final(edit db, id, work_out(db, access.viewer_at_start(id, count)))
+  }
 }

@@ -21,12 +21,17 @@ pub fn config() -> http.Config {
 // A file's add_routes serves its queries and mutations.
 pub fn add(edit router: backend.Router) {
   account.add_routes(edit router)
-  counts.add_routes(edit router)
   people.add_routes(edit router)
   reset.add_routes(edit router)
-  results.add_routes(edit router)
   sightings.add_routes(edit router)
   watchers.add_routes(edit router)
+
+  // Twice the usual limits, so that any count that can be totaled within those can be closed.
+  router.with(http.Options { memory: 512 << 20, cpu: 20s }, group => {
+    counts.add_routes(edit group)
+    results.add_routes(edit group)
+  })
+
   backend.add_sign_out(edit router, database)
   router.background(() => account_mail.send_codes(database))
   router.background(() => account_mail.send_links(database))

@@ -1,5 +1,6 @@
 // What the server saves, and the rules that it follows. Rows are held in memory, and each change is
 // synced to a log on disk before the reply is sent.
+import system
 import server/members
 import server/private_rows { Private, Reader }
 import server/saved_state
@@ -17,7 +18,8 @@ pub data Count { leader_id: Text, plan: Plan, is_closed: Bool = false }
 
 pub data Sighting { watcher_id: Text, details: Details }
 
-pub data FinalResults { species: List<SpeciesResult>, totals: Totals }
+pub data FinalTotals { totals: Totals }
+pub data FinalSpecies { species: SpeciesResult }
 
 // `link_code` is the one that they joined with, which a leader doesn't need. It's saved because the
 // rules can't see a request.
@@ -44,7 +46,10 @@ pub type State {
   pub sightings: store.Table<(Text, Text), Private<Sighting>> = store.Table(),
 
   // What each closed count was closed with, by count id. A later version may count differently.
-  pub final_results: store.Table<Text, Private<FinalResults>> = store.Table(),
+  pub final_totals: store.Table<Text, Private<FinalTotals>> = store.Table(),
+
+  // The rest of those results, by count id and place in the order. They may not fit in one row.
+  pub final_species: store.Table<(Text, Int), Private<FinalSpecies>> = store.Table(),
 }
 
 pub State is store.Tables
@@ -60,6 +65,7 @@ pub const store_options: saved_state.Options = saved_state.Options {
     // the rest, so say that in your README.
     top_role: Role.admin.rank(),
   },
+  max_change_bytes: system.no_limit,  // Closing saves all of a count's results, however many.
 }
 
 pub State is saved_state.Stored {
@@ -72,7 +78,7 @@ pub State is saved_state.Stored {
   // also proved for every mutation.
   fn rules(before: State, after: State, edit tx: saved_state.Tx) {
     // A new table won't compile until it's listed here.
-    State { names, counts, watchers, link_codes, sightings, final_results } = after
+    State { names, counts, watchers, link_codes, sightings, final_totals, final_species } = after
 
     only_own_name = names.all_changes(before.names, (member_id, _, _) => member_id == tx.user_id)
     tx.guard_rule(
@@ -163,13 +169,17 @@ pub State is saved_state.Stored {
       tx.keeps_rule("a closed count and its sightings never change", closed_is_final)
     proved require kept_closed_is_final
 
-    results_are_final = final_results.all_changes(before.final_results, (count_id, old_row, _) => {
+    totals_are_final = final_totals.all_changes(before.final_totals, (count_id, old_row, _) => {
       old_row is none and counts.get(count_id)?.is_closed == true
+    })
+
+    species_are_final = final_species.all_changes(before.final_species, ((count_id, _), _, _) => {
+      final_totals.has(count_id) and not before.final_totals.has(count_id)
     })
 
     kept_results_are_final = tx.keeps_rule(
       "only a closed count has final results, and they never change",
-      results_are_final,
+      totals_are_final and species_are_final,
     )
     proved require kept_results_are_final
 
@@ -177,7 +187,7 @@ pub State is saved_state.Stored {
     // did.
     if not tx.skips_proof {
       proved require counts.all_changes(before.counts, (count_id, _, new_count) => {
-        new_count?.is_closed != true or final_results.has(count_id)
+        new_count?.is_closed != true or final_totals.has(count_id)
       })
     }
 

@@ -1,6 +1,7 @@
 // These tests break each rule in `State.rules` on purpose. The mutations never do, so nothing else
 // would notice if a rule were weakened or removed.
 import ../share/plan { at, hide, marsh_plan }
+import ../share/pooling
 import ./sightings { seen }
 
 // Returns the first rule that stops `user_id` making this edit, starting from a State in which Ann
@@ -13,7 +14,7 @@ fn broken_rule(
 ) -> Text? {
   var before = State {}
   before.counts.insert("marsh", Count { ..led_by("ann"), is_closed })
-  if is_closed { before.final_results.insert("marsh", at_least(4)) }
+  if is_closed { save_results(edit before, 4) }
   for watcher_id in ["ann", "bo"] { join(edit before, watcher_id) }
   before.link_codes.insert("marsh", link("current"))
   before.sightings.insert(("marsh", "first"), teal_from("bo"))
@@ -105,16 +106,24 @@ test "a closed count and its sightings never change" {
 
 test "only a closed count has final results, and they never change" {
   rule = "only a closed count has final results, and they never change"
-  closed = Count { ..led_by("ann"), is_closed: true }
   expect is_allowed("ann", db => {
-    db.counts.put("marsh", closed)
-    db.final_results.put("marsh", at_least(4))
+    db.counts.put("marsh", Count { ..led_by("ann"), is_closed: true })
+    save_results(edit db, 4)
   })
 
-  expect broken_rule("ann", db => db.final_results.put(each("marsh", "lake"), at_least(4))) == rule
-  expect broken_rule("ann", is_closed: true, db => db.final_results.put("marsh", at_least(5)))
-    == rule
-  expect broken_rule("ann", is_closed: true, db => db.final_results.remove("marsh")) == rule
+  expect broken_rule("ann", is_closed: each(true, false), db => save_results(edit db, 5)) == rule
+  expect broken_rule("ann", is_closed: true, db => db.final_totals.remove("marsh")) == rule
+  expect broken_rule("ann", is_closed: true, db => db.final_species.remove(("marsh", 0))) == rule
+}
+
+test "a final species is only saved along with its count's totals" {
+  (place, is_closed) = (each(0, 1), each(true, false))
+  species = Private("marsh", FinalSpecies { species: results_of(5).species[0] })
+  expect broken_rule(
+    "ann",
+    is_closed: is_closed,
+    db => db.final_species.put(("marsh", place), species),
+  ) == "only a closed count has final results, and they never change"
 }
 
 test "a sighting is from one of its count's posts, within its hours" {
@@ -154,9 +163,15 @@ fn teal_from(watcher_id: Str, post_id: Int = hide, time: Str = "08:00") -> Priva
   Private("marsh", Sighting { watcher_id, details: seen(4, "Teal", post_id, time) })
 }
 
-fn at_least(birds: Int) -> Private<FinalResults> {
-  totals = Totals { at_least: birds, raw_total: birds, species: 0, sightings: 0 }
-  Private("marsh", FinalResults { species: [], totals })
+fn results_of(birds: Int) -> pooling.Results {
+  report = seen(birds, "Teal", hide, "08:00").report()
+  pooling.pool(marsh_plan(), [pooling.Entry { species_id: "teal", name: "Teal", report }])
+}
+
+fn save_results(edit db: State, birds: Int) {
+  pooled = results_of(birds)
+  db.final_totals.put("marsh", Private("marsh", FinalTotals { totals: pooled.totals }))
+  db.final_species.put(("marsh", 0), Private("marsh", FinalSpecies { species: pooled.species[0] }))
 }
 
 fn join(edit db: State, user_id: Str) {

@@ -1,60 +1,18 @@
 #!/usr/bin/env python3
 """Runs counts with the largest plan through the built server, and checks their results and cost."""
-import http.client
-import json
 import operator
 import os
 import random
-import re
-import subprocess
 import tempfile
 import time
 import timeit
-import uuid
 
-PORT = int(os.environ["PORT"])
-POSTS, TRAVEL, MINUTES, SIGHTINGS = 30, 120, 24 * 60, 3000
+from calling import MINUTES, POSTS, TRAVEL, add_watcher, close, joined, report, serving, start_count
+
+SIGHTINGS = 3000
 
 # The second has the most characters that fit beside a number, and none of them is plain.
 NAMES = ["Species", "Ǖ" * 56]
-
-
-class Client:
-    cookie = ""
-
-    def call(self, export, **arguments):
-        connection = http.client.HTTPConnection("127.0.0.1", PORT, timeout=30)
-        connection.request("POST", f"/_calls/{export}", json.dumps(arguments), {
-            "content-type": "application/json",
-            "cookie": self.cookie,
-            "idempotency-key": str(uuid.uuid4()),
-            "origin": f"http://127.0.0.1:{PORT}",
-        })
-        reply = connection.getresponse()
-        body = reply.read()
-        connection.close()
-        assert reply.status == 200, (export, reply.status, body)
-        self.cookie = reply.getheader("set-cookie", self.cookie).split(";")[0]
-        return json.loads(body)
-
-
-def keep_trying(attempt, failure):
-    for _ in range(300):
-        try:
-            return attempt()
-        except failure:
-            time.sleep(0.1)
-    return attempt()
-
-
-def join(client, log_path):
-    def printed_code():
-        with open(log_path) as log:
-            return re.findall(r"(?<![\w-])\w{4}-\w{4}-\w{4}(?![\w-])", log.read())[-1]
-
-    person = {"name": "Ann", "email": "ann@example.com", "password": "a-password"}
-    keep_trying(lambda: client.call("account/join", **person, code=None), ConnectionError)
-    client.call("account/join", **person, code=keep_trying(printed_code, IndexError))
 
 
 def best_window(reports):
@@ -67,20 +25,6 @@ def best_window(reports):
         totals.append(sum(largest.values()))
     start = totals.index(max(totals))
     return start, min(start + TRAVEL, MINUTES) - 1, max(totals)
-
-
-def start_count(client):
-    return client.call("counts/start", plan={
-        "title": "Big day", "date": "2027-03-01", "starts": "00:00", "ends": "23:59",
-        "travel_minutes": TRAVEL, "posts": [{"id": i, "name": f"Post {i}"} for i in range(POSTS)],
-    })
-
-
-def report(client, count_id, species, post, minute, birds):
-    client.call("sightings/report", id=count_id, details={
-        "species": species, "post_id": post, "birds": birds,
-        "time": f"{minute // 60:02}:{minute % 60:02}",
-    })
 
 
 def run_count(client):
@@ -120,17 +64,34 @@ def check_cost(client, name, species_count):
     assert ratio < 12
 
 
-with tempfile.TemporaryDirectory() as folder, open(f"{folder}/log", "w") as log:
-    settings = {"PORT": str(PORT), "SMTP": "log"}  # It prints its mail, with the code to join.
-    server = subprocess.Popen(
-        [os.environ["PROGRAM"]], cwd=folder, env=settings, stdout=log, stderr=log)
-    try:
-        leader = Client()
-        join(leader, log.name)
-        run_count(leader)
-        for name in NAMES:
-            for species_count in [1, 30, 1000]:
-                check_cost(leader, name, species_count)
-    finally:
-        server.terminate()
-        server.wait()
+def check_closing(program, folder):
+    with serving(program, folder):
+        ann, cy, stranger = (joined(name, folder) for name in ["ann", "cy", "mal"])
+        count_id = start_count(ann)
+        draw = random.Random(1).randrange
+        for number in range(10_000):
+            species = f"Species {number % 200}"
+            report(ann, count_id, species, draw(POSTS), draw(MINUTES), draw(1_000_000) + 1)
+        before = ann.call("results/of_count", id=count_id)
+        assert (before["totals"]["sightings"], len(before["species"])) == (10_000, 200)
+        close(ann, count_id)
+
+    with serving(program, folder):
+        add_watcher(ann, count_id, cy)
+        for person in [ann, cy]:
+            assert person.call("results/of_count", id=count_id) == before
+            assert person.call("counts/mine")[0]["totals"] == before["totals"]
+        for export in ["results/of_count", "counts/one"]:
+            assert stranger.send(export, id=count_id)[0] == 404
+        assert stranger.call("counts/mine") == []
+
+
+with tempfile.TemporaryDirectory() as folder, serving(os.environ["PROGRAM"], folder):
+    leader = joined("ann", folder)
+    run_count(leader)
+    for name in NAMES:
+        for species_count in [1, 30, 1000]:
+            check_cost(leader, name, species_count)
+
+with tempfile.TemporaryDirectory() as folder:
+    check_closing(os.environ["PROGRAM"], folder)

@@ -86,7 +86,7 @@ view Dots(plan: Plan, reports: List<Report>, post_id: Int, window: WindowSum) {
     size = 0.4 + 1.1 * (F64(report.birds) / F64(@largest)).sqrt()
     <span
       class="dot"
-      class.counted={window.counted.has(i)}
+      class.counted={window.counted.has(Size(i))}
       data-tip={report.label()}
       style.left="{across(plan, F64(report.minute) + 0.5)}%"
       style.width="{size}rem"

@@ -13,7 +13,11 @@ pub view SpeciesPanel(plan: Plan, species: SpeciesResult) {
   live is_best = @start == species.best.start
 
   // The best window comes from the server, since another version may have closed the count.
-  live window = if @is_best { species.best } else { tally.window_from(plan, species.reports, @start) }
+  live window = if @is_best {
+    species.best
+  } else {
+    tally.window_from(plan, species.reports, @start)
+  }
 
   <article id="chart" class="card stack species-panel">
     <hgroup>
@@ -79,6 +83,8 @@ view PostLine(reports: List<Report>, post: Post, window: WindowSum) {
         }
       }
     </span>
-    <b>{if @counted is some(i) { reports[i].birds.with_commas() } else { "0" }}</b>
+    <b>
+      {if @counted is some(i) { reports[i].birds.with_commas() } else { "0" }}
+    </b>
   </li>
 }

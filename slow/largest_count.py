@@ -1,0 +1,42 @@
+#!/usr/bin/env python3
+"""Closes about the largest count that could be closed before results were saved. Those take over
+64 MiB, which is the most for one row. Run `stet build` first."""
+import os
+import sys
+import tempfile
+from concurrent.futures import ThreadPoolExecutor
+
+PROJECT = os.path.dirname(os.path.dirname(os.path.abspath(__file__)))
+sys.path.append(f"{PROJECT}/test")
+from calling import MINUTES, POSTS, add_watcher, close, joined, report, serving, start_count
+
+SPECIES, WATCHERS = 129_600, 8
+
+
+def longest_name(number):
+    """Each of its 60 letters takes four bytes."""
+    return "".join(chr(0x20000 + digit) for digit in [number % 1000, number // 1000] + [1] * 58)
+
+
+def report_share(watcher, first):
+    for number in range(first, SPECIES, WATCHERS):
+        report(watcher, count_id, longest_name(number), number % POSTS, number % MINUTES, 1_000_000)
+
+
+with tempfile.TemporaryDirectory() as folder:
+    with serving(f"{PROJECT}/tmp/main", folder):
+        watchers = [joined(f"watcher{i}", folder) for i in range(WATCHERS)]
+        leader = watchers[0]
+        count_id = start_count(leader)
+        for watcher in watchers:
+            add_watcher(leader, count_id, watcher)
+        with ThreadPoolExecutor(WATCHERS) as pool:
+            list(pool.map(report_share, watchers, range(WATCHERS)))
+        before = leader.call("results/of_count", id=count_id)
+        assert len(before["species"]) == SPECIES
+        close(leader, count_id)
+
+    with serving(f"{PROJECT}/tmp/main", folder):
+        assert leader.call("results/of_count", id=count_id) == before
+
+print("ok")
