@@ -1,0 +1,124 @@
+// Which post a name belongs to, through a series of changes to the plan.
+import calls { Edit, Seen }
+import tasks
+import test_tabs { css }
+import server/scenarios
+import ../share/plan { Plan, Post, dam, hide, marsh_plan, reeds }
+import ../share/pooling { Totals }
+import ./counts
+import ./main { play }
+import ./results
+import ./sightings { report_all, seen }
+import ./watchers { Marsh, start_marsh }
+
+fn saved_plan(marsh: Marsh) -> Plan { marsh.ann.send(Server.counts.one(marsh.id)).plan }
+
+// The names are those of the posts 1, 2, 3 and so on, with "" for one that isn't in the plan.
+fn with_posts(names: [Str]) -> Plan {
+  var posts = List<Post>()
+  for i, name in names {
+    if not name.is_empty() { posts.push(Post { id: i + 1, name }) }
+  }
+
+  Plan { ..marsh_plan(), posts }
+}
+
+fn saving(marsh: Marsh, plan: Plan) -> calls.ExportCall<Plan> {
+  Server.counts.change_plan(marsh.id, Edit.of(saved_plan(marsh), plan))
+}
+
+fn expect_saved(marsh: Marsh, names: [Str]) {
+  _ = marsh.ann.send(saving(marsh, with_posts(names)))
+  expect saved_plan(marsh) == with_posts(names)
+}
+
+fn expect_refused(marsh: Marsh, names: [Str], name: Str) {
+  before = saved_plan(marsh)
+  expect marsh.ann.send(saving(marsh, Plan { ..with_posts(names), travel_minutes: 9 })) fails e
+    and e.message == "Giving the name {name} to another post would misplace sightings."
+  expect saved_plan(marsh) == before
+}
+
+fn teal_at_the_hide() -> Marsh {
+  marsh = start_marsh()
+  report_all(marsh, marsh.bo, [seen(40, "Teal", hide, "08:00")])
+  marsh
+}
+
+test "two posts can't swap names in two saves, even with a restart between" with scenarios {
+  play(() => {
+    marsh = teal_at_the_hide()
+    expect_saved(marsh, ["X", "Y", "Dam"])
+    scenarios.kill()
+    scenarios.start([])
+    expect_refused(marsh, ["Reeds", "Hide", "Dam"], "Reeds")
+    expect_saved(marsh, ["Hide", "Reeds", "Dam"])
+    report_all(marsh, marsh.bo, [seen(40, "Teal", hide, "08:02")])
+    expect marsh.bo.send(Server.results.of_count(marsh.id)).totals
+      == Totals { at_least: 40, raw_total: 80, species: 1, sightings: 2 }
+  })
+}
+
+test "a new post can't have a renamed post's name until that has no sightings" with scenarios {
+  play(() => {
+    (marsh, teal) = (start_marsh(), seen(40, "Teal", hide, "08:00"))
+    sighting_id = marsh.bo.send(Server.sightings.report(marsh.id, teal))
+    expect_saved(marsh, ["North hide", "Reeds", "Dam"])
+    expect_refused(marsh, ["North hide", "Reeds", "Dam", "hide."], "hide.")
+    expect_saved(marsh, ["North hide", "Reeds", "Dam", "Gate"])
+    marsh.bo.send(Server.sightings.delete(marsh.id, sighting_id, Seen.of(teal)))
+    expect_saved(marsh, ["North hide", "Reeds", "Dam", "Gate", "Hide"])
+  })
+}
+
+test "a removed post's name can only pass to a post with no sightings" with scenarios {
+  play(() => {
+    marsh = teal_at_the_hide()
+    expect_saved(marsh, ["Hide", "Reeds"])
+    expect_refused(marsh, ["Dam", "Reeds"], "Dam")
+    expect_saved(marsh, ["Hide", "Reeds", "", "Dam"])
+  })
+}
+
+test "a name belongs to the post that had it last, and not first" with scenarios {
+  play(() => {
+    marsh = start_marsh()
+    expect_saved(marsh, ["Reeds", "Hide", "Dam"])
+    report_all(marsh, marsh.bo, [seen(40, "Teal", reeds, "08:00")])
+    expect_saved(marsh, ["Reeds", "North hide", "Dam"])
+    expect_saved(marsh, ["Reeds", "Hide", "Dam"])
+    expect_refused(marsh, ["Hide", "North hide", "Dam"], "Hide")
+  })
+}
+
+test "a count that repeats another starts with just its present names" with scenarios, test_tabs {
+  play(() => {
+    earlier = teal_at_the_hide()
+    expect_saved(earlier, ["North hide", "Reeds", "Dam"])
+    tab = earlier.ann.open_tab("/counts/{earlier.id}/plan")
+    tab.click("Start another like this")
+    tab.click("Start the count")
+    count = earlier.ann.send(Server.counts.mine()).first_where(one => one.id != earlier.id)
+    marsh = Marsh { ..earlier, id: count?.id else panic("it was started") }
+    marsh.bo.send(Server.watchers.join(marsh.id, marsh.code()))
+    report_all(marsh, marsh.bo, [seen(40, "Teal", hide, "08:00")])
+    expect_saved(marsh, ["North hide", "Reeds", "Dam", "Hide"])
+  })
+}
+
+test "the plan's form says which name was refused" with scenarios, test_tabs {
+  play(() => {
+    marsh = teal_at_the_hide()
+    tab = marsh.ann.open_tab("/counts/{marsh.id}/plan")
+    tab.type("Post 1", "North hide")
+    tab.click("Save the plan")
+    tab.click("Add a post")
+    tab.type("Post 4", "Hide")
+    tab.click("Save the plan")
+    expect tab.has_text(
+      css("form"),
+      "Giving the name Hide to another post would misplace sightings.",
+    )
+    expect saved_plan(marsh) == with_posts(["North hide", "Reeds", "Dam"])
+  })
+}
