@@ -1,7 +1,9 @@
 // Which post a name belongs to, through a series of changes to the plan.
 import calls { Edit, Seen }
-import tasks
+import random
 import test_tabs { css }
+import server/backend
+import server/saved_state
 import server/scenarios
 import ../share/plan { Plan, Post, dam, hide, marsh_plan, reeds }
 import ../share/pooling { Totals }
@@ -9,6 +11,7 @@ import ./counts
 import ./main { play }
 import ./results
 import ./sightings { report_all, seen }
+import ./state { Count, State }
 import ./watchers { Marsh, start_marsh }
 
 fn saved_plan(marsh: Marsh) -> Plan { marsh.ann.send(Server.counts.one(marsh.id)).plan }
@@ -121,4 +124,76 @@ test "the plan's form says which name was refused" with scenarios, test_tabs {
     )
     expect saved_plan(marsh) == with_posts(["North hide", "Reeds", "Dam"])
   })
+}
+
+// ## Any series of plans
+
+fn is_same_name(one: Str, other: Str) -> Bool {
+  one.lower_ascii().replace(".", "") == other.lower_ascii().replace(".", "")
+}
+
+// A plain model, which keeps every plan that was saved. It returns the names that can't be given.
+pub fn passed_names(saved: [Plan], new_plan: Plan, posts_seen_from: [Int]) -> List<Text> {
+  new_plan.posts.filter_map(post => {
+    last = try saved.last_where(plan => plan.posts.any(was => is_same_name(was.name, post.name)))
+    owners = last.posts.filter(was => is_same_name(was.name, post.name)).map(was => was.id)
+    has_sightings = (owners + [post.id]).any(id => posts_seen_from.has(id))
+    if has_sightings and not owners.has(post.id) { Text(post.name) } else { none }
+  })
+}
+
+// Renames, adds or removes up to three posts.
+fn draw_next(edit rng: random.Rng, plan: Plan) -> Plan? {
+  spellings: [Str] = ["Hide", "hide.", "Reeds", "REEDS", "Dam", "X", "Y", "Gate"]
+  var posts = copy plan.posts
+  for _ in 0..=rng.below(3) {
+    id = rng.below(5) + 1
+    posts.retain(post => post.id != id)
+    if rng.below(5) > 0 {
+      posts.push(Post { id, name: spellings[rng.below(spellings.size)] })
+    }
+  }
+
+  if posts.is_empty() { return none }
+  for post in posts {
+    if posts.count(other => is_same_name(other.name, post.name)) > 1 { return none }
+  }
+
+  Plan { ..plan, posts }
+}
+
+test "a plan is refused just when it passes a name to or from a post with sightings" (seed: u32) {
+  var rng = random.new(seed), db = State {}, tx = saved_state.fake_tx("ann", Moment.epoch())
+  ann = backend.fake_user("ann")
+  id = counts.start(ann, edit db, edit tx, marsh_plan())
+
+  // An earlier release could save look-alike posts.
+  var saved: List<Plan> = [with_posts(["Hide", ["Reeds", "Hide."][rng.below(2)], "Dam"])]
+  db.counts.put(id, Count { leader_id: "ann", plan: saved[0] })
+  for _ in 0..80 {
+    (plan, listed) = (copy saved[saved.size - 1], sightings.list(ann, db, id))
+    if rng.below(4) == 0 {
+      if listed.size > rng.below(3) {
+        gone = listed[rng.below(listed.size)]
+        sightings.delete(ann, edit db, id, gone.id, Seen.of(gone.details))
+      } else {
+        teal = seen(40, "Teal", plan.posts[rng.below(plan.posts.size)].id, "08:00")
+        _ = sightings.report(ann, edit db, edit tx, id, teal)
+      }
+    }
+
+    posts_seen_from = sightings.list(ann, db, id).map(one => one.details.post_id)
+    new_plan = draw_next(edit rng, plan) else continue
+    if not posts_seen_from.all(post_id => new_plan.has_post(post_id)) { continue }
+    before = copy db
+    if passed_names(saved, new_plan, posts_seen_from).first() is some(name) {
+      expect counts.change_plan(ann, edit db, id, Edit.of(plan, new_plan)) fails calls.CallError(e)
+        and e.message == "Giving the name {name} to another post would misplace sightings."
+    } else {
+      expect counts.change_plan(ann, edit db, id, Edit.of(plan, new_plan)) == new_plan
+      saved_state.run_rules(before, db, edit tx)
+      expect tx.broken_rule is none
+      saved.push(new_plan)
+    }
+  }
 }

@@ -11,6 +11,7 @@ import ../share/sighting { Details }
 import ./counts
 import ./main { play }
 import ./people { invited }
+import ./post_names { passed_names }
 import ./results
 import ./sightings
 import ./watchers
@@ -53,19 +54,13 @@ data Model {
   plan: Plan,
   watchers: List<Person>,  // A deleted count has none.
   codes: List<Text>,       // The last is the current one.
+  earlier_plans: List<Plan> = [],
   rows: List<Row> = [],
   is_closed: Bool = false,
 }
 
 fn is_in_plan(details: Details, plan: Plan) -> Bool {
   plan.posts.any(post => post.id == details.post_id) and plan.starts <= details.time <= plan.ends
-}
-
-// A sighting's post may get a new name, but not another post's, and no other may get its old one.
-fn stays_at_its_post(details: Details, before: Plan, after: Plan) -> Bool {
-  before.posts.all(was => after.posts.all(now => {
-    was.name != now.name or (was.id == details.post_id) == (now.id == details.post_id)
-  }))
 }
 
 fn valid_if(is_valid: Bool) -> Answer {
@@ -86,9 +81,11 @@ fn Model.answer(self, person: Person, action: Action) -> Answer {
     _ if @is_closed => :forbidden
     :report(details) | :correct(_, details) => valid_if(is_in_plan(details, @plan))
     :withdraw(_) => :done
-    :change_plan(plan) => valid_if(@rows.all(row => {
-      is_in_plan(row.details, plan) and stays_at_its_post(row.details, @plan, plan)
-    }))
+    :change_plan(plan) => valid_if(
+      @rows.all(row => is_in_plan(row.details, plan))
+        and passed_names(@earlier_plans + [@plan], plan, @rows.map(row => row.details.post_id))
+          .is_empty()
+    )
     :delete => valid_if(@rows.is_empty())
   }
 }
@@ -101,7 +98,7 @@ fn Model.apply(edit self, person: Person, action: Action, new_id: Str, new_code:
       if saved.id == row.id { saved.details = details }
     }
     :withdraw(row) => @rows.retain(saved => saved.id != row.id)
-    :change_plan(plan) => @plan = plan
+    :change_plan(plan) => @earlier_plans.push(replace(edit @plan, plan))
     :join(_) => if not @watchers.has(person) { @watchers.push(person) }
     :remove(other) => if @watchers.has(other) {
       @watchers.retain(watcher => watcher != other)
