@@ -4,7 +4,6 @@
 The brief leaves these open. Each says what the app does today.
 
 - **What of a removed watcher's wrong number?** It stands, since only they could mend it, and they're no longer on the count.
-- **May the leader change a post's name once there are sightings?** Yes, to mend a slip. That changes what other people's sightings say, and in two saves the leader can still swap two posts' names.
 - **Does a doubtful sighting count?** Yes. "Teal?" is counted as Teal, since as a species of its own it would put one flock in the headline twice. It could be refused instead.
 - **What about names that overlap?** "Teal", "Eurasian Teal", "Teal (female)" and "duck sp." are four species, so the headline can count one flock four times. Ruling that out would take a fixed list of species, or a way for the leader to merge names.
 
@@ -28,7 +27,8 @@ The brief leaves these open. Each says what the app does today.
 - A closed count shows the results that it was closed with, for good, even if a later version compares names or counts birds differently. Those are the totals that the leader confirmed, the species with their spelling and order, and each one's number, raw total, best window and charted reports. An open count always follows the current rules.
 - A count that was closed before results were saved keeps those that it showed then. They're saved as the server starts.
 - Every sighting is from one of its count's posts, within its count's hours. So the leader can't remove a post that has sightings, cut the hours short of one, or delete a count that has any.
-- A post can be renamed, but one change of the plan can't pass a name from one post to another if either has sightings.
+- No series of changes to the plan passes a name to or from a post that has sightings. Within a count, a name belongs to the post that last had it, even after that post is renamed or removed. A save that gives it to another post while either has sightings is refused whole, and the refusal says which name.
+- A post can always keep its name, take back one that belongs to it, or take one that's new to the count. A count that was saved before names were remembered, or that repeats another, starts with just its present names.
 - No two posts in a count have the same name. The name of a post or a species has more in it than punctuation and invisible characters.
 
 ## Other rules that you'd notice
@@ -37,7 +37,7 @@ The brief leaves these open. Each says what the app does today.
 - Nothing depends on today's date. A count can be written up from notebooks days later, and stays open until the leader closes it. The leader may correct the date of an open count.
 - Nobody else can close a count or take it over, even if its leader's account is disabled. Nor can a watcher leave a count by themselves.
 - Names of species and posts are compared without case, accents, spaces, punctuation or invisible characters, though a point inside a number counts, as in "Km 1.5". Wide and narrow forms of a letter are the same. The results spell a species as its first report does.
-- Look-alike posts that are already saved, such as "Hide" and "Hide.", stay two posts, whose reports are added together. The count can be closed, but its plan can't be saved again until one is renamed.
+- Look-alike posts that are already saved, such as "Hide" and "Hide.", stay two posts, whose reports are added together. The count can be closed, but its plan can't be saved again until one is renamed. The name then belongs to the one that kept it, or to both if neither did.
 - A count has 1 to 30 posts and a travel time of 1 to 120 minutes. A sighting is of 1 to 1,000,000 birds. There's no limit on sightings or counts.
 - During the count, a report's time follows the device's clock until the watcher types a species, a number or a time. It follows again if they erase the report, unless they typed the time. Their post stays until they choose another.
 - An unsent report or plan stays on the device until it's sent or discarded, or its writer signs out. A report comes back with the time that it had.

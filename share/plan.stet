@@ -44,6 +44,7 @@ pub fn Plan.first_minute(self) -> Minute { clock.minute_of(@starts) }
 pub fn Plan.last_minute(self) -> Minute { clock.minute_of(@ends) }
 pub fn Plan.hours(self) -> Text { clock.span_label(@first_minute(), @last_minute()) }
 pub fn Plan.has_post(self, id: Int) -> Bool { @posts.any(post => post.id == id) }
+pub fn Plan.has_name(self, key: Str) -> Bool { @posts.any(post => names.key(post.name) == key) }
 
 pub fn Plan.has_time(self, clock_time: ClockTime) -> Bool {
   @first_minute() <= clock.minute_of(clock_time) <= @last_minute()

@@ -2,12 +2,12 @@
 import calls { Edit, Seen }
 import server/backend { Tx, User }
 import ../share/clock
-import ../share/names
 import ../share/plan { Plan }
 import ../share/pooling { Totals }
 import ../share/sighting { Details }
 import ./access { Viewer }
 import ./account
+import ./post_names
 import ./results
 import ./state { Count, Sighting, State, Watcher }
 import ./watchers
@@ -64,7 +64,8 @@ export mutation change_plan(user: User, edit db: State, id: Text, change: Edit<P
   check_post_names(new_plan)
   sightings = access.sightings(db, viewer)
   check_all_still_fit(sightings, viewer.count.plan, new_plan)
-  check_none_moves(sightings, viewer.count.plan, new_plan)
+  post_names.check_none_passes(db, id, sightings, viewer.count.plan, new_plan)
+  post_names.remember(edit db, id, viewer.count.plan, new_plan)
   db.counts.put(id, Count { ..viewer.count, plan: new_plan })
   new_plan
 }
@@ -93,6 +94,7 @@ export mutation delete(user: User, edit db: State, id: Text) {
   }
 
   for key in db.watchers.all().under(id).keys() { db.watchers.remove(key) }
+  _ = db.former_names.remove_range(:under(id))
   db.link_codes.remove(id)
   db.counts.remove(id)
 }
@@ -119,18 +121,5 @@ fn check_still_fits(details: Details, old_plan: Plan, new_plan: Plan) {
   if not new_plan.has_time(details.time) {
     time = clock.label(clock.minute_of(details.time))
     fail calls.invalid("There's a sighting at {time}, so the hours have to include that.")
-  }
-}
-
-// Watchers know a post by its name. If that passed from one post to another, their sightings would
-// seem to move, and one place's reports could be added together.
-fn check_none_moves(sightings: [(Text, Sighting)], old_plan: Plan, new_plan: Plan) {
-  used_ids = Set.of(sightings.map(((_, saved)) => saved.details.post_id))
-  for post in new_plan.posts {
-    key = names.key(post.name)
-    holders = old_plan.posts.filter(was => names.key(was.name) == key).map(was => was.id)
-    if not holders.has(post.id) and holders.any(id => used_ids.has(id) or used_ids.has(post.id)) {
-      fail calls.invalid("Giving the name {post.name} to another post would misplace sightings.")
-    }
   }
 }

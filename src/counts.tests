@@ -96,7 +96,7 @@ test "either of two look-alike posts that an earlier release saved can be rename
   var new_plan = copy old_plan
   new_plan.posts[each(0, 1)].name = "Gate"
   saved = Sighting { watcher_id: "bo", details: seen(4, "Teal", hide, "08:00") }
-  check_none_moves([("first", saved)], old_plan, new_plan)
+  post_names.check_none_passes(State {}, "marsh", [("first", saved)], old_plan, new_plan)
 }
 
 test "the leader changes the plan, and a watcher can only read it" with scenarios, test_tabs {
@@ -195,6 +195,7 @@ test "of a report and the closing at the same time, just one is saved" with scen
 
     count = marsh.bo.send(Server.counts.one(marsh.id))
     expect count.is_closed == (count.totals.sightings == 0)
+    expect saved_details(marsh).size == count.totals.sightings
   })
 }
 

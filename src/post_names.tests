@@ -1,6 +1,7 @@
 // Which post a name belongs to, through a series of changes to the plan.
 import calls { Edit, Seen }
 import random
+import tasks
 import test_tabs { css }
 import server/backend
 import server/saved_state
@@ -106,6 +107,29 @@ test "a count that repeats another starts with just its present names" with scen
     marsh.bo.send(Server.watchers.join(marsh.id, marsh.code()))
     report_all(marsh, marsh.bo, [seen(40, "Teal", hide, "08:00")])
     expect_saved(marsh, ["North hide", "Reeds", "Dam", "Hide"])
+  })
+}
+
+test "deleting a count removes its former names" with scenarios {
+  play(() => {
+    marsh = start_marsh()
+    expect_saved(marsh, ["X", "Y", "Dam"])
+    expect scenarios.stored_rows("former_names").size == 2
+    marsh.ann.send(Server.counts.delete(marsh.id))
+    expect scenarios.stored_rows("former_names").is_empty()
+  })
+}
+
+test "of two plans that are saved at once, only the accepted one's names are taken" with scenarios {
+  play(() => {
+    marsh = teal_at_the_hide()
+    tried: [Str] = ["X", "Y"]
+    saves = tried.map(name => saving(marsh, with_posts([name, "Reeds", "Dam"])))
+    _ = simulate(only: [], () => tasks.map_index(2, i => marsh.ann.post_call(saves[i])))
+    (won, lost) = if saved_plan(marsh).post_name(hide) == "X" { ("X", "Y") } else { ("Y", "X") }
+    expect_saved(marsh, ["Gate", lost, "Dam"])
+    expect_refused(marsh, ["Gate", won, "Dam"], won)
+    expect_refused(marsh, ["Gate", "Hide", "Dam"], "Hide")
   })
 }
 

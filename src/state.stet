@@ -5,6 +5,7 @@ import server/members
 import server/private_rows { Private, Reader }
 import server/saved_state
 import server/store
+import ../share/names
 import ../share/plan { Plan }
 import ../share/pooling { SpeciesResult, Totals }
 import ../share/sighting { Details }
@@ -30,11 +31,22 @@ pub WatcherIndexes is store.Indexes<(Text, Text), Watcher> {
   fn add_keys(edit self, key: (Text, Text), _watcher: Watcher) { @user.add(key.1) }
 }
 
+// The index is rebuilt at each start, so it follows a release that compares names differently.
+pub data FormerNameIndexes { name: store.Index<(Text, Text)> }
+
+pub FormerNameIndexes is store.Indexes<(Text, Text), Int> {
+  fn add_keys(edit self, key: (Text, Text), _post_id: Int) { @name.add((key.0, names.key(key.1))) }
+}
+
 // Each private row is owned by its count.
 pub type State {
   // By user id. Show these to others, and not email addresses.
   pub names: store.Table<Text, UserName> = store.Table(),
   pub counts: store.Table<Text, Count> = store.Table(),  // by id
+
+  // The id of the post that last gave up each name, by count id and name.
+  pub former_names: store.Table<(Text, Text), Int, store.InMemory, FormerNameIndexes> =
+    store.Table(),
 
   // By count id and user id. A count's leader is one of its watchers.
   pub watchers: store.Table<(Text, Text), Watcher, store.InMemory, WatcherIndexes> = store.Table(),
@@ -78,7 +90,16 @@ pub State is saved_state.Stored {
   // also proved for every mutation.
   fn rules(before: State, after: State, edit tx: saved_state.Tx) {
     // A new table won't compile until it's listed here.
-    State { names, counts, watchers, link_codes, sightings, final_totals, final_species } = after
+    State {
+      names,
+      counts,
+      former_names,
+      watchers,
+      link_codes,
+      sightings,
+      final_totals,
+      final_species,
+    } = after
 
     only_own_name = names.all_changes(before.names, (member_id, _, _) => member_id == tx.user_id)
     tx.guard_rule(
@@ -206,6 +227,14 @@ pub State is saved_state.Stored {
     })
 
     tx.guard_rule("a change to a count leaves none of its sightings out", plans_fit)
+
+    only_leader_names = former_names.all_changes(before.former_names, ((count_id, _), _, _) => {
+      before.is_led_by(count_id, tx.user_id)
+    })
+
+    kept_only_leader_names =
+      tx.keeps_rule("only the leader changes a count's former names", only_leader_names)
+    proved require kept_only_leader_names
 
     // The types let a few more names through, so that old rows stay readable.
     posts_are_named =

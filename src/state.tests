@@ -138,6 +138,11 @@ test "a change to a count leaves none of its sightings out" {
   expect not is_allowed("ann", db => db.counts.remove("marsh"))
 }
 
+test "only the leader changes a count's former names" {
+  expect is_allowed("ann", db => db.former_names.put(("marsh", "Gate"), hide))
+  expect not is_allowed("bo", db => db.former_names.put(("marsh", "Gate"), hide))
+}
+
 test "each post and species has a name of its own" {
   rule = "each post and species has a name of its own"
   var count = led_by("ann")
