@@ -1,6 +1,7 @@
 // Starting, changing, closing and deleting a count, and what's shown at the top of each count.
 import calls { Edit, Seen }
 import server/backend { Tx, User }
+import server/private_rows { Private }
 import ../share/clock
 import ../share/plan { Plan }
 import ../share/pooling { Totals }
@@ -9,7 +10,7 @@ import ./access { Viewer }
 import ./account
 import ./post_names
 import ./results
-import ./state { Count, Sighting, State, Watcher }
+import ./state { Count, FinalTotals, Sighting, State, Watcher }
 import ./watchers
 
 pub data Overview {
@@ -33,7 +34,15 @@ fn overview(db: State, viewer: Viewer) -> Overview {
 }
 
 export query one(user: User, db: State, id: Text) -> Overview {
-  claim if succeeds { result.totals == results.of_count(user, db, id).totals }
+  claim if succeeds and not result.is_closed {
+    result.totals == results.work_out(db, access.viewer(db, user, id)).totals
+  }
+
+  claim if succeeds and result.is_closed {
+    db.final_totals.row(id) == Private(id, FinalTotals { totals: result.totals })
+  }
+
+  claim if succeeds { db.counts.row(id)?.is_closed == result.is_closed }
 
   overview(db, access.viewer(db, user, id))
 }
@@ -58,6 +67,16 @@ export mutation start(user: User, edit db: State, edit tx: Tx, plan: Plan) -> Te
 }
 
 export mutation change_plan(user: User, edit db: State, id: Text, change: Edit<Plan>) -> Plan {
+  claim if succeeds { db.counts.row(id)?.plan == result }
+  claim if succeeds { post_names.leaves_other_counts(old db, db, id) }
+  claim if succeeds and (old db).counts.row(id) is some(was) {
+    post_names.passes_no_name(old db, id, was.plan, result)
+  }
+
+  claim if succeeds and (old db).counts.row(id) is some(was) {
+    post_names.keeps_owners(old db, db, id, was.plan, result)
+  }
+
   viewer = access.leader(db, user, id)
   viewer.check_open()
   new_plan = change.over(viewer.count.plan)
@@ -94,7 +113,7 @@ export mutation delete(user: User, edit db: State, id: Text) {
   }
 
   for key in db.watchers.all().under(id).keys() { db.watchers.remove(key) }
-  _ = db.former_names.remove_range(:under(id))
+  post_names.forget_count(edit db, id)
   db.link_codes.remove(id)
   db.counts.remove(id)
 }

@@ -22,8 +22,12 @@ pub fn closing_fixes_results(
   at_closing = results.of_count(leader, db, id)
   counts.close(leader, edit db, id, seen)
   db.sightings = copy later.sightings
-  proof_only(
-    identical(results.of_count(watcher, db, id), at_closing)
-      and counts.one(watcher, db, id).totals == seen.value
-  )
+  shown = results.of_count(watcher, db, id)
+  prove at_closing.totals == seen.value
+  prove results.are_saved_as_final(db, id, at_closing)
+  prove identical(shown.plan, at_closing.plan)
+  prove identical(shown.totals, at_closing.totals)
+  prove every i in 0..shown.species.size { shown.species[i] == at_closing.species[i] }
+  prove identical(shown, at_closing)
+  proof_only(identical(shown, at_closing) and counts.one(watcher, db, id).totals == seen.value)
 }

@@ -64,6 +64,9 @@ pub spec fn are_saved_as_final(db: State, id: Str, pooled: Results) -> Bool {
 }
 
 pub fn make_final(edit db: State, id: Str, pooled: Results) {
+  proved require pooled.species.size == pooled.totals.species
+  claim are_saved_as_final(db, id, pooled)
+
   db.final_totals.insert(id, Private(id, FinalTotals { totals: pooled.totals }))
   for place, species in pooled.species {
     db.final_species.insert((id, place), Private(id, FinalSpecies { species }))
@@ -85,6 +88,12 @@ fn lacks_final_results(db: State, id: Str) -> Bool {
 }
 
 pub fn finish_closing(edit db: State, id: Str) {
+  claim if (old db).counts.row(id) is some(count)
+      and count.is_closed
+      and not (old db).final_totals.has(id) {
+    are_saved_as_final(db, id, work_out(old db, access.viewer_at_start(id, count)))
+  }
+
   if lacks_final_results(db, id) and db.counts.get(id) is some(count) {
     make_final(edit db, id, work_out(db, access.viewer_at_start(id, count)))
   }

@@ -35,7 +35,13 @@ pub WatcherIndexes is store.Indexes<(Text, Text), Watcher> {
 pub data FormerNameIndexes { name: store.Index<(Text, Text)> }
 
 pub FormerNameIndexes is store.Indexes<(Text, Text), Int> {
-  fn add_keys(edit self, key: (Text, Text), _post_id: Int) { @name.add((key.0, names.key(key.1))) }
+  fn add_keys(edit self, key: (Text, Text), _post_id: Int) {
+    claim every found: (Text, Text) {
+      @name.has(found) == ((old self).name.has(found) or found == (key.0, names.key(key.1)))
+    }
+
+    @name.add((key.0, names.key(key.1)))
+  }
 }
 
 // Each private row is owned by its count.
@@ -204,14 +210,6 @@ pub State is saved_state.Stored {
     )
     proved require kept_results_are_final
 
-    // This is proved and not also checked, so that a test can close a count as earlier releases
-    // did.
-    if not tx.skips_proof {
-      proved require counts.all_changes(before.counts, (count_id, _, new_count) => {
-        new_count?.is_closed != true or final_totals.has(count_id)
-      })
-    }
-
     sightings_fit = sightings.all_changes(before.sightings, ((count_id, _), _, new_row) => {
       stored = new_row else return true
       after.fits_its_count(stored, private_rows.read_as(count_id))
@@ -249,9 +247,19 @@ pub State is saved_state.Stored {
       posts_are_named and species_are_named,
     )
 
-    // So whatever is saved, whether a sighting, a plan or a deletion, every sighting still fits.
+    // These are proved of every change, and never run.
     if not tx.skips_proof {
+      // So whatever is saved, whether a sighting, a plan or a deletion, every sighting still fits.
       proved require if before.all_sightings_fit() { after.all_sightings_fit() }
+      proved require closings_have_results(before, after)
+    }
+  }
+}
+
+spec fn closings_have_results(before: State, after: State) -> Bool {
+  every id: Text {
+    if after.counts.row(id)?.is_closed == true and before.counts.row(id)?.is_closed != true {
+      after.final_totals.row(id) is not none
     }
   }
 }
