@@ -1,0 +1,88 @@
+#!/usr/bin/env python3
+"""Has three real builds open one data folder in turn: the last that saved no results, this one, and
+a later one that counts differently. It builds what is committed."""
+import os
+import subprocess
+import sys
+import tempfile
+
+PROJECT = os.path.dirname(os.path.dirname(os.path.abspath(__file__)))
+sys.path.append(f"{PROJECT}/test")
+from calling import add_watcher, close, joined, report, serving
+
+BEFORE_RESULTS_WERE_SAVED = "cabf490"
+
+# A full stop makes a new name, and a window is shown as ending a minute sooner.
+LATER_EDITS = [
+    ("share/names.stet", "if not is_punctuation or", "if letter == '.' or not is_punctuation or"),
+    ("share/tally.stet", "travel_minutes - 1, plan", "travel_minutes - 2, plan"),
+]
+
+
+def build(revision, folder, edits=()):
+    os.mkdir(folder)
+    archive = subprocess.check_output(["git", "archive", revision], cwd=PROJECT)
+    subprocess.run(["tar", "x"], cwd=folder, input=archive, check=True)
+    for path, old, new in edits:
+        with open(f"{folder}/{path}") as file:
+            text = file.read()
+        assert old in text, (path, old)
+        with open(f"{folder}/{path}", "w") as file:
+            file.write(text.replace(old, new))
+    subprocess.run(["stet", "build"], cwd=folder, check=True)
+    return f"{folder}/tmp/main"
+
+
+def marsh_plan(*names):
+    return {
+        "title": "Mill Marsh", "date": "2027-03-01", "starts": "07:00", "ends": "10:00",
+        "travel_minutes": 5, "posts": [{"id": i, "name": name} for i, name in enumerate(names)],
+    }
+
+
+def count_of_teal():
+    count_id = ann.call("counts/start", plan=marsh_plan("Hide", "Reeds", "Dam."))
+    add_watcher(ann, count_id, bo)
+    report(bo, count_id, "Teal", 0, 8 * 60, 9)
+    report(bo, count_id, "Teal.", 1, 8 * 60 + 20, 9)
+    return count_id
+
+
+def shown(count_id):
+    results = bo.call("results/of_count", id=count_id)
+    at_home = {one["id"]: one["totals"] for one in bo.call("counts/mine")}
+    assert at_home[count_id] == results["totals"]
+    return results["totals"]["at_least"], [
+        (one["name"], one["raw_total"], one["best"]["start"], one["best"]["end"])
+        for one in results["species"]
+    ]
+
+
+def status_of_saving(count_id, *names):
+    saved = ann.call("counts/one", id=count_id)["plan"]
+    change = {"was": saved, "now": marsh_plan(*names)}
+    return ann.send("counts/change_plan", id=count_id, change=change)[0]
+
+
+with tempfile.TemporaryDirectory() as folder:
+    earlier = build(BEFORE_RESULTS_WERE_SAVED, f"{folder}/earlier")
+    current = build("HEAD", f"{folder}/current")
+    later = build("HEAD", f"{folder}/later", LATER_EDITS)
+
+    with serving(earlier, folder):
+        ann, bo = joined("ann", folder), joined("bo", folder)
+        closed_earlier, closed_now, left_open = count_of_teal(), count_of_teal(), count_of_teal()
+        close(ann, closed_earlier)
+
+    # Nobody looks at the count that was already closed.
+    with serving(current, folder):
+        close(ann, closed_now)
+        assert status_of_saving(left_open, "Hide", "Reeds", "Sluice") == 200
+
+    with serving(later, folder):
+        assert shown(closed_earlier) == shown(closed_now) == (9, [("Teal", 18, 476, 480)])
+        assert shown(left_open) == (18, [("Teal", 9, 476, 479), ("Teal.", 9, 496, 499)])
+        assert status_of_saving(left_open, "Dam.", "Reeds", "Sluice") == 400
+        assert status_of_saving(left_open, "Dam", "Reeds", "Sluice") == 200
+
+print("ok")
