@@ -2,12 +2,13 @@
 
 Birders pool a morning's sightings into the number that must have been present, without counting a moving flock twice.
 
-A leader lists the lookout posts and the travel time between them, and sends a link to the watchers, who report from their phones. Everyone on the count sees each species' best window on a chart beside its raw total. They can slide the window themselves, read the sum behind it, and download the results. Once the leader closes the count, it's final.
+A leader lists the lookout posts and the travel time between them, and sends a link to the watchers, who report from their phones. Everyone on the count sees each species' best window on a chart beside its raw total. They can slide the window themselves, read the sum behind it, and download the results. Once the leader closes the count, its results are saved, and no later version changes them.
 
     stet run --watch    # serves it at http://127.0.0.1:8081
     stet test           # checks the code and runs its tests
     stet prove          # proves its claims
     stet accept         # records the stored types, after they change
+    slow/NAME.py        # runs one of the slow tests, after `stet build`
 
 These need Node 22.15 or later, and a few tests need Chromium. To try it, create an account with the code that `stet run` prints, and start a count. A built server also starts with no settings, but nobody can create an account until it can send mail, or has SMTP=log to print it.
 
@@ -22,12 +23,24 @@ The proofs cover calls that return, and not a panic or how long a reply takes. T
 - The number is never more than the birds that were really there, however they moved, as long as none beat the travel time and no report overstates what was at its post.
 - The number is never more than the raw total.
 
-**The results that people are sent** (share/pooling.stet, share/headline.stet and src/results.stet):
+**An open count's results** (share/pooling.stet, share/headline.stet and src/results.stet):
 - Everyone on a count can get them, and nobody else. They come from its saved plan and all of its saved sightings.
 - Each sighting lands in just one species, and a species' number and raw total come from all of its sightings and no others.
 - The headline "At least" is the sum of the species' numbers. It's never more than the raw total, nor, on the same conditions as above, more than the birds that were there.
 
 These take it that each species goes by one name, and which spellings are one name is only tested. They stop at the server's reply.
+
+**A closed count's results** (src/finality.stet, src/results.stet and src/state.stet):
+- They're the ones from just before it was closed, with the totals that the leader confirmed, whatever is later made of its sightings.
+- They're sent just as they were saved, to everyone on the count and nobody else.
+- Every closing saves its totals, and no change edits, removes or adds to a count's saved results.
+- A count that an earlier release closed is given the results that this release works out for it. That the server finds each such count as it starts is only tested.
+
+**Posts' names** (src/post_names.stet, and `change_plan` in src/counts.stet):
+- A saved change of plan never gives a name to another post while that post, or one that last had the name, has sightings. That check refuses nothing else.
+- Each change remembers who last had every name, so this holds through any series of them.
+
+These are proved of `change_plan`, which is the only mutation that edits a plan, and aren't rules of the store. Which spellings are one name is only tested.
 
 **Every change that the server can save** (src/state.stet):
 - Only a count's watchers add sightings to it, and each adds, edits and deletes only their own.
@@ -36,7 +49,7 @@ These take it that each species goes by one name, and which spellings are one na
 - The leader is on the count from its start, and can't be taken off it. Anyone else has to join for themselves, with its current link.
 - Every sighting is from one of its count's posts and within its hours, and stays so through any new plan. share/sighting.stet says what that means apart from the code that checks it.
 
-These don't cover rows that another release saved. The rule on joining only sees the link that a mutation saves, so that the caller really sent it is proved of `join` alone. A sighting's row has its post's id, so these rules don't stop the leader from renaming that post. Since a server that refused everything would keep them too, it's also proved that the current link lets its holder join, and that a watcher's report that names a species and fits an open count is saved as it was sent. A closing, a removal or a sighting's deletion that's accepted has taken effect, and a correction is saved as its reply says.
+These don't cover rows that another release saved. The rule on joining only sees the link that a mutation saves, so that the caller really sent it is proved of `join` alone. Since a server that refused everything would keep them too, it's also proved that the current link lets its holder join, and that a watcher's report that names a species and fits an open count is saved as it was sent. A closing, a removal or a sighting's deletion that's accepted has taken effect, and a correction is saved as its reply says.
 
 **What's kept secret** (src/privacy.stet):
 - Someone who isn't on a count, and calls about it without its current link, gets the same answer as if there were no counts at all. A person's list has only counts that they're on.
@@ -54,13 +67,17 @@ These aren't proved, but a call that would break one saves nothing:
 - Which names are the same. share/names.tests tries every space, punctuation mark, invisible character, cased letter and other form of a letter in Unicode, and the usual accents and apostrophes.
 - That the other things that people may do are accepted and saved rightly, and the order and spelling of the species. src/whole_morning.tests plays drawn runs by three people on two counts against a plain model. It also checks that no link is in what an ordinary watcher reads.
 - That a count's sightings, plan and watchers don't show in any other reply to a stranger, such as one about a count of their own (src/access.tests).
-- That a new plan doesn't pass a name between posts that have sightings (the same model).
+- That a refused plan names the right name, and that any other is saved. src/post_names.tests compares drawn series of plans with a model that keeps them all.
+- That the screens and the spreadsheet show a closed count's saved results (src/finality.tests), and that real earlier and later builds agree on them (slow/other_versions.py).
+- That large counts can be closed, and are the same after a restart (test/large_count.py and slow/largest_count.py).
 - That a report has the post and the time that its watcher meant (src/report_form.tests), and that unsent reports and plans are kept (src/unsent.tests).
 - That working out the totals costs less than twelve times what listing the sightings does (test/large_count.py).
 - Lost replies, crashes, stale screens and several people at once.
 - Accounts, that a person's list has all of their counts and the right totals, and all that the page shows.
 
 The app can't know that two different names, such as "Teal" and "Eurasian Teal", mean one species. It suggests the names that are already in the count, so that watchers agree.
+
+Nor can it know that two different names mean one place. If the leader renames Hide to North hide, and then adds a post called Old hide at the same spot, reports from the two are added together.
 
 ## Parts
 The page uses Stet's look, data_table, combobox, dialog, drafts, tabs, toasts, tooltips, avatar and icons. The chart is drawn by hand, since there's no part for one. These were left:
@@ -77,5 +94,7 @@ For a hosting service, run `stet release --verify --target x86_64-linux-gnu` and
 - DATA is the folder that it saves in, which has to be on a disk that lasts. After the first start, set DATA_THERE=1, so that it won't start empty if that disk is missing. Back it up with `out/backup --from FOLDER --to NEW_FOLDER`, and never with cp.
 - ADMIN_EMAIL and ADMIN_PASSWORD add an admin. Use an address that's yours, since its mail can reset the password. If no admin can sign in, a new address adds another.
 - SMTP is the mail relay's HOST:PORT, and SMTP_LOGIN is user:password@HOST if it needs a login. MAIL_FROM is the sender's address, and SITE_URL is where a mail's links lead.
+
+On data from before results were saved, the first start saves those of each closed count, and stops with an error if there's no room for them. Don't let such data, or a backup of it, skip to a release that counts differently, which would fix them by its own rules. Once a count is closed or a post gives up a name, going back to a release that didn't save those takes a backup.
 
 Anyone can create an account, with a code that's mailed to them, unless share/joining.stet says otherwise. Counts don't need an admin. At /people, staff invite and disable members, and admins give roles and can demote or disable each other.
