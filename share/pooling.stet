@@ -1,10 +1,11 @@
 // Pools a count's sightings into a number for each species, and adds those up.
 import ./headline
+import ./meanings { Meanings }
 import ./plan { Plan }
 import ./tally { Report, WindowSum }
 
-// A sighting, as the results need it. `species_id` is the same however the name is spelled.
-pub data Entry { species_id: Text, name: Text, report: Report }
+// A sighting, as the results need it. `name_id` is the same however the name is spelled.
+pub data Entry { name_id: Text, name: Text, report: Report }
 
 // The reports are in order of time.
 pub data SpeciesResult {
@@ -13,6 +14,7 @@ pub data SpeciesResult {
   best: WindowSum,
   raw_total: Int,
   reports: List<Report>,
+  other_names: List<Text> = [],  // In the order that they were first reported.
 }
 
 pub data Totals { at_least: Int, raw_total: Int, species: Int, sightings: Int }
@@ -20,77 +22,91 @@ pub data Totals { at_least: Int, raw_total: Int, species: Int, sightings: Int }
 // This has the plan that it was worked out from, so that a chart never mixes two.
 pub data Results { plan: Plan, species: List<SpeciesResult>, totals: Totals }
 
-pub spec fn reports_of(entries: [Entry], species_id: Str) -> [Report] {
-  entries.filter(entry => entry.species_id == species_id).map(entry => entry.report)
+pub spec fn reports_of(entries: [Entry], meanings: Meanings, species_id: Str) -> [Report] {
+  entries
+    .filter(entry => meanings.species_of(entry.name_id) == species_id)
+    .map(entry => entry.report)
 }
 
 // A species' numbers come from all of its sightings, and no others.
-pub spec fn is_pooled_from(one: SpeciesResult, plan: Plan, entries: [Entry]) -> Bool {
+pub spec fn is_pooled_from(
+  one: SpeciesResult,
+  plan: Plan,
+  entries: [Entry],
+  meanings: Meanings,
+) -> Bool {
   one.reports.size > 0
-    and is_permutation(one.reports, reports_of(entries, one.id))
+    and is_permutation(one.reports, reports_of(entries, meanings, one.id))
     and one.best == tally.best_window(plan, one.reports)
     and one.raw_total == one.reports.sum(report => report.birds)
 }
 
 // The most numerous species comes first.
-pub fn pool(plan: Plan, entries: [Entry]) -> Results {
+pub fn pool(plan: Plan, entries: [Entry], meanings: Meanings) -> Results {
   claim identical(result.plan, plan)
 
   // Each sighting lands in just one species.
   claim every entry in entries {
-    any one in result.species { one.id == entry.species_id }
+    any one in result.species { one.id == meanings.species_of(entry.name_id) }
   }
 
   claim result.species.all_distinct(one => one.id)
 
-  claim every one in result.species { is_pooled_from(one, plan, entries) }
+  claim every one in result.species { is_pooled_from(one, plan, entries, meanings) }
   claim result.totals.at_least == result.species.sum(one => one.best.birds)
   claim result.totals.raw_total == entries.sum(entry => entry.report.birds)
   claim result.totals.species == result.species.size
   claim result.totals.sightings == entries.size
 
-  var species = each_species(plan, entries)
+  var species = each_species(plan, entries, meanings)
   species.sort_by(one => (-one.best.birds, one.id[..]))
   Results { plan, totals: add_up(species), species }
 }
 
-fn each_species(plan: Plan, entries: [Entry]) -> List<SpeciesResult> {
+fn each_species(plan: Plan, entries: [Entry], meanings: Meanings) -> List<SpeciesResult> {
   claim every entry in entries {
-    any one in result { one.id == entry.species_id }
+    any one in result { one.id == meanings.species_of(entry.name_id) }
   }
 
   claim result.all_distinct(one => one.id)
-  claim every one in result { is_pooled_from(one, plan, entries) }
+  claim every one in result { is_pooled_from(one, plan, entries, meanings) }
   claim result.sum(one => one.raw_total) == entries.sum(entry => entry.report.birds)
   claim result.sum(one => one.reports.size) == entries.size
 
-  group_by_species(entries).map((id, group) => result_for(plan, id, group))
+  group_by_species(entries, meanings).map((id, group) => result_for(plan, meanings, id, group))
 }
 
-data Group { name: Text, reports: List<Report> = [] }
+data Group { own_name: Text? = none, other_names: List<Text> = [], reports: List<Report> = [] }
 
-fn group_by_species(entries: [Entry]) -> Map<Text, Group> {
-  claim every entry in entries { result.has(entry.species_id) }
+fn group_by_species(entries: [Entry], meanings: Meanings) -> Map<Text, Group> {
+  claim every entry in entries { result.has(meanings.species_of(entry.name_id)) }
   claim every id, group in result {
-    group.reports.size > 0 and group.reports == reports_of(entries, id)
+    group.reports.size > 0 and group.reports == reports_of(entries, meanings, id)
   }
 
   claim result.values().sum(group => group.reports.size) == entries.size
   claim result.values().sum(group => group.reports.sum(report => report.birds))
     == entries.sum(entry => entry.report.birds)
 
-  var groups = Map<Text, Group>()
+  var groups = Map<Text, Group>(), other_ids = Set<Text>()
   for done, entry in entries {
     invariant groups.values().sum(group => group.reports.sum(report => report.birds))
       == entries[..done].sum(earlier => earlier.report.birds)
 
-    groups.get_or_insert(entry.species_id, Group { name: entry.name }).reports.push(entry.report)
+    species_id = meanings.species_of(entry.name_id)
+    edit group = groups.get_or_insert(species_id, Group {})
+    group.reports.push(entry.report)
+    if entry.name_id != species_id {
+      if other_ids.add(entry.name_id) { group.other_names.push(entry.name) }
+    } else if group.own_name is none {
+      group.own_name = entry.name
+    }
   }
 
   groups
 }
 
-fn result_for(plan: Plan, id: Str, group: Group) -> SpeciesResult {
+fn result_for(plan: Plan, meanings: Meanings, id: Str, group: Group) -> SpeciesResult {
   claim result.id == id and is_permutation(result.reports, group.reports)
   claim result.reports.size == group.reports.size
   claim result.raw_total == group.reports.sum(report => report.birds)
@@ -98,10 +114,11 @@ fn result_for(plan: Plan, id: Str, group: Group) -> SpeciesResult {
   reports = group.reports.sorted_by(report => report.minute)
   SpeciesResult {
     id,
-    name: group.name,
+    name: group.own_name else meanings.spellings.get(id) else panic("it was reported or typed"),
     best: tally.best_window(plan, reports),
     raw_total: tally.raw_total(reports),
     reports,
+    other_names: group.other_names,
   }
 }
 

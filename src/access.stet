@@ -4,6 +4,7 @@ import calls
 import server/backend { User }
 import server/private_rows { Private, Reader }
 import ../share/pooling { SpeciesResult, Totals }
+import ../share/ruling { NameRuling }
 import ./state { Count, Sighting, State }
 
 // Someone who is on a count. Only this module can make one.
@@ -26,6 +27,13 @@ pub fn viewer(db: State, user: User, count_id: Str) -> Viewer {
 pub fn leader(db: State, user: User, count_id: Str) -> Viewer {
   found = viewer(db, user, count_id)
   if not found.is_leader() { fail calls.forbidden("Only the count's leader can do that.") }
+  found
+}
+
+// Only they may make or undo a ruling.
+pub fn open_leader(db: State, user: User, count_id: Str) -> Viewer {
+  found = leader(db, user, count_id)
+  found.check_open()
   found
 }
 
@@ -73,6 +81,14 @@ pub fn final_totals(db: State, viewer: Viewer) -> Totals {
 pub fn final_species(db: State, viewer: Viewer, place: Int) -> SpeciesResult {
   stored = db.final_species.get((viewer.count_id(), place))
   viewer.open(stored else panic("a closed count has each of its species")).species
+}
+
+// ## Rulings
+
+// Everyone on a count may read its rulings. They're in the order that they were made.
+pub fn name_rulings(db: State, viewer: Viewer) -> List<(Text, NameRuling)> {
+  rows = db.name_rulings.all().under(viewer.count_id()).to_list()
+  rows.map((((_, id), stored)) => (Text(id), viewer.open(stored).ruling))
 }
 
 // ## Sightings

@@ -6,6 +6,7 @@ import ../share/plan { Plan, Post, at, hide, marsh_plan }
 import ./account { joined, signed_in }
 import ./main { play }
 import ./people { invited }
+import ./rulings { counting }
 import ./sightings { report_all, seen }
 import ./watchers { Marsh, start_marsh }
 import ./counts
@@ -138,5 +139,7 @@ fn set_up_count(title: Str, leader: TestClient, watcher: TestClient) -> Marsh {
   spare_id = leader.send(Server.sightings.report(id, teal))
   _ = leader.send(Server.sightings.change(id, spare_id, Edit.of(teal, teal)))
   leader.send(Server.sightings.delete(id, spare_id, Seen.of(teal)))
+  _ = leader.send(counting(marsh, teal.species, "{title} duck"))
+  leader.send(Server.rulings.undo(id, leader.send(counting(marsh, "{title} duck", "Smew"))))
   marsh
 }

@@ -113,6 +113,7 @@ export mutation delete(user: User, edit db: State, id: Text) {
   }
 
   for key in db.watchers.all().under(id).keys() { db.watchers.remove(key) }
+  for key in db.name_rulings.all().under(id).keys() { db.name_rulings.remove(key) }
   post_names.forget_count(edit db, id)
   db.link_codes.remove(id)
   db.counts.remove(id)

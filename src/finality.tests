@@ -7,6 +7,7 @@ import server/rules
 import server/saved_state
 import server/scenarios
 import ../share/sighting { Details }
+import ../share/meanings { Meanings }
 import ../share/plan { Plan, hide, marsh_plan, reeds }
 import ../share/pooling { Entry, Results, Totals }
 import ./counts
@@ -67,11 +68,13 @@ fn results_in(version: Str) -> Results? {
     else => return none
   }
 
-  pooling.pool(plan, reported.map(details => Entry {
-    species_id: details.species,
+  entries = reported.map(details => Entry {
+    name_id: details.species,
     name: details.species,
     report: details.report(),
-  }))
+  })
+
+  pooling.pool(plan, entries, Meanings {})
 }
 
 fn close_teal() -> List<Details> {

@@ -5,15 +5,17 @@ import server/backend { Tx, User }
 import server/private_rows { Private }
 import ../share/plan { Plan }
 import ../share/pooling { Results, Totals }
+import ../share/ruling { NameRuling }
 import ../share/sighting { Details }
 import ./counts { Overview }
 import ./results
+import ./rulings { ListedRuling }
 import ./sightings { Listed }
 import ./state { State }
 import ./watchers { Invitation, Team }
 
 // What can be asked about one count, without its link.
-pub type Query = overview | results | sightings | team
+pub type Query = overview | results | sightings | rulings | team
 
 pub type Mutation =
   | change_plan(Edit<Plan>)
@@ -22,10 +24,18 @@ pub type Mutation =
   | report(Details)
   | change_sighting(Text, Edit<Details>)
   | delete_sighting(Text, Seen<Details>)
+  | rule_on_name(NameRuling)
+  | undo_ruling(Text)
   | replace_link
   | remove_watcher(Text)
 
-type Reply = overview(Overview) | results(Results) | sightings(List<Listed>) | team(Team)
+type Reply =
+  | overview(Overview)
+  | results(Results)
+  | sightings(List<Listed>)
+  | rulings(List<ListedRuling>)
+  | team(Team)
+
 type Saved = plan(Plan) | id(Text) | details(Details) | done
 type Outcome<T, E> = replied(T) | refused(E)
 
@@ -38,6 +48,7 @@ fn ask(user: User, db: State, id: Text, asked: Query) -> Reply {
     :overview => :overview(counts.one(user, db, id))
     :results => :results(results.of_count(user, db, id))
     :sightings => :sightings(sightings.list(user, db, id))
+    :rulings => :rulings(rulings.on_names(user, db, id))
     :team => :team(watchers.team(user, db, id))
   }
 }
@@ -51,6 +62,8 @@ fn send(user: User, edit db: State, edit tx: Tx, id: Text, sent: Mutation) -> Sa
     :change_sighting(sighting_id, change) =>
       return :details(sightings.change(user, edit db, id, sighting_id, change))
     :delete_sighting(sighting_id, seen) => sightings.delete(user, edit db, id, sighting_id, seen)
+    :rule_on_name(ruling) => return :id(rulings.rule_on_name(user, edit db, edit tx, id, ruling))
+    :undo_ruling(ruling_id) => rulings.undo(user, edit db, id, ruling_id)
     :replace_link => watchers.replace_link(user, edit db, edit tx, id)
     :remove_watcher(watcher_id) => watchers.remove(user, edit db, edit tx, id, watcher_id)
   }
@@ -160,6 +173,7 @@ pub fn mutation_tells_nothing_of_link(
   prove if sent is :delete_count { is_same }
   prove if sent is :report(_) { is_same }
   prove if sent is :change_sighting(_, _) | :delete_sighting(_, _) { is_same }
+  prove if sent is :rule_on_name(_) | :undo_ruling(_) { is_same }
   prove if sent is :replace_link | :remove_watcher(_) { is_same }
   proof_only(is_same)
 }

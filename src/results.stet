@@ -2,6 +2,7 @@
 import server/backend { User }
 import server/private_rows { Private }
 import server/rules
+import ../share/meanings { Meanings }
 import ../share/names
 import ../share/pooling { Entry, Results, Totals }
 import ./access { Viewer }
@@ -14,7 +15,11 @@ export query of_count(user: User, db: State, id: Text) -> Results {
   claim if succeeds and db.counts.row(id) is some(count) and not count.is_closed {
     identical(
       result,
-      pooling.pool(count.plan, entries_for(access.sightings(db, access.viewer(db, user, id)))),
+      pooling.pool(
+        count.plan,
+        entries_for(access.sightings(db, access.viewer(db, user, id))),
+        meanings_for(db, access.viewer(db, user, id)),
+      ),
     )
   }
 
@@ -35,18 +40,26 @@ pub fn totals_for(db: State, viewer: Viewer) -> Totals {
 }
 
 pub fn work_out(db: State, viewer: Viewer) -> Results {
-  pooling.pool(viewer.count.plan, entries_for(access.sightings(db, viewer)))
+  pooling.pool(
+    viewer.count.plan,
+    entries_for(access.sightings(db, viewer)),
+    meanings_for(db, viewer),
+  )
+}
+
+fn meanings_for(db: State, viewer: Viewer) -> Meanings {
+  Meanings(access.name_rulings(db, viewer).map(((_, saved)) => copy saved))
 }
 
 fn entries_for(sightings: [(Text, Sighting)]) -> List<Entry> {
   claim result.size == sightings.size
   claim every i in 0..result.size {
-    result[i].species_id == names.key(sightings[i].1.details.species)
+    result[i].name_id == names.key(sightings[i].1.details.species)
       and result[i].report == sightings[i].1.details.report()
   }
 
   sightings.map(((_, saved)) => Entry {
-    species_id: names.key(saved.details.species),
+    name_id: names.key(saved.details.species),
     name: saved.details.species.trim(),
     report: saved.details.report(),
   })

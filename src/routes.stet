@@ -7,6 +7,7 @@ import ./counts
 import ./people
 import ./reset
 import ./results
+import ./rulings
 import ./sightings
 import ./state { database }
 import ./watchers
@@ -23,6 +24,7 @@ pub fn add(edit router: backend.Router) {
   account.add_routes(edit router)
   people.add_routes(edit router)
   reset.add_routes(edit router)
+  rulings.add_routes(edit router)
   sightings.add_routes(edit router)
   watchers.add_routes(edit router)
 

@@ -8,6 +8,7 @@ import server/store
 import ../share/names
 import ../share/plan { Plan }
 import ../share/pooling { SpeciesResult, Totals }
+import ../share/ruling { NameRuling }
 import ../share/sighting { Details }
 import ./roles { Role }
 
@@ -18,6 +19,8 @@ pub type UserName = Text
 pub data Count { leader_id: Text, plan: Plan, is_closed: Bool = false }
 
 pub data Sighting { watcher_id: Text, details: Details }
+
+pub data SavedRuling { ruling: NameRuling }
 
 pub data FinalTotals { totals: Totals }
 pub data FinalSpecies { species: SpeciesResult }
@@ -63,6 +66,9 @@ pub type State {
   // By count id and sighting id.
   pub sightings: store.Table<(Text, Text), Private<Sighting>> = store.Table(),
 
+  // By count id and ruling id.
+  pub name_rulings: store.Table<(Text, Text), Private<SavedRuling>> = store.Table(),
+
   // What each closed count was closed with, by count id. A later version may count differently.
   pub final_totals: store.Table<Text, Private<FinalTotals>> = store.Table(),
 
@@ -103,6 +109,7 @@ pub State is saved_state.Stored {
       watchers,
       link_codes,
       sightings,
+      name_rulings,
       final_totals,
       final_species,
     } = after
@@ -195,6 +202,19 @@ pub State is saved_state.Stored {
     kept_closed_is_final =
       tx.keeps_rule("a closed count and its sightings never change", closed_is_final)
     proved require kept_closed_is_final
+
+    only_leader_rules = name_rulings.all_changes(before.name_rulings, ((count_id, _), _, _) => {
+      before.is_led_by(count_id, tx.user_id) and before.is_open(count_id)
+    })
+
+    kept_only_leader_rules =
+      tx.keeps_rule("only the leader of an open count makes or undoes a ruling", only_leader_rules)
+    proved require kept_only_leader_rules
+
+    reports_stand = name_rulings.all_changes(before.name_rulings, (_, _, _) => false)
+      or sightings.all_changes(before.sightings, (_, _, _) => false)
+    kept_reports_stand = tx.keeps_rule("a ruling never changes a sighting", reports_stand)
+    proved require kept_reports_stand
 
     totals_are_final = final_totals.all_changes(before.final_totals, (count_id, old_row, _) => {
       old_row is none and counts.get(count_id)?.is_closed == true

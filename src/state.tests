@@ -1,5 +1,6 @@
 // These tests break each rule in `State.rules` on purpose. The mutations never do, so nothing else
 // would notice if a rule were weakened or removed.
+import ../share/meanings { Meanings }
 import ../share/plan { at, hide, marsh_plan }
 import ../share/pooling
 import ./sightings { seen }
@@ -18,6 +19,7 @@ fn broken_rule(
   for watcher_id in ["ann", "bo"] { join(edit before, watcher_id) }
   before.link_codes.insert("marsh", link("current"))
   before.sightings.insert(("marsh", "first"), teal_from("bo"))
+  before.name_rulings.insert(("marsh", "first"), teal_as("Wigeon"))
   var after = copy before, tx = saved_state.fake_tx(user_id, Moment.epoch(), role)
   make_edit(edit after)
   saved_state.run_rules(before, after, edit tx)
@@ -104,6 +106,20 @@ test "a closed count and its sightings never change" {
   expect not is_allowed("ann", is_closed: true, db => db.counts.put("marsh", led_by("ann")))
 }
 
+test "only the leader of an open count makes or undoes a ruling" {
+  (rule, kind) = ("only the leader of an open count makes or undoes a ruling", each(0..2))
+  expect is_allowed("ann", db => vet(edit db, kind))
+  expect broken_rule("bo", Role.admin.rank(), db => vet(edit db, kind)) == rule
+  expect broken_rule("ann", is_closed: true, db => vet(edit db, kind)) == rule
+}
+
+test "a ruling never changes a sighting, even the leader's own" {
+  expect broken_rule("ann", db => {
+    vet(edit db, each(0..2))
+    db.sightings.put(("marsh", "new"), teal_from("ann"))
+  }) == "a ruling never changes a sighting"
+}
+
 test "only a closed count has final results, and they never change" {
   rule = "only a closed count has final results, and they never change"
   expect is_allowed("ann", db => {
@@ -168,9 +184,23 @@ fn teal_from(watcher_id: Str, post_id: Int = hide, time: Str = "08:00") -> Priva
   Private("marsh", Sighting { watcher_id, details: seen(4, "Teal", post_id, time) })
 }
 
+fn teal_as(species: Str) -> Private<SavedRuling> {
+  Private("marsh", SavedRuling {
+    ruling: NameRuling { name: "Teal", verdict: :counts_as(species) },
+  })
+}
+
+// Makes or undoes a ruling.
+fn vet(edit db: State, kind: Int) {
+  match kind {
+    0 => db.name_rulings.put(("marsh", "new"), teal_as("Smew"))
+    else => db.name_rulings.remove(("marsh", "first"))
+  }
+}
+
 fn results_of(birds: Int) -> pooling.Results {
   report = seen(birds, "Teal", hide, "08:00").report()
-  pooling.pool(marsh_plan(), [pooling.Entry { species_id: "teal", name: "Teal", report }])
+  pooling.pool(marsh_plan(), [pooling.Entry { name_id: "teal", name: "Teal", report }], Meanings {})
 }
 
 fn save_results(edit db: State, birds: Int) {
