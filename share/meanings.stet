@@ -9,6 +9,7 @@ pub data Meanings {
 
   // How the leader first typed each name that another counts as.
   spellings: Map<Text, Text> = Map(),
+  unidentified: Set<Text> = Set(),
 }
 
 pub fn Meanings.species_of(self, name_id: Str) -> Str { end_of(@ends, name_id) }
@@ -19,7 +20,7 @@ fn end_of(ends: Map<Text, Text>, name_id: Str) -> Str {
 
 // The earliest ruling comes first.
 pub fn Meanings.new(rulings: [NameRuling]) -> Meanings {
-  var links = Map<Text, Text>(), spellings = Map<Text, Text>()
+  var links = Map<Text, Text>(), spellings = Map<Text, Text>(), unidentified = Set<Text>()
   for ruling in rulings {
     match ruling.verdict {
       :counts_as(species) => {
@@ -27,10 +28,11 @@ pub fn Meanings.new(rulings: [NameRuling]) -> Meanings {
         links[names.key(ruling.name)] = species_id
         _ = spellings.get_or_insert(species_id, species.trim())
       }
+      :unidentified => unidentified.add(names.key(ruling.name))
     }
   }
 
-  Meanings { ends: follow_chains(links), spellings }
+  Meanings { ends: follow_chains(links), spellings, unidentified }
 }
 
 // Each link is followed once, however long its chain is.

@@ -15,9 +15,18 @@ pub data SpeciesResult {
   raw_total: Int,
   reports: List<Report>,
   other_names: List<Text> = [],  // In the order that they were first reported.
+  is_unidentified: Bool = false,
 }
 
-pub data Totals { at_least: Int, raw_total: Int, species: Int, sightings: Int }
+pub data Totals {
+  at_least: Int,
+  raw_total: Int,
+  species: Int,
+  sightings: Int,
+  unidentified: Int = 0,  // The rows that follow the species.
+}
+
+pub fn Totals.rows(self) -> Int { @species + @unidentified }
 
 // This has the plan that it was worked out from, so that a chart never mixes two.
 pub data Results { plan: Plan, species: List<SpeciesResult>, totals: Totals }
@@ -39,9 +48,10 @@ pub spec fn is_pooled_from(
     and is_permutation(one.reports, reports_of(entries, meanings, one.id))
     and one.best == tally.best_window(plan, one.reports)
     and one.raw_total == one.reports.sum(report => report.birds)
+    and one.is_unidentified == meanings.unidentified.has(one.id)
 }
 
-// The most numerous species comes first.
+// The most numerous species comes first, and the unidentified names follow the species.
 pub fn pool(plan: Plan, entries: [Entry], meanings: Meanings) -> Results {
   claim identical(result.plan, plan)
 
@@ -53,13 +63,14 @@ pub fn pool(plan: Plan, entries: [Entry], meanings: Meanings) -> Results {
   claim result.species.all_distinct(one => one.id)
 
   claim every one in result.species { is_pooled_from(one, plan, entries, meanings) }
-  claim result.totals.at_least == result.species.sum(one => one.best.birds)
+  claim result.totals.at_least == result.species.sum(one => if one.is_unidentified { 0 } else { one.best.birds })
   claim result.totals.raw_total == entries.sum(entry => entry.report.birds)
-  claim result.totals.species == result.species.size
+  claim result.totals.species == result.species.count(one => not one.is_unidentified)
+  claim result.totals.rows() == result.species.size
   claim result.totals.sightings == entries.size
 
   var species = each_species(plan, entries, meanings)
-  species.sort_by(one => (-one.best.birds, one.id[..]))
+  species.sort_by(one => (one.is_unidentified, -one.best.birds, one.id[..]))
   Results { plan, totals: add_up(species), species }
 }
 
@@ -119,15 +130,18 @@ fn result_for(plan: Plan, meanings: Meanings, id: Str, group: Group) -> SpeciesR
     raw_total: tally.raw_total(reports),
     reports,
     other_names: group.other_names,
+    is_unidentified: meanings.unidentified.has(id),
   }
 }
 
-// No bird is of two species, so these can be added whatever their windows are.
+// No bird is of two species, so these can be added whatever their windows are. An unidentified bird
+// may be of any of them.
 fn add_up(species: [SpeciesResult]) -> Totals {
   Totals {
-    at_least: species.sum(one => one.best.birds),
+    at_least: species.sum(one => if one.is_unidentified { 0 } else { one.best.birds }),
     raw_total: species.sum(one => one.raw_total),
-    species: species.size,
+    species: species.count(one => not one.is_unidentified),
     sightings: species.sum(one => one.reports.size),
+    unidentified: species.count(one => one.is_unidentified),
   }
 }

@@ -31,7 +31,7 @@ export query of_count(user: User, db: State, id: Text) -> Results {
   viewer = access.viewer(db, user, id)
   if not viewer.count.is_closed { return work_out(db, viewer) }
   totals = access.final_totals(db, viewer)
-  species = List.filled_by(totals.species, place => access.final_species(db, viewer, place))
+  species = List.filled_by(totals.rows(), place => access.final_species(db, viewer, place))
   Results { plan: viewer.count.plan, species, totals }
 }
 
@@ -69,7 +69,7 @@ fn entries_for(sightings: [(Text, Sighting)]) -> List<Entry> {
 
 pub spec fn are_saved_as_final(db: State, id: Str, pooled: Results) -> Bool {
   db.final_totals.row(id) == Private(id, FinalTotals { totals: pooled.totals })
-    and pooled.species.size == pooled.totals.species
+    and pooled.species.size == pooled.totals.rows()
     and every place in 0..pooled.species.size {
       db.final_species.row((id, place))
         == Private(id, FinalSpecies { species: pooled.species[place] })
@@ -77,7 +77,7 @@ pub spec fn are_saved_as_final(db: State, id: Str, pooled: Results) -> Bool {
 }
 
 pub fn make_final(edit db: State, id: Str, pooled: Results) {
-  proved require pooled.species.size == pooled.totals.species
+  proved require pooled.species.size == pooled.totals.rows()
   claim are_saved_as_final(db, id, pooled)
 
   db.final_totals.insert(id, Private(id, FinalTotals { totals: pooled.totals }))

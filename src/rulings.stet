@@ -46,7 +46,7 @@ fn check_ruling(standing: [NameRuling], ruling: NameRuling) {
     fail calls.invalid("{name} already has a ruling. Undo that one first.")
   }
 
-  :counts_as(species) = ruling.verdict
+  :counts_as(species) = ruling.verdict else return
   if not names.is_readable(species, 60) {
     fail calls.invalid("Name the species, in up to 60 characters.", field: "species")
   }

@@ -2,7 +2,7 @@ import calls { Seen }
 import tasks
 import server/scenarios { kill, start, stored_rows }
 import ../share/plan { dam, hide, reeds }
-import ../share/pooling { Results }
+import ../share/pooling { Results, Totals }
 import ./counts
 import ./main { play }
 import ./results
@@ -13,6 +13,10 @@ with scenarios
 
 pub fn counting(marsh: Marsh, name: Str, species: Str) -> calls.ExportCall<Text> {
   Server.rulings.rule_on_name(marsh.id, NameRuling { name, verdict: :counts_as(species) })
+}
+
+pub fn marking(marsh: Marsh, name: Str) -> calls.ExportCall<Text> {
+  Server.rulings.rule_on_name(marsh.id, NameRuling { name, verdict: :unidentified })
 }
 
 pub fn results_of(marsh: Marsh) -> Results { marsh.ann.send(Server.results.of_count(marsh.id)) }
@@ -36,6 +40,16 @@ pub fn teal_marsh() -> Marsh {
     seen(40, "Teal", hide, "08:00"),
     seen(40, "Common Teal", reeds, "08:20"),
     seen(40, "Eurasian Teal", dam, "08:40"),
+  ])
+  marsh
+}
+
+pub fn gull_marsh() -> Marsh {
+  marsh = start_marsh()
+  report_all(marsh, marsh.bo, [
+    seen(25, "Herring Gull", hide, "08:00"),
+    seen(60, "gull sp.", reeds, "08:30"),
+    seen(70, "gulls", dam, "09:00"),
   ])
   marsh
 }
@@ -132,5 +146,43 @@ test "a ruling outlasts its name's sightings, and goes when the count is deleted
     expect rows_of(marsh).is_empty() and marsh.bo.send(Server.rulings.on_names(marsh.id)).size == 1
     marsh.ann.send(Server.counts.delete(marsh.id))
     expect stored_rows("name_rulings").is_empty()
+  })
+}
+
+// ## Unidentified names
+
+test "an unidentified name follows the species, and is left out of their totals" {
+  play(() => {
+    marsh = gull_marsh()
+    ann = marsh.ann
+    expect birds_and_species(marsh) == (155, 3)
+    mark_id = ann.send(marking(marsh, "gull sp."))
+    expect birds_and_species(marsh) == (95, 2)
+    _ = ann.send(counting(marsh, "gulls", "gull sp."))
+    expect results_of(marsh).totals
+      == Totals { at_least: 25, raw_total: 155, species: 1, sightings: 3, unidentified: 1 }
+    expect rows_of(marsh)
+      == ["Herring Gull 25/25 07:56–08:00 ()", "gull sp. 70/130 08:56–09:00 (gulls)"]
+
+    as_herring_gull = counting(marsh, "gull sp.", "Herring Gull")
+    for second in [copy as_herring_gull, marking(marsh, "Gull sp"), marking(marsh, "gulls")] {
+      expect ann.send(second) fails e and e.message.contains("already has a ruling")
+    }
+
+    ann.send(Server.rulings.undo(marsh.id, mark_id))
+    _ = ann.send(as_herring_gull)
+    expect rows_of(marsh) == ["Herring Gull 70/155 08:56–09:00 (gull sp.; gulls)"]
+    expect birds_and_species(marsh) == (70, 1)
+  })
+}
+
+test "a closed count keeps its unidentified rows, the most numerous first" {
+  play(() => {
+    marsh = gull_marsh()
+    for name in ["gull sp.", "gulls"] { _ = marsh.ann.send(marking(marsh, name)) }
+    vetted = results_of(marsh)
+    expect vetted.species.map(one => Text(one.name)) == ["Herring Gull", "gulls", "gull sp."]
+    marsh.ann.send(Server.counts.close(marsh.id, Seen.of(vetted.totals)))
+    expect results_of(marsh) == vetted
   })
 }
