@@ -24,6 +24,11 @@ pub data Totals {
   species: Int,
   sightings: Int,
   unidentified: Int = 0,  // The rows that follow the species.
+
+  // These are numbers of sightings. A count that was closed before there were rulings has none.
+  set_aside: Int = 0,
+  changed_since: Int = 0,  // Those that were corrected after they were set aside.
+  doubtful: Int = 0,       // Those that count, though their names have a question mark.
 }
 
 pub fn Totals.rows(self) -> Int { @species + @unidentified }
@@ -63,7 +68,8 @@ pub fn pool(plan: Plan, entries: [Entry], meanings: Meanings) -> Results {
   claim result.species.all_distinct(one => one.id)
 
   claim every one in result.species { is_pooled_from(one, plan, entries, meanings) }
-  claim result.totals.at_least == result.species.sum(one => if one.is_unidentified { 0 } else { one.best.birds })
+  claim result.totals.at_least
+    == result.species.sum(one => if one.is_unidentified { 0 } else { one.best.birds })
   claim result.totals.raw_total == entries.sum(entry => entry.report.birds)
   claim result.totals.species == result.species.count(one => not one.is_unidentified)
   claim result.totals.rows() == result.species.size

@@ -10,6 +10,13 @@ pub data Details { species: Species, post_id: Int, time: ClockTime, birds: BirdC
 
 pub fn Details.has_name(self) -> Bool { names.is_readable(@species, 60) }
 
+pub fn Details.is_doubtful(self) -> Bool { @species.chars.any(is_question_mark) }
+
+fn is_question_mark(letter: Char) -> Bool {
+  letter is '?' | '？' | '﹖' | '︖' | '¿' | '؟' | '՞' | '፧' | '⸮' | '⁇' | '⁈' | '⁉' | '‽' | '❓'
+    | '❔'
+}
+
 pub fn Details.report(self) -> Report {
   claim result.post_id == @post_id and result.birds == @birds
   claim result.minute / 60 == @time.hour and result.minute % 60 == @time.minute

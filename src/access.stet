@@ -4,7 +4,7 @@ import calls
 import server/backend { User }
 import server/private_rows { Private, Reader }
 import ../share/pooling { SpeciesResult, Totals }
-import ../share/ruling { NameRuling }
+import ../share/ruling { NameRuling, Standing }
 import ./state { Count, Sighting, State }
 
 // Someone who is on a count. Only this module can make one.
@@ -91,6 +91,13 @@ pub fn name_rulings(db: State, viewer: Viewer) -> List<(Text, NameRuling)> {
   rows.map((((_, id), stored)) => (Text(id), viewer.open(stored).ruling))
 }
 
+pub fn standing(db: State, viewer: Viewer, sighting_id: Str, saved: Sighting) -> Standing {
+  corrections = saved.corrections
+  stored = db.set_aside.get((viewer.count_id(), sighting_id)) else return Standing { corrections }
+  aside = viewer.open(stored)
+  Standing { corrections, reason: aside.reason, has_changed: corrections != aside.corrections }
+}
+
 // ## Sightings
 
 // Everyone on a count may read all of its sightings. They're in the order that they were reported.
@@ -114,24 +121,28 @@ pub fn sightings(db: State, viewer: Viewer) -> List<(Text, Sighting)> {
   rows.map((((_, id), stored)) => (Text(id), viewer.open(stored)))
 }
 
-pub fn sighting_to_edit(db: State, viewer: Viewer, id: Str) -> Sighting {
+pub fn sighting(db: State, viewer: Viewer, id: Str) -> Sighting {
   stored = db.sightings.get((viewer.count_id(), id))
     else fail calls.not_found("That sighting has been deleted.")
-  sighting = viewer.open(stored)
-  if edit_refusal(viewer, sighting) is some(reason) { fail calls.forbidden(reason) }
-  sighting
+  viewer.open(stored)
+}
+
+pub fn sighting_to_edit(db: State, viewer: Viewer, id: Str) -> Sighting {
+  found = sighting(db, viewer, id)
+  if edit_refusal(viewer, found) is some(reason) { fail calls.forbidden(reason) }
+  found
 }
 
 // Returns why the viewer may not edit or delete a sighting, or none if they may. The list asks this
 // too, so the page offers only what the server would allow.
-pub fn edit_refusal(viewer: Viewer, sighting: Sighting) -> Str? {
-  claim (result is none) == (sighting.watcher_id == viewer.user_id and not viewer.count.is_closed)
+pub fn edit_refusal(viewer: Viewer, saved: Sighting) -> Str? {
+  claim (result is none) == (saved.watcher_id == viewer.user_id and not viewer.count.is_closed)
 
   if viewer.count.is_closed { return closed_message }
-  if viewer.has_reported(sighting) { none } else { "You can only change your own sightings." }
+  if viewer.has_reported(saved) { none } else { "You can only change your own sightings." }
 }
 
-pub fn Viewer.has_reported(self, sighting: Sighting) -> Bool { sighting.watcher_id == @user_id }
+pub fn Viewer.has_reported(self, saved: Sighting) -> Bool { saved.watcher_id == @user_id }
 
 fn Viewer.open<T: Copy + Owned>(self, stored: Private<T>) -> T {
   stored.read(@reader) else panic("a row is owned by the count in its key")

@@ -6,7 +6,7 @@ import ../share/plan { Plan, Post, at, hide, marsh_plan }
 import ./account { joined, signed_in }
 import ./main { play }
 import ./people { invited }
-import ./rulings { counting }
+import ./rulings { counting, putting_back, setting_aside }
 import ./sightings { report_all, seen }
 import ./watchers { Marsh, start_marsh }
 import ./counts
@@ -82,6 +82,21 @@ test "nobody outside a count, even a removed watcher, can tell that its plan has
   })
 }
 
+test "nobody outside a count can tell that its leader has made a ruling" with scenarios {
+  set_time_limit(5m)
+  two_worlds.run(play, worlds => {
+    (marsh, mal) = (start_marsh(), joined("mal"))
+    _ = set_up_count("Mal's pond", mal, invited("cy").0)
+    report_all(marsh, marsh.bo, [seen(1, "Bittern", hide, "08:00")])
+    marsh.ann.send(Server.watchers.replace_link(marsh.id))
+    (renaming, aside) = (counting(marsh, "Bittern", "Heron"), setting_aside(marsh, 0, "A post"))
+    _ = worlds.secretly(owner: marsh.bo, outsiders: [mal, signed_in("admin"), anonymous()], () => {
+      _ = marsh.ann.post_call(renaming)
+      marsh.ann.post_call(aside)
+    })
+  })
+}
+
 test "nobody outside a count can tell who is on it" with scenarios {
   set_time_limit(5m)
   two_worlds.run(play, worlds => {
@@ -141,5 +156,8 @@ fn set_up_count(title: Str, leader: TestClient, watcher: TestClient) -> Marsh {
   leader.send(Server.sightings.delete(id, spare_id, Seen.of(teal)))
   _ = leader.send(counting(marsh, teal.species, "{title} duck"))
   leader.send(Server.rulings.undo(id, leader.send(counting(marsh, "{title} duck", "Smew"))))
+  leader.send(setting_aside(marsh, 0, "{title} has none"))
+  leader.send(putting_back(marsh, 0))
+  leader.send(setting_aside(marsh, 0, "{title} has fewer"))
   marsh
 }

@@ -5,7 +5,7 @@ import server/backend { Tx, User }
 import server/private_rows { Private }
 import ../share/plan { Plan }
 import ../share/pooling { Results, Totals }
-import ../share/ruling { NameRuling }
+import ../share/ruling { NameRuling, Reason, Standing }
 import ../share/sighting { Details }
 import ./counts { Overview }
 import ./results
@@ -26,6 +26,8 @@ pub type Mutation =
   | delete_sighting(Text, Seen<Details>)
   | rule_on_name(NameRuling)
   | undo_ruling(Text)
+  | set_aside(Text, Seen<Standing>, Reason)
+  | put_back(Text, Seen<Standing>)
   | replace_link
   | remove_watcher(Text)
 
@@ -64,6 +66,9 @@ fn send(user: User, edit db: State, edit tx: Tx, id: Text, sent: Mutation) -> Sa
     :delete_sighting(sighting_id, seen) => sightings.delete(user, edit db, id, sighting_id, seen)
     :rule_on_name(ruling) => return :id(rulings.rule_on_name(user, edit db, edit tx, id, ruling))
     :undo_ruling(ruling_id) => rulings.undo(user, edit db, id, ruling_id)
+    :set_aside(sighting_id, seen, reason) =>
+      rulings.set_aside(user, edit db, id, sighting_id, seen, reason)
+    :put_back(sighting_id, seen) => rulings.put_back(user, edit db, id, sighting_id, seen)
     :replace_link => watchers.replace_link(user, edit db, edit tx, id)
     :remove_watcher(watcher_id) => watchers.remove(user, edit db, edit tx, id, watcher_id)
   }
@@ -174,6 +179,7 @@ pub fn mutation_tells_nothing_of_link(
   prove if sent is :report(_) { is_same }
   prove if sent is :change_sighting(_, _) | :delete_sighting(_, _) { is_same }
   prove if sent is :rule_on_name(_) | :undo_ruling(_) { is_same }
+  prove if sent is :set_aside(_, _, _) | :put_back(_, _) { is_same }
   prove if sent is :replace_link | :remove_watcher(_) { is_same }
   proof_only(is_same)
 }

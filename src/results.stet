@@ -11,16 +11,8 @@ import ./state { FinalSpecies, FinalTotals, Sighting, State, database }
 export query of_count(user: User, db: State, id: Text) -> Results {
   claim succeeds == (db.counts.has(id) and db.watchers.has((id, user.id)))
 
-  // So what's proved of `pool` is true of the reply, with the saved plan and every saved sighting.
   claim if succeeds and db.counts.row(id) is some(count) and not count.is_closed {
-    identical(
-      result,
-      pooling.pool(
-        count.plan,
-        entries_for(access.sightings(db, access.viewer(db, user, id))),
-        meanings_for(db, access.viewer(db, user, id)),
-      ),
-    )
+    identical(result, work_out(db, access.viewer(db, user, id)))
   }
 
   // No rule for names or for counting has a say in a closed count's.
@@ -40,11 +32,26 @@ pub fn totals_for(db: State, viewer: Viewer) -> Totals {
 }
 
 pub fn work_out(db: State, viewer: Viewer) -> Results {
-  pooling.pool(
-    viewer.count.plan,
-    entries_for(access.sightings(db, viewer)),
-    meanings_for(db, viewer),
-  )
+  // So what's proved of `pool` is true of this, with the saved plan, the saved rulings on names,
+  // and every saved sighting that isn't set aside.
+  spec saved_rows = access.sightings(db, viewer)
+  spec counted = saved_rows.filter(((id, _)) => not db.set_aside.has((viewer.count_id(), id)))
+  spec expected = pooling.pool(viewer.count.plan, entries_for(counted), meanings_for(db, viewer))
+  claim identical(result, Results { ..expected, totals: result.totals })
+  claim Totals { ..result.totals, set_aside: 0, changed_since: 0, doubtful: 0 } == expected.totals
+  claim result.totals.sightings + result.totals.set_aside == saved_rows.size
+
+  var sightings = access.sightings(db, viewer)
+  reported = sightings.size
+  changed_since =
+    sightings.count(((id, saved)) => access.standing(db, viewer, id, saved).has_changed)
+  sightings.retain(((id, _)) => not db.set_aside.has((viewer.count_id(), id)))
+
+  var pooled = pooling.pool(viewer.count.plan, entries_for(sightings), meanings_for(db, viewer))
+  pooled.totals.set_aside = reported - sightings.size
+  pooled.totals.changed_since = changed_since
+  pooled.totals.doubtful = sightings.count(((_, saved)) => saved.details.is_doubtful())
+  pooled
 }
 
 fn meanings_for(db: State, viewer: Viewer) -> Meanings {

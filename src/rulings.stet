@@ -1,12 +1,14 @@
 // How the leader vets a count before closing it.
-import calls
+import calls { Seen }
 import server/backend { Tx, User }
 import server/private_rows { Private }
 import ../share/meanings { Meanings }
 import ../share/names
-import ../share/ruling { NameRuling }
-import ./access
-import ./state { SavedRuling, State }
+import ../share/ruling { NameRuling, Reason, Standing }
+import ./access { Viewer }
+import ./state { SavedRuling, SetAside, State }
+
+// ## Names
 
 pub data ListedRuling { key id: Text, ruling: NameRuling }
 
@@ -54,4 +56,42 @@ fn check_ruling(standing: [NameRuling], ruling: NameRuling) {
   if Meanings(standing).species_of(names.key(species)) == name_id {
     fail calls.invalid("That would lead {name} back to itself.", field: "species")
   }
+}
+
+// ## Sightings
+
+export mutation set_aside(
+  user: User,
+  edit db: State,
+  id: Text,
+  sighting_id: Text,
+  seen: Seen<Standing>,
+  reason: Reason,
+) {
+  standing = standing_as_seen(db, access.open_leader(db, user, id), sighting_id, seen)
+  if standing.reason is not none { fail calls.invalid("That sighting is already set aside.") }
+  db.set_aside.insert((id, sighting_id), Private(id, SetAside {
+    reason,
+    corrections: standing.corrections,
+  }))
+}
+
+export mutation put_back(
+  user: User,
+  edit db: State,
+  id: Text,
+  sighting_id: Text,
+  seen: Seen<Standing>,
+) {
+  _ = standing_as_seen(db, access.open_leader(db, user, id), sighting_id, seen)
+  db.set_aside.remove((id, sighting_id))
+}
+
+fn standing_as_seen(db: State, viewer: Viewer, sighting_id: Str, seen: Seen<Standing>) -> Standing {
+  standing = access.standing(db, viewer, sighting_id, access.sighting(db, viewer, sighting_id))
+  seen.check_unchanged(
+    standing,
+    message: "That sighting has just changed. Look at it, and decide again.",
+  )
+  standing
 }

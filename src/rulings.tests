@@ -1,12 +1,13 @@
-import calls { Seen }
+import calls { Edit, Seen }
 import tasks
 import server/scenarios { kill, start, stored_rows }
-import ../share/plan { dam, hide, reeds }
+import ../share/plan { Plan, at, dam, hide, marsh_plan, reeds }
 import ../share/pooling { Results, Totals }
+import ./account { joined }
 import ./counts
 import ./main { play }
 import ./results
-import ./sightings { report_all, saved_details, seen }
+import ./sightings { Listed, report_all, saved_details, seen }
 import ./watchers { Marsh, start_marsh }
 
 with scenarios
@@ -17,6 +18,28 @@ pub fn counting(marsh: Marsh, name: Str, species: Str) -> calls.ExportCall<Text>
 
 pub fn marking(marsh: Marsh, name: Str) -> calls.ExportCall<Text> {
   Server.rulings.rule_on_name(marsh.id, NameRuling { name, verdict: :unidentified })
+}
+
+// The first to be reported is number 0.
+pub fn listed(marsh: Marsh, number: Int) -> Listed {
+  marsh.ann.send(Server.sightings.list(marsh.id)).reversed()[number]
+}
+
+pub fn setting_aside(marsh: Marsh, number: Int, reason: Str) -> calls.ExportCall<()> {
+  shown = listed(marsh, number)
+  Server.rulings.set_aside(marsh.id, shown.id, Seen.of(shown.standing), reason)
+}
+
+pub fn putting_back(marsh: Marsh, number: Int) -> calls.ExportCall<()> {
+  shown = listed(marsh, number)
+  Server.rulings.put_back(marsh.id, shown.id, Seen.of(shown.standing))
+}
+
+pub fn correct(marsh: Marsh, number: Int, birds: Int) {
+  shown = listed(marsh, number)
+  var details = copy shown.details
+  details.birds = birds
+  _ = marsh.bo.send(Server.sightings.change(marsh.id, shown.id, Edit.of(shown.details, details)))
 }
 
 pub fn results_of(marsh: Marsh) -> Results { marsh.ann.send(Server.results.of_count(marsh.id)) }
@@ -51,6 +74,12 @@ pub fn gull_marsh() -> Marsh {
     seen(60, "gull sp.", reeds, "08:30"),
     seen(70, "gulls", dam, "09:00"),
   ])
+  marsh
+}
+
+pub fn slip_marsh() -> Marsh {
+  marsh = start_marsh()
+  report_all(marsh, marsh.bo, [seen(400, "Teal", hide, "08:00"), seen(35, "Teal", reeds, "08:03")])
   marsh
 }
 
@@ -185,4 +214,159 @@ test "a closed count keeps its unidentified rows, the most numerous first" {
     marsh.ann.send(Server.counts.close(marsh.id, Seen.of(vetted.totals)))
     expect results_of(marsh) == vetted
   })
+}
+
+// ## Setting a sighting aside
+
+test "a set-aside sighting still limits the plan, and doesn't count until it's put back" {
+  play(() => {
+    marsh = slip_marsh()
+    Marsh { id, ann, .. } = marsh
+    expect birds_and_species(marsh) == (435, 1)
+    ann.send(setting_aside(marsh, 0, "Did you mean 40?"))
+    vetted = Totals { at_least: 35, raw_total: 35, species: 1, sightings: 1, set_aside: 1 }
+    expect results_of(marsh).totals == vetted
+    expect ann.send(setting_aside(marsh, 0, "Twice")) fails e
+      and e.message == "That sighting is already set aside."
+
+    for plan in [
+      Plan { ..marsh_plan(), posts: marsh_plan().posts[1..] },
+      Plan { ..marsh_plan(), starts: at("08:01") },
+    ] {
+      expect ann.send(Server.counts.change_plan(id, Edit.of(marsh_plan(), plan))) fails e
+        and e.kind is :invalid
+    }
+
+    correct(marsh, 0, 400)
+    expect results_of(marsh).totals == vetted
+    correct(marsh, 0, 40)
+    expect results_of(marsh).totals == Totals { ..vetted, changed_since: 1 }
+    ann.send(putting_back(marsh, 0))
+    expect rows_of(marsh) == ["Teal 75/75 07:59–08:03 ()"]
+    expect results_of(marsh).totals
+      == Totals { at_least: 75, raw_total: 75, species: 1, sightings: 2 }
+  })
+}
+
+test "a reason has 1 to 200 characters" {
+  play(() => {
+    marsh = slip_marsh()
+    (reason, status) =
+      each(("", 400), ("   ", 400), ("é".repeat(201), 400), ("é".repeat(200), 200), ("?", 200))
+    body = `{"id":"`
+      + marsh.id
+      + `","sighting_id":"`
+      + listed(marsh, 0).id
+      + `","seen":{"corrections":0},"reason":"`
+      + reason
+      + `"}`
+    ann = marsh.ann.with_header("idempotency-key", "first-ruling")
+    expect ann.post("/_calls/rulings/set_aside", body).status() == status
+  })
+}
+
+test "a ruling on a sighting that has changed is refused, even if it was changed back" {
+  play(() => {
+    (marsh, is_aside) = (slip_marsh(), each(true, false))
+    if is_aside { marsh.ann.send(setting_aside(marsh, 0, "Too many")) }
+    stale = if is_aside { putting_back(marsh, 0) } else { setting_aside(marsh, 0, "Too many") }
+    for birds in [40, 400] {
+      correct(marsh, 0, birds)
+      expect marsh.ann.send(stale) fails e and e.code == "changed_elsewhere"
+      expect listed(marsh, 0).standing.has_changed == is_aside
+    }
+  })
+}
+
+test "a correction at the same time as its setting aside is never hidden" {
+  play(() => {
+    marsh = slip_marsh()
+    (shown, ruling) = (listed(marsh, 0), setting_aside(marsh, 0, "Too many"))
+    change = Edit.of(shown.details, seen(40, "Teal", hide, "08:00"))
+    _ = simulate(only: [], () => tasks.map_index(2, i => match i {
+      0 => marsh.ann.post_call(ruling)
+      else => marsh.bo.post_call(Server.sightings.change(marsh.id, shown.id, change))
+    }))
+
+    totals = results_of(marsh).totals
+    expect (totals.at_least, totals.changed_since) is (75, 0) | (35, 1)
+  })
+}
+
+test "a set-aside sighting spells nothing, and its ruling goes when its watcher deletes it" {
+  play(() => {
+    marsh = start_marsh()
+    report_all(
+      marsh,
+      marsh.bo,
+      ["Teal?", "Tael", "Teel", "teal", "TAEL"].map(name => seen(4, name, hide, "08:00")),
+    )
+    for name in ["Tael", "Teel"] { _ = marsh.ann.send(counting(marsh, name, "TEAL")) }
+    for number in 0..2 { marsh.ann.send(setting_aside(marsh, number, "Not sure")) }
+    expect rows_of(marsh) == ["teal 4/12 07:56–08:00 (Teel; TAEL)"]
+
+    first = listed(marsh, 0)
+    marsh.bo.send(Server.sightings.delete(marsh.id, first.id, Seen.of(first.details)))
+    expect results_of(marsh).totals.set_aside == 1 and stored_rows("set_aside").size == 1
+  })
+}
+
+// ## Closing
+
+test "only the leader makes or undoes a ruling, and closing fixes them with the results" {
+  play(() => {
+    (marsh, mal) = (gull_marsh(), joined("mal"))
+    Marsh { id, ann, bo } = marsh
+    mark_id = ann.send(marking(marsh, "gull sp."))
+    _ = ann.send(counting(marsh, "gulls", "gull sp."))
+    ann.send(setting_aside(marsh, 0, "It was a decoy."))
+    (vetted, on_names) = (results_of(marsh), bo.send(Server.rulings.on_names(id)))
+    expect vetted.totals == Totals {
+      at_least: 0,
+      raw_total: 130,
+      species: 0,
+      sightings: 2,
+      unidentified: 1,
+      set_aside: 1,
+    }
+
+    expect on_names.map(one => Text(one.ruling.name)) == ["gull sp.", "gulls"]
+    expect mal.send(Server.rulings.on_names(id)) fails e and e.kind is :not_found
+    expect_no_ruling(marsh, bo, mark_id, 403)
+    expect_no_ruling(marsh, mal, mark_id, 404)
+
+    ann.send(Server.counts.close(id, Seen.of(vetted.totals)))
+    expect_no_ruling(marsh, ann, mark_id, 403)
+    kill()
+    start([])
+    expect results_of(marsh) == vetted and bo.send(Server.rulings.on_names(id)) == on_names
+    expect bo.send(Server.sightings.list(id))[2].standing.reason == "It was a decoy."
+  })
+}
+
+fn expect_no_ruling(marsh: Marsh, person: scenarios.TestClient, ruling_id: Str, status: Int) {
+  replies = [
+    person.post_call(counting(marsh, "Herring Gull", "Common Gull")),
+    person.post_call(marking(marsh, "Herring Gull")),
+    person.post_call(Server.rulings.undo(marsh.id, ruling_id)),
+    person.post_call(setting_aside(marsh, 1, "Too many")),
+    person.post_call(putting_back(marsh, 0)),
+  ]
+  expect replies.all(reply => reply.status() == status)
+}
+
+test "closing is refused if a set-aside sighting is corrected while the leader confirms it" {
+  play(() => {
+    marsh = slip_marsh()
+    marsh.ann.send(setting_aside(marsh, 0, "Did you mean 40?"))
+    closing = Server.counts.close(marsh.id, Seen.of(results_of(marsh).totals))
+    correct(marsh, 0, 40)
+    expect marsh.ann.send(closing) fails e and e.code == "changed_elsewhere"
+  })
+}
+
+test "a question mark is found anywhere in a name, in any script" {
+  expect seen(1, each("Smew?", "?Smew", "Smew (?) male", "カモ？", "¿Pato"), dam, "09:00")
+    .is_doubtful()
+  expect not seen(1, each("Smew", "Smew!", "gull sp."), dam, "09:00").is_doubtful()
 }

@@ -3,6 +3,7 @@ import calls { Edit, Seen }
 import server/backend { Tx, User }
 import server/private_rows { Private }
 import ../share/plan { Plan }
+import ../share/ruling { Standing }
 import ../share/sighting { Details }
 import ./access
 import ./account
@@ -11,6 +12,7 @@ import ./state { Sighting, State }
 pub data Listed {
   key id: Text,
   details: Details,
+  standing: Standing,
   post_name: Text,
   watcher_name: Text,
   is_mine: Bool,
@@ -23,6 +25,7 @@ export query list(user: User, db: State, id: Text) -> List<Listed> {
   access.sightings(db, viewer).reversed().map(((sighting_id, saved)) => Listed {
     id: sighting_id,
     details: saved.details,
+    standing: access.standing(db, viewer, sighting_id, saved),
     post_name: viewer.count.plan.post_name(saved.details.post_id),
     watcher_name: account.name_of(db, saved.watcher_id),
     is_mine: viewer.has_reported(saved),
@@ -65,15 +68,21 @@ export mutation change(
   change: Edit<Details>,
 ) -> Details {
   claim if succeeds {
-    db.sightings.row((id, sighting_id))
-      == Private(id, Sighting { watcher_id: user.id, details: result })
+    (old db).sightings.row((id, sighting_id)) is some(stored)
+      and stored.read(private_rows.read_as(id)) is some(was)
+      and db.sightings.row((id, sighting_id)) == Private(id, Sighting {
+        watcher_id: user.id,
+        details: result,
+        corrections: if result == was.details { was.corrections } else { was.corrections + 1 },
+      })
   }
 
   viewer = access.viewer(db, user, id)
   saved = access.sighting_to_edit(db, viewer, sighting_id)
   details = change.over(saved.details)
   check_details(viewer.count.plan, details)
-  db.sightings.put((id, sighting_id), Private(id, Sighting { ..saved, details }))
+  corrections = if details == saved.details { saved.corrections } else { saved.corrections + 1 }
+  db.sightings.put((id, sighting_id), Private(id, Sighting { ..saved, details, corrections }))
   details
 }
 
@@ -84,11 +93,14 @@ export mutation delete(
   sighting_id: Text,
   seen: Seen<Details>,
 ) {
-  claim if succeeds { not db.sightings.has((id, sighting_id)) }
+  claim if succeeds {
+    not db.sightings.has((id, sighting_id)) and not db.set_aside.has((id, sighting_id))
+  }
 
   saved = access.sighting_to_edit(db, access.viewer(db, user, id), sighting_id)
   seen.check_unchanged(saved.details)
   db.sightings.remove((id, sighting_id))
+  db.set_aside.remove((id, sighting_id))
 }
 
 fn check_details(plan: Plan, details: Details) {

@@ -8,7 +8,7 @@ import server/store
 import ../share/names
 import ../share/plan { Plan }
 import ../share/pooling { SpeciesResult, Totals }
-import ../share/ruling { NameRuling }
+import ../share/ruling { NameRuling, Reason }
 import ../share/sighting { Details }
 import ./roles { Role }
 
@@ -18,9 +18,12 @@ pub type UserName = Text
 
 pub data Count { leader_id: Text, plan: Plan, is_closed: Bool = false }
 
-pub data Sighting { watcher_id: Text, details: Details }
+pub data Sighting { watcher_id: Text, details: Details, corrections: Int = 0 }
 
 pub data SavedRuling { ruling: NameRuling }
+
+// `corrections` is how many the sighting had had when it was set aside.
+pub data SetAside { reason: Reason, corrections: Int }
 
 pub data FinalTotals { totals: Totals }
 pub data FinalSpecies { species: SpeciesResult }
@@ -69,6 +72,9 @@ pub type State {
   // By count id and ruling id.
   pub name_rulings: store.Table<(Text, Text), Private<SavedRuling>> = store.Table(),
 
+  // By count id and sighting id.
+  pub set_aside: store.Table<(Text, Text), Private<SetAside>> = store.Table(),
+
   // What each closed count was closed with, by count id. A later version may count differently.
   pub final_totals: store.Table<Text, Private<FinalTotals>> = store.Table(),
 
@@ -110,6 +116,7 @@ pub State is saved_state.Stored {
       link_codes,
       sightings,
       name_rulings,
+      set_aside,
       final_totals,
       final_species,
     } = after
@@ -207,12 +214,19 @@ pub State is saved_state.Stored {
       before.is_led_by(count_id, tx.user_id) and before.is_open(count_id)
     })
 
-    kept_only_leader_rules =
-      tx.keeps_rule("only the leader of an open count makes or undoes a ruling", only_leader_rules)
+    only_leader_sets_aside = set_aside.all_changes(before.set_aside, (key, _, _) => {
+      (before.is_led_by(key.0, tx.user_id) or after.has_no_trace_of(key)) and before.is_open(key.0)
+    })
+
+    kept_only_leader_rules = tx.keeps_rule(
+      "only the leader of an open count makes or undoes a ruling",
+      only_leader_rules and only_leader_sets_aside,
+    )
     proved require kept_only_leader_rules
 
-    reports_stand = name_rulings.all_changes(before.name_rulings, (_, _, _) => false)
-      or sightings.all_changes(before.sightings, (_, _, _) => false)
+    makes_no_ruling = name_rulings.all_changes(before.name_rulings, (_, _, _) => false)
+      and set_aside.all_changes(before.set_aside, (key, _, _) => after.has_no_trace_of(key))
+    reports_stand = makes_no_ruling or sightings.all_changes(before.sightings, (_, _, _) => false)
     kept_reports_stand = tx.keeps_rule("a ruling never changes a sighting", reports_stand)
     proved require kept_reports_stand
 
@@ -302,6 +316,11 @@ fn State.is_led_by(self, count_id: Str, user_id: Str) -> Bool {
 
 fn State.is_open(self, count_id: Str) -> Bool {
   @counts.get(count_id) is some(count) and not count.is_closed
+}
+
+// When a watcher deletes a sighting, its ruling goes with it.
+fn State.has_no_trace_of(self, sighting_key: (Text, Text)) -> Bool {
+  not @sightings.has(sighting_key) and not @set_aside.has(sighting_key)
 }
 
 fn is_absent_or_by(row: Private<Sighting>?, reader: Reader, user_id: Str) -> Bool {

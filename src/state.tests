@@ -20,6 +20,7 @@ fn broken_rule(
   before.link_codes.insert("marsh", link("current"))
   before.sightings.insert(("marsh", "first"), teal_from("bo"))
   before.name_rulings.insert(("marsh", "first"), teal_as("Wigeon"))
+  before.set_aside.insert(("marsh", "first"), aside_for("Too many"))
   var after = copy before, tx = saved_state.fake_tx(user_id, Moment.epoch(), role)
   make_edit(edit after)
   saved_state.run_rules(before, after, edit tx)
@@ -107,15 +108,22 @@ test "a closed count and its sightings never change" {
 }
 
 test "only the leader of an open count makes or undoes a ruling" {
-  (rule, kind) = ("only the leader of an open count makes or undoes a ruling", each(0..2))
+  (rule, kind) = ("only the leader of an open count makes or undoes a ruling", each(0..4))
   expect is_allowed("ann", db => vet(edit db, kind))
   expect broken_rule("bo", Role.admin.rank(), db => vet(edit db, kind)) == rule
   expect broken_rule("ann", is_closed: true, db => vet(edit db, kind)) == rule
 }
 
+test "a sighting's ruling can go with it, when its watcher deletes it" {
+  expect is_allowed("bo", db => {
+    db.sightings.remove(("marsh", "first"))
+    db.set_aside.remove(("marsh", "first"))
+  })
+}
+
 test "a ruling never changes a sighting, even the leader's own" {
   expect broken_rule("ann", db => {
-    vet(edit db, each(0..2))
+    vet(edit db, each(0..4))
     db.sightings.put(("marsh", "new"), teal_from("ann"))
   }) == "a ruling never changes a sighting"
 }
@@ -190,11 +198,17 @@ fn teal_as(species: Str) -> Private<SavedRuling> {
   })
 }
 
+fn aside_for(reason: Str) -> Private<SetAside> {
+  Private("marsh", SetAside { reason, corrections: 0 })
+}
+
 // Makes or undoes a ruling.
 fn vet(edit db: State, kind: Int) {
   match kind {
     0 => db.name_rulings.put(("marsh", "new"), teal_as("Smew"))
-    else => db.name_rulings.remove(("marsh", "first"))
+    1 => db.name_rulings.remove(("marsh", "first"))
+    2 => db.set_aside.put(("marsh", "first"), aside_for("Too few"))
+    else => db.set_aside.remove(("marsh", "first"))
   }
 }
 
