@@ -32,6 +32,7 @@ pub data Totals {
 }
 
 pub fn Totals.rows(self) -> Int { @species + @unidentified }
+pub fn Totals.reported(self) -> Int { @sightings + @set_aside }
 
 // This has the plan that it was worked out from, so that a chart never mixes two.
 pub data Results { plan: Plan, species: List<SpeciesResult>, totals: Totals }

@@ -110,7 +110,7 @@ test "a count shows what it was closed with, though this version would make one 
       "At least 18 birds", "2 species, from 2 sightings",
       "18", "18", "2", "2",
       "Teal | 9 | 9 | 07:56–08:00", "Teal. | 9 | 9 | 08:16–08:20",
-      "Teal,9,9,1,07:56,08:00", "Teal.,9,9,1,08:16,08:20",
+      "Teal,9,9,1,07:56,08:00,,", "Teal.,9,9,1,08:16,08:20,,",
     ]
   })
 }
@@ -124,7 +124,7 @@ test "a count shows the best window that it was closed with, though this version
     tab = marsh.bo.open_tab("/")
     expect all_that_is_shown(tab) == [
       "At least 9 birds", "1 species, from 3 sightings", "9", "15", "1", "3",
-      "Teal | 9 | 15 | 07:59–08:00", "Teal,9,15,3,07:59,08:00",
+      "Teal | 9 | 15 | 07:59–08:00", "Teal,9,15,3,07:59,08:00,,",
     ]
 
     expect tab.is_visible("The best window is 07:59–08:00. The raw total is 15, from 3 reports.")
@@ -152,7 +152,7 @@ test "a count that was closed before results were saved has them fixed as the se
       "At least 9 birds", "1 species, from 2 sightings",
       "9", "18", "1", "2",
       "Teal | 9 | 18 | 07:56–08:00",
-      "Teal,9,18,2,07:56,08:00",
+      "Teal,9,18,2,07:56,08:00,,",
     ]
   })
 }

@@ -39,7 +39,7 @@ pub fn work_out(db: State, viewer: Viewer) -> Results {
   spec expected = pooling.pool(viewer.count.plan, entries_for(counted), meanings_for(db, viewer))
   claim identical(result, Results { ..expected, totals: result.totals })
   claim Totals { ..result.totals, set_aside: 0, changed_since: 0, doubtful: 0 } == expected.totals
-  claim result.totals.sightings + result.totals.set_aside == saved_rows.size
+  claim result.totals.reported() == saved_rows.size
 
   var sightings = access.sightings(db, viewer)
   reported = sightings.size

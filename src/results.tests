@@ -32,7 +32,7 @@ pub fn busy_marsh() -> Marsh {
   marsh
 }
 
-fn figures(tab: BrowserTab) -> List<Text> { tab.texts(css(".stats dt, .stats dt + dd")) }
+pub fn figures(tab: BrowserTab) -> List<Text> { tab.texts(css(".stats dt, .stats dt + dd")) }
 
 test "everyone sees each species' best window beside its raw total" with test_tabs {
   play(() => {
@@ -128,10 +128,10 @@ test "the spreadsheet has each species' result" with test_tabs {
     file = copy tab.downloads()[0]
     expect file.name == "bird-count-2027-03-01.csv" and file.body.starts_with("\u{feff}")
     expect file.text().replace("\"", "").lines().map(line => Text(line.trim())) == [
-      "Species,At least,Raw total,Sightings,Window from,Window through",
-      "Canada Goose,42,144,5,08:00,08:04",
-      "American Coot,3,5,2,08:56,09:00",
-      "Wren,1,1,1,07:00,07:04",
+      "Species,At least,Raw total,Sightings,Window from,Window through,Also reported as,Unidentified",
+      "Canada Goose,42,144,5,08:00,08:04,,",
+      "American Coot,3,5,2,08:56,09:00,,",
+      "Wren,1,1,1,07:00,07:04,,",
     ]
   })
 }

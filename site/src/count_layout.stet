@@ -57,7 +57,11 @@ view CloseButton(count: Overview) {
   action close(totals: Totals) {
     skip if running
 
-    detail = "It stands at {totals.at_least.with_noun("bird", "birds")} or more, from {totals.sightings.with_noun("sighting", "sightings")}. Nobody will be able to add or change a sighting, and it can't be reopened."
+    detail = [
+      "It stands at {totals.at_least.with_noun("bird", "birds")} or more, from {totals.sightings.with_noun("sighting", "sightings")}.",
+      "{totals.doubtful.with_noun("counted sighting has", "counted sightings have")} a question mark, and {totals.changed_since.with_noun("set-aside sighting has", "set-aside sightings have")} changed since being set aside.",
+      "Nobody will be able to add or change a sighting or a ruling, and it can't be reopened.",
+    ].join(" ")
     if await dialog.confirm("Close the count?", detail, accept: "Close it", decline: "Not yet") {
       // allow(unchecked-edit): The totals change all morning, and these are the ones in the question.
       await Server.counts.close(count.id, Seen.of(totals))

@@ -32,13 +32,16 @@ view CountCard(count: Overview) {
     <h3><a href="/counts/{count.id}">{count.plan.title}</a></h3>
     <p class="muted">"{locale.date(count.plan.date)} · {count.plan.hours()}"</p>
     <p class="totals">
-      if count.totals.sightings == 0 {
+      if count.totals.reported() == 0 {
         <span class="muted">"No sightings"</span>
       } else {
         <strong>"At least {count.totals.at_least.with_noun("bird", "birds")}"</strong>
         <span class="muted">
           "{count.totals.species} species, from {count.totals.sightings.with_noun("sighting", "sightings")}"
         </span>
+        if count.totals.set_aside > 0 {
+          <span class="muted">"{count.totals.set_aside.with_commas()} set aside"</span>
+        }
       }
     </p>
     <p class="row">

@@ -19,7 +19,7 @@ view PlanScreen(id: Text) at "/counts/{id}/plan" in CountLayout {
       <Method travel_minutes={@count.plan.travel_minutes}/>
       <div class="row">
         <a class="button" href="/repeat/{id}">"Start another like this"</a>
-        if @may_change and @count.totals.sightings == 0 { <DeleteButton count={@count}/> }
+        if @may_change and @count.totals.reported() == 0 { <DeleteButton count={@count}/> }
       </div>
     </aside>
   </div>

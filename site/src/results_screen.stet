@@ -29,6 +29,12 @@ view ResultsScreen(id: Text, edit species: Text = "") at "/counts/{id}" in Count
         <div><DownloadButton pooled={@pooled}/></div>
       </div>
     </div>
+  } else if @pooled.totals.set_aside > 0 {
+    <div class="empty">
+      <Icon name={icons.binoculars}/>
+      <h2>"Nothing is counted"</h2>
+      <p>"{@pooled.totals.set_aside.with_noun("sighting is", "sightings are")} set aside."</p>
+    </div>
   } else {
     <div class="empty">
       <Icon name={icons.binoculars}/>
@@ -61,13 +67,17 @@ view Figures(totals: Totals) {
       <dd>"if every report is added"</dd>
     </div>
     <div><dt>"Species"</dt><dd>{totals.species.with_commas()}</dd></div>
-    <div><dt>"Sightings"</dt><dd>{totals.sightings.with_commas()}</dd></div>
+    <div>
+      <dt>"Sightings"</dt>
+      <dd>{totals.sightings.with_commas()}</dd>
+      if totals.set_aside > 0 { <dd>"and {totals.set_aside.with_commas()} set aside"</dd> }
+    </div>
   </dl>
 }
 
 const usual_page_size = data_table.Query {}.page_size
 
-data Row { id: Text, name: Text, at_least: Int, raw_total: Int, window: Text }
+data Row { id: Text, name: Text, at_least: Int, raw_total: Int, window: Text, is_unidentified: Bool }
 
 Row is fields.Fields
 
@@ -84,6 +94,7 @@ view SpeciesTable(pooled: Results, chosen_id: Text, on.choose: Text) {
     at_least: one.best.birds,
     raw_total: one.raw_total,
     window: one.best.label(),
+    is_unidentified: one.is_unidentified,
   })
 
   live table = data_table.table(@rows, row => row.id, @columns)
@@ -98,6 +109,7 @@ view SpeciesTable(pooled: Results, chosen_id: Text, on.choose: Text) {
         >
           {row.name}
         </button>
+        if row.is_unidentified { <div><span class="badge">"Unidentified"</span></div> }
       } else {
         <span class.at-least={field == "at_least"}>{@table.cell_text(row, field)}</span>
       }

@@ -7,6 +7,7 @@
 }
 
 h2 { font: 700 1.5rem / 1.2 var(--font-heading) }
+.other-names { overflow-wrap: anywhere }
 .slider { display: grid; grid-template-columns: var(--chart-columns); gap: var(--chart-gap); align-items: center; padding-inline-end: .75rem }
 .slider label { font-size: .8rem; line-height: 1.15; color: var(--muted-foreground) }
 

@@ -25,6 +25,12 @@ pub view SpeciesPanel(plan: Plan, species: SpeciesResult) {
       <p>
         "The best window is {species.best.label()}. The raw total is {species.raw_total.with_commas()}, from {species.reports.size.with_noun("report", "reports")}."
       </p>
+      if not species.other_names.is_empty() {
+        <p class="other-names">"Also reported as {species.other_names.join("; ")}"</p>
+      }
+      if species.is_unidentified {
+        <p>"These are unidentified, so they aren't in the count's “At least” or “Species”."</p>
+      }
     </hgroup>
     <Comparison species={species}/>
     <Timeline plan={plan} species={species} window={@window}/>

@@ -6,9 +6,12 @@ import ../../share/pooling { Results }
 pub fn file_name(pooled: Results) -> Text { "bird-count-{pooled.plan.date}.csv" }
 
 pub fn contents(pooled: Results) -> Text {
-  var sheet = csv.Writer.for_people(',', [:words, :general, :general, :general, :general, :general])
+  var sheet = csv.Writer.for_people(',', [
+    :words, :general, :general, :general, :general, :general, :words, :general,
+  ])
   sheet.write_row([
     "Species", "At least", "Raw total", "Sightings", "Window from", "Window through",
+    "Also reported as", "Unidentified",
   ])
   for species in pooled.species {
     sheet.write_row([
@@ -18,6 +21,8 @@ pub fn contents(pooled: Results) -> Text {
       "{species.reports.size}",
       clock.label(species.best.start),
       clock.label(species.best.end),
+      species.other_names.join("; "),
+      if species.is_unidentified { "yes" } else { "" },
     ])
   }
 
