@@ -44,6 +44,7 @@ pub fn viewer_at_start(count_id: Str, count: Count) -> Viewer {
 
 pub fn Viewer.count_id(self) -> Str { @reader.owner }
 pub fn Viewer.is_leader(self) -> Bool { @count.leader_id == @user_id }
+pub fn Viewer.may_rule(self) -> Bool { @is_leader() and not @count.is_closed }
 
 const closed_message = "The leader has closed this count, so it can't be changed."
 

@@ -19,6 +19,7 @@ pub data Overview {
   leader_name: Text,
   is_leader: Bool,
   is_closed: Bool,
+  may_rule: Bool,
   totals: Totals,
 }
 
@@ -29,6 +30,7 @@ fn overview(db: State, viewer: Viewer) -> Overview {
     leader_name: account.name_of(db, viewer.count.leader_id),
     is_leader: viewer.is_leader(),
     is_closed: viewer.count.is_closed,
+    may_rule: viewer.may_rule(),
     totals: results.totals_for(db, viewer),
   }
 }

@@ -1,12 +1,14 @@
 // Vetting a count through the page.
 import calls { Seen }
 import test_tabs { BrowserTab, css }
-import server/scenarios { kill, start }
+import server/scenarios { becomes_true, kill, start }
 import ../share/plan { dam }
 import ./counts
 import ./main { play }
 import ./results { figures }
-import ./rulings { correct, counting, gull_marsh, marking, results_of, setting_aside, slip_marsh }
+import ./rulings {
+  correct, counting, gull_marsh, marking, results_of, setting_aside, slip_marsh, teal_marsh,
+}
 import ./sightings { report_all, seen, table_rows }
 
 with scenarios, test_tabs
@@ -93,5 +95,101 @@ test "the question before closing says what the leader may still want to look at
     tab.click("Close the count")
     expect tab.has_text(css("dialog"), "2 counted sightings have a question mark")
     expect tab.has_text(css("dialog"), "1 set-aside sighting has changed since")
+  })
+}
+
+// ## Rulings on names
+
+fn count_as(tab: BrowserTab, name: Str, typed: Str) {
+  tab.click(css(".row-link", text: name))
+  tab.click("Count as another name")
+  tab.type("Counts as", typed)
+  tab.press("enter")
+}
+
+test "the leader counts one name as another and undoes it, while a watcher reads along" {
+  play(() => {
+    marsh = teal_marsh()
+    ann = marsh.ann.open_tab("/counts/{marsh.id}")
+    bo = marsh.bo.open_tab("/counts/{marsh.id}")
+    expect not bo.is_visible("Count as another name") and not bo.is_visible("Mark as unidentified")
+    bo.click("Rulings")
+    expect bo.is_visible("There are no rulings on names.")
+
+    count_as(ann, "Common Teal", "Teal")
+    expect ann.is_visible("Common Teal now counts as Teal.")
+    ann.click("Teal")
+    ann.click("Count as another name")
+    ann.type("Counts as", "eur")
+    ann.click(css("[role=option]", text: "Eurasian Teal"))
+    ann.click("Save")
+    expect table_rows(ann, columns: 4) == ["Eurasian Teal | 40 | 120 | 07:56–08:00"]
+    expect ann.is_visible("Also reported as Teal; Common Teal")
+    both: List<Text> = ["Common Teal | Counts as Teal", "Teal | Counts as Eurasian Teal"]
+    expect becomes_true(15s, () => table_rows(bo, columns: 2) == both)
+    expect not bo.is_visible("Undo the ruling on Teal")
+
+    ann.click("Rulings")
+    ann.click("Undo the ruling on Teal")
+    expect table_rows(ann, columns: 2) == both[..1]
+  })
+}
+
+test "a ruling that's refused is explained, and what was typed stays" {
+  play(() => {
+    (typed, message) = each(
+      ("common teal.", "That would lead Teal back to itself."),
+      (" - ", "Name the species, in up to 60 characters."),
+      ("?", "Name the species, in up to 60 characters."),
+    )
+    marsh = teal_marsh()
+    _ = marsh.ann.send(counting(marsh, "Common Teal", "Teal"))
+    tab = marsh.ann.open_tab("/counts/{marsh.id}")
+    count_as(tab, "Teal", typed)
+    expect tab.texts(css(".field-error")) == [message] and tab.value("Counts as") == typed
+  })
+}
+
+test "a ruling is on the name that was picked, though the results reorder meanwhile" {
+  play(() => {
+    (marsh, is_mark) = (gull_marsh(), each(false, true))
+    tab = marsh.ann.open_tab("/counts/{marsh.id}")
+    tab.click(if is_mark { "Mark as unidentified" } else { "Count as another name" })
+    report_all(marsh, marsh.bo, [seen(900, "Rook", dam, "09:00")])
+    expect becomes_true(15s, () => tab.has_text(css("tbody"), "Rook"))
+    if is_mark {
+      tab.click("Mark it")
+    } else {
+      tab.type("Counts as", "Larus")
+      tab.press("enter")
+    }
+
+    expect marsh.bo.send(Server.rulings.on_names(marsh.id)).map(one => Text(one.ruling.name))
+      == ["gulls"]
+  })
+}
+
+test "the leader marks a name as unidentified, and can't undo that once the count is closed" {
+  play(() => {
+    marsh = gull_marsh()
+    tab = marsh.ann.open_tab("/counts/{marsh.id}")
+    tab.click("gull sp.")
+    tab.click("Mark as unidentified")
+    tab.click("Mark it")
+    expect figures(tab) == ["At least", "95", "Raw total", "155", "Species", "2", "Sightings", "3"]
+    tab.click("To count it as a species, first undo its mark")
+    expect tab.is_visible("Undo the ruling on gull sp.")
+    tab.click("Close the count")
+    tab.click("Close it")
+    expect table_rows(tab, columns: 2) == ["gull sp. | Unidentified"]
+    expect not tab.is_visible("Undo the ruling on gull sp.")
+    tab.click("Results")
+    expect not tab.is_visible("Count as another name")
+
+    tab.click("Plan")
+    tab.click("Start another like this")
+    tab.click("Start the count")
+    tab.click("Rulings")
+    expect tab.is_visible("There are no rulings on names.")
   })
 }

@@ -11,6 +11,7 @@ import ./people_screen
 import ./plan_screen
 import ./reset_screens
 import ./results_screen
+import ./rulings_screen
 import ./sightings_screen
 import ./watchers_screen
 import ./welcome { Welcome }

@@ -13,6 +13,7 @@ import ./layout { Shell }
 table Section | label: Str {
   results     | "Results"
   sightings   | "Sightings"
+  rulings     | "Rulings"
   watchers    | "Watchers"
   plan        | "Plan"
 }

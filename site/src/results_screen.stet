@@ -5,18 +5,25 @@ import icons { Icon }
 import extra/data_table
 import ../../share/pooling { Results, Totals }
 import ./count_layout { CountLayout }
+import ./name_forms { NameButtons }
 import ./species_panel { SpeciesPanel }
 import ./spreadsheet
+import ../../src/counts
 import ../../src/results
 
 view ResultsScreen(id: Text, edit species: Text = "") at "/counts/{id}" in CountLayout {
+  live count = await Server.counts.one(id)
   live pooled = await Server.results.of_count(id)
   live chosen = @pooled.species.first_where(one => one.id == @species) else @pooled.species.first()
 
   if @chosen is some(chosen) {
     <Figures totals={@pooled.totals}/>
     <div class="results">
-      <SpeciesPanel key={chosen.id} plan={@pooled.plan} species={chosen}/>
+      <SpeciesPanel key={chosen.id} plan={@pooled.plan} species={chosen}>
+        if @count.may_rule {
+          <NameButtons count_id={id} species={chosen} all={@pooled.species} on.pick={@species = chosen.id}/>
+        }
+      </SpeciesPanel>
       <div class="stack">
         <SpeciesTable
           pooled={@pooled}
@@ -34,6 +41,7 @@ view ResultsScreen(id: Text, edit species: Text = "") at "/counts/{id}" in Count
       <Icon name={icons.binoculars}/>
       <h2>"Nothing is counted"</h2>
       <p>"{@pooled.totals.set_aside.with_noun("sighting is", "sightings are")} set aside."</p>
+      <a class="button" href="/counts/{id}/rulings">"Go to the rulings"</a>
     </div>
   } else {
     <div class="empty">

@@ -5,7 +5,7 @@ import ../../share/tally { Report, WindowSum }
 import ../../share/pooling { SpeciesResult }
 import ./chart { Comparison, Timeline }
 
-pub view SpeciesPanel(plan: Plan, species: SpeciesResult) {
+pub view SpeciesPanel(plan: Plan, species: SpeciesResult, children: view()) {
   // Until the slider is moved, the chart follows the best window as reports come in.
   var tried: Minute? = none
   live start: Minute =
@@ -32,6 +32,7 @@ pub view SpeciesPanel(plan: Plan, species: SpeciesResult) {
         <p>"These are unidentified, so they aren't in the count's “At least” or “Species”."</p>
       }
     </hgroup>
+    children()
     <Comparison species={species}/>
     <Timeline plan={plan} species={species} window={@window}/>
     <div class="slider">
