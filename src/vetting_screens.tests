@@ -2,14 +2,16 @@
 import calls { Seen }
 import test_tabs { BrowserTab, css }
 import server/scenarios { becomes_true, kill, start }
-import ../share/plan { dam }
+import ../share/plan { dam, hide }
 import ./counts
 import ./main { play }
 import ./results { figures }
 import ./rulings {
-  correct, counting, gull_marsh, marking, results_of, setting_aside, slip_marsh, teal_marsh,
+  birds_and_species, correct, counting, gull_marsh, marking, results_of, setting_aside, slip_marsh,
+  teal_marsh,
 }
 import ./sightings { report_all, seen, table_rows }
+import ./watchers { start_marsh }
 
 with scenarios, test_tabs
 
@@ -17,6 +19,12 @@ fn spreadsheet_rows(tab: BrowserTab) -> List<Text> {
   tab.click("Download a spreadsheet")
   files = tab.downloads()
   files[files.size - 1].text().replace("\"", "").lines()[1..].map(line => Text(line.trim()))
+}
+
+// The first cells of each row in one of the tables on the rulings screen.
+fn rows_in(tab: BrowserTab, section: Str, columns: Int) -> List<Text> {
+  cells = tab.texts(css("{section} tbody tr > :nth-child(-n+{columns})"))
+  cells.chunks(columns).map(row => row.join(" | "))
 }
 
 // ## The results
@@ -126,12 +134,12 @@ test "the leader counts one name as another and undoes it, while a watcher reads
     expect table_rows(ann, columns: 4) == ["Eurasian Teal | 40 | 120 | 07:56–08:00"]
     expect ann.is_visible("Also reported as Teal; Common Teal")
     both: List<Text> = ["Common Teal | Counts as Teal", "Teal | Counts as Eurasian Teal"]
-    expect becomes_true(15s, () => table_rows(bo, columns: 2) == both)
+    expect becomes_true(15s, () => rows_in(bo, "#names", 2) == both)
     expect not bo.is_visible("Undo the ruling on Teal")
 
     ann.click("Rulings")
     ann.click("Undo the ruling on Teal")
-    expect table_rows(ann, columns: 2) == both[..1]
+    expect rows_in(ann, "#names", 2) == both[..1]
   })
 }
 
@@ -181,7 +189,7 @@ test "the leader marks a name as unidentified, and can't undo that once the coun
     expect tab.is_visible("Undo the ruling on gull sp.")
     tab.click("Close the count")
     tab.click("Close it")
-    expect table_rows(tab, columns: 2) == ["gull sp. | Unidentified"]
+    expect rows_in(tab, "#names", 2) == ["gull sp. | Unidentified"]
     expect not tab.is_visible("Undo the ruling on gull sp.")
     tab.click("Results")
     expect not tab.is_visible("Count as another name")
@@ -191,5 +199,80 @@ test "the leader marks a name as unidentified, and can't undo that once the coun
     tab.click("Start the count")
     tab.click("Rulings")
     expect tab.is_visible("There are no rulings on names.")
+  })
+}
+
+// ## Setting a sighting aside
+
+fn give_reason(tab: BrowserTab, reason: Str) {
+  tab.type("Reason", reason)
+  tab.click("Set it aside")
+}
+
+test "a watcher sees why their sighting is set aside and corrects it, and the leader puts it back" {
+  play(() => {
+    marsh = slip_marsh()
+    ann = marsh.ann.open_tab("/counts/{marsh.id}/sightings")
+    ann.click("Set aside 400 Teal at 08:00")
+    give_reason(ann, "   ")
+    expect ann.texts(css(".field-error")) == ["Give a reason, in up to 200 characters."]
+    give_reason(ann, "Did you mean 40?")
+
+    bo = marsh.bo.open_tab("/counts/{marsh.id}/sightings")
+    expect table_rows(bo, columns: 2) == ["Teal | 35", "Teal Set aside Did you mean 40? | 400"]
+    expect not bo.is_visible("Put back 400 Teal at 08:00")
+      and not bo.is_visible("Set aside 35 Teal at 08:03")
+    bo.click("Edit 400 Teal at 08:00")
+    bo.type(css("dialog [inputmode=numeric]"), "40")
+    bo.click("Save")
+    bo.click("Rulings")
+    expect rows_in(bo, "#set-aside", 5)
+      == ["Teal Set aside Changed since Did you mean 40? | 40 | Hide | 08:00 | You"]
+    expect birds_and_species(marsh) == (35, 1)
+
+    ann.click("Rulings")
+    ann.click("Put back 40 Teal at 08:00")
+    expect ann.is_visible("No sightings are set aside.")
+    ann.click("Results")
+    expect table_rows(ann, columns: 4) == ["Teal | 75 | 75 | 07:59–08:03"]
+  })
+}
+
+test "a ruling is refused if the sighting is corrected meanwhile, and a removed watcher's isn't" {
+  play(() => {
+    marsh = start_marsh()
+    report_all(marsh, marsh.bo, [seen(400, "Teal", hide, "08:00"), seen(1, "Smew?", dam, "09:00")])
+    tab = marsh.ann.open_tab("/counts/{marsh.id}/sightings")
+    tab.click("Set aside 400 Teal at 08:00")
+    correct(marsh, 0, 40)
+
+    // The correction may have reached the screen, or not.
+    scenarios.wait(each(0s, 15s))
+    give_reason(tab, "Too many")
+    expect tab.has_text(css("dialog"), "changed") and birds_and_species(marsh) == (41, 2)
+    tab.click("Cancel")
+
+    marsh.ann.send(Server.watchers.remove(marsh.id, marsh.id_of("bo")))
+    tab.click("Rulings")
+    expect rows_in(tab, "#doubtful", 5) == ["Smew? | 1 | Dam | 09:00 | bo"]
+    tab.click("Set aside 1 Smew? at 09:00")
+    give_reason(tab, "Nobody else saw it.")
+    expect tab.is_visible("No counted sighting has a question mark.")
+    tab.click("Results")
+    expect table_rows(tab, columns: 2) == ["Teal | 40"] and birds_and_species(marsh) == (40, 1)
+  })
+}
+
+test "a correction that comes just before the leader puts a sighting back stops the first press" {
+  play(() => {
+    marsh = slip_marsh()
+    marsh.ann.send(setting_aside(marsh, 0, "Did you mean 40?"))
+    tab = marsh.ann.open_tab("/counts/{marsh.id}/rulings")
+    correct(marsh, 0, 4000)
+    scenarios.wait(each(0s, 15s))
+    tab.click(css("#set-aside .row-buttons button"))
+    expect birds_and_species(marsh) == (35, 1)
+    tab.click("Put back 4,000 Teal at 08:00")
+    expect birds_and_species(marsh) == (4035, 1)
   })
 }

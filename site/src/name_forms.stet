@@ -25,14 +25,24 @@ pub view NameButtons(count_id: Text, species: SpeciesResult, all: List<SpeciesRe
     if species.is_unidentified {
       <a href="/counts/{count_id}/rulings">"To count it as a species, first undo its mark"</a>
     } else {
-      <button class="small" on.click={
-        on.pick()
-        @is_counting_as = true
-      }>"Count as another name"</button>
-      <button class="small" on.click={
-        on.pick()
-        mark(species.name)
-      }>"Mark as unidentified"</button>
+      <button
+        class="small"
+        on.click={
+          on.pick()
+          @is_counting_as = true
+        }
+      >
+        "Count as another name"
+      </button>
+      <button
+        class="small"
+        on.click={
+          on.pick()
+          mark(species.name)
+        }
+      >
+        "Mark as unidentified"
+      </button>
     }
   </div>
   if @is_counting_as {

@@ -21,7 +21,12 @@ view ResultsScreen(id: Text, edit species: Text = "") at "/counts/{id}" in Count
     <div class="results">
       <SpeciesPanel key={chosen.id} plan={@pooled.plan} species={chosen}>
         if @count.may_rule {
-          <NameButtons count_id={id} species={chosen} all={@pooled.species} on.pick={@species = chosen.id}/>
+          <NameButtons
+            count_id={id}
+            species={chosen}
+            all={@pooled.species}
+            on.pick={@species = chosen.id}
+          />
         }
       </SpeciesPanel>
       <div class="stack">
@@ -85,7 +90,14 @@ view Figures(totals: Totals) {
 
 const usual_page_size = data_table.Query {}.page_size
 
-data Row { id: Text, name: Text, at_least: Int, raw_total: Int, window: Text, is_unidentified: Bool }
+data Row {
+  id: Text,
+  name: Text,
+  at_least: Int,
+  raw_total: Int,
+  window: Text,
+  is_unidentified: Bool,
+}
 
 Row is fields.Fields
 

@@ -3,13 +3,16 @@ import fields
 import extra/data_table
 import ../../src/counts
 import ../../src/rulings { ListedRuling }
+import ../../src/sightings
 import ./count_layout { CountLayout }
+import ./sighting_table { SightingTable }
 
 view RulingsScreen(id: Text) at "/counts/{id}/rulings" in CountLayout {
   live count = await Server.counts.one(id)
   live on_names = await Server.rulings.on_names(id)
+  live all = await Server.sightings.list(id)
 
-  <section class="stack name-rulings">
+  <section id="names" class="stack">
     <h2>"Names"</h2>
     if @count.may_rule {
       <p class="muted">
@@ -18,11 +21,28 @@ view RulingsScreen(id: Text) at "/counts/{id}/rulings" in CountLayout {
         "."
       </p>
     }
-    if @on_names.is_empty() {
-      <p>"There are no rulings on names."</p>
-    } else {
-      <NameTable count_id={id} on_names={@on_names} may_rule={@count.may_rule}/>
-    }
+    <NameTable count_id={id} on_names={@on_names} may_rule={@count.may_rule}/>
+  </section>
+  <section id="set-aside" class="stack">
+    <h2>"Set aside"</h2>
+    <SightingTable
+      count={@count}
+      all={@all}
+      showing={:set_aside}
+      label="Set-aside sightings"
+      empty="No sightings are set aside."
+    />
+  </section>
+  <section id="doubtful" class="stack">
+    <h2>"Question marks"</h2>
+    <p class="muted">"A sighting whose name has a question mark counts unless it's set aside."</p>
+    <SightingTable
+      count={@count}
+      all={@all}
+      showing={:doubtful}
+      label="Counted sightings with a question mark"
+      empty="No counted sighting has a question mark."
+    />
   </section>
 }
 
@@ -47,7 +67,11 @@ view NameTable(count_id: Text, on_names: List<ListedRuling>, may_rule: Bool) {
   ]
   live table = data_table.table(on_names.map(listed => Row(listed)), row => row.id, @columns)
 
-  <data_table.DataTable table={@table} label="Rulings on names">
+  <data_table.DataTable
+    table={@table}
+    label="Rulings on names"
+    empty="There are no rulings on names."
+  >
     view cell(row, field) {
       if field != "actions" {
         {@table.cell_text(row, field)}

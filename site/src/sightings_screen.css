@@ -1,2 +1,0 @@
-.row-buttons { display: inline-flex; gap: .25rem; margin-block: -.5rem; vertical-align: middle }
-.row-buttons button { margin: 0 }
