@@ -19,7 +19,7 @@ h1, h2, h3 { overflow-wrap: anywhere }
 @media (min-width: 56rem) { .with-aside { grid-template-columns: minmax(0, 1fr) 23rem } }
 
 /* The buttons that drafts.Autosave draws. */
-form :not(.row, footer) > button + button { margin-inline-start: .5rem }
+form :not(.row, footer) > button + button:not([role=option]) { margin-inline-start: .5rem }
 
 .sign-in { width: 100%; max-width: 24rem; margin-inline: auto }
 .signed-out { visibility: hidden }

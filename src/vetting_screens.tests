@@ -276,3 +276,52 @@ test "a correction that comes just before the leader puts a sighting back stops 
     expect birds_and_species(marsh) == (4035, 1)
   })
 }
+
+// ## On a phone
+
+fn expect_no_sideways_scrolling(tab: BrowserTab) {
+  for box in ["html", "[role=tablist]", ":has(> table)", "dialog[open]"] {
+    expect tab.count(css(box)) == 0 or not tab.overflows_horizontally(css(box))
+  }
+}
+
+test "on a phone, the species and their windows come first, and each ruling can be made and undone" {
+  set_time_limit(2m)
+  play(() => {
+    (marsh, longest) = (gull_marsh(), "W".repeat(60))
+    for number in 0..30 {
+      report_all(marsh, marsh.bo, [
+        seen(1_000_000, longest, number % 3 + 1, "08:00"),
+        seen(1, "Warbler {number}?", dam, "07:00"),
+      ])
+    }
+
+    unvetted = results_of(marsh)
+    tab = marsh.ann.open_tab("/counts/{marsh.id}")
+    tab.resize(390, 800)
+    expect table_rows(tab, columns: 4)[..2]
+      == ["{longest} | 3000000 | 30000000 | 07:56–08:00", "gulls | 70 | 70 | 08:56–09:00"]
+    (list, chart) = (tab.bounding_box(css("table")), tab.bounding_box(css("#chart")))
+    expect list.y + list.height < chart.y
+    expect_no_sideways_scrolling(tab)
+
+    tab.click("gull sp.")
+    tab.click("Mark as unidentified")
+    tab.click("Mark it")
+    count_as(tab, longest, "M".repeat(60))
+    expect_no_sideways_scrolling(tab)
+    tab.click("Sightings")
+    tab.click("Set aside 70 gulls at 09:00")
+    expect_no_sideways_scrolling(tab)
+    give_reason(tab, "W".repeat(200))
+    expect_no_sideways_scrolling(tab)
+    expect birds_and_species(marsh) == (3_000_055, 32)
+
+    tab.click("Rulings")
+    expect_no_sideways_scrolling(tab)
+    tab.click("Undo the ruling on gull sp.")
+    tab.click("Undo the ruling on {longest}")
+    tab.click("Put back 70 gulls at 09:00")
+    expect results_of(marsh) == unvetted
+  })
+}

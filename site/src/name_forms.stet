@@ -65,6 +65,7 @@ view CountAsDialog(count_id: Text, name: Text, others: List<Text>, on.close) {
   }
 
   <dialog.Dialog aria-label="Count {name} as another name" on.close={on.close()}>
+    // allow(unchecked-edit): The field starts blank, and a ruling never replaces another.
     <form
       data-never-store=""
       on.submit={

@@ -19,17 +19,7 @@ view ResultsScreen(id: Text, edit species: Text = "") at "/counts/{id}" in Count
   if @chosen is some(chosen) {
     <Figures totals={@pooled.totals}/>
     <div class="results">
-      <SpeciesPanel key={chosen.id} plan={@pooled.plan} species={chosen}>
-        if @count.may_rule {
-          <NameButtons
-            count_id={id}
-            species={chosen}
-            all={@pooled.species}
-            on.pick={@species = chosen.id}
-          />
-        }
-      </SpeciesPanel>
-      <div class="stack">
+      <div class="stack species-list">
         <SpeciesTable
           pooled={@pooled}
           chosen_id={chosen.id}
@@ -40,6 +30,16 @@ view ResultsScreen(id: Text, edit species: Text = "") at "/counts/{id}" in Count
         />
         <div><DownloadButton pooled={@pooled}/></div>
       </div>
+      <SpeciesPanel key={chosen.id} plan={@pooled.plan} species={chosen}>
+        if @count.may_rule {
+          <NameButtons
+            count_id={id}
+            species={chosen}
+            all={@pooled.species}
+            on.pick={@species = chosen.id}
+          />
+        }
+      </SpeciesPanel>
     </div>
   } else if @pooled.totals.set_aside > 0 {
     <div class="empty">

@@ -21,7 +21,11 @@ view RulingsScreen(id: Text) at "/counts/{id}/rulings" in CountLayout {
         "."
       </p>
     }
-    <NameTable count_id={id} on_names={@on_names} may_rule={@count.may_rule}/>
+    if @on_names.is_empty() {
+      <p>"There are no rulings on names."</p>
+    } else {
+      <NameTable count_id={id} on_names={@on_names} may_rule={@count.may_rule}/>
+    }
   </section>
   <section id="set-aside" class="stack">
     <h2>"Set aside"</h2>
@@ -67,17 +71,13 @@ view NameTable(count_id: Text, on_names: List<ListedRuling>, may_rule: Bool) {
   ]
   live table = data_table.table(on_names.map(listed => Row(listed)), row => row.id, @columns)
 
-  <data_table.DataTable
-    table={@table}
-    label="Rulings on names"
-    empty="There are no rulings on names."
-  >
+  <data_table.DataTable table={@table} label="Rulings on names">
     view cell(row, field) {
       if field != "actions" {
         {@table.cell_text(row, field)}
       } else if may_rule {
         <button
-          class="ghost small"
+          class="small"
           aria-label="Undo the ruling on {row.name}"
           on.click={await Server.rulings.undo(count_id, row.id)}
         >

@@ -69,29 +69,33 @@ pub view SightingTable(
   ]
   live table = data_table.table(@rows, row => row.id, @columns, default_sort: "-time")
 
-  <DataTable table={@table} label={label} empty={empty}>
-    view cell(row, field) {
-      if field != "actions" {
-        {@table.cell_text(row, field)}
-        if field == "species" and row.reason is some(reason) {
-          <div class="set-aside">
-            <span class="badge warning">"Set aside"</span>
-            if row.has_changed { <span class="badge primary">"Changed since"</span> }
-            <small>{reason}</small>
-          </div>
+  if @rows.is_empty() and showing != :all {
+    <p>{empty}</p>
+  } else {
+    <DataTable table={@table} label={label} empty={empty}>
+      view cell(row, field) {
+        if field != "actions" {
+          {@table.cell_text(row, field)}
+          if field == "species" and row.reason is some(reason) {
+            <div class="set-aside">
+              <span class="badge warning">"Set aside"</span>
+              if row.has_changed { <span class="badge primary">"Changed since"</span> }
+              <small>{reason}</small>
+            </div>
+          }
+        } else if all.first_where(listed => listed.id == row.id) is some(shown) {
+          <span class="row-buttons">
+            if shown.may_edit {
+              <OwnButtons count_id={count.id} listed={shown} on.edit={@editing_id = row.id}/>
+            }
+            if count.may_rule {
+              <RulingButton count_id={count.id} listed={shown} on.set_aside={@ruling_id = row.id}/>
+            }
+          </span>
         }
-      } else if all.first_where(listed => listed.id == row.id) is some(shown) {
-        <span class="row-buttons">
-          if shown.may_edit {
-            <OwnButtons count_id={count.id} listed={shown} on.edit={@editing_id = row.id}/>
-          }
-          if count.may_rule {
-            <RulingButton count_id={count.id} listed={shown} on.set_aside={@ruling_id = row.id}/>
-          }
-        </span>
       }
-    }
-  </DataTable>
+    </DataTable>
+  }
 
   // These are outside the rows, since a new report can move a row to another page.
   if all.first_where(listed => listed.id == @editing_id) is some(chosen) {
@@ -132,12 +136,12 @@ view RulingButton(count_id: Text, listed: Listed, on.set_aside) {
   live summary = listed.details.summary()
 
   if listed.standing.reason is none {
-    <button class="ghost small" aria-label="Set aside {@summary}" on.click={on.set_aside()}>
+    <button class="small" aria-label="Set aside {@summary}" on.click={on.set_aside()}>
       "Set aside"
     </button>
   } else {
     <button
-      class="ghost small"
+      class="small"
       aria-label="Put back {@summary}"
       on.click={await Server.rulings.put_back(count_id, listed.id, @decision.seen)}
     >

@@ -1,0 +1,1 @@
+section { --gap: .75rem }
