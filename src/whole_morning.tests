@@ -7,12 +7,14 @@ import time
 import server/scenarios { Reply, TestClient }
 import ../share/plan { Plan, Post, marsh_plan }
 import ../share/pooling { Totals }
+import ../share/ruling { NameRuling, Standing }
 import ../share/sighting { Details }
 import ./counts
 import ./main { play }
 import ./people { invited }
 import ./post_names { passed_names }
 import ./results
+import ./rulings { ListedRuling }
 import ./sightings
 import ./watchers
 
@@ -23,15 +25,19 @@ type Person = ann | bo | cy
 // Each spelling, and the species that it means.
 const spellings: List<(Text, Text)> = [
   ("Teal", "teal"), ("TEAL", "teal"), ("Ross's Goose", "goose"), ("ross´s-goose", "goose"),
-  ("Wren", "wren"),
+  ("Wren", "wren"), ("wren?", "wren"), ("Duck sp.", "duck"),
 ]
 
-data Row { id: Text, watcher: Person, details: Details }
+data Row { id: Text, watcher: Person, details: Details, standing: Standing = Standing {} }
 
 type Action =
   | report(Details)
   | correct(Row, Details)
   | withdraw(Row)
+  | rule(NameRuling)
+  | undo(ruling_id: Text)
+  | set_aside(Row, reason: Text)
+  | put_back(Row)
   | change_plan(Plan)
   | join(code: Text)
   | remove(Person)
@@ -56,6 +62,7 @@ data Model {
   codes: List<Text>,       // The last is the current one.
   earlier_plans: List<Plan> = [],
   rows: List<Row> = [],
+  rulings: List<ListedRuling> = [],
   is_closed: Bool = false,
 }
 
@@ -76,11 +83,17 @@ fn Model.answer(self, person: Person, action: Action) -> Answer {
     :correct(row, _) | :withdraw(row) if row.watcher != person => :forbidden
     :change_plan(_) | :remove(_) | :replace_link | :close | :delete if person != @leader =>
       :forbidden
+    :rule(_) | :undo(_) | :set_aside(_, _) | :put_back(_) if person != @leader => :forbidden
     :remove(other) => valid_if(other != @leader)
     :replace_link | :close => :done
     _ if @is_closed => :forbidden
     :report(details) | :correct(_, details) => valid_if(is_in_plan(details, @plan))
     :withdraw(_) => :done
+    :rule(made) => valid_if(@allows(made))
+    :undo(id) => if @rulings.any(one => one.id == id) { :done } else { :not_found }
+    :set_aside(row, _) | :put_back(row) if not @rows.has(row) => :not_found
+    :set_aside(row, _) => valid_if(row.standing.reason is none)
+    :put_back(_) => :done
     :change_plan(plan) => valid_if(
       @rows.all(row => is_in_plan(row.details, plan))
         and passed_names(@earlier_plans + [@plan], plan, @rows.map(row => row.details.post_id))
@@ -90,12 +103,44 @@ fn Model.answer(self, person: Person, action: Action) -> Answer {
   }
 }
 
-// The model can't foresee a sighting's id or a link's code, so it's given those.
+fn Model.ruling_on(self, species: Str) -> NameRuling? {
+  @rulings.map(one => copy one.ruling).first_where(one => meaning(one.name) == species)
+}
+
+fn Model.end_of_chain(self, species: Str) -> Text {
+  if @ruling_on(species)?.verdict is some(:counts_as(next)) {
+    @end_of_chain(meaning(next))
+  } else {
+    species
+  }
+}
+
+fn Model.allows(self, made: NameRuling) -> Bool {
+  if @ruling_on(meaning(made.name)) is not none { return false }
+  :counts_as(other) = made.verdict else return true
+  @end_of_chain(meaning(other)) != meaning(made.name)
+}
+
+// The model can't foresee a new id or a link's code, so it's given those.
 fn Model.apply(edit self, person: Person, action: Action, new_id: Str, new_code: Str) {
   match action {
     :report(details) => @rows.push(Row { id: new_id, watcher: person, details })
     :correct(row, details) => for edit saved in @rows {
-      if saved.id == row.id { saved.details = details }
+      if saved.id == row.id and saved.details != details {
+        saved.details = details
+        saved.standing.corrections += 1
+        saved.standing.has_changed = saved.standing.reason is not none
+      }
+    }
+    :rule(made) => @rulings.push(ListedRuling { id: new_id, ruling: made })
+    :undo(id) => @rulings.retain(one => one.id != id)
+    :set_aside(row, reason) => for edit saved in @rows {
+      if saved.id == row.id { saved.standing.reason = reason }
+    }
+    :put_back(row) => for edit saved in @rows {
+      if saved.id == row.id {
+        saved.standing = Standing { corrections: row.standing.corrections }
+      }
     }
     :withdraw(row) => @rows.retain(saved => saved.id != row.id)
     :change_plan(plan) => @earlier_plans.push(replace(edit @plan, plan))
@@ -110,23 +155,57 @@ fn Model.apply(edit self, person: Person, action: Action, new_id: Str, new_code:
   }
 }
 
-data Line { name: Text, at_least: Int, start: Int, raw_total: Int, sightings: Int }
+data Line {
+  name: Text,
+  at_least: Int,
+  start: Int,
+  raw_total: Int,
+  sightings: Int,
+  other_names: List<Text>,
+  is_unidentified: Bool,
+}
 
 fn meaning(name: Str) -> Text {
   spellings.first_where(spelling => spelling.0 == name)?.1 else panic("that isn't a spelling")
 }
 
+fn Model.counted(self) -> List<Details> {
+  @rows.filter(row => row.standing.reason is none).map(row => copy row.details)
+}
+
+// The species' own name comes first, and then the others that it was reported as.
+fn Model.names_of(self, species: Str, seen: [Details]) -> List<Text> {
+  reported = seen.map(one => Text(one.species))
+  typed = @rulings.filter_map(one => if one.ruling.verdict is :counts_as(name) {
+    some(Text(name))
+  } else {
+    none
+  })
+
+  var found: List<Text> = [
+    (reported + typed).first_where(name => meaning(name) == species) else never,
+  ]
+  for name in reported {
+    if not found.any(earlier => meaning(earlier) == meaning(name)) { found.push(name) }
+  }
+
+  found
+}
+
 fn Model.lines(self) -> List<Line> {
   var lines = List<Line>()
-  for species in ["goose", "teal", "wren"] {
-    seen = @rows.map(row => copy row.details).filter(one => meaning(one.species) == species)
-    first = seen.first() else continue
+  for species in ["duck", "goose", "teal", "wren"] {
+    seen = @counted().filter(one => @end_of_chain(meaning(one.species)) == species)
+    if seen.is_empty() { continue }
+    names = @names_of(species, seen)
     var line = Line {
-      name: first.species,
+      name: names[0],
       at_least: 0,
       start: 0,
       raw_total: seen.sum(one => one.birds),
       sightings: seen.size,
+      other_names: names[1..],
+      is_unidentified: @ruling_on(species)?.verdict is some(:unidentified),
     }
 
     // Every drawn time is within the hour from 07:00.
@@ -144,15 +223,20 @@ fn Model.lines(self) -> List<Line> {
     lines.push(line)
   }
 
-  lines.sorted_by(line => -line.at_least)
+  lines.sorted_by(line => (line.is_unidentified, -line.at_least))
 }
 
 fn Model.totals(self) -> Totals {
+  identified = @lines().filter(line => not line.is_unidentified)
   Totals {
-    at_least: @lines().sum(line => line.at_least),
-    raw_total: @rows.sum(row => row.details.birds),
-    species: @lines().size,
-    sightings: @rows.size,
+    at_least: identified.sum(line => line.at_least),
+    raw_total: @counted().sum(one => one.birds),
+    species: identified.size,
+    sightings: @counted().size,
+    unidentified: @lines().count(line => line.is_unidentified),
+    set_aside: @rows.count(row => row.standing.reason is not none),
+    changed_since: @rows.count(row => row.standing.has_changed),
+    doubtful: @counted().count(one => one.species.has('?')),
   }
 }
 
@@ -205,6 +289,19 @@ fn draw_action(edit rng: random.Rng, model: Model, may_close: Bool) -> Action {
   }
 }
 
+fn draw_ruling(edit rng: random.Rng, model: Model) -> Action {
+  (one, other) = (draw_details(edit rng), draw_details(edit rng))
+  rows = model.rows + [Row { id: "no such sighting", watcher: :ann, details: one }]
+  ids = model.rulings.map(made => copy made.id) + [Text("no such ruling")]
+  match rng.below(10) {
+    0..=3 => :rule(NameRuling { name: one.species, verdict: :counts_as(other.species) })
+    4 => :rule(NameRuling { name: one.species, verdict: :unidentified })
+    5..=6 => :undo(ids[rng.below(ids.size)])
+    7..=8 => :set_aside(rows[rng.below(rows.size)], "Reason {rng.below(9)}")
+    else => :put_back(rows[rng.below(rows.size)])
+  }
+}
+
 // ## The server
 
 data Account { client: TestClient, id: Text }
@@ -216,6 +313,11 @@ fn send(client: TestClient, model: Model, action: Action, accounts: [Account]) -
     :correct(row, details) =>
       client.post_call(Server.sightings.change(id, row.id, Edit.of(row.details, details)))
     :withdraw(row) => client.post_call(Server.sightings.delete(id, row.id, Seen.of(row.details)))
+    :rule(made) => client.post_call(Server.rulings.rule_on_name(id, made))
+    :undo(ruling_id) => client.post_call(Server.rulings.undo(id, ruling_id))
+    :set_aside(row, reason) =>
+      client.post_call(Server.rulings.set_aside(id, row.id, Seen.of(row.standing), reason))
+    :put_back(row) => client.post_call(Server.rulings.put_back(id, row.id, Seen.of(row.standing)))
     :change_plan(plan) => client.post_call(Server.counts.change_plan(id, Edit.of(model.plan, plan)))
     :join(code) => client.post_call(Server.watchers.join(id, code))
     :remove(other) => client.post_call(Server.watchers.remove(id, accounts[Int(other)].id))
@@ -235,6 +337,7 @@ fn expect_same_view(client: TestClient, person: Person, model: Model) {
     client.post_call(Server.counts.one(id)),
     client.post_call(Server.results.of_count(id)),
     client.post_call(Server.sightings.list(id)),
+    client.post_call(Server.rulings.on_names(id)),
     client.post_call(Server.watchers.team(id)),
   ]
 
@@ -248,6 +351,8 @@ fn expect_same_view(client: TestClient, person: Person, model: Model) {
   overview = client.send(Server.counts.one(id))
   expect mine == [overview] and overview.is_leader == is_leader
   expect overview.plan == model.plan and overview.is_closed == model.is_closed
+  expect overview.may_rule == (is_leader and not model.is_closed)
+  expect client.send(Server.rulings.on_names(id)) == model.rulings
 
   pooled = client.send(Server.results.of_count(id))
   expect pooled.totals == model.totals() and overview.totals == model.totals()
@@ -257,6 +362,8 @@ fn expect_same_view(client: TestClient, person: Person, model: Model) {
     start: one.best.start,
     raw_total: one.raw_total,
     sightings: one.reports.size,
+    other_names: one.other_names,
+    is_unidentified: one.is_unidentified,
   })
 
   expect lines == model.lines()
@@ -265,6 +372,7 @@ fn expect_same_view(client: TestClient, person: Person, model: Model) {
   expect listed.size == model.rows.size
   for i, row in model.rows {
     expect listed[i].id == row.id and listed[i].details == row.details
+    expect listed[i].standing == row.standing
     expect listed[i].watcher_name == row.watcher.name
       and listed[i].is_mine == (row.watcher == person)
     expect listed[i].may_edit == (row.watcher == person and not model.is_closed)
@@ -281,7 +389,7 @@ fn expect_same_view(client: TestClient, person: Person, model: Model) {
   }
 }
 
-const steps = 80
+const steps = 120
 
 test "the server agrees with a plain model, whatever people do" (seed: u32) {
   set_time_limit(5m)
@@ -297,9 +405,16 @@ test "the server agrees with a plain model, whatever people do" (seed: u32) {
 
     for step in 0..steps {
       // The first count is the busier, and neither is closed until late in the run.
-      (person, which) = (Person.all[rng.below(3)], rng.below(4) / 3)
+      // A third of the steps are rulings, most of them by the leader.
+      (anyone, which, is_ruling) = (Person.all[rng.below(3)], rng.below(4) / 3, step % 3 == 2)
       edit model = models[which]
-      action = draw_action(edit rng, model, may_close: step > steps * 2 / 3)
+      person = if is_ruling and rng.below(4) > 0 { model.leader } else { anyone }
+      action = if is_ruling {
+        draw_ruling(edit rng, model)
+      } else {
+        draw_action(edit rng, model, may_close: step > steps * 2 / 3)
+      }
+
       answer = model.answer(person, action)
       reply = send(accounts[Int(person)].client, model, action, accounts)
       expect reply.status() == answer.status
