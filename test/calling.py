@@ -84,6 +84,11 @@ def report(client, count_id, species, post, minute, birds):
     })
 
 
+def count_as(leader, count_id, name, species):
+    ruling = {"name": name, "verdict": {"counts_as": species}}
+    return leader.call("rulings/rule_on_name", id=count_id, ruling=ruling)
+
+
 def add_watcher(leader, count_id, watcher):
     code = leader.call("watchers/team", id=count_id)["link_code"]
     watcher.call("watchers/join", id=count_id, code=code)

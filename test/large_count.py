@@ -5,26 +5,14 @@ import os
 import random
 import tempfile
 import time
-import timeit
 
-from calling import MINUTES, POSTS, TRAVEL, add_watcher, close, joined, report, serving, start_count
+from calling import MINUTES, POSTS, add_watcher, close, joined, report, serving, start_count
+from checking import best_window, least_seconds
 
 SIGHTINGS = 3000
 
 # The second has the most characters that fit beside a number, and none of them is plain.
 NAMES = ["Species", "Ǖ" * 56]
-
-
-def best_window(reports):
-    totals = []
-    for start in range(MINUTES):
-        largest = {}
-        for post, minute, birds in reports:
-            if start <= minute < start + TRAVEL:
-                largest[post] = max(birds, largest.get(post, 0))
-        totals.append(sum(largest.values()))
-    start = totals.index(max(totals))
-    return start, min(start + TRAVEL, MINUTES) - 1, max(totals)
 
 
 def run_count(client):
@@ -43,10 +31,6 @@ def run_count(client):
     expected = {species: best_window(reports) for species, reports in by_species.items()}
     shown = operator.itemgetter("start", "end", "birds")
     assert {one["name"]: shown(one["best"]) for one in results["species"]} == expected
-
-
-def least_seconds(client, export, count_id):
-    return min(timeit.repeat(lambda: client.call(export, id=count_id), number=1, repeat=9))
 
 
 def check_cost(client, name, species_count):
