@@ -1,6 +1,6 @@
 #!/usr/bin/env python3
-"""Has three real builds open one data folder in turn: the last that saved no results, this one, and
-a later one that counts differently. It builds what is committed."""
+"""Has real builds open one data folder in turn: the last that saved no results or the last that had
+no rulings, then this one, and then a later one that counts differently. It builds what is committed."""
 import os
 import subprocess
 import sys
@@ -8,9 +8,10 @@ import tempfile
 
 PROJECT = os.path.dirname(os.path.dirname(os.path.abspath(__file__)))
 sys.path.append(f"{PROJECT}/test")
-from calling import add_watcher, close, joined, report, serving
+from calling import add_watcher, close, count_as, joined, report, serving
 
 BEFORE_RESULTS_WERE_SAVED = "cabf490"
+BEFORE_RULINGS = "a8c80ed"
 
 # A full stop makes a new name, and a window is shown as ending a minute sooner.
 LATER_EDITS = [
@@ -45,6 +46,14 @@ def count_of_teal():
     add_watcher(ann, count_id, bo)
     report(bo, count_id, "Teal", 0, 8 * 60, 9)
     report(bo, count_id, "Teal.", 1, 8 * 60 + 20, 9)
+    return count_id
+
+
+def count_of_three_teals():
+    count_id = ann.call("counts/start", plan=marsh_plan("Hide", "Reeds", "Dam"))
+    add_watcher(ann, count_id, bo)
+    for post, name in enumerate(["Teal", "Common Teal", "Eurasian Teal"]):
+        report(bo, count_id, name, post, 8 * 60 + 20 * post, 40)
     return count_id
 
 
@@ -84,5 +93,31 @@ with tempfile.TemporaryDirectory() as folder:
         assert shown(left_open) == (18, [("Teal", 9, 476, 479), ("Teal.", 9, 496, 499)])
         assert status_of_saving(left_open, "Dam.", "Reeds", "Sluice") == 400
         assert status_of_saving(left_open, "Dam", "Reeds", "Sluice") == 200
+
+    unvetting = build(BEFORE_RULINGS, f"{folder}/unvetting")
+    folder = f"{folder}/vetting"
+    os.mkdir(folder)
+    with serving(unvetting, folder):
+        ann, bo = joined("ann", folder), joined("bo", folder)
+        closed_earlier, left_open = count_of_three_teals(), count_of_three_teals()
+        close(ann, closed_earlier)
+        unvetted = shown(closed_earlier)
+        assert unvetted[0] == 120 and len(unvetted[1]) == 3
+
+    with serving(current, folder):
+        assert shown(closed_earlier) == shown(left_open) == unvetted
+        for one in bo.call("results/of_count", id=closed_earlier)["species"]:
+            assert one["other_names"] == [] and not one["is_unidentified"]
+        mark = {"name": "Teal", "verdict": "unidentified"}
+        assert ann.send("rulings/rule_on_name", id=closed_earlier, ruling=mark)[0] == 403
+
+        count_as(ann, left_open, "Common Teal", "Teal")
+        count_as(ann, left_open, "Teal", "Eurasian Teal.")
+        assert shown(left_open) == (40, [("Eurasian Teal", 120, 476, 480)])
+        close(ann, left_open)
+
+    with serving(later, folder):
+        assert shown(closed_earlier) == unvetted
+        assert shown(left_open) == (40, [("Eurasian Teal", 120, 476, 480)])
 
 print("ok")
