@@ -25,13 +25,14 @@ pub fn add(edit router: backend.Router) {
   people.add_routes(edit router)
   reset.add_routes(edit router)
   rulings.add_routes(edit router)
-  sightings.add_routes(edit router)
   watchers.add_routes(edit router)
 
-  // Twice the usual limits, so that any count that can be totaled within those can be closed.
+  // Twice the usual limits, so that any count that can be totaled within those can be listed and
+  // closed.
   router.with(http.Options { memory: 512 << 20, cpu: 20s }, group => {
     counts.add_routes(edit group)
     results.add_routes(edit group)
+    sightings.add_routes(edit group)
   })
 
   backend.add_sign_out(edit router, database)
