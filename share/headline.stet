@@ -6,6 +6,7 @@ import ./plan { Plan }
 import ./pooling { Entry, SpeciesResult }
 
 // No bird beat the travel time, and no sighting has more of its species than were at its post.
+// The unidentified ones may say anything.
 pub spec fn is_true_morning(
   plan: Plan,
   entries: [Entry],
@@ -14,7 +15,8 @@ pub spec fn is_true_morning(
 ) -> Bool {
   (every bird in birds { keeps_travel_time(bird, plan.travel_minutes) })
     and every entry in entries {
-      is_truthful(entry.report, of_species(birds, meanings.species_of(entry.name_id)))
+      meanings.unidentified.has(meanings.species_of(entry.name_id))
+        or is_truthful(entry.report, of_species(birds, meanings.species_of(entry.name_id)))
     }
 }
 
@@ -65,11 +67,14 @@ proof fn species_share_no_bird(
     every j in 0..i { species[i].id != species[j].id }
   }
 
-  claim species.sum(one => one.best.birds)
+  claim species.sum(one => if one.is_unidentified { 0 } else { one.best.birds })
     <= birds.count(bird => species.any(one => one.id == bird.species_id))
 
   if species.is_empty() { return }
-  species_is_not_overcounted(plan, entries, meanings, birds, species[0])
+  if not species[0].is_unidentified {
+    species_is_not_overcounted(plan, entries, meanings, birds, species[0])
+  }
+
   species_share_no_bird(plan, entries, meanings, birds, species[1..])
 }
 
@@ -81,7 +86,7 @@ proof fn species_is_not_overcounted(
   one: SpeciesResult,
 ) {
   require is_true_morning(plan, entries, meanings, birds)
-  require pooling.is_pooled_from(one, plan, entries, meanings)
+  require pooling.is_pooled_from(one, plan, entries, meanings) and not one.is_unidentified
   claim one.best.birds <= birds.count(bird => bird.species_id == one.id)
 
   never_too_many.never_more_than_were_there(plan, one.reports, of_species(birds, one.id))

@@ -94,7 +94,24 @@ fn each_species(plan: Plan, entries: [Entry], meanings: Meanings) -> List<Specie
   group_by_species(entries, meanings).map((id, group) => result_for(plan, meanings, id, group))
 }
 
-data Group { own_name: Text? = none, other_names: List<Text> = [], reports: List<Report> = [] }
+// `name` is as the leader typed it, until it's reported.
+data Group {
+  name: Text,
+  is_name_reported: Bool = false,
+  other_names: List<Text> = [],
+  reports: List<Report> = [],
+}
+
+fn Group.add(edit self, entry: Entry, is_own_name: Bool, is_new_other: Bool) {
+  claim @reports == old @reports + [entry.report]
+
+  @reports.push(entry.report)
+  if is_new_other { @other_names.push(entry.name) }
+  if is_own_name and not @is_name_reported {
+    @name = entry.name
+    @is_name_reported = true
+  }
+}
 
 fn group_by_species(entries: [Entry], meanings: Meanings) -> Map<Text, Group> {
   claim every entry in entries { result.has(meanings.species_of(entry.name_id)) }
@@ -108,17 +125,21 @@ fn group_by_species(entries: [Entry], meanings: Meanings) -> Map<Text, Group> {
 
   var groups = Map<Text, Group>(), other_ids = Set<Text>()
   for done, entry in entries {
+    invariant every earlier in entries[..done] { groups.has(meanings.species_of(earlier.name_id)) }
+    invariant every id, group in groups {
+      group.reports.size > 0 and group.reports == reports_of(entries[..done], meanings, id)
+    }
+
+    invariant groups.values().sum(group => group.reports.size) == done
     invariant groups.values().sum(group => group.reports.sum(report => report.birds))
       == entries[..done].sum(earlier => earlier.report.birds)
 
     species_id = meanings.species_of(entry.name_id)
-    edit group = groups.get_or_insert(species_id, Group {})
-    group.reports.push(entry.report)
-    if entry.name_id != species_id {
-      if other_ids.add(entry.name_id) { group.other_names.push(entry.name) }
-    } else if group.own_name is none {
-      group.own_name = entry.name
-    }
+    is_own_name = entry.name_id == species_id
+    is_new_other = not is_own_name and other_ids.add(entry.name_id)
+    groups.get_or_insert(species_id, Group {
+      name: meanings.spellings.get(species_id) else entry.name,
+    }).add(entry, is_own_name, is_new_other)
   }
 
   groups
@@ -132,7 +153,7 @@ fn result_for(plan: Plan, meanings: Meanings, id: Str, group: Group) -> SpeciesR
   reports = group.reports.sorted_by(report => report.minute)
   SpeciesResult {
     id,
-    name: group.own_name else meanings.spellings.get(id) else panic("it was reported or typed"),
+    name: group.name,
     best: tally.best_window(plan, reports),
     raw_total: tally.raw_total(reports),
     reports,

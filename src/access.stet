@@ -88,6 +88,18 @@ pub fn final_species(db: State, viewer: Viewer, place: Int) -> SpeciesResult {
 
 // Everyone on a count may read its rulings. They're in the order that they were made.
 pub fn name_rulings(db: State, viewer: Viewer) -> List<(Text, NameRuling)> {
+  // It has each of the count's rulings once, and no others.
+  claim result.size == db.name_rulings.count_under(viewer.reader.owner)
+  claim every id: Text {
+    if db.name_rulings.row((viewer.reader.owner, id)) is some(stored) {
+      any found in result {
+        found.0 == id and stored.read(viewer.reader)?.ruling == some(found.1)
+      }
+    }
+  }
+
+  claim every found in result { db.name_rulings.has((viewer.reader.owner, found.0)) }
+
   rows = db.name_rulings.all().under(viewer.count_id()).to_list()
   rows.map((((_, id), stored)) => (Text(id), viewer.open(stored).ruling))
 }
@@ -97,6 +109,15 @@ pub fn standing(db: State, viewer: Viewer, sighting_id: Str, saved: Sighting) ->
   stored = db.set_aside.get((viewer.count_id(), sighting_id)) else return Standing { corrections }
   aside = viewer.open(stored)
   Standing { corrections, reason: aside.reason, has_changed: corrections != aside.corrections }
+}
+
+pub fn count_changed_since(db: State, viewer: Viewer) -> Int {
+  claim 0 <= result <= db.set_aside.count_under(viewer.reader.owner)
+
+  db.set_aside.all().under(viewer.count_id()).to_list().count(((key, aside)) => {
+    db.sightings.get(key) is some(stored)
+      and viewer.open(stored).corrections != viewer.open(aside).corrections
+  })
 }
 
 // ## Sightings

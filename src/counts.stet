@@ -95,6 +95,14 @@ export mutation change_plan(user: User, edit db: State, id: Text, change: Edit<P
 export mutation close(user: User, edit db: State, id: Text, seen: Seen<Totals>) {
   // The rules only protect a count that's closed, so they'd be kept by leaving it open.
   claim if succeeds { db.counts.row(id) is some(count) and count.is_closed }
+  claim if succeeds and (old db).counts.row(id) is some(was) and not was.is_closed {
+    db.counts.row(id)?.plan == was.plan
+      and results.are_saved_as_final(
+        db,
+        id,
+        results.work_out(old db, access.viewer(old db, user, id)),
+      )
+  }
 
   viewer = access.leader(db, user, id)
   if viewer.count.is_closed { return }

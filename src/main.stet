@@ -19,6 +19,7 @@ import ./privacy
 import ./results
 import ./routes
 import ./state { database }
+import ./vetting
 
 // Only someone who is on a count can look inside its private rows, apart from the rules and
 // `finish_closing`, which show nothing.

@@ -10,6 +10,7 @@ import ./state { FinalSpecies, FinalTotals, Sighting, State, database }
 
 export query of_count(user: User, db: State, id: Text) -> Results {
   claim succeeds == (db.counts.has(id) and db.watchers.has((id, user.id)))
+  claim if succeeds and db.counts.row(id) is some(count) { identical(result.plan, count.plan) }
 
   claim if succeeds and db.counts.row(id) is some(count) and not count.is_closed {
     identical(result, work_out(db, access.viewer(db, user, id)))
@@ -34,31 +35,36 @@ pub fn totals_for(db: State, viewer: Viewer) -> Totals {
 pub fn work_out(db: State, viewer: Viewer) -> Results {
   // So what's proved of `pool` is true of this, with the saved plan, the saved rulings on names,
   // and every saved sighting that isn't set aside.
-  spec saved_rows = access.sightings(db, viewer)
-  spec counted = saved_rows.filter(((id, _)) => not db.set_aside.has((viewer.count_id(), id)))
-  spec expected = pooling.pool(viewer.count.plan, entries_for(counted), meanings_for(db, viewer))
+  spec kept = counted(db, viewer)
+  spec expected = pooling.pool(viewer.count.plan, entries_for(kept), meanings_for(db, viewer))
   claim identical(result, Results { ..expected, totals: result.totals })
   claim Totals { ..result.totals, set_aside: 0, changed_since: 0, doubtful: 0 } == expected.totals
-  claim result.totals.reported() == saved_rows.size
+  claim result.totals.reported() == db.sightings.count_under(viewer.count_id())
+  claim result.totals.changed_since == access.count_changed_since(db, viewer)
+  claim result.totals.doubtful == kept.count(((_, saved)) => saved.details.is_doubtful())
 
-  var sightings = access.sightings(db, viewer)
-  reported = sightings.size
-  changed_since =
-    sightings.count(((id, saved)) => access.standing(db, viewer, id, saved).has_changed)
-  sightings.retain(((id, _)) => not db.set_aside.has((viewer.count_id(), id)))
-
+  sightings = counted(db, viewer)
   var pooled = pooling.pool(viewer.count.plan, entries_for(sightings), meanings_for(db, viewer))
-  pooled.totals.set_aside = reported - sightings.size
-  pooled.totals.changed_since = changed_since
+  pooled.totals.set_aside = db.sightings.count_under(viewer.count_id()) - sightings.size
+  pooled.totals.changed_since = access.count_changed_since(db, viewer)
   pooled.totals.doubtful = sightings.count(((_, saved)) => saved.details.is_doubtful())
   pooled
 }
 
-fn meanings_for(db: State, viewer: Viewer) -> Meanings {
+pub fn counted(db: State, viewer: Viewer) -> List<(Text, Sighting)> {
+  claim result == access.sightings(db, viewer)
+    .filter(((id, _)) => not db.set_aside.has((viewer.count_id(), id)))
+
+  var sightings = access.sightings(db, viewer)
+  sightings.retain(((id, _)) => not db.set_aside.has((viewer.count_id(), id)))
+  sightings
+}
+
+pub fn meanings_for(db: State, viewer: Viewer) -> Meanings {
   Meanings(access.name_rulings(db, viewer).map(((_, saved)) => copy saved))
 }
 
-fn entries_for(sightings: [(Text, Sighting)]) -> List<Entry> {
+pub fn entries_for(sightings: [(Text, Sighting)]) -> List<Entry> {
   claim result.size == sightings.size
   claim every i in 0..result.size {
     result[i].name_id == names.key(sightings[i].1.details.species)
