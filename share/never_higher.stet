@@ -69,10 +69,6 @@ proof fn no_more_than_its_names(
   prove every report in row.reports {
     any part in parts { part.reports.has(report) }
   } by {
-    prove any entry in counted {
-      entry.report == report and meanings.species_of(entry.name_id) == row.id
-    }
-
     is_in_a_part(plan, reported, unvetted)
   }
 
