@@ -17,7 +17,7 @@ None.
 - A window is always shorter than the travel time. Two sightings that are the travel time apart, or more, are never added together.
 - Two reports from one post in one window are never added together. Only the largest counts.
 - A species' number is the highest total of any window, and the earliest window wins a tie. Windows start at every minute, so with 5 minutes of travel, a lone sighting at 07:10 gets 07:06–07:10.
-- If the reports and the travel time are true, and each species goes by one name, the app never claims more birds than were there.
+- If the reports and the travel time are true, and each species goes by one name once the leader's rulings are applied, the app never claims more birds than were there.
 
 ### Rulings
 - No set of rulings makes "At least" higher than it would be with none, and undoing them all gives exactly the unvetted results.

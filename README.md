@@ -4,6 +4,8 @@ Birders pool a morning's sightings into the number that must have been present, 
 
 A leader lists the lookout posts and the travel time between them, and sends a link to the watchers, who report from their phones. Everyone on the count sees each species' best window on a chart beside its raw total. They can slide the window themselves, read the sum behind it, and download the results. Once the leader closes the count, its results are saved, and no later version changes them.
 
+Before that, the leader can vet it. In the results, they count one name as another or mark it as unidentified, and in the list of sightings they set one aside with a reason. The Rulings tab shows everyone all of those, and the sightings that have a question mark, and lets the leader undo any ruling.
+
     stet run --watch    # serves it at http://127.0.0.1:8081
     stet test           # checks the code and runs its tests
     stet prove          # proves its claims
@@ -12,7 +14,7 @@ A leader lists the lookout posts and the travel time between them, and sends a l
 
 These need Node 22.15 or later, and a few tests need Chromium. To try it, create an account with the code that `stet run` prints, and start a count. A built server also starts with no settings, but nobody can create an account until it can send mail, or has SMTP=log to print it.
 
-NOTES.md has the rules and the open questions. Start reading the code at share/tally.stet and share/pooling.stet, which count, src/state.stet, which has the data and its rules, and src/access.stet, which says who may do what. The page is in site/.
+NOTES.md has the rules. Start reading the code at share/tally.stet and share/pooling.stet, which count, share/meanings.stet, which follows the rulings on names, src/state.stet, which has the data and its rules, and src/access.stet, which says who may do what. The page is in site/.
 
 ## What's proved
 The proofs cover calls that return, and not a panic or how long a reply takes. They trust Stet's store and sign-in.
@@ -24,14 +26,22 @@ The proofs cover calls that return, and not a panic or how long a reply takes. T
 - The number is never more than the raw total.
 
 **An open count's results** (share/pooling.stet, share/headline.stet and src/results.stet):
-- Everyone on a count can get them, and nobody else. They come from its saved plan and all of its saved sightings.
-- Each sighting lands in just one species, and a species' number and raw total come from all of its sightings and no others.
-- The headline "At least" is the sum of the species' numbers. It's never more than the raw total, nor, on the same conditions as above, more than the birds that were there.
+- Everyone on a count can get them, and nobody else. They come from its saved plan, its rulings on names and all of its saved sightings that aren't set aside.
+- Each of those sightings lands in just one row, which is a species or an unidentified name. A row's number and raw total come from all of its sightings and no others.
+- The headline "At least" is the sum of the species' numbers, without the unidentified rows. It's never more than the raw total, nor, on the same conditions as above, more than the birds that were there.
 
-These take it that each species goes by one name, and which spellings are one name is only tested. They stop at the server's reply.
+The last takes it that each species goes by one name once the rulings are applied, and that those are right. Which spellings are one name is only tested. These stop at the server's reply.
+
+**Rulings** (src/vetting.stet, share/never_higher.stet, share/meanings.stet and src/rulings.stet):
+- No set of rulings makes "At least" higher than it would be with none.
+- Making or undoing a ruling changes that ruling and nothing else, and a count that has none left gets exactly the unvetted results. The leader of an open count can always undo a ruling on a name.
+- As long as no name has two rulings, a name is pooled with the one that it counts as, and so on down the chain. A name that counts as no other is never pooled under another, and its row is unidentified just when it's marked so.
+- A sighting is only set aside or put back if it has had no correction since the leader saw it, and each edit that changes it counts as a correction.
+
+That a second ruling or a loop is refused, and any other accepted, is only tested. So are a row's spelling and other names, and which sightings have a question mark or have changed since.
 
 **A closed count's results** (src/finality.stet, src/results.stet and src/state.stet):
-- They're the ones from just before it was closed, with the totals that the leader confirmed, whatever is later made of its sightings.
+- They're the ones from just before it was closed, with the totals that the leader confirmed, whatever is later made of its sightings and rulings.
 - They're sent just as they were saved, to everyone on the count and nobody else.
 - Every closing saves its totals, and no change edits, removes or adds to a count's saved results.
 - A count that an earlier release closed is given the results that this release works out for it. That the server finds each such count as it starts is only tested.
@@ -44,7 +54,8 @@ These are proved of `change_plan`, which is the only mutation that edits a plan,
 
 **Every change that the server can save** (src/state.stet):
 - Only a count's watchers add sightings to it, and each adds, edits and deletes only their own.
-- A closed count's plan and sightings never change, and it's never reopened.
+- A closed count's plan, sightings and rulings never change, and it's never reopened.
+- Only the leader of an open count makes or undoes a ruling, except that a deleted sighting takes its ruling with it. No other change that makes or undoes one touches a sighting.
 - Only the leader changes, closes or deletes a count, replaces its link or removes a watcher.
 - The leader is on the count from its start, and can't be taken off it. Anyone else has to join for themselves, with its current link.
 - Every sighting is from one of its count's posts and within its hours, and stays so through any new plan. share/sighting.stet says what that means apart from the code that checks it.
@@ -53,31 +64,36 @@ These don't cover rows that another release saved. The rule on joining only sees
 
 **What's kept secret** (src/privacy.stet):
 - Someone who isn't on a count, and calls about it without its current link, gets the same answer as if there were no counts at all. A person's list has only counts that they're on.
-- Unless you lead a count, its link makes no difference to the overview, results, sightings or watchers that you're sent, or to the reply to a change that you try. Trying a link does tell you whether it's the current one.
+- Unless you lead a count, its link makes no difference to the overview, results, sightings, rulings or watchers that you're sent, or to the reply to a change that you try. Trying a link does tell you whether it's the current one.
 
 These cover the exports that src/privacy.stet lists, one call at a time. The second leaves out the copy of the link that's saved when a watcher joins.
 
 ## What's checked at run time
 These aren't proved, but a call that would break one saves nothing:
-- The limits on names, numbers and posts, and that no two posts have the same name.
+- The limits on names, numbers, reasons and posts, and that no two posts have the same name.
 - Removing a watcher ends the link that they had.
 - Only staff can set someone else's name.
 
 ## What's only tested
 - Which names are the same. share/names.tests tries every space, punctuation mark, invisible character, cased letter and other form of a letter in Unicode, and the usual accents and apostrophes.
-- That the other things that people may do are accepted and saved rightly, and the order and spelling of the species. src/whole_morning.tests plays drawn runs by three people on two counts against a plain model. It also checks that no link is in what an ordinary watcher reads.
-- That a count's sightings, plan and watchers don't show in any other reply to a stranger, such as one about a count of their own (src/access.tests).
+- That the other things that people may do are accepted and saved rightly, and the order and spelling of the species. src/whole_morning.tests plays drawn runs by three people on two counts, rulings included, against a plain model. It also checks that no link is in what an ordinary watcher reads.
+- That a count's sightings, rulings, plan and watchers don't show in any other reply to a stranger, such as one about a count of their own (src/access.tests).
 - That a refused plan names the right name, and that any other is saved. src/post_names.tests compares drawn series of plans with a model that keeps them all.
 - That the screens and the spreadsheet show a closed count's saved results (src/finality.tests), and that real earlier and later builds agree on them (slow/other_versions.py).
 - That large counts can be closed, and are the same after a restart (test/large_count.py and slow/largest_count.py).
+- That a count of 10,000 sightings, with a chain of 100 names and 1,000 set aside, gives its results in under a second (test/large_vetting.py).
+- That the leader can vet a count on a phone, with no sideways scrolling (src/vetting_screens.tests).
 - That a report has the post and the time that its watcher meant (src/report_form.tests), and that unsent reports and plans are kept (src/unsent.tests).
 - That working out the totals costs less than twelve times what listing the sightings does (test/large_count.py).
 - Lost replies, crashes, stale screens and several people at once.
 - Accounts, that a person's list has all of their counts and the right totals, and all that the page shows.
 
-The app can't know that two different names, such as "Teal" and "Eurasian Teal", mean one species. It suggests the names that are already in the count, so that watchers agree.
+## Limits
+The app only knows that names overlap, as "Teal", "Eurasian Teal" and "duck sp." may, when the leader says so. Until then, one flock can be counted under each. It suggests the names that are already in the count, so that watchers agree.
 
-Nor can it know that two different names mean one place. If the leader renames Hide to North hide, and then adds a post called Old hide at the same spot, reports from the two are added together.
+Pooled reports of males and females from one post aren't added together. If "Teal (male)" and "Teal (female)" both count as Teal, 12 males and 8 females at the Hide in one window come to at least 12, and not 20.
+
+The app can't know that two different names mean one place. If the leader renames Hide to North hide, and then adds a post called Old hide at the same spot, reports from the two are added together.
 
 ## Parts
 The page uses Stet's look, data_table, combobox, dialog, drafts, tabs, toasts, tooltips, avatar and icons. The chart is drawn by hand, since there's no part for one. These were left:
@@ -95,6 +111,6 @@ For a hosting service, run `stet release --verify --target x86_64-linux-gnu` and
 - ADMIN_EMAIL and ADMIN_PASSWORD add an admin. Use an address that's yours, since its mail can reset the password. If no admin can sign in, a new address adds another.
 - SMTP is the mail relay's HOST:PORT, and SMTP_LOGIN is user:password@HOST if it needs a login. MAIL_FROM is the sender's address, and SITE_URL is where a mail's links lead.
 
-On data from before results were saved, the first start saves those of each closed count, and stops with an error if there's no room for them. Don't let such data, or a backup of it, skip to a release that counts differently, which would fix them by its own rules. Once a count is closed or a post gives up a name, going back to a release that didn't save those takes a backup.
+On data from before results were saved, the first start saves those of each closed count, and stops with an error if there's no room for them. Don't let such data, or a backup of it, skip to a release that counts differently, which would fix them by its own rules. Once a count is closed or a post gives up a name, going back to a release that didn't save those takes a backup. So does going back to one from before rulings, once this one has saved anything.
 
 Anyone can create an account, with a code that's mailed to them, unless share/joining.stet says otherwise. Counts don't need an admin. At /people, staff invite and disable members, and admins give roles and can demote or disable each other.

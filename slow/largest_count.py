@@ -34,6 +34,7 @@ with tempfile.TemporaryDirectory() as folder:
             list(pool.map(report_share, watchers, range(WATCHERS)))
         before = leader.call("results/of_count", id=count_id)
         assert len(before["species"]) == SPECIES
+        assert len(leader.call("sightings/list", id=count_id)) == SPECIES
         close(leader, count_id)
 
     with serving(f"{PROJECT}/tmp/main", folder):

@@ -133,6 +133,21 @@ test "names count as one that nobody has reported, through a restart and in late
   })
 }
 
+test "males and females that are pooled from one post aren't added together" {
+  play(() => {
+    marsh = start_marsh()
+    report_all(marsh, marsh.bo, [
+      seen(12, "Teal (male)", hide, "08:00"),
+      seen(8, "Teal (female)", hide, "08:00"),
+    ])
+    for name in ["Teal (male)", "Teal (female)"] {
+      _ = marsh.ann.send(counting(marsh, name, "Teal"))
+    }
+
+    expect rows_of(marsh) == ["Teal 12/20 07:56–08:00 (Teal (male); Teal (female))"]
+  })
+}
+
 test "a name has one ruling at most, and a stale screen can't undo a newer one" {
   play(() => {
     marsh = teal_marsh()
