@@ -1,7 +1,7 @@
 # Notes
 
 ## Open questions
-None.
+- Should someone who is on a repeat, but not on the count that it repeats, see last time's numbers? The ticket doesn't say, and they're that count's results, so for now they don't. Its leader can let them in with its link, which works even once it's closed.
 
 ## Rules that always hold
 ### Who may see and do what
@@ -28,6 +28,12 @@ None.
 - Setting a sighting aside or putting it back is refused if it has changed since the leader's screen showed it.
 - Its watcher can still delete it, and its ruling goes with it. If they correct it, it stays aside, marked as changed since, until the leader puts it back.
 
+### Last time
+- A count that's started by "Start another like this" remembers which count it repeats, for good, even if its plan is changed. Only someone who is on a count can repeat it.
+- Last time's numbers, title and date are the earlier count's, so only people who are on both counts see them. Anyone else sees just what they would if it had been deleted.
+- Any number that's given for last time is the one that the earlier count's own results have, with its own plan and rulings. So they move while it's open.
+- Repeating a count changes none of either count's own numbers. Last time's are no part of a count's results, so closing it doesn't fix them, and isn't refused because they've moved.
+
 ### What's saved
 - Once a count is closed, no sighting in it is added, edited or deleted, and its plan and its rulings stay as they were. It's never reopened.
 - A closed count shows the results that it was closed with, for good, even if a later version compares names or counts birds differently. Those are the totals that the leader confirmed, the species and unidentified names with their spelling and order, and each one's other names, number, raw total, best window and charted reports. An open count always follows the current rules.
@@ -47,7 +53,10 @@ None.
 - A name with a question mark, such as "Teal?", counts as Teal until the sighting is set aside. Such sightings are listed with the rulings. Other scripts' question marks, such as "？" and "¿", are listed too.
 - A ruling on a name is saved even if the name has left the results since the leader picked it. Undoing it is refused once it has been undone, so a stale screen can't undo a newer one.
 - A sighting that's corrected and then changed back has still changed. Saving it just as it was isn't a change.
-- A count that repeats another starts with no rulings.
+- A count that repeats another starts with no rulings. Starting it is refused if the other has just been deleted, or if you've just been removed from it.
+- Last time is the count that was repeated, whatever its date, and never one before that. A count that was started afresh, or before repeats were remembered, has none.
+- Rows are matched with last time's by the current rules for names, even in closed counts. If a count that another version closed has two rows that are now one name, the first gives last time's number, and they're never added together.
+- "Not counted this time" is left out when it has no rows.
 - Look-alike posts that are already saved, such as "Hide" and "Hide.", stay two posts, whose reports are added together. The count can be closed, but its plan can't be saved again until one is renamed. The name then belongs to the one that kept it, or to both if neither did.
 - A count has 1 to 30 posts and a travel time of 1 to 120 minutes. A sighting is of 1 to 1,000,000 birds. There's no limit on sightings, rulings or counts.
 - During the count, a report's time follows the device's clock until the watcher types a species, a number or a time. It follows again if they erase the report, unless they typed the time. Their post stays until they choose another.
