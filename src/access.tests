@@ -159,5 +159,6 @@ fn set_up_count(title: Str, leader: TestClient, watcher: TestClient) -> Marsh {
   leader.send(setting_aside(marsh, 0, "{title} has none"))
   leader.send(putting_back(marsh, 0))
   leader.send(setting_aside(marsh, 0, "{title} has fewer"))
+  _ = leader.send(Server.counts.repeat(id, Plan { ..marsh_plan(), title: "{title} again" }))
   marsh
 }

@@ -1,4 +1,4 @@
-// Starting, changing, closing and deleting a count, and what's shown at the top of each count.
+// Starting, repeating, changing, closing and deleting a count, and what's shown at the top of each.
 import calls { Edit, Seen }
 import server/backend { Tx, User }
 import server/private_rows { Private }
@@ -60,10 +60,20 @@ export query mine(user: User, db: State) -> List<Overview> {
 }
 
 export mutation start(user: User, edit db: State, edit tx: Tx, plan: Plan) -> Text {
-  check_post_names(plan)
+  add(edit db, edit tx, Count { leader_id: user.id, plan })
+}
+
+// Starts a count that remembers the one with this id. Its plan needn't be like that one's.
+export mutation repeat(user: User, edit db: State, edit tx: Tx, id: Text, plan: Plan) -> Text {
+  _ = access.viewer(db, user, id)
+  add(edit db, edit tx, Count { leader_id: user.id, plan, repeats: id })
+}
+
+fn add(edit db: State, edit tx: Tx, count: Count) -> Text {
+  check_post_names(count.plan)
   id = tx.new_id()
-  db.counts.insert(id, Count { leader_id: user.id, plan })
-  db.watchers.insert((id, user.id), Watcher { joined_at: tx.now })
+  db.counts.insert(id, count)
+  db.watchers.insert((id, count.leader_id), Watcher { joined_at: tx.now })
   watchers.make_link(edit db, edit tx, id)
   id
 }

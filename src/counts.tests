@@ -73,6 +73,8 @@ test "two posts can't differ only by a character that nobody can see" with scena
     twice.posts[2].name = "\u{feff}Hide"
     expect ann.send(Server.counts.start(twice)) fails e
       and e.message == "Give each post a name of its own."
+    expect ann.send(Server.counts.repeat(id, twice)) fails e
+      and e.message == "Give each post a name of its own."
     expect ann.send(Server.counts.change_plan(id, Edit.of(marsh_plan(), twice))) fails e
       and e.message == "Give each post a name of its own."
   })
@@ -133,6 +135,18 @@ test "a watcher repeats a closed count a week later, and leads the new one"
       "Mar 8, 2027 · 07:00–10:00 | No sightings | Open | Led by you",
       "Mar 1, 2027 · 07:00–10:00 | At least 1 bird | Closed | Led by ann",
     ]
+  })
+}
+
+test "only someone who is on a count can repeat it, and only until it's deleted" with scenarios {
+  play(() => {
+    (Marsh { id, ann, bo }, mal) = (start_marsh(), joined("mal"))
+    expect mal.send(Server.counts.repeat(id, marsh_plan())) fails e and e.kind is :not_found
+    repeat_id = bo.send(Server.counts.repeat(id, marsh_plan()))
+    ann.send(Server.counts.delete(id))
+    expect bo.send(Server.counts.repeat(id, marsh_plan())) fails e and e.kind is :not_found
+    expect bo.send(Server.counts.mine()).map(count => copy count.id) == [repeat_id]
+    expect ann.send(Server.counts.mine()).is_empty() and mal.send(Server.counts.mine()).is_empty()
   })
 }
 

@@ -18,6 +18,7 @@ import ./watchers { Invitation, Team }
 pub type Query = overview | results | sightings | rulings | team
 
 pub type Mutation =
+  | repeat(Plan)
   | change_plan(Edit<Plan>)
   | close(Seen<Totals>)
   | delete_count
@@ -57,6 +58,7 @@ fn ask(user: User, db: State, id: Text, asked: Query) -> Reply {
 
 fn send(user: User, edit db: State, edit tx: Tx, id: Text, sent: Mutation) -> Saved {
   match sent {
+    :repeat(plan) => return :id(counts.repeat(user, edit db, edit tx, id, plan))
     :change_plan(change) => return :plan(counts.change_plan(user, edit db, id, change))
     :close(seen) => counts.close(user, edit db, id, seen)
     :delete_count => counts.delete(user, edit db, id)
@@ -173,6 +175,7 @@ pub fn mutation_tells_nothing_of_link(
 
   // The search is too long unless it takes a few mutations at a time.
   spec is_same = identical(told, told_otherwise)
+  prove if sent is :repeat(_) { is_same }
   prove if sent is :change_plan(_) { is_same }
   prove if sent is :close(_) { is_same }
   prove if sent is :delete_count { is_same }

@@ -16,7 +16,8 @@ import ./roles { Role }
 pub type UserName = Text
   where not it.is_blank() and it.char_count() <= 100, "Enter a name of up to 100 characters."
 
-pub data Count { leader_id: Text, plan: Plan, is_closed: Bool = false }
+// `repeats` is the id of the count that it was started from, which may since have been deleted.
+pub data Count { leader_id: Text, plan: Plan, is_closed: Bool = false, repeats: Text? = none }
 
 pub data Sighting { watcher_id: Text, details: Details, corrections: Int = 0 }
 
@@ -134,6 +135,19 @@ pub State is saved_state.Stored {
       only_leader_edits,
     )
     proved require kept_only_leader_edits
+
+    repeats_own_count = counts.all_changes(before.counts, (_, old_count, new_count) => {
+      count = new_count else return true
+      if old_count is some(was) { return count.repeats == was.repeats }
+      earlier_id = count.repeats else return true
+      before.watchers.has((earlier_id, tx.user_id))
+    })
+
+    kept_repeats_own_count = tx.keeps_rule(
+      "a count can only repeat one that its leader was on, and never forgets which",
+      repeats_own_count,
+    )
+    proved require kept_repeats_own_count
 
     only_leader_removes = watchers.all_changes(
       before.watchers,

@@ -51,6 +51,16 @@ test "whoever starts a count leads it, and only they can change it" {
   expect not is_allowed("bo", Role.admin.rank(), db => slow_down(edit db, "marsh"))
 }
 
+test "a count can only repeat one that its leader was on, and never forgets which" {
+  rule = "a count can only repeat one that its leader was on, and never forgets which"
+  expect is_allowed("bo", db => start_count(edit db, "bo", repeats: "marsh"))
+  expect broken_rule("cy", db => start_count(edit db, "cy", repeats: each("marsh", "new"))) == rule
+  expect broken_rule("ann", db => db.counts.put("marsh", Count {
+    ..led_by("ann"),
+    repeats: "marsh",
+  })) == rule
+}
+
 test "people join for themselves, and only the leader removes them" {
   expect is_allowed("cy", db => join(edit db, "cy"))
   expect not is_allowed("ann", db => join(edit db, "cy"))
@@ -237,8 +247,8 @@ fn remove(edit db: State, user_id: Str) {
 
 fn link(code: Str) -> Private<Text> { Private("marsh", Text(code)) }
 
-fn start_count(edit db: State, leader_id: Str) {
-  db.counts.put("new", led_by(leader_id))
+fn start_count(edit db: State, leader_id: Str, repeats: Text? = none) {
+  db.counts.put("new", Count { ..led_by(leader_id), repeats })
   db.watchers.put(("new", leader_id), Watcher { joined_at: Moment.epoch() })
 }
 

@@ -6,7 +6,7 @@ import router
 import time
 import ../../share/clock
 import ../../share/plan { Plan }
-import ../../src/counts
+import ../../src/counts { Overview }
 import ./layout { FormPage }
 import ./plan_fields { PlanFields }
 
@@ -15,12 +15,12 @@ view NewCount() at "/new" in FormPage { <NewCountForm earlier={none}/> }
 view RepeatedCount(id: Text) at "/repeat/{id}" in FormPage {
   live count = await Server.counts.one(id)
 
-  <NewCountForm key={id} earlier={@count.plan}/>
+  <NewCountForm key={id} earlier={@count}/>
 }
 
-view NewCountForm(earlier: Plan?) {
+view NewCountForm(earlier: Overview?) {
   var today = locale.local_date(Clock.now())
-  var draft = Draft<Plan>.blank().preset((edit new) => suggest(edit new, earlier, @today))
+  var draft = Draft<Plan>.blank().preset((edit new) => suggest(edit new, earlier?.plan, @today))
 
   <title>"Start a count"</title>
   <hgroup>
@@ -32,7 +32,11 @@ view NewCountForm(earlier: Plan?) {
     edits={edit @draft}
     key={1}
     on.submit={
-      id = await Server.counts.start(form)
+      id = if earlier is some(repeated) {
+        await Server.counts.repeat(repeated.id, form)
+      } else {
+        await Server.counts.start(form)
+      }
       router.push("/counts/{id}/watchers")
     }
   >
