@@ -56,6 +56,13 @@ pub fn own_count_ids(db: State, user: User) -> List<Text> {
   db.watchers.all_with_key(it => it.user, user.id).keys().map(((count_id, _)) => Text(count_id))
 }
 
+// The count that this one repeats. Its results are only for those who are on it, so to anyone else
+// it's as if it had been deleted.
+pub fn repeated_id(db: State, viewer: Viewer) -> Text? {
+  id = try viewer.count.repeats
+  if db.counts.has(id) and db.watchers.has((id, viewer.user_id)) { id } else { none }
+}
+
 // ## Links
 
 // Returns none for anyone but the leader.

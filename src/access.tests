@@ -4,6 +4,7 @@ import server/scenarios { TestClient, anonymous }
 import server/two_worlds
 import ../share/plan { Plan, Post, at, hide, marsh_plan }
 import ./account { joined, signed_in }
+import ./last_time { repeat_of }
 import ./main { play }
 import ./people { invited }
 import ./rulings { counting, putting_back, setting_aside }
@@ -97,6 +98,25 @@ test "nobody outside a count can tell that its leader has made a ruling" with sc
   })
 }
 
+test "someone who is only on a count's repeat can't tell that a bird has been reported in it"
+    with scenarios {
+  set_time_limit(5m)
+  two_worlds.run(play, worlds => {
+    (marsh, mal) = (start_marsh(), joined("mal"))
+    april = repeat_of(marsh)
+    mal.send(Server.watchers.join(april.id, april.code()))
+    _ = mal.send(Server.last_time.beside_results(april.id))
+    marsh.ann.send(Server.watchers.replace_link(marsh.id))
+    _ = worlds.secretly(
+      owner: marsh.bo,
+      outsiders: [mal, signed_in("admin"), anonymous()],
+      () => marsh.bo.post_call(
+        Server.sightings.report(marsh.id, seen(1, "Bittern", hide, "08:00"))
+      ),
+    )
+  })
+}
+
 test "nobody outside a count can tell who is on it" with scenarios {
   set_time_limit(5m)
   two_worlds.run(play, worlds => {
@@ -159,6 +179,7 @@ fn set_up_count(title: Str, leader: TestClient, watcher: TestClient) -> Marsh {
   leader.send(setting_aside(marsh, 0, "{title} has none"))
   leader.send(putting_back(marsh, 0))
   leader.send(setting_aside(marsh, 0, "{title} has fewer"))
-  _ = leader.send(Server.counts.repeat(id, Plan { ..marsh_plan(), title: "{title} again" }))
+  repeat_id = leader.send(Server.counts.repeat(id, Plan { ..marsh_plan(), title: "{title} again" }))
+  _ = leader.send(Server.last_time.beside_results(repeat_id))
   marsh
 }

@@ -8,6 +8,7 @@ import ../share/pooling { Results, Totals }
 import ../share/ruling { NameRuling, Reason, Standing }
 import ../share/sighting { Details }
 import ./counts { Overview }
+import ./last_time { Compared }
 import ./results
 import ./rulings { ListedRuling }
 import ./sightings { Listed }
@@ -15,7 +16,7 @@ import ./state { State }
 import ./watchers { Invitation, Team }
 
 // What can be asked about one count, without its link.
-pub type Query = overview | results | sightings | rulings | team
+pub type Query = overview | results | compared | sightings | rulings | team
 
 pub type Mutation =
   | repeat(Plan)
@@ -35,6 +36,7 @@ pub type Mutation =
 type Reply =
   | overview(Overview)
   | results(Results)
+  | compared(Compared)
   | sightings(List<Listed>)
   | rulings(List<ListedRuling>)
   | team(Team)
@@ -50,6 +52,7 @@ fn ask(user: User, db: State, id: Text, asked: Query) -> Reply {
   match asked {
     :overview => :overview(counts.one(user, db, id))
     :results => :results(results.of_count(user, db, id))
+    :compared => :compared(last_time.beside_results(user, db, id))
     :sightings => :sightings(sightings.list(user, db, id))
     :rulings => :rulings(rulings.on_names(user, db, id))
     :team => :team(watchers.team(user, db, id))

@@ -4,6 +4,7 @@ import server/http
 import ./account
 import ./account_mail
 import ./counts
+import ./last_time
 import ./people
 import ./reset
 import ./results
@@ -34,6 +35,9 @@ pub fn add(edit router: backend.Router) {
     results.add_routes(edit group)
     sightings.add_routes(edit group)
   })
+
+  // Twice those again, since it works out two counts.
+  router.with(http.Options { memory: 1 << 30, cpu: 40s }, group => last_time.add_routes(edit group))
 
   backend.add_sign_out(edit router, database)
   router.background(() => account_mail.send_codes(database))

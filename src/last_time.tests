@@ -1,0 +1,146 @@
+import calls { Edit, Seen }
+import tasks
+import server/scenarios { TestClient }
+import ../share/meanings { Meanings }
+import ../share/plan { Plan, dam, hide, marsh_plan, reeds }
+import ../share/pooling { Entry }
+import ./account { joined }
+import ./counts
+import ./main { play }
+import ./rulings { counting, results_of }
+import ./sightings { report_all, seen }
+import ./watchers { Marsh, start_marsh }
+
+// That's 42 Teal, 25 Wigeon and 1 Smew.
+pub fn march_marsh() -> Marsh {
+  march = start_marsh()
+  report_all(march, march.bo, [
+    seen(30, "Teal", hide, "08:00"),
+    seen(12, "Teal", reeds, "08:04"),
+    seen(40, "Teal", dam, "08:30"),
+    seen(25, "Wigeon", dam, "09:00"),
+    seen(1, "Smew", hide, "07:30"),
+  ])
+  march
+}
+
+pub fn april_plan() -> Plan {
+  Plan { ..marsh_plan(), date: time.Date { year: 2027, month: 4, day: 5 } }
+}
+
+// Ann repeats it on 5 April, and Bo joins.
+pub fn repeat_of(earlier: Marsh) -> Marsh {
+  april = Marsh { ..earlier, id: earlier.ann.send(Server.counts.repeat(earlier.id, april_plan())) }
+  april.bo.send(Server.watchers.join(april.id, april.code()))
+  april
+}
+
+pub fn report_april(april: Marsh) {
+  report_all(april, april.bo, [
+    seen(50, "teal", hide, "08:00"),
+    seen(25, "Wigeon", reeds, "08:10"),
+    seen(3, "Garganey", dam, "09:00"),
+  ])
+}
+
+pub fn close(marsh: Marsh) {
+  marsh.ann.send(Server.counts.close(marsh.id, Seen.of(results_of(marsh).totals)))
+}
+
+fn last_time_for(person: TestClient, marsh: Marsh) -> LastTime? {
+  person.send(Server.last_time.beside_results(marsh.id)).last_time
+}
+
+fn not_counted(last_time: LastTime) -> List<Text> {
+  last_time.not_counted.map(row => "{row.name} {row.at_least}")
+}
+
+test "a repeat gets last time's numbers, and neither count's own numbers change" with scenarios {
+  play(() => {
+    march = march_marsh()
+    if each(false, true) { close(march) }
+    before = results_of(march)
+    april = repeat_of(march)
+    afresh = Marsh { ..march, id: march.ann.send(Server.counts.start(april_plan())) }
+    afresh.bo.send(Server.watchers.join(afresh.id, afresh.code()))
+    for marsh in [copy april, copy afresh] { report_april(marsh) }
+
+    expect april.bo.send(Server.last_time.beside_results(april.id)) == Compared {
+      own: results_of(afresh),
+      last_time: LastTime {
+        title: "Mill Marsh",
+        date: marsh_plan().date,
+        at_least: 68,
+        numbers: [42, 25, none],
+        not_counted: [EarlierRow { id: "smew", name: "Smew", at_least: 1, is_unidentified: false }],
+      },
+    }
+
+    expect march.bo.send(Server.last_time.beside_results(march.id))
+      == Compared { own: before, last_time: none }
+    expect last_time_for(afresh.bo, afresh) is none
+  })
+}
+
+test "last time's numbers are only for those who are on the earlier count too" with scenarios {
+  play(() => {
+    (march, cy) = (march_marsh(), joined("cy"))
+    april = repeat_of(march)
+    expect cy.send(Server.last_time.beside_results(april.id)) fails e and e.kind is :not_found
+    cy.send(Server.watchers.join(april.id, april.code()))
+    expect last_time_for(cy, april) is none
+
+    close(march)
+    cy.send(Server.watchers.join(march.id, march.code()))
+    expect last_time_for(cy, april)?.at_least == 68
+    march.ann.send(Server.watchers.remove(march.id, march.id_of("bo")))
+    expect last_time_for(april.bo, april) is none
+  })
+}
+
+test "a name that a row was only also reported as doesn't match, in either count" with scenarios {
+  play(() => {
+    march = march_marsh()
+    april = repeat_of(march)
+    report_april(april)
+    _ = march.ann.send(counting(march, "Teal", "Eurasian Teal"))
+    _ = april.ann.send(counting(april, "Wigeon", "Eurasian Wigeon"))
+    expect last_time_for(april.bo, april) is some(last_time)
+      and last_time.numbers == [none, none, none]
+      and not_counted(last_time) == ["Eurasian Teal 42", "Wigeon 25", "Smew 1"]
+  })
+}
+
+test "a report in the earlier count never stops the repeat from closing at the same time"
+    with scenarios {
+  play(() => {
+    march = march_marsh()
+    april = repeat_of(march)
+    report_april(april)
+    before = results_of(april)
+    replies = simulate(only: [], () => tasks.map_index(2, i => match i {
+      0 => april.ann.post_call(Server.counts.close(april.id, Seen.of(before.totals)))
+      else => march.bo.post_call(Server.sightings.report(march.id, seen(2, "Wren", hide, "07:10")))
+    }))
+
+    expect replies.all(reply => reply.status() == 200) and results_of(april) == before
+    expect last_time_for(april.bo, april)?.at_least == 70
+  })
+}
+
+// As a version in which every spelling is a new name would have saved them.
+fn by_spelling(rows: [(Str, Int)]) -> Results {
+  entries = rows.map(((name, birds)) => Entry {
+    name_id: name,
+    name,
+    report: seen(birds, name, hide, "08:00").report(),
+  })
+
+  pooling.pool(marsh_plan(), entries, Meanings {})
+}
+
+test "rows that another version saved are matched by today's rules, and are never added together" {
+  earlier = by_spelling([("Teal", 4), ("Teal.", 9), ("Smew", 2), ("SMEW", 1)])
+  last_time = compare(by_spelling([("teal", 5), ("TEAL", 3)]).species, earlier)
+  expect last_time.numbers == [9, 9] and not_counted(last_time) == ["Smew 2", "SMEW 1"]
+}
