@@ -15,14 +15,14 @@ import ./watchers { start_marsh }
 
 with scenarios, test_tabs
 
-fn spreadsheet_rows(tab: BrowserTab) -> List<Text> {
+pub fn spreadsheet_rows(tab: BrowserTab) -> List<Text> {
   tab.click("Download a spreadsheet")
   files = tab.downloads()
   files[files.size - 1].text().replace("\"", "").lines()[1..].map(line => Text(line.trim()))
 }
 
-// The first cells of each row in one of the tables on the rulings screen.
-fn rows_in(tab: BrowserTab, section: Str, columns: Int) -> List<Text> {
+// The first cells of each row in one of a screen's tables.
+pub fn rows_in(tab: BrowserTab, section: Str, columns: Int) -> List<Text> {
   cells = tab.texts(css("{section} tbody tr > :nth-child(-n+{columns})"))
   cells.chunks(columns).map(row => row.join(" | "))
 }

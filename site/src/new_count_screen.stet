@@ -20,7 +20,7 @@ view RepeatedCount(id: Text) at "/repeat/{id}" in FormPage {
 
 view NewCountForm(earlier: Overview?) {
   var today = locale.local_date(Clock.now())
-  var draft = Draft<Plan>.blank().preset((edit new) => suggest(edit new, earlier?.plan, @today))
+  var draft = Draft<Plan>.blank().preset((edit new) => suggest(edit new, earlier, @today))
 
   <title>"Start a count"</title>
   <hgroup>
@@ -57,9 +57,9 @@ view NewCountForm(earlier: Overview?) {
   </form>
 }
 
-fn suggest(edit draft: Draft<Plan>, earlier: Plan?, today: time.Date?) {
+fn suggest(edit draft: Draft<Plan>, earlier: Overview?, today: time.Date?) {
   if earlier is some(same) {
-    draft.set(same)
+    draft.set(same.plan)
   } else {
     // The travel time is left blank, since a guess that's too long would count birds twice.
     draft.starts.set(clock.time_at(7 * 60))

@@ -1,27 +1,35 @@
-// A count's totals, and each species' number.
+// A count's totals and each species' number, beside last time's if it repeats another.
 import browser
 import fields
 import icons { Icon }
+import locale
 import extra/data_table
 import ../../share/pooling { Results, Totals }
 import ./count_layout { CountLayout }
 import ./name_forms { NameButtons }
+import ./not_counted { NotCounted }
 import ./species_panel { SpeciesPanel }
 import ./spreadsheet
 import ../../src/counts
-import ../../src/results
+import ../../src/last_time { LastTime }
 
 view ResultsScreen(id: Text, edit species: Text = "") at "/counts/{id}" in CountLayout {
   live count = await Server.counts.one(id)
-  live pooled = await Server.results.of_count(id)
+  live compared = await Server.last_time.beside_results(id)
+  live pooled = @compared.own
+  live not_counted = @compared.last_time?.not_counted else []
   live chosen = @pooled.species.first_where(one => one.id == @species) else @pooled.species.first()
 
+  if @chosen is not none or @compared.last_time is not none {
+    <Figures totals={@pooled.totals} earlier={@compared.last_time}/>
+  }
+
   if @chosen is some(chosen) {
-    <Figures totals={@pooled.totals}/>
-    <div class="results">
+    <div class="results" class.compared={@compared.last_time is not none}>
       <div class="stack species-list">
         <SpeciesTable
           pooled={@pooled}
+          earlier={@compared.last_time}
           chosen_id={chosen.id}
           on.choose={
             @species = value
@@ -29,6 +37,7 @@ view ResultsScreen(id: Text, edit species: Text = "") at "/counts/{id}" in Count
           }
         />
         <div><DownloadButton pooled={@pooled}/></div>
+        <NotCounted earlier_rows={@not_counted}/>
       </div>
       <SpeciesPanel key={chosen.id} plan={@pooled.plan} species={chosen}>
         if @count.may_rule {
@@ -56,6 +65,8 @@ view ResultsScreen(id: Text, edit species: Text = "") at "/counts/{id}" in Count
       <a class="button" href="/counts/{id}/sightings">"Go to the sightings"</a>
     </div>
   }
+
+  if @chosen is none { <NotCounted earlier_rows={@not_counted}/> }
 }
 
 view DownloadButton(pooled: Results) {
@@ -67,13 +78,20 @@ view DownloadButton(pooled: Results) {
   </button>
 }
 
-view Figures(totals: Totals) {
+view Figures(totals: Totals, earlier: LastTime?) {
   <dl class="stats">
     <div class="headline">
       <dt>"At least"</dt>
       <dd>{totals.at_least.with_commas()}</dd>
       <dd>"must have been present"</dd>
     </div>
+    if earlier is some(last) {
+      <div class="last-time">
+        <dt>"Last time"</dt>
+        <dd>{last.at_least.with_commas()}</dd>
+        <dd>"{last.title}, {locale.date(last.date)}"</dd>
+      </div>
+    }
     <div>
       <dt>"Raw total"</dt>
       <dd>{totals.raw_total.with_commas()}</dd>
@@ -94,6 +112,7 @@ data Row {
   id: Text,
   name: Text,
   at_least: Int,
+  last_time: Int?,
   raw_total: Int,
   window: Text,
   is_unidentified: Bool,
@@ -101,25 +120,30 @@ data Row {
 
 Row is fields.Fields
 
-view SpeciesTable(pooled: Results, chosen_id: Text, on.choose: Text) {
+view SpeciesTable(pooled: Results, earlier: LastTime?, chosen_id: Text, on.choose: Text) {
   live columns = [
     data_table.column("name", "Species", cell_class: "wrap"),
     data_table.column("at_least", "At least"),
+    data_table.column("last_time", "Last time", hidden: earlier is none),
     data_table.column("raw_total", "Raw"),
     data_table.column("window", "Best window"),
   ]
-  live rows = pooled.species.map(one => Row {
-    id: one.id,
-    name: one.name,
-    at_least: one.best.birds,
-    raw_total: one.raw_total,
-    window: one.best.label(),
-    is_unidentified: one.is_unidentified,
+  live rows = List.filled_by(pooled.species.size, i => {
+    one = pooled.species[i]
+    Row {
+      id: one.id,
+      name: one.name,
+      at_least: one.best.birds,
+      last_time: if earlier is some(last) { last.numbers[i] } else { none },
+      raw_total: one.raw_total,
+      window: one.best.label(),
+      is_unidentified: one.is_unidentified,
+    }
   })
 
   live table = data_table.table(@rows, row => row.id, @columns)
 
-  <data_table.Table table={@table} label="Results by species" cards={false}>
+  <data_table.Table table={@table} label="Results by species" cards={false} class="by-species">
     view cell(row, field) {
       if field == "name" {
         <button
@@ -130,6 +154,8 @@ view SpeciesTable(pooled: Results, chosen_id: Text, on.choose: Text) {
           {row.name}
         </button>
         if row.is_unidentified { <div><span class="badge">"Unidentified"</span></div> }
+      } else if field == "last_time" and row.last_time is none {
+        "–"
       } else {
         <span class.at-least={field == "at_least"}>{@table.cell_text(row, field)}</span>
       }
