@@ -1,6 +1,6 @@
-// Three people make a drawn run of calls on two counts. Each reply, and all that each of them can
-// then see, is compared with a plain model, which is written from SPEC.md and NOTES.md and calls
-// none of the app's code.
+// Three people make a drawn run of calls on a count and its repeat. Each reply, and all that each
+// of them can then see, is compared with a plain model, which is written from SPEC.md and NOTES.md
+// and calls none of the app's code.
 import calls { Edit, Seen }
 import random
 import time
@@ -10,6 +10,7 @@ import ../share/pooling { Totals }
 import ../share/ruling { NameRuling, Standing }
 import ../share/sighting { Details }
 import ./counts
+import ./last_time
 import ./main { play }
 import ./people { invited }
 import ./post_names { passed_names }
@@ -60,6 +61,7 @@ data Model {
   plan: Plan,
   watchers: List<Person>,  // A deleted count has none.
   codes: List<Text>,       // The last is the current one.
+  repeats: Text? = none,
   earlier_plans: List<Plan> = [],
   rows: List<Row> = [],
   rulings: List<ListedRuling> = [],
@@ -336,6 +338,7 @@ fn expect_same_view(client: TestClient, person: Person, model: Model) {
   replies = [
     client.post_call(Server.counts.one(id)),
     client.post_call(Server.results.of_count(id)),
+    client.post_call(Server.last_time.beside_results(id)),
     client.post_call(Server.sightings.list(id)),
     client.post_call(Server.rulings.on_names(id)),
     client.post_call(Server.watchers.team(id)),
@@ -389,19 +392,57 @@ fn expect_same_view(client: TestClient, person: Person, model: Model) {
   }
 }
 
+fn expect_same_last_time(client: TestClient, person: Person, model: Model, all: [Model]) {
+  if not model.watchers.has(person) { return }
+  compared = client.send(Server.last_time.beside_results(model.id))
+  expect compared.own == client.send(Server.results.of_count(model.id))
+  earlier = all.first_where(
+    other => other.id == model.repeats and other.watchers.has(person)
+  ) else {
+    expect compared.last_time is none
+    return
+  }
+
+  shown = compared.last_time else panic("they're on both counts")
+  expect shown.title == earlier.plan.title and shown.date == earlier.plan.date
+  expect shown.at_least == earlier.totals().at_least
+  (now, then) = (model.lines(), earlier.lines())
+  expect shown.numbers
+    == now.map(line => then.first_where(was => meaning(was.name) == meaning(line.name))?.at_least)
+  expect shown.not_counted.map(row => (Text(row.name), row.at_least, row.is_unidentified))
+    == then
+      .filter(was => not now.any(line => meaning(line.name) == meaning(was.name)))
+      .map(was => (Text(was.name), was.at_least, was.is_unidentified))
+}
+
+// Ann starts a count, and Bo joins it and repeats it with a plan of his own.
+fn start_counts(edit rng: random.Rng, ann: TestClient, bo: TestClient) -> List<Model> {
+  (plan, next_plan) = (draw_plan(edit rng), Plan { ..draw_plan(edit rng), title: "Again" })
+  id = ann.send(Server.counts.start(plan))
+  bo.send(Server.watchers.join(id, current_code(ann, id)))
+  next_id = bo.send(Server.counts.repeat(id, next_plan))
+  [
+    Model { id, leader: :ann, plan, watchers: [:ann, :bo], codes: [current_code(ann, id)] },
+    Model {
+      id: next_id,
+      leader: :bo,
+      plan: next_plan,
+      watchers: [:bo],
+      codes: [current_code(bo, next_id)],
+      repeats: id,
+    },
+  ]
+}
+
 const steps = 120
 
 test "the server agrees with a plain model, whatever people do" (seed: u32) {
   set_time_limit(5m)
   play(() => {
-    var rng = random.new(seed), models = List<Model>()
+    var rng = random.new(seed)
     accounts =
       Person.all.map(person => invited(person.name)).map(((client, id)) => Account { client, id })
-    for leader in [Person.ann, :bo] {
-      (client, plan) = (accounts[Int(leader)].client, draw_plan(edit rng))
-      id = client.send(Server.counts.start(plan))
-      models.push(Model { id, leader, plan, watchers: [leader], codes: [current_code(client, id)] })
-    }
+    var models = start_counts(edit rng, accounts[0].client, accounts[1].client)
 
     for step in 0..steps {
       // The first count is the busier, and neither is closed until late in the run.
@@ -437,6 +478,7 @@ test "the server agrees with a plain model, whatever people do" (seed: u32) {
       for viewer in Person.all {
         for each_model in models {
           expect_same_view(accounts[Int(viewer)].client, viewer, each_model)
+          expect_same_last_time(accounts[Int(viewer)].client, viewer, each_model, models)
         }
       }
     }
