@@ -1,6 +1,6 @@
 #!/usr/bin/env python3
 """Closes about the largest count that could be closed before results were saved. Those take over
-64 MiB, which is the most for one row. Run `stet build` first."""
+64 MiB, which is the most for one row. It's also set beside a repeat that's as large. Run `stet build` first."""
 import os
 import sys
 import tempfile
@@ -8,7 +8,7 @@ from concurrent.futures import ThreadPoolExecutor
 
 PROJECT = os.path.dirname(os.path.dirname(os.path.abspath(__file__)))
 sys.path.append(f"{PROJECT}/test")
-from calling import MINUTES, POSTS, add_watcher, close, joined, report, serving, start_count
+from calling import MINUTES, POSTS, add_watcher, close, joined, repeat_count, report, serving, start_count
 
 SPECIES, WATCHERS = 129_600, 8
 
@@ -18,9 +18,16 @@ def longest_name(number):
     return "".join(chr(0x20000 + digit) for digit in [number % 1000, number // 1000] + [1] * 58)
 
 
-def report_share(watcher, first):
-    for number in range(first, SPECIES, WATCHERS):
-        report(watcher, count_id, longest_name(number), number % POSTS, number % MINUTES, 1_000_000)
+def fill(count_id, first_name):
+    def report_share(watcher, first):
+        for number in range(first_name + first, first_name + SPECIES, WATCHERS):
+            name = longest_name(number)
+            report(watcher, count_id, name, number % POSTS, number % MINUTES, 1_000_000)
+
+    for watcher in watchers:
+        add_watcher(leader, count_id, watcher)
+    with ThreadPoolExecutor(WATCHERS) as pool:
+        list(pool.map(report_share, watchers, range(WATCHERS)))
 
 
 with tempfile.TemporaryDirectory() as folder:
@@ -28,16 +35,20 @@ with tempfile.TemporaryDirectory() as folder:
         watchers = [joined(f"watcher{i}", folder) for i in range(WATCHERS)]
         leader = watchers[0]
         count_id = start_count(leader)
-        for watcher in watchers:
-            add_watcher(leader, count_id, watcher)
-        with ThreadPoolExecutor(WATCHERS) as pool:
-            list(pool.map(report_share, watchers, range(WATCHERS)))
+        fill(count_id, 0)
         before = leader.call("results/of_count", id=count_id)
         assert len(before["species"]) == SPECIES
         assert len(leader.call("sightings/list", id=count_id)) == SPECIES
+
+        # They share one name, which makes for about the longest reply.
+        repeat_id = repeat_count(leader, count_id)
+        fill(repeat_id, SPECIES - 1)
+        compared = leader.call("last_time/beside_results", id=repeat_id)
+        assert len(compared["last_time"]["not_counted"]) == SPECIES - 1
         close(leader, count_id)
 
     with serving(f"{PROJECT}/tmp/main", folder):
         assert leader.call("results/of_count", id=count_id) == before
+        assert leader.call("last_time/beside_results", id=repeat_id) == compared
 
 print("ok")

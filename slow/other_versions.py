@@ -1,6 +1,7 @@
 #!/usr/bin/env python3
-"""Has real builds open one data folder in turn: the last that saved no results or the last that had
-no rulings, then this one, and then a later one that counts differently. It builds what is committed."""
+"""Has real builds open one data folder in turn: the last that saved no results, had no rulings or
+remembered no repeats, then this one, and then a later one that counts differently. It builds what is
+committed."""
 import os
 import subprocess
 import sys
@@ -8,10 +9,11 @@ import tempfile
 
 PROJECT = os.path.dirname(os.path.dirname(os.path.abspath(__file__)))
 sys.path.append(f"{PROJECT}/test")
-from calling import add_watcher, close, count_as, joined, report, serving
+from calling import add_watcher, close, count_as, joined, repeat_count, report, serving
 
 BEFORE_RESULTS_WERE_SAVED = "cabf490"
 BEFORE_RULINGS = "a8c80ed"
+BEFORE_LAST_TIME = "b489890"
 
 # A full stop makes a new name, and a window is shown as ending a minute sooner.
 LATER_EDITS = [
@@ -67,6 +69,11 @@ def shown(count_id):
     ]
 
 
+def last_time(count_id):
+    shown = ann.call("last_time/beside_results", id=count_id).get("last_time")
+    return shown and (shown["at_least"], shown["numbers"], len(shown["not_counted"]))
+
+
 def status_of_saving(count_id, *names):
     saved = ann.call("counts/one", id=count_id)["plan"]
     change = {"was": saved, "now": marsh_plan(*names)}
@@ -119,5 +126,26 @@ with tempfile.TemporaryDirectory() as folder:
     with serving(later, folder):
         assert shown(closed_earlier) == unvetted
         assert shown(left_open) == (40, [("Eurasian Teal", 120, 476, 480)])
+
+    forgetting = build(BEFORE_LAST_TIME, f"{folder}/forgetting")
+    folder = f"{folder}/repeating"
+    os.mkdir(folder)
+    with serving(forgetting, folder):
+        ann, bo = joined("ann", folder), joined("bo", folder)
+        closed_earlier = count_of_teal()
+        close(ann, closed_earlier)
+
+        # This is what its "Start another like this" sent.
+        plan = ann.call("counts/one", id=closed_earlier)["plan"]
+        repeated_earlier = ann.call("counts/start", plan=plan)
+
+    with serving(current, folder):
+        assert last_time(closed_earlier) is None and last_time(repeated_earlier) is None
+        repeated_now = repeat_count(ann, closed_earlier)
+        report(ann, repeated_now, "teal.", 0, 8 * 60, 4)
+        assert last_time(repeated_now) == (9, [9], 0)
+
+    with serving(later, folder):
+        assert last_time(repeated_now) == (9, [None], 1)
 
 print("ok")

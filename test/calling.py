@@ -77,6 +77,10 @@ def start_count(client):
     })
 
 
+def repeat_count(client, count_id):
+    return client.call("counts/repeat", id=count_id, plan=client.call("counts/one", id=count_id)["plan"])
+
+
 def report(client, count_id, species, post, minute, birds):
     client.call("sightings/report", id=count_id, details={
         "species": species, "post_id": post, "birds": birds,
