@@ -60,11 +60,23 @@ export query mine(user: User, db: State) -> List<Overview> {
 }
 
 export mutation start(user: User, edit db: State, edit tx: Tx, plan: Plan) -> Text {
+  claim if succeeds {
+    db.counts.row(result) is some(count) and count.repeats is none
+  }
+
   add(edit db, edit tx, Count { leader_id: user.id, plan })
 }
 
 // Starts a count that remembers the one with this id. Its plan needn't be like that one's.
 export mutation repeat(user: User, edit db: State, edit tx: Tx, id: Text, plan: Plan) -> Text {
+  claim succeeds
+    == ((old db).counts.has(id)
+      and (old db).watchers.has((id, user.id))
+      and plan.has_distinct_names())
+  claim if succeeds {
+    db.counts.row(result) == Count { leader_id: user.id, plan, repeats: id }
+  }
+
   _ = access.viewer(db, user, id)
   add(edit db, edit tx, Count { leader_id: user.id, plan, repeats: id })
 }

@@ -16,6 +16,7 @@ import ./access
 import ./finality
 import ./people
 import ./privacy
+import ./repeating
 import ./results
 import ./routes
 import ./state { database }
