@@ -6,6 +6,8 @@ A leader lists the lookout posts and the travel time between them, and sends a l
 
 Before that, the leader can vet it. In the results, they count one name as another or mark it as unidentified, and in the list of sightings they set one aside with a reason. The Rulings tab shows everyone all of those, and the sightings that have a question mark, and lets the leader undo any ruling.
 
+A count that's started by "Start another like this" shows last time's total and each name's number beside its own, and lists what wasn't counted this time. Those are the earlier count's results, so only people who are on both counts see them.
+
     stet run --watch    # serves it at http://127.0.0.1:8081
     stet test           # checks the code and runs its tests
     stet prove          # proves its claims
@@ -46,6 +48,15 @@ That a second ruling or a loop is refused, and any other accepted, is only teste
 - Every closing saves its totals, and no change edits, removes or adds to a count's saved results.
 - A count that an earlier release closed is given the results that this release works out for it. That the server finds each such count as it starts is only tested.
 
+**Last time's numbers** (src/last_time.stet, src/repeating.stet, and `repeat` in src/counts.stet):
+- Anyone on a count can repeat it with any valid plan, and the new count remembers which it was. One that's started afresh repeats none.
+- They're sent just when the count that was repeated still exists, and the reader is on it too.
+- The total, title and date are those in that count's own results. So is the number for each row, which is that of a row with the same name, and is left out just when there's no such row.
+- "Not counted this time" has just those of its rows that have no match, in their order, with their numbers and marks.
+- Repeating a count changes no other count's results, and a repeat's own are what they'd be if it had been started afresh.
+
+These stop at the server's reply. Which spellings are one name is only tested, and so is that the page sets each number beside the right row.
+
 **Posts' names** (src/post_names.stet, and `change_plan` in src/counts.stet):
 - A saved change of plan never gives a name to another post while that post, or one that last had the name, has sightings. That check refuses nothing else.
 - Each change remembers who last had every name, so this holds through any series of them.
@@ -57,6 +68,7 @@ These are proved of `change_plan`, which is the only mutation that edits a plan,
 - A closed count's plan, sightings and rulings never change, and it's never reopened.
 - Only the leader of an open count makes or undoes a ruling, except that a deleted sighting takes its ruling with it. No other change that makes or undoes one touches a sighting.
 - Only the leader changes, closes or deletes a count, replaces its link or removes a watcher.
+- A count only repeats one that its leader was on when they started it, and which one never changes.
 - The leader is on the count from its start, and can't be taken off it. Anyone else has to join for themselves, with its current link.
 - Every sighting is from one of its count's posts and within its hours, and stays so through any new plan. share/sighting.stet says what that means apart from the code that checks it.
 
@@ -76,13 +88,14 @@ These aren't proved, but a call that would break one saves nothing:
 
 ## What's only tested
 - Which names are the same. share/names.tests tries every space, punctuation mark, invisible character, cased letter and other form of a letter in Unicode, and the usual accents and apostrophes.
-- That the other things that people may do are accepted and saved rightly, and the order and spelling of the species. src/whole_morning.tests plays drawn runs by three people on two counts, rulings included, against a plain model. It also checks that no link is in what an ordinary watcher reads.
-- That a count's sightings, rulings, plan and watchers don't show in any other reply to a stranger, such as one about a count of their own (src/access.tests).
+- That the other things that people may do are accepted and saved rightly, and the order and spelling of the species. src/whole_morning.tests plays drawn runs by three people on a count and its repeat, rulings included, against a plain model. It also checks that no link is in what an ordinary watcher reads.
+- That a count's sightings, rulings, plan and watchers don't show in any other reply to a stranger, such as one about a count of their own. Nor does a new sighting show to someone who is only on its repeat (src/access.tests).
 - That a refused plan names the right name, and that any other is saved. src/post_names.tests compares drawn series of plans with a model that keeps them all.
 - That the screens and the spreadsheet show a closed count's saved results (src/finality.tests), and that real earlier and later builds agree on them (slow/other_versions.py).
 - That large counts can be closed, and are the same after a restart (test/large_count.py and slow/largest_count.py).
 - That a count of 10,000 sightings, with a chain of 100 names and 1,000 set aside, gives its results in under a second (test/large_vetting.py).
-- That the leader can vet a count on a phone, with no sideways scrolling (src/vetting_screens.tests).
+- That a repeat's results come in under a second, with 10,000 sightings in each count (test/large_repeat.py).
+- That the leader can vet a count on a phone, and a repeat's results fit one, with no sideways scrolling (src/vetting_screens.tests and src/last_time_screens.tests).
 - That a report has the post and the time that its watcher meant (src/report_form.tests), and that unsent reports and plans are kept (src/unsent.tests).
 - That working out the totals costs less than twelve times what listing the sightings does (test/large_count.py).
 - Lost replies, crashes, stale screens and several people at once.
@@ -92,6 +105,8 @@ These aren't proved, but a call that would break one saves nothing:
 The app only knows that names overlap, as "Teal", "Eurasian Teal" and "duck sp." may, when the leader says so. Until then, one flock can be counted under each. It suggests the names that are already in the count, so that watchers agree.
 
 Pooled reports of males and females from one post aren't added together. If "Teal (male)" and "Teal (female)" both count as Teal, 12 males and 8 females at the Hide in one window come to at least 12, and not 20.
+
+A row is matched with last time's by its own name, and not by one that it was only also reported as. If Teal counted as Eurasian Teal last time, this time's Teal gets a dash, and Eurasian Teal is listed as not counted, until the leader makes the same ruling again.
 
 The app can't know that two different names mean one place. If the leader renames Hide to North hide, and then adds a post called Old hide at the same spot, reports from the two are added together.
 
@@ -111,6 +126,6 @@ For a hosting service, run `stet release --verify --target x86_64-linux-gnu` and
 - ADMIN_EMAIL and ADMIN_PASSWORD add an admin. Use an address that's yours, since its mail can reset the password. If no admin can sign in, a new address adds another.
 - SMTP is the mail relay's HOST:PORT, and SMTP_LOGIN is user:password@HOST if it needs a login. MAIL_FROM is the sender's address, and SITE_URL is where a mail's links lead.
 
-On data from before results were saved, the first start saves those of each closed count, and stops with an error if there's no room for them. Don't let such data, or a backup of it, skip to a release that counts differently, which would fix them by its own rules. Once a count is closed or a post gives up a name, going back to a release that didn't save those takes a backup. So does going back to one from before rulings, once this one has saved anything.
+On data from before results were saved, the first start saves those of each closed count, and stops with an error if there's no room for them. Don't let such data, or a backup of it, skip to a release that counts differently, which would fix them by its own rules. Once a count is closed or a post gives up a name, going back to a release that didn't save those takes a backup. So does going back to one from before rulings or last time's numbers, once this one has saved anything.
 
 Anyone can create an account, with a code that's mailed to them, unless share/joining.stet says otherwise. Counts don't need an admin. At /people, staff invite and disable members, and admins give roles and can demote or disable each other.
