@@ -102,7 +102,7 @@ test "someone who is only on a count's repeat can't tell that a bird has been re
     with scenarios {
   set_time_limit(5m)
   two_worlds.run(play, worlds => {
-    (marsh, mal) = (start_marsh(), joined("mal"))
+    (marsh, (mal, _)) = (start_marsh(), invited("mal"))
     april = repeat_of(marsh)
     mal.send(Server.watchers.join(april.id, april.code()))
     _ = mal.send(Server.last_time.beside_results(april.id))
