@@ -19,66 +19,77 @@ These need Node 22.15 or later, and a few tests need Chromium. To try it, create
 NOTES.md has the rules. Start reading the code at share/tally.stet and share/pooling.stet, which count, share/meanings.stet, which follows the rulings on names, src/state.stet, which has the data and its rules, and src/access.stet, which says who may do what. The page is in site/.
 
 ## What's proved
-The proofs cover calls that return, and not a panic or how long a reply takes. They trust Stet's store and sign-in.
+These gaps apply to all of it:
+- The proofs stop at the server. What the page sends and shows, such as a report's post and time or which row a number is beside, is only tested.
+- Which names are accepted, and which spellings are one name, is only tested.
+- The proofs cover calls that return, and not a panic or how long a reply takes. They trust Stet's store and sign-in.
 
 **One species' number** (share/tally.stet and share/never_too_many.stet):
 - A window is shorter than the travel time, and takes just the largest report from each post.
 - No window that starts in the count's hours has more birds than the best one, and every earlier one has fewer.
-- The number is never more than the birds that were really there, however they moved, as long as none beat the travel time and no report overstates what was at its post.
+- The number is never more than the birds that were really there, however they moved. That's as long as none beat the travel time, and no report has more birds than were at its post in that minute.
 - The number is never more than the raw total.
 
-**An open count's results** (share/pooling.stet, share/headline.stet and src/results.stet):
-- Everyone on a count can get them, and nobody else. They come from its saved plan, its rulings on names and all of its saved sightings that aren't set aside.
-- Each of those sightings lands in just one row, which is a species or an unidentified name. A row's number and raw total come from all of its sightings and no others.
-- The headline "At least" is the sum of the species' numbers, without the unidentified rows. It's never more than the raw total, nor, on the same conditions as above, more than the birds that were there.
+The end time that's given for a window, and which reports are marked as counted, are only tested.
 
-The last takes it that each species goes by one name once the rulings are applied, and that those are right. Which spellings are one name is only tested. These stop at the server's reply.
+**An open count's results** (share/pooling.stet, share/headline.stet and src/results.stet):
+- Everyone on a count can get them, and nobody else. They come from its saved plan and all of its saved sightings that aren't set aside.
+- Each of those sightings lands in just one row, which is a species or an unidentified name. A row's number and raw total come from all of its sightings and no others.
+- The headline "At least" is the sum of the species' numbers, without the unidentified rows. It's never more than the raw total.
+- The headline is never more than the birds that were there, on the same conditions as for one species. The rulings also have to be right, and leave each species with just one name.
+
+That a row is shown under the right name, with the right other names, is only tested.
 
 **Rulings** (src/vetting.stet, share/never_higher.stet, share/meanings.stet and src/rulings.stet):
 - No set of rulings makes "At least" higher than it would be with none.
 - Making or undoing a ruling changes that ruling and nothing else, and a count that has none left gets exactly the unvetted results. The leader of an open count can always undo a ruling on a name.
-- As long as no name has two rulings, a name is pooled with the one that it counts as, and so on down the chain. A name that counts as no other is never pooled under another, and its row is unidentified just when it's marked so.
-- A sighting is only set aside or put back if it has had no correction since the leader saw it, and each edit that changes it counts as a correction.
+- Given rulings with at most one for each name, a name is pooled with the one that it counts as, and so on down the chain. Any other name is never pooled under another, and its row is unidentified just when it's marked so. That the results are given all of the count's saved rulings on names is only tested.
+- A sighting can't be set aside or put back if its watcher has changed it since the leader saw it.
 
-That a second ruling or a loop is refused, and any other accepted, is only tested. So are a row's spelling and other names, and which sightings have a question mark or have changed since.
+That a second ruling on a name or a loop is refused, and that any other ruling is accepted, is only tested. So is which sightings are marked as having a question mark, or as changed since they were set aside.
 
 **A closed count's results** (src/finality.stet, src/results.stet and src/state.stet):
-- They're the ones from just before it was closed, with the totals that the leader confirmed, whatever is later made of its sightings and rulings.
-- They're sent just as they were saved, to everyone on the count and nobody else.
-- Every closing saves its totals, and no change edits, removes or adds to a count's saved results.
+- They're the results from the moment before it was closed, with the totals that the leader confirmed. The leader confirms only the totals, so a row may have changed while they were being asked.
+- They're sent just as they were saved, to everyone on the count and nobody else, and aren't worked out again from its sightings or rulings.
+- Every closing saves its totals, and nothing edits, removes or adds to a count's saved results.
 - A count that an earlier release closed is given the results that this release works out for it. That the server finds each such count as it starts is only tested.
 
 **Last time's numbers** (src/last_time.stet, src/repeating.stet, and `repeat` in src/counts.stet):
-- Anyone on a count can repeat it with any valid plan, and the new count remembers which it was. One that's started afresh repeats none.
-- They're sent just when the count that was repeated still exists, and the reader is on it too.
-- The total, title and date are those in that count's own results. So is the number for each row, which is that of a row with the same name, and is left out just when there's no such row.
-- "Not counted this time" has just those of its rows that have no match, in their order, with their numbers and marks.
+- Anyone on a count can repeat it with any valid plan, and the new count remembers which it repeats. One that's started afresh repeats none.
+- You're sent last time's numbers just when the earlier count still exists, and you're on both.
+- Last time's total, title and date are those in the earlier count's own results.
+- Each row gets the number of last time's row with the same name, or none if there was no such row.
+- "Not counted this time" has just last time's rows that have no match, in their order, with their numbers and whether they're unidentified.
 - Repeating a count changes no other count's results, and a repeat's own are what they'd be if it had been started afresh.
 
-These stop at the server's reply. Which spellings are one name is only tested, and so is that the page sets each number beside the right row.
-
 **Posts' names** (src/post_names.stet, and `change_plan` in src/counts.stet):
-- A saved change of plan never gives a name to another post while that post, or one that last had the name, has sightings. That check refuses nothing else.
-- Each change remembers who last had every name, so this holds through any series of them.
+- A change of plan never passes a name from one post to another if either has sightings. That check refuses nothing else.
+- The count remembers which post last had each name, so this holds through any series of changes.
 
-These are proved of `change_plan`, which is the only mutation that edits a plan, and aren't rules of the store. Which spellings are one name is only tested.
+These are proved of `change_plan`, which is the only way to edit a plan today. They wouldn't cover another that's added later.
 
 **Every change that the server can save** (src/state.stet):
 - Only a count's watchers add sightings to it, and each adds, edits and deletes only their own.
 - A closed count's plan, sightings and rulings never change, and it's never reopened.
-- Only the leader of an open count makes or undoes a ruling, except that a deleted sighting takes its ruling with it. No other change that makes or undoes one touches a sighting.
+- Only the leader of an open count makes or undoes a ruling, and doing so never changes a sighting. A watcher who deletes a set-aside sighting deletes its ruling with it.
 - Only the leader changes, closes or deletes a count, replaces its link or removes a watcher.
 - A count only repeats one that its leader was on when they started it, and which one never changes.
 - The leader is on the count from its start, and can't be taken off it. Anyone else has to join for themselves, with its current link.
-- Every sighting is from one of its count's posts and within its hours, and stays so through any new plan. share/sighting.stet says what that means apart from the code that checks it.
+- Every sighting is from one of its count's posts and within its hours, and stays so through any new plan.
 
-These don't cover rows that another release saved. The rule on joining only sees the link that a mutation saves, so that the caller really sent it is proved of `join` alone. Since a server that refused everything would keep them too, it's also proved that the current link lets its holder join, and that a watcher's report that names a species and fits an open count is saved as it was sent. A closing, a removal or a sighting's deletion that's accepted has taken effect, and a correction is saved as its reply says.
+These don't cover what another release saved. That the person joining really sent the link is proved of `join` alone, which is the only way to join today.
+
+**What takes effect** (src/watchers.stet, src/sightings.stet and src/counts.stet):
+- A count's current link always lets its holder join.
+- A watcher's report is saved as it was sent, if it has a valid name, is from one of an open count's posts, and is within that count's hours.
+- If the server accepts closing a count, removing a watcher or deleting a sighting, it has been done.
+- An accepted correction to a sighting is saved as the server's reply gives it. That this is what the watcher asked for is only tested.
 
 **What's kept secret** (src/privacy.stet):
-- Someone who isn't on a count, and calls about it without its current link, gets the same answer as if there were no counts at all. A person's list has only counts that they're on.
-- Unless you lead a count, its link makes no difference to the overview, results, sightings, rulings or watchers that you're sent, or to the reply to a change that you try. Trying a link does tell you whether it's the current one.
+- Someone who isn't on a count, and asks about it without its current link, gets the same answer as if there were no counts at all. A person's list has only counts that they're on.
+- Unless you lead a count, nothing in the overview, results, sightings, rulings or watchers that you're sent depends on its link. Nor does the reply to a change that you try. Trying a link does tell you whether it's the current one.
 
-These cover the exports that src/privacy.stet lists, one call at a time. The second leaves out the copy of the link that's saved when a watcher joins.
+These cover the calls that src/privacy.stet lists, one at a time. It's only tested that a count doesn't show in a stranger's other replies. The server also keeps the link that each watcher joined with, and it's only tested that those copies aren't sent to anyone.
 
 ## What's checked at run time
 These aren't proved, but a call that would break one saves nothing:
