@@ -47,3 +47,37 @@ These were all seen. They may be deliberate, or README.md or NOTES.md allows the
 - In Chromium, long names and millions of birds at 390 pixels wide, and 10,000 sightings of one species, whose chart took 2 seconds to open.
 
 Data from earlier releases, mail and the account screens weren't tried, apart from joining, signing in and out, and disabling an account.
+
+## 8 January 2027, a second review, at aa4693e
+This looked where the review above didn't. One bug was found, in the results screen, and was seen in Chromium against the built server. It hides rows, but changes nothing that's saved. None was found in the server. The code hasn't changed since that review, so its two bugs still stand, and they're worse than this one.
+
+### Bug 3: a list that shrinks to 25 rows hides most of them, with no way to turn the page
+**Input.** Ann's count has 26 names, among them Teal and Common Teal, which has the fewest birds. In Results she sets "Rows per page" to 10, goes to page 3, chooses Common Teal, and counts it as Teal.
+
+**Right answer.** She can still reach all 25 species, either in one list or in pages. SPEC.md says that everyone sees each species' best window.
+
+**What it did.** The list kept only the 5 rows of page 3. The page buttons, "Rows per page" and "21–26 of 26" all vanished, so the other 20 species couldn't be seen or chosen, and the 5 looked like the whole list.
+
+"Not counted this time" does the same, and that list shrinks all morning by itself. Last time had 26 species. The repeat has 1 Blackcap, which wasn't among them, and Ann sets that list to 10 rows. Someone then reports Teal, which was. The list showed 10 rows with no sign of the other 15, and no figure on the screen says how many there should be. The ticket says that it gives last time's rows that have no match.
+
+Leaving the screen or reloading brings the rows back. It doesn't happen at the usual 25 rows to a page.
+
+### For the owner to decide
+These were all seen, and aren't in the list above.
+- **A count can be closed over an unsaved plan.** Ann changed the travel time from 5 minutes to 3 on the Plan tab, and pressed "Close the count" without saving. The question didn't mention her change. It closed for good at 60 Teal, where 3 minutes gives 30.
+- **A watcher can get round a ruling by deleting the sighting and reporting it again.** Ann set aside Bo's 3,000 Teal, and he did that. They counted again, and nothing was left as set aside or changed since for the question before closing to mention.
+- **A count that was closed by one of the first releases can change its final number.** One that 6f1fc96 closed at 60, from 30 "Teal" and 30 "Teal.", has 30 once this release opens it. README.md warns against skipping releases, but NOTES.md says that such a count "keeps those that it showed then". It only matters if there's data that old.
+- **Watchers are told apart only by the names that they chose.** Two who are called Bo look the same in the list from which the leader removes one. The sightings of one who is called "You" are listed as "You" on the leader's screen.
+- **On a slow signal, the next report can't be typed until the last is saved.** Bo typed Coot, and then 4 under "How many", while a report took 4 seconds. Coot was dropped, with a notice, and the 4 ended up under Species. With no signal, the report gave up with a message, and wasn't sent when the signal came back.
+- **The question before deleting a sighting closes if another's report pushes that row onto the next page.** A notice says so, and nothing is deleted.
+- **Look-alike posts from an early release are still added together,** as NOTES.md says. 9 Wren at each of "Hide" and "Hide." came to 18, and the count could be closed so.
+
+### What else was tried
+- Data from five earlier builds: slow/other_versions.py, and two older ones with names and posts that are now refused. It all opened, and the older ones' counts could be vetted, closed and repeated.
+- Inviting, withdrawing, disabling, resetting a password, staff acting on an admin, a taken ADMIN_EMAIL, and a list of 136 people.
+- Mail through a local relay, with refused, deferred and slow addresses among good ones. A count's link doesn't reach the log.
+- A store that was cut short, damaged, reached through a link or already in use, and DATA_THERE with none. Each worked, warned or refused to start.
+- In Chromium: a session that ends during a report, a second person on the same device, a server that's killed under an open screen, leaving while a report is sent, a plan that's edited in two tabs, closing under an open correction, the filters with odd names, 30 posts on a phone, and typing in a count of 10,000 sightings.
+- 39 pairs of names that differ in accents, signs or script.
+
+Backups and the Dockerfile weren't tried, since this copy of Stet lacks the tool that `stet deploy` needs. `stet release` passed, but couldn't do `--verify` for a like reason. Mail over TLS or with a login wasn't tried.
