@@ -1,7 +1,7 @@
 # Notes
 
 ## Open questions
-- Should someone who is on a repeat, but not on the count that it repeats, see last time's numbers? The ticket doesn't say, and they're that count's results, so for now they don't. Its leader can let them in with its link, which works even once it's closed.
+None.
 
 ## Rules that always hold
 ### Who may see and do what
@@ -30,7 +30,7 @@
 
 ### Last time
 - A count that's started by "Start another like this" remembers which count it repeats, for good, even if its plan is changed. Only someone who is on a count can repeat it.
-- Last time's numbers, title and date are the earlier count's, so only people who are on both counts see them. Anyone else sees just what they would if it had been deleted.
+- Last time's numbers, title and date are the earlier count's, so only people who are on both counts see them. Anyone else sees just what they would if it had been deleted, as the owner has settled. Its leader can let them in with its link, which works even once it's closed.
 - Any number that's given for last time is the one that the earlier count's own results have, with its own plan and rulings. So they move while it's open.
 - Repeating a count changes none of either count's own numbers. Last time's are no part of a count's results, so closing it doesn't fix them, and isn't refused because they've moved.
 
