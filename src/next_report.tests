@@ -1,0 +1,145 @@
+// The post and the time of a watcher's next report, whatever else they do meanwhile.
+import calls { Edit }
+import test_tabs { BrowserTab, css, open_tab }
+import server/scenarios { becomes_true, wait }
+import ../share/plan { Plan, dam, hide, marsh_plan, reeds }
+import ./account { sign_in_by_form }
+import ./counts
+import ./main { play }
+import ./rulings { birds_and_species, rows_of }
+import ./sightings { report_all, saved_details, seen }
+import ./watchers { Marsh, start_marsh }
+
+with scenarios, test_tabs
+
+pub const species_field = css("#new-species")
+
+pub fn form_path(marsh: Marsh) -> Text { "/counts/{marsh.id}/sightings" }
+
+// Another of Ann's counts, with the same posts, which Bo has joined too.
+pub fn second_count(first: Marsh) -> Marsh {
+  plan = Plan { ..marsh_plan(), title: "Second" }
+  second = Marsh { ..first, id: first.ann.send(Server.counts.start(plan)) }
+  second.bo.send(Server.watchers.join(second.id, second.code()))
+  second
+}
+
+pub fn type_birds(tab: BrowserTab, birds: Str, species: Str) {
+  tab.type(species_field, species)
+  tab.press("escape")  // The list of species covers the buttons.
+  tab.type("How many", birds)
+}
+
+fn report_birds(tab: BrowserTab, birds: Str, species: Str) {
+  type_birds(tab, birds, species)
+  tab.click("Report")
+}
+
+pub fn delete_sighting(tab: BrowserTab, summary: Str) {
+  tab.click("Delete {summary}")
+  tab.click("Delete")
+}
+
+pub fn correct_post(tab: BrowserTab, summary: Str, post: Str) {
+  tab.click("Edit {summary}")
+  tab.type(css("dialog select"), post)
+  tab.click("Save")
+}
+
+// ## The post
+
+fn post_in(tab: BrowserTab) -> Int? { tab.value("Post").to_int() }
+
+fn remove_dam(marsh: Marsh) {
+  plan = marsh.ann.send(Server.counts.one(marsh.id)).plan
+  without_dam = Plan { ..plan, posts: plan.posts[..2] }
+  _ = marsh.ann.send(Server.counts.change_plan(marsh.id, Edit.of(plan, without_dam)))
+}
+
+test "deleting or correcting a sighting leaves the watcher's post as they chose it" {
+  play(() => {
+    marsh = start_marsh()
+    tab = marsh.bo.open_tab(form_path(marsh))
+    tab.type("Post", "Hide")
+    report_birds(tab, "1", "Wren")
+    report_birds(tab, "2", "Coot")
+    tab.type("Post", "Reeds")
+    delete_sighting(tab, "2 Coot at 09:00")
+    wait(11m)
+    report_birds(tab, "30", "Teal")
+    report_all(marsh, marsh.ann, [seen(30, "Teal", reeds, "09:11")])
+    expect rows_of(marsh)[0] == "Teal 30/60 09:07–09:11 ()" and birds_and_species(marsh) == (31, 2)
+    expect tab.is_visible("Reported 30 Teal from Reeds at 09:11.")
+
+    tab.reload()
+    correct_post(tab, "30 Teal at 09:11", "Dam")
+    expect saved_details(marsh)[1].post_id == dam and post_in(tab) == reeds
+    tab.reload()
+    expect post_in(tab) == reeds
+  })
+}
+
+test "a post is kept for each count, each device and each person" {
+  play(() => {
+    first = start_marsh()
+    second = second_count(first)
+    tab = first.bo.open_tab(form_path(first))
+    tab.type("Post", "Hide")
+    report_birds(tab, "1", "Wren")
+    tab.type("Post", "Reeds")
+    tab.visit(form_path(second))
+    tab.type("Post", "Dam")
+    tab.type(species_field, "Teal")
+    tab.visit(form_path(first))
+    expect post_in(tab) == reeds
+
+    phone = open_tab(form_path(first), browser: "phone")
+    sign_in_by_form(phone, "bo", "a-password")
+    expect post_in(phone) == hide
+
+    remove_dam(second)
+    tab.visit(form_path(second))
+    expect post_in(tab) is none
+
+    tab.click("Sign out")
+    sign_in_by_form(tab, "ann", "a-password")
+    for marsh in [copy first, copy second] {
+      tab.visit(form_path(marsh))
+      expect post_in(tab) is none
+    }
+  })
+}
+
+test "a post that began as the latest report's stays, though that report is changed" {
+  play(() => {
+    marsh = start_marsh()
+    report_all(marsh, marsh.bo, [seen(1, "Wren", hide, "08:00"), seen(2, "Coot?", reeds, "08:10")])
+    tab = marsh.bo.open_tab("/counts/{marsh.id}/{each("sightings", "rulings")}")
+    if each(false, true) {
+      delete_sighting(tab, "2 Coot? at 08:10")
+    } else {
+      correct_post(tab, "2 Coot? at 08:10", "Dam")
+    }
+
+    tab.visit(form_path(marsh))
+    expect post_in(tab) == reeds
+  })
+}
+
+test "a post that's removed leaves Post blank, and not at the latest report's" {
+  play(() => {
+    marsh = start_marsh()
+    report_all(marsh, marsh.bo, [seen(1, "Wren", hide, "08:00")])
+    (tab, is_begun) = (marsh.bo.open_tab(form_path(marsh)), each(false, true))
+    tab.type("Post", "Dam")
+    if is_begun { type_birds(tab, "30", "Teal") }
+    tab.focus("How many")
+    remove_dam(marsh)
+    expect becomes_true(15s, () => post_in(tab) is none)
+    report_birds(tab, "30", "Teal")
+    expect saved_details(marsh).size == 1
+    tab.type("Post", "Reeds")
+    tab.click("Report")
+    expect saved_details(marsh)[0] == seen(30, "Teal", reeds, "09:00")
+  })
+}
