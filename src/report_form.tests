@@ -1,19 +1,30 @@
-// A watcher fills in reports in a drawn order, with pauses. The form has to hold what they mean,
-// since a wrong time or post can have a flock counted twice.
+// A watcher fills in reports in a drawn order, with pauses and errands. The form has to hold what
+// they mean, since a wrong time or post can have a flock counted twice.
 import random
-import test_tabs { BrowserTab, css }
+import test_tabs { BrowserTab }
 import server/scenarios { wait }
 import ../share/plan { marsh_plan }
 import ./main { play }
-import ./sightings { saved_details, seen }
-import ./watchers { start_marsh }
+import ./next_report { correct_post, delete_sighting, form_path, second_count, species_field }
+import ./sightings { report_all, saved_details, seen }
+import ./watchers { Marsh, start_marsh }
 
 with scenarios
 
 // A run takes seconds.
 type Seed = u32 where it < 24
 
-type Step = pause | choose_post | type_species | type_number | type_time | erase | send
+type Step =
+  | pause
+  | choose_post
+  | type_species
+  | type_number
+  | type_time
+  | erase
+  | send
+  | correct_latest
+  | delete_latest
+  | use_other_count
 
 data Meant {
   species: Text = "",
@@ -25,8 +36,6 @@ data Meant {
 
 fn Meant.time(self, now: Str) -> Text { @typed_time else @began_at else now }
 
-const species_field = css("#new-species")
-
 // A scene starts at 09:00.
 fn clock_after(minutes: Int) -> Text { "09:{minutes.zero_pad(2)}" }
 
@@ -36,26 +45,38 @@ fn expect_form(tab: BrowserTab, meant: Meant, now: Str) {
   expect tab.value("Time").first_bytes(5) == meant.time(now)
 }
 
+fn latest_summary(marsh: Marsh) -> Text? { saved_details(marsh).first()?.summary() }
+
 test "a report has the watcher's post, and the time that they typed or began it" (seed: Seed)
     with test_tabs {
   set_time_limit(5m)
   play(() => {
     marsh = start_marsh()
-    tab = marsh.bo.open_tab("/counts/{marsh.id}/sightings")
-    var rng = random.new(seed), meant = Meant {}, minutes = 0
-    for _ in 0..24 {
+    var rng = random.new(seed), meant = Meant {}, minutes = 0, names = 0
+
+    // The watcher may have reported from another device.
+    for earlier in 0..rng.below(4) {
+      post_id = marsh_plan().posts[rng.below(3)].id
+      report_all(marsh, marsh.bo, [seen(1, "Wren {earlier}", post_id, "07:00")])
+      meant.post_id = post_id
+    }
+
+    tab = marsh.bo.open_tab(form_path(marsh))
+    other_tab = marsh.bo.open_tab(form_path(second_count(marsh)))
+    for _ in 0..40 {
+      post = copy marsh_plan().posts[rng.below(3)]
       match Step.all[rng.below(Step.all.size)] {
         :pause => {
           wait(1m)
           minutes += 1
         }
         :choose_post => {
-          post = copy marsh_plan().posts[rng.below(3)]
           tab.type("Post", post.name)
           meant.post_id = post.id
         }
         :type_species => {
-          meant.species = "Bird {rng.below(9)}"
+          names += 1  // No two sightings have the same buttons.
+          meant.species = "Bird {names}"
           meant.began_at = meant.began_at else clock_after(minutes)
           tab.type(species_field, meant.species)
         }
@@ -82,6 +103,14 @@ test "a report has the watcher's post, and the time that they typed or began it"
           expect saved_details(marsh)[0]
             == seen(birds, meant.species, post_id, meant.time(clock_after(minutes)))
           meant = Meant { post_id }
+        }
+
+        // These are no part of the next report.
+        :correct_latest => correct_post(tab, latest_summary(marsh) else continue, post.name)
+        :delete_latest => delete_sighting(tab, latest_summary(marsh) else continue)
+        :use_other_count => {
+          other_tab.type("Post", post.name)
+          other_tab.type("Time", "07:3{rng.below(9)}")
         }
       }
 
