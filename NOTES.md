@@ -34,6 +34,9 @@ None.
 - Any number that's given for last time is the one that the earlier count's own results have, with its own plan and rulings. So they move while it's open.
 - Repeating a count changes none of either count's own numbers. Last time's are no part of a count's results, so closing it doesn't fix them, and isn't refused because they've moved.
 
+### On the page
+- Editing or deleting a sighting, or visiting another screen, never changes the post of a watcher's next report.
+
 ### What's saved
 - Once a count is closed, no sighting in it is added, edited or deleted, and its plan and its rulings stay as they were. It's never reopened.
 - A closed count shows the results that it was closed with, for good, even if a later version compares names or counts birds differently. Those are the totals that the leader confirmed, the species and unidentified names with their spelling and order, and each one's other names, number, raw total, best window and charted reports. An open count always follows the current rules.
@@ -59,8 +62,9 @@ None.
 - "Not counted this time" is left out when it has no rows.
 - Look-alike posts that are already saved, such as "Hide" and "Hide.", stay two posts, whose reports are added together. The count can be closed, but its plan can't be saved again until one is renamed. The name then belongs to the one that kept it, or to both if neither did.
 - A count has 1 to 30 posts and a travel time of 1 to 120 minutes. A sighting is of 1 to 1,000,000 birds. There's no limit on sightings, rulings or counts.
-- During the count, a report's time follows the device's clock until the watcher types a species, a number or a time. It follows again if they erase the report, unless they typed the time. Their post stays until they choose another.
-- An unsent report or plan stays on the device until it's sent or discarded, or its writer signs out. A report comes back with the time that it had.
+- During the count, a report's time follows the device's clock until the watcher types a species, a number or a time. It follows again if they erase the report, unless they typed the time.
+- A watcher's post in each count stays on that device until they choose another, or sign out. If they haven't chosen, it starts as their latest report's when the device first shows the form, and then stays too. If the leader removes it, Post is blank. The message after a report names its post.
+- An unsent report or plan stays on the device until it's sent or discarded, or its writer signs out. A report comes back with the post and the time that it had. Taking it up isn't choosing that post, so the next report is from the watcher's own again.
 - A watcher may report from any post, as when they type in a partner's notes.
 - If a post's largest number was reported twice in a window, the earlier report is shown as the one that counts.
 - A closed count's best windows are saved, but the chart's outline and any other window that you slide to are worked out from its saved reports by the current rules.

@@ -46,6 +46,11 @@ pub fn correct_post(tab: BrowserTab, summary: Str, post: Str) {
   tab.click("Save")
 }
 
+// A longer wait would jump over the form's timer, and leave its clock up to a second behind.
+fn wait_minutes(minutes: Int) {
+  for _ in 0..minutes { wait(1m) }
+}
+
 // ## The post
 
 fn post_in(tab: BrowserTab) -> Int? { tab.value("Post").to_int() }
@@ -65,7 +70,7 @@ test "deleting or correcting a sighting leaves the watcher's post as they chose 
     report_birds(tab, "2", "Coot")
     tab.type("Post", "Reeds")
     delete_sighting(tab, "2 Coot at 09:00")
-    wait(11m)
+    wait_minutes(11)
     report_birds(tab, "30", "Teal")
     report_all(marsh, marsh.ann, [seen(30, "Teal", reeds, "09:11")])
     expect rows_of(marsh)[0] == "Teal 30/60 09:07–09:11 ()" and birds_and_species(marsh) == (31, 2)
@@ -141,5 +146,36 @@ test "a post that's removed leaves Post blank, and not at the latest report's" {
     tab.type("Post", "Reeds")
     tab.click("Report")
     expect saved_details(marsh)[0] == seen(30, "Teal", reeds, "09:00")
+  })
+}
+
+test "a kept report has its own post, even once it's erased, and the next has the watcher's" {
+  play(() => {
+    marsh = start_marsh()
+    tab = marsh.bo.open_tab(form_path(marsh))
+    tab.type("Post", "Reeds")
+    type_birds(tab, "3", "Teel")
+    wait(1m)
+    tab.reload()
+    tab.type("Post", "Hide")
+    tab.click("Continue here")
+    if each(false, true) {
+      type_birds(tab, "", "")
+      tab.reload()
+    }
+
+    report_birds(tab, "30", "Teal")
+    expect saved_details(marsh)[0].post_id == reeds and post_in(tab) == hide
+  })
+}
+
+test "a post that the last release kept is still the watcher's" {
+  play(() => {
+    marsh = start_marsh()
+    tab = marsh.bo.open_tab("/")
+    kept = `{"count_id":"` + marsh.id + `","latest_id":null,"post_id":2}`
+    tab.store(:local, "chosen-post", kept)
+    tab.visit(form_path(marsh))
+    expect post_in(tab) == reeds
   })
 }

@@ -196,7 +196,8 @@ test "the form keeps the watcher's post and follows the clock, and others see ea
     expect tab.is_visible("Nobody has reported a bird yet.")
     fill_in_report(tab)
     tab.click("Report")
-    expect tab.is_visible("Reported 12 Teal at 09:00.") and tab.value(species_field) == ""
+    expect tab.is_visible("Reported 12 Teal from Reeds at 09:00.")
+      and tab.value(species_field) == ""
 
     wait(2m)
     tab.type(species_field, "mall")

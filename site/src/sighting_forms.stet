@@ -1,9 +1,7 @@
 // The forms for reporting a sighting and for correcting one.
 import drafts
 import editing { Draft }
-import json { Json }
 import locale
-import storage
 import widgets/combobox
 import widgets/dialog
 import widgets/toasts
@@ -14,24 +12,23 @@ import ../../src/counts { Overview }
 import ../../src/sightings { Listed }
 import ./common_birds
 import ./layout { Field }
+import ./posts
 
-// The post that a watcher has chosen since their last report, whose id is `latest_id`.
-data ChosenPost { count_id: Text = "", latest_id: Text? = none, post_id: Int? = none }
-
-ChosenPost is Json
-
-live chosen_post = storage.slot("chosen-post", ChosenPost {})
-
-// `latest` is this watcher's last report, and `reported` has the count's species so far.
-pub view ReportForm(count: Overview, latest: Listed?, reported: List<Text>) {
+// `all` has the count's sightings so far, and `reported` has their species.
+pub view ReportForm(count: Overview, all: List<Listed>, reported: List<Text>) {
   var now = time_in_count(count.plan)
   var typed_time: Text? = none
-  live chosen = @chosen_post.value
-  live has_moved = @chosen.count_id == count.id and @chosen.latest_id == latest?.id
-  live post_id = if @has_moved { @chosen.post_id } else { latest?.details.post_id }
-  var draft = Draft<Details>.blank().preset((edit new) => suggest(edit new, @post_id, @now))
-  live is_begun = @typed_time == @draft.time.text()
-    or not (@draft.species.text().is_empty() and @draft.birds.text().is_empty())
+  live post_id = posts.for_next_report(count.id, all)
+  var draft =
+    Draft<Details>.blank().preset((edit new) => suggest(edit new, count.plan, @post_id, @now))
+  live is_empty = @draft.species.text().is_empty() and @draft.birds.text().is_empty()
+  live is_begun = @typed_time == @draft.time.text() or not @is_empty
+
+  task settle_post {
+    restart on all
+
+    posts.settle(count.id, all)
+  }
 
   task follow_clock {
     loop {
@@ -46,18 +43,15 @@ pub view ReportForm(count: Overview, latest: Listed?, reported: List<Text>) {
     edits={edit @draft}
     key={count.id}
     on.input={
-      @chosen_post.set(ChosenPost {
-        count_id: count.id,
-        latest_id: latest?.id,
-        post_id: @draft.post_id.value(),
-      })
+      if @is_empty { posts.hold(count.id, @draft.post_id.value()) }
 
       // Any edit stops a draft from following its preset, and so the time from following the clock.
       if not @is_begun { form.reset() }
     }
     on.submit={
       _ = await Server.sightings.report(count.id, form)
-      if @draft.value() is some(sent) { toasts.show("Reported {sent.summary()}.", kind: :success) }
+      if @draft.value() is some(sent) { toasts.show(receipt(sent, count.plan), kind: :success) }
+      posts.release(count.id)
       @typed_time = none
       form.reset()
       Window.focus("new-species")
@@ -70,6 +64,7 @@ pub view ReportForm(count: Overview, latest: Listed?, reported: List<Text>) {
       plan={count.plan}
       reported={reported}
       species_id="new-species"
+      on.choose_post={posts.choose(count.id, @draft.post_id.value())}
       on.type_time={@typed_time = Text(@draft.time.text())}
     />
     <div class="row">
@@ -95,9 +90,14 @@ fn time_in_count(plan: Plan) -> ClockTime? {
 
 // Outside the count's hours the time is left blank, since a stale one that's sent by mistake would
 // put two sightings in the same window.
-fn suggest(edit draft: Draft<Details>, post_id: Int?, now: ClockTime?) {
-  if post_id is some(id) { draft.post_id.set(id) }
+fn suggest(edit draft: Draft<Details>, plan: Plan, post_id: Int?, now: ClockTime?) {
+  if post_id is some(id) and plan.has_post(id) { draft.post_id.set(id) }
   if now is some(time) { draft.time.set(time) }
+}
+
+fn receipt(sent: Details, plan: Plan) -> Text {
+  (post, time) = (plan.post_name(sent.post_id), clock.label(clock.minute_of(sent.time)))
+  "Reported {sent.birds.with_commas()} {sent.species.trim()} from {post} at {time}."
 }
 
 pub view SightingEditor(count: Overview, listed: Listed, reported: List<Text>, on.close) {
@@ -132,6 +132,7 @@ view SightingFields(
   plan: Plan,
   reported: List<Text>,
   species_id: HtmlName,
+  on.choose_post,
   on.type_time,
 ) {
   <div class="sighting-fields">
@@ -153,7 +154,7 @@ view SightingFields(
     <div>
       <label>
         "Post"
-        <select value={edit @details.post_id} required>
+        <select value={edit @details.post_id} on.input={on.choose_post()} required>
           <option value="">"Choose…"</option>
           for post in plan.posts { <option value="{post.id}">{post.name}</option> }
         </select>

@@ -9,6 +9,7 @@ import ../../src/counts { Overview }
 import ../../src/rulings
 import ../../src/sightings { Listed }
 import ./layout { Field }
+import ./posts
 import ./sighting_forms { SightingEditor }
 
 data Row {
@@ -86,7 +87,12 @@ pub view SightingTable(
         } else if all.first_where(listed => listed.id == row.id) is some(shown) {
           <span class="row-buttons">
             if shown.may_edit {
-              <OwnButtons count_id={count.id} listed={shown} on.edit={@editing_id = row.id}/>
+              <OwnButtons
+                count_id={count.id}
+                listed={shown}
+                on.press={posts.settle(count.id, all)}
+                on.edit={@editing_id = row.id}
+              />
             }
             if count.may_rule {
               <RulingButton count_id={count.id} listed={shown} on.set_aside={@ruling_id = row.id}/>
@@ -111,17 +117,25 @@ pub view SightingTable(
   }
 }
 
-view OwnButtons(count_id: Text, listed: Listed, on.edit) {
+view OwnButtons(count_id: Text, listed: Listed, on.press, on.edit) {
   live decision = calls.deciding_on(listed.details)
   live summary = listed.details.summary()
 
-  <button class="ghost icon small" aria-label="Edit {@summary}" on.click={on.edit()}>
+  <button
+    class="ghost icon small"
+    aria-label="Edit {@summary}"
+    on.click={
+      on.press()
+      on.edit()
+    }
+  >
     <Icon name={icons.pencil}/>
   </button>
   <button
     class="ghost icon small"
     aria-label="Delete {@summary}"
     on.click={
+      on.press()
       if await dialog.confirm("Delete {@summary}?", accept: "Delete", is_destructive: true) {
         await Server.sightings.delete(count_id, listed.id, @decision.seen)
       }

@@ -9,14 +9,13 @@ view SightingsScreen(id: Text) at "/counts/{id}/sightings" in CountLayout {
   live count = await Server.counts.one(id)
   live all = await Server.sightings.list(id)
   live reported = @all.map(listed => Text(listed.details.species))
-  live latest = @all.first_where(listed => listed.is_mine)
 
   if @count.is_closed {
     <p class="alert" role="status">
       "The leader has closed this count, so sightings can't be added or changed."
     </p>
   } else {
-    <ReportForm key={id} count={@count} latest={@latest} reported={@reported}/>
+    <ReportForm key={id} count={@count} all={@all} reported={@reported}/>
   }
   <SightingTable
     count={@count}
