@@ -179,3 +179,101 @@ test "a post that the last release kept is still the watcher's" {
     expect post_in(tab) == reeds
   })
 }
+
+// ## The time
+
+pub type Way = by_results | by_reload
+
+pub fn leave_for(tab: BrowserTab, minutes: Int, way: Way) {
+  if way is :by_results { tab.click("Results") }
+  wait_minutes(minutes)
+  if way is :by_results { tab.click("Sightings") } else { tab.reload() }
+}
+
+// A report that's in the form may be asked about first.
+pub fn discard(tab: BrowserTab) {
+  tab.click("Discard")
+  if tab.is_visible("Discard them all") { tab.click("Discard them all") }
+}
+
+fn expect_clock_followed(tab: BrowserTab, minutes_past_nine: Int) {
+  expect tab.value("Time") == "09:{minutes_past_nine.zero_pad(2)}"
+  wait(1m)
+  expect tab.value("Time") == "09:{(minutes_past_nine + 1).zero_pad(2)}"
+}
+
+test "a typed time outlasts a look at another screen" {
+  play(() => {
+    (marsh, minutes) = (start_marsh(), each(0, 1))
+    report_all(marsh, marsh.ann, [seen(30, "Teal", reeds, "09:00")])
+    tab = marsh.bo.open_tab(form_path(marsh))
+    tab.type("Time", "08:00")
+    leave_for(tab, minutes, each(Way.all))
+    tab.type("Post", "Hide")
+    report_birds(tab, "30", "Teal")
+    expect saved_details(marsh)[0] == seen(30, "Teal", hide, "08:00")
+    expect birds_and_species(marsh) == (30, 1) and not tab.is_visible("Continue here")
+    expect_clock_followed(tab, minutes)
+  })
+}
+
+test "a typed time outlasts retyping a kept report" {
+  play(() => {
+    marsh = start_marsh()
+    report_all(marsh, marsh.ann, [seen(30, "Teal", reeds, "09:00")])
+    tab = marsh.bo.open_tab(form_path(marsh))
+    tab.type("Time", "08:00")
+    type_birds(tab, "3", "Teel")
+    leave_for(tab, 1, each(Way.all))
+    tab.click("Continue here")
+    type_birds(tab, "", "")
+    tab.type("Post", "Hide")
+    report_birds(tab, "30", "Teal")
+    expect saved_details(marsh)[0] == seen(30, "Teal", hide, "08:00")
+    expect birds_and_species(marsh) == (30, 1)
+    expect_clock_followed(tab, 1)
+  })
+}
+
+test "a typed time goes when its report is discarded" {
+  play(() => {
+    marsh = start_marsh()
+    tab = marsh.bo.open_tab(form_path(marsh))
+    tab.type("Time", "08:00")
+    if each(false, true) {
+      tab.type(species_field, "Teel")
+    } else {
+      tab.press_in(species_field, "down")
+      tab.click(css("[role=option]", text: "Bald Eagle"))
+    }
+
+    leave_for(tab, 1, :by_reload)
+    if each(false, true) { tab.click("Continue here") }
+    discard(tab)
+    expect_clock_followed(tab, 1)
+  })
+}
+
+test "once it's set to now, the time is as if none had been typed" {
+  set_time_limit(2m)
+  play(() => {
+    marsh = start_marsh()
+    tab = marsh.bo.open_tab(form_path(marsh))
+    wait_minutes(11)
+    tab.type("Post", "Hide")
+    tab.type("Time", "08:00")
+    tab.click("Set the time to now, 09:11")
+    wait_minutes(20)
+    type_birds(tab, "30", "Teal")
+    wait(2m)
+    tab.click("Report")
+
+    wait(7m)
+    type_birds(tab, "2", "Coot")
+    wait(2m)
+    tab.click("Set the time to now, 09:42")
+    wait(2m)
+    tab.click("Report")
+    expect saved_details(marsh) == [seen(2, "Coot", hide, "09:42"), seen(30, "Teal", hide, "09:31")]
+  })
+}
