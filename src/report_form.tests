@@ -5,7 +5,9 @@ import test_tabs { BrowserTab }
 import server/scenarios { wait }
 import ../share/plan { marsh_plan }
 import ./main { play }
-import ./next_report { correct_post, delete_sighting, form_path, second_count, species_field }
+import ./next_report {
+  Way, correct_post, delete_sighting, discard, form_path, leave_for, second_count, species_field,
+}
 import ./sightings { report_all, saved_details, seen }
 import ./watchers { Marsh, start_marsh }
 
@@ -20,20 +22,26 @@ type Step =
   | type_species
   | type_number
   | type_time
+  | set_to_now
   | erase
   | send
   | correct_latest
   | delete_latest
   | use_other_count
+  | glance_away
+  | stay_away
+  | take_up_kept
+  | discard_kept
 
 data Meant {
   species: Text = "",
   birds: Text = "",
   post_id: Int? = none,
-  began_at: Text? = none,
+  began_at: Text? = none,  // Or when its time was last set to now.
   typed_time: Text? = none,
 }
 
+fn Meant.is_begun(self) -> Bool { @began_at is not none }
 fn Meant.time(self, now: Str) -> Text { @typed_time else @began_at else now }
 
 // A scene starts at 09:00.
@@ -53,17 +61,18 @@ test "a report has the watcher's post, and the time that they typed or began it"
   play(() => {
     marsh = start_marsh()
     var rng = random.new(seed), meant = Meant {}, minutes = 0, names = 0
+    var own_post: Int? = none, kept: Meant? = none
 
     // The watcher may have reported from another device.
     for earlier in 0..rng.below(4) {
       post_id = marsh_plan().posts[rng.below(3)].id
       report_all(marsh, marsh.bo, [seen(1, "Wren {earlier}", post_id, "07:00")])
-      meant.post_id = post_id
+      (own_post, meant.post_id) = (post_id, post_id)
     }
 
     tab = marsh.bo.open_tab(form_path(marsh))
     other_tab = marsh.bo.open_tab(form_path(second_count(marsh)))
-    for _ in 0..40 {
+    for _ in 0..50 {
       post = copy marsh_plan().posts[rng.below(3)]
       match Step.all[rng.below(Step.all.size)] {
         :pause => {
@@ -72,7 +81,9 @@ test "a report has the watcher's post, and the time that they typed or began it"
         }
         :choose_post => {
           tab.type("Post", post.name)
-          meant.post_id = post.id
+
+          // A browser doesn't tell the page if they pick the one that it's already showing.
+          if meant.post_id != post.id { (own_post, meant.post_id) = (post.id, post.id) }
         }
         :type_species => {
           names += 1  // No two sightings have the same buttons.
@@ -86,9 +97,18 @@ test "a report has the watcher's post, and the time that they typed or began it"
           tab.type("How many", meant.birds)
         }
         :type_time => {
-          time = "08:0{rng.below(9)}"
+          // They may type the very time that the clock has.
+          time = if rng.below(3) == 0 { clock_after(minutes) } else { "08:0{rng.below(9)}" }
+          tab.type("Time", "07:00")
           tab.type("Time", time)
           meant.typed_time = time
+        }
+        :set_to_now => {
+          now = clock_after(minutes)
+          if meant.time(now) == now { continue }
+          tab.click("Set the time to now, {now}")
+          meant.typed_time = none
+          if meant.is_begun() { meant.began_at = now }
         }
         :erase => {
           tab.type(species_field, "")
@@ -102,7 +122,7 @@ test "a report has the watcher's post, and the time that they typed or began it"
           tab.click("Report")
           expect saved_details(marsh)[0]
             == seen(birds, meant.species, post_id, meant.time(clock_after(minutes)))
-          meant = Meant { post_id }
+          meant = Meant { post_id: own_post }
         }
 
         // These are no part of the next report.
@@ -112,9 +132,33 @@ test "a report has the watcher's post, and the time that they typed or began it"
           other_tab.type("Post", post.name)
           other_tab.type("Time", "07:3{rng.below(9)}")
         }
+
+        // A report that's begun is kept, and may wait to be taken up. Only one waits at a time
+        // here.
+        :glance_away => {
+          if kept is not none { continue }
+          leave_for(tab, 0, Way.all[rng.below(2)])
+          if meant.is_begun() and tab.is_visible("Continue here") { tab.click("Continue here") }
+        }
+        :stay_away => {
+          if kept is not none and meant.is_begun() { continue }
+          leave_for(tab, 1, Way.all[rng.below(2)])
+          minutes += 1
+          if meant.is_begun() { kept = replace(edit meant, Meant { post_id: own_post }) }
+        }
+        :take_up_kept => {
+          if meant.is_begun() or meant.typed_time is not none { continue }
+          meant = kept.take() else continue
+          tab.click("Continue here")
+        }
+        :discard_kept => {
+          if meant.is_begun() or kept.take() is none { continue }
+          discard(tab)
+        }
       }
 
       expect_form(tab, meant, clock_after(minutes))
+      expect tab.is_visible("Continue here") == (kept is not none)
     }
   })
 }
