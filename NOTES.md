@@ -35,7 +35,7 @@ None.
 - Repeating a count changes none of either count's own numbers. Last time's are no part of a count's results, so closing it doesn't fix them, and isn't refused because they've moved.
 
 ### On the page
-- Editing or deleting a sighting, or visiting another screen, never changes the post of a watcher's next report.
+- Editing or deleting a sighting, or visiting another screen, never changes the post or the typed time of a watcher's next report.
 
 ### What's saved
 - Once a count is closed, no sighting in it is added, edited or deleted, and its plan and its rulings stay as they were. It's never reopened.
@@ -63,8 +63,10 @@ None.
 - Look-alike posts that are already saved, such as "Hide" and "Hide.", stay two posts, whose reports are added together. The count can be closed, but its plan can't be saved again until one is renamed. The name then belongs to the one that kept it, or to both if neither did.
 - A count has 1 to 30 posts and a travel time of 1 to 120 minutes. A sighting is of 1 to 1,000,000 birds. There's no limit on sightings, rulings or counts.
 - During the count, a report's time follows the device's clock until the watcher types a species, a number or a time. It follows again if they erase the report, unless they typed the time.
+- A typed time stays until its report is sent or discarded, or the watcher types another or presses "Set the time to now". After that button it's as if none had been typed: the time follows the clock while the report is empty, and otherwise stays at that minute.
 - A watcher's post in each count stays on that device until they choose another, or sign out. If they haven't chosen, it starts as their latest report's when the device first shows the form, and then stays too. If the leader removes it, Post is blank. The message after a report names its post.
 - An unsent report or plan stays on the device until it's sent or discarded, or its writer signs out. A report comes back with the post and the time that it had. Taking it up isn't choosing that post, so the next report is from the watcher's own again.
+- A kept report that has a species or a number may wait for "Continue here". One that's begun beside it is another report, with a time of its own.
 - A watcher may report from any post, as when they type in a partner's notes.
 - If a post's largest number was reported twice in a window, the earlier report is shown as the one that counts.
 - A closed count's best windows are saved, but the chart's outline and any other window that you slide to are worked out from its saved reports by the current rules.

@@ -254,6 +254,51 @@ test "a typed time goes when its report is discarded" {
   })
 }
 
+test "each of two kept reports has its own typed time" {
+  play(() => {
+    marsh = start_marsh()
+    tab = marsh.bo.open_tab(form_path(marsh))
+    tab.type("Post", "Hide")
+    tab.type("Time", "08:00")
+    type_birds(tab, "3", "Teel")
+    leave_for(tab, 1, :by_reload)
+    tab.type("Time", "08:30")
+    type_birds(tab, "2", "Cot")
+    wait(1m)
+    for (birds, species) in [("30", "Teal"), ("2", "Coot")] {
+      tab.click("Continue here")
+      type_birds(tab, "", "")
+      report_birds(tab, birds, species)
+      wait(1s)
+    }
+
+    expect saved_details(marsh) == [seen(2, "Coot", hide, "08:30"), seen(30, "Teal", hide, "08:00")]
+    expect_clock_followed(tab, 2)
+  })
+}
+
+// This goes by what a real browser's field gives, and does while it's being typed in.
+test "a time that's typed a key at a time in Chromium is kept" {
+  set_time_limit(2m)
+  play(() => {
+    marsh = start_marsh()
+    tab = marsh.bo.open_tab(form_path(marsh))
+    expect not tab.overflows_horizontally(css("html"))  // The simulated browser can't tell.
+    tab.focus("Time")
+    for key in ["0", "8", "4", "5"] { tab.press(key) }
+    leave_for(tab, 1, :by_reload)
+    expect tab.value("Time") == "08:45" and not tab.is_visible("Continue here")
+    tab.type("Post", "Hide")
+    type_birds(tab, "3", "Teel")
+    leave_for(tab, 1, :by_results)
+    tab.click("Continue here")
+    type_birds(tab, "", "")
+    report_birds(tab, "30", "Teal")
+    expect saved_details(marsh) == [seen(30, "Teal", hide, "08:45")]
+    expect_clock_followed(tab, 2)
+  })
+}
+
 test "once it's set to now, the time is as if none had been typed" {
   set_time_limit(2m)
   play(() => {

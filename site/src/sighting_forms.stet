@@ -17,17 +17,29 @@ import ./posts
 // `all` has the count's sightings so far, and `reported` has their species.
 pub view ReportForm(count: Overview, all: List<Listed>, reported: List<Text>) {
   var now = time_in_count(count.plan)
-  var typed_time: Text? = none
   live post_id = posts.for_next_report(count.id, all)
   var draft =
     Draft<Details>.blank().preset((edit new) => suggest(edit new, count.plan, @post_id, @now))
   live is_empty = @draft.species.text().is_empty() and @draft.birds.text().is_empty()
-  live is_begun = @typed_time == @draft.time.text() or not @is_empty
+  live is_begun = is_typed(@draft.time, @now) or not @is_empty
 
   task settle_post {
     restart on all
 
     posts.settle(count.id, all)
+  }
+
+  // A kept report that has no species and no number doesn't wait for "Continue here".
+  task take_up_typed_time {
+    run while not @is_begun
+    restart on drafts.all
+
+    kept = drafts.all.first_where(has_no_birds) else return
+    if kept.unshown.first_where(field => field.label == "Time") is some(time) {
+      editing.enter(edit @draft.time, time.text)
+    }
+
+    drafts.discard(kept)
   }
 
   task follow_clock {
@@ -52,7 +64,6 @@ pub view ReportForm(count: Overview, all: List<Listed>, reported: List<Text>) {
       _ = await Server.sightings.report(count.id, form)
       if @draft.value() is some(sent) { toasts.show(receipt(sent, count.plan), kind: :success) }
       posts.release(count.id)
-      @typed_time = none
       form.reset()
       Window.focus("new-species")
     }
@@ -65,13 +76,16 @@ pub view ReportForm(count: Overview, all: List<Listed>, reported: List<Text>) {
       reported={reported}
       species_id="new-species"
       on.choose_post={posts.choose(count.id, @draft.post_id.value())}
-      on.type_time={@typed_time = Text(@draft.time.text())}
+      on.type_time={mark_as_typed(edit @draft.time)}
     />
     <div class="row">
       <button class="primary">"Report"</button>
       // The time stops following the clock once the watcher begins a report.
       if @now is some(now) and @draft.time.value() != now {
-        <button type="button" on.click={@draft.time.set(now)}>
+        <button
+          type="button"
+          on.click={if @is_empty { form.reset() } else { @draft.time.set(now) }}
+        >
           "Set the time to now, {clock.label(clock.minute_of(now))}"
         </button>
       }
@@ -93,6 +107,26 @@ fn time_in_count(plan: Plan) -> ClockTime? {
 fn suggest(edit draft: Draft<Details>, plan: Plan, post_id: Int?, now: ClockTime?) {
   if post_id is some(id) and plan.has_post(id) { draft.post_id.set(id) }
   if now is some(time) { draft.time.set(time) }
+}
+
+// Only the draft is kept, so that has to say where its time came from. A typed time is written
+// without seconds, and `set` writes the clock's with them.
+fn mark_as_typed(edit time: Draft<ClockTime>) {
+  if time.value() is some(typed) {
+    editing.enter(edit time, clock.label(clock.minute_of(typed)))
+  }
+}
+
+fn is_typed(time: Draft<ClockTime>, now: ClockTime?) -> Bool {
+  shown = time.value() else return now is not none  // During the count, only a watcher blanks it.
+  time.text() == clock.label(clock.minute_of(shown))
+}
+
+fn has_no_birds(kept: drafts.Summary) -> Bool {
+  kept.has_form
+    and kept.can_continue
+    and kept.status is :restored
+    and kept.unshown.all(field => field.label == "Time" or field.label == "Post")
 }
 
 fn receipt(sent: Details, plan: Plan) -> Text {
