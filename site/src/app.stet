@@ -2,6 +2,7 @@
 // import that file here.
 import calls { CallError }
 import site
+import ../../src/counts
 import ./layout { Layout }
 import ./account_screen
 import ./home_screen
@@ -13,11 +14,15 @@ import ./reset_screens
 import ./results_screen
 import ./rulings_screen
 import ./sightings_screen
+import ./unsaved_plan
 import ./watchers_screen
 import ./welcome { Welcome }
 
 // An unsent sighting can give away a rare bird, so it isn't left for the device's next user.
 const config = site.Config { erase_unsent_at_sign_out: true }
+
+// Closing can't be undone, so no screen asks for it while this device holds a change to the plan.
+claim before Server.counts.close(id, _) { not unsaved_plan.exists(id) }
 
 // This takes a screen's place if there's no such address, or if a query that the screen awaits is
 // refused.
