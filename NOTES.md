@@ -36,6 +36,7 @@ None.
 
 ### On the page
 - Editing or deleting a sighting, or visiting another screen, never changes the post or the typed time of a watcher's next report.
+- A count never closes over a change to its plan that's unsaved on the device that closes it. Closing is refused, from any of its tabs, until the leader saves or discards the change on the Plan tab.
 
 ### What's saved
 - Once a count is closed, no sighting in it is added, edited or deleted, and its plan and its rulings stay as they were. It's never reopened.
@@ -73,3 +74,4 @@ None.
 - A closed count's link still works, so that the leader can share the results.
 - Removing a watcher replaces the link, so that they can't come back by the old one. Their sightings stay.
 - Closing is refused if the totals change while the leader is being asked to confirm it, or the number of sightings that have a question mark, are set aside or have changed since. They can then try again.
+- An unsaved change to a plan stops the closing even if it's in another of the browser's tabs, or couldn't be saved as it stands. One that's been typed back as it was doesn't. "Discard the change" discards those in all of the browser's tabs, and the plan can't be edited while a closing is on its way.

@@ -20,7 +20,7 @@ NOTES.md has the rules. Start reading the code at share/tally.stet and share/poo
 
 ## What's proved
 These gaps apply to all of it:
-- The proofs stop at the server. What the page sends and shows, such as a report's post and time or which row a number is beside, is only tested.
+- The proofs stop at the server, apart from the one about an unsaved plan. What the page sends and shows, such as a report's post and time or which row a number is beside, is only tested.
 - Which names are accepted, and which spellings are one name, is only tested.
 - The proofs cover calls that return, and not a panic or how long a reply takes. They trust Stet's store and sign-in.
 
@@ -53,6 +53,11 @@ That a second ruling on a name or a loop is refused, and that any other ruling i
 - They're sent just as they were saved, to everyone on the count and nobody else, and aren't worked out again from its sightings or rulings.
 - Every closing saves its totals, and nothing edits, removes or adds to a count's saved results.
 - A count that an earlier release closed is given the results that this release works out for it. That the server finds each such count as it starts is only tested.
+
+**An unsaved plan** (site/src/app.stet):
+- No screen asks the server to close a count while the page knows of an unsaved change to its plan.
+
+That the page finds every such change on the device, and lets the count be closed when there's none, is only tested (src/unsaved_plan.tests).
 
 **Last time's numbers** (src/last_time.stet, src/repeating.stet, and `repeat` in src/counts.stet):
 - Anyone on a count can repeat it with any valid plan, and the new count remembers which it repeats. One that's started afresh repeats none.
@@ -107,13 +112,15 @@ These aren't proved, but a call that would break one saves nothing:
 - That a count of 10,000 sightings, with a chain of 100 names and 1,000 set aside, gives its results in under a second (test/large_vetting.py).
 - That a repeat's results come in under a second, with 10,000 sightings in each count (test/large_repeat.py).
 - That the leader can vet a count on a phone, and a repeat's results fit one, with no sideways scrolling (src/vetting_screens.tests and src/last_time_screens.tests).
-- That a report has the post and the time that its watcher meant (src/report_form.tests), and that unsent reports and plans are kept (src/unsent.tests).
+- That a report has the post and the time that its watcher meant, whatever they do meanwhile (src/report_form.tests and src/next_report.tests), and that unsent reports and plans are kept (src/unsent.tests).
 - That working out the totals costs less than twelve times what listing the sightings does (test/large_count.py).
 - Lost replies, crashes, stale screens and several people at once.
 - Accounts, that a person's list has all of their counts and the right totals, and all that the page shows.
 
 ## Limits
 The app only knows that names overlap, as "Teal", "Eurasian Teal" and "duck sp." may, when the leader says so. Until then, one flock can be counted under each. It suggests the names that are already in the count, so that watchers agree.
+
+A change to the plan that's unsaved on another device isn't known, so it doesn't stop the count from being closed. Another browser counts as another device. Nor can a change call back a closing that has already been sent.
 
 Pooled reports of males and females from one post aren't added together. If "Teal (male)" and "Teal (female)" both count as Teal, 12 males and 8 females at the Hide in one window come to at least 12, and not 20.
 

@@ -1,7 +1,8 @@
 // A count can't be closed from a device that holds an unsaved change to its plan.
+import calls { Edit }
 import test_tabs { BrowserTab, css }
 import server/scenarios { wait }
-import ../share/plan { hide, reeds }
+import ../share/plan { Plan, hide, marsh_plan, reeds }
 import ./counts
 import ./main { play }
 import ./next_report { second_count }
@@ -64,5 +65,103 @@ test "an unsaved change to another count's plan, or a repeat's, doesn't stop the
     tab.visit("/counts/{marsh.id}")
     try_to_close(tab)
     expect standing(marsh) == (true, 60)
+  })
+}
+
+test "a change to any part of the plan stops the closing, even one that can't be saved" {
+  play(() => {
+    marsh = moving_flock()
+    tab = plan_tab(marsh)
+    (control, typed) = each(
+      ("Name of the count", some("Mill Pond")),
+      ("Date", some("2027-03-02")),
+      ("Ends", some("06:00")),
+      ("Post 2", some("")),
+      ("Add a post", none),
+      ("Remove post 3", none),
+    )
+    if typed is some(text) { tab.type(control, text) } else { tab.click(control) }
+    tab.click("Sightings")
+    try_to_close(tab)
+    expect standing(marsh) == (false, 60) and is_refused(tab)
+  })
+}
+
+test "a change that's been typed back as it was doesn't stop the closing" {
+  play(() => {
+    marsh = moving_flock()
+    tab = plan_tab(marsh)
+    for minutes in ["3", "5"] { tab.type(travel_field, minutes) }
+    expect not tab.is_visible("Discard the change")
+    try_to_close(tab)
+    expect standing(marsh) == (true, 60)
+  })
+}
+
+test "a change stops the closing if its save has failed, or the device had no room for it" {
+  play(() => {
+    (marsh, is_full) = (moving_flock(), each(false, true))
+    tab = plan_tab(marsh)
+    tab.set_storage_full(is_full)
+    tab.type(travel_field, "3")
+    if not is_full {
+      tab.set_network(:offline)
+      tab.click("Save the plan")
+      wait(1m)
+      tab.set_network(:ok)
+    }
+
+    tab.click("Results")
+    try_to_close(tab)
+    expect standing(marsh) == (false, 60) and is_refused(tab)
+  })
+}
+
+test "a change in another of the browser's tabs stops the closing, and can be discarded from here" {
+  play(() => {
+    marsh = moving_flock()
+    (tab, other) = (marsh.ann.open_tab("/counts/{marsh.id}"), plan_tab(marsh))
+    tab.click("Close the count")
+    other.type(travel_field, "3")
+    is_gone = each(false, true)
+    if is_gone { other.close() }
+    tab.click("Close it")
+    expect standing(marsh) == (false, 60) and is_refused(tab)
+
+    tab.click("Plan")
+    tab.click("Discard the change")
+    expect tab.value(travel_field) == "5" and (is_gone or other.value(travel_field) == "5")
+    try_to_close(tab)
+    expect standing(marsh) == (true, 60)
+  })
+}
+
+test "a change that another device has since saved can be cleared from the Plan tab" {
+  play(() => {
+    marsh = moving_flock()
+    tab = plan_tab(marsh)
+    tab.type(travel_field, "3")
+    tab.click("Results")
+    faster = Plan { ..marsh_plan(), travel_minutes: 3 }
+    _ = marsh.ann.send(Server.counts.change_plan(marsh.id, Edit.of(marsh_plan(), faster)))
+    tab.click("Plan")
+    tab.click(each("Save the plan", "Discard the change"))
+    try_to_close(tab)
+    expect standing(marsh) == (true, 30)
+  })
+}
+
+test "the plan can't be edited while the closing is on its way, and can again if that's refused" {
+  play(() => {
+    marsh = moving_flock()
+    tab = plan_tab(marsh)
+    tab.set_network(:late_request(3s))
+    try_to_close(tab)
+    expect tab.count(css("form[inert]")) == 1
+    report_all(marsh, marsh.bo, [seen(1, "Wren", hide, "08:00")])
+    wait(15s)
+    expect tab.count(css("form[inert]")) == 0
+    tab.type(travel_field, "3")
+    expect standing(marsh) == (false, 61)
   })
 }

@@ -9,6 +9,7 @@ import widgets/tabs
 import ../../src/counts { Overview }
 import ../../share/pooling { Totals }
 import ./layout { Shell }
+import ./unsaved_plan
 
 table Section | label: Str {
   results     | "Results"
@@ -54,16 +55,32 @@ pub view CountLayout(id: Text, children: view()) at "/counts/{id}" in Shell {
   </main>
 }
 
+// True until the server answers, which may take a while on a slow signal.
+pub var is_closing = false
+
+fn check_plan_is_saved(count_id: Str) {
+  if unsaved_plan.exists(count_id) {
+    fail calls.invalid(
+      "Save or discard your change to the plan before you close the count. It's on the Plan tab."
+    )
+  }
+}
+
 view CloseButton(count: Overview) {
   action close(totals: Totals) {
     skip if running
 
+    check_plan_is_saved(count.id)
     detail = [
       "It stands at {totals.at_least.with_noun("bird", "birds")} or more, from {totals.sightings.with_noun("sighting", "sightings")}.",
       "{totals.doubtful.with_noun("counted sighting has", "counted sightings have")} a question mark, and {totals.changed_since.with_noun("set-aside sighting has", "set-aside sightings have")} changed since being set aside.",
       "Nobody will be able to add or change a sighting or a ruling, and it can't be reopened.",
     ].join(" ")
     if await dialog.confirm("Close the count?", detail, accept: "Close it", decline: "Not yet") {
+      @is_closing = true
+      on_exit(() => @is_closing = false)
+      check_plan_is_saved(count.id)  // It may have been changed in another of the browser's tabs.
+
       // allow(unchecked-edit): The totals change all morning, and these are the ones in the question.
       await Server.counts.close(count.id, Seen.of(totals))
     }

@@ -8,6 +8,7 @@ import ../../share/plan { Plan }
 import ../../src/counts { Overview }
 import ./count_layout { CountLayout }
 import ./plan_fields { PlanFields }
+import ./unsaved_plan
 
 view PlanScreen(id: Text) at "/counts/{id}/plan" in CountLayout {
   live count = await Server.counts.one(id)
@@ -30,6 +31,7 @@ view PlanEditor(count: Overview) {
 
   <form
     class="card"
+    inert={count_layout.is_closing}
     edits={edit @draft}
     key={count.id}
     on.submit={
@@ -39,7 +41,20 @@ view PlanEditor(count: Overview) {
   >
     <drafts.Autosave name="plan"/>
     <PlanFields plan={edit @draft}/>
-    <footer><button class="primary">"Save the plan"</button></footer>
+    <footer>
+      if unsaved_plan.exists(count.id) {
+        <button
+          type="button"
+          on.click={
+            form.reset()
+            unsaved_plan.discard(count.id)
+          }
+        >
+          "Discard the change"
+        </button>
+      }
+      <button class="primary">"Save the plan"</button>
+    </footer>
   </form>
 }
 

@@ -7,3 +7,7 @@ fn changes(count_id: Str) -> List<drafts.Summary> {
 }
 
 pub fn exists(count_id: Str) -> Bool { not changes(count_id).is_empty() }
+
+pub fn discard(count_id: Str) {
+  for kept in changes(count_id) { drafts.discard(kept) }
+}
