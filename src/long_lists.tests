@@ -1,0 +1,74 @@
+// However a list grows or shrinks, each of its rows can be reached without leaving the screen.
+import test_tabs { BrowserTab, css }
+import server/scenarios { becomes_true, wait }
+import ../share/plan { hide }
+import ./last_time { repeat_of }
+import ./main { play }
+import ./sightings { report_all, seen }
+import ./watchers { start_marsh }
+
+with scenarios, test_tabs
+
+// The first word of each row that's showing.
+fn names_in(tab: BrowserTab, list: Str) -> List<Text> {
+  tab.texts(css("{list} tbody tr > :first-child")).map(cell => Text(cell.cut(' ').0))
+}
+
+// Returns false if there's no such page.
+fn turn_to(tab: BrowserTab, list: Str, page: Str) -> Bool {
+  button = css("{list} [aria-label='{page} page']")
+  if tab.count(button) == 0 or tab.is_disabled(button) { return false }
+  tab.click(button)
+  true
+}
+
+// This ends on the last page.
+fn expect_reachable(tab: BrowserTab, list: Str, wanted: [Text]) {
+  if names_in(tab, list).size < wanted.size {
+    expect tab.texts(css("{list} .table-footer > :first-child"))
+      .any(text => text.ends_with(" of {wanted.size}"))
+  }
+
+  while turn_to(tab, list, "Previous") {}
+  var reached = names_in(tab, list)
+  while turn_to(tab, list, "Next") { reached += names_in(tab, list) }
+  expect reached.sorted() == wanted.sorted()
+}
+
+fn warblers(count: Size) -> List<Text> { List.filled_by(count, i => "Warbler{i}") }
+
+test "all the species can be reached after a ruling leaves 25" {
+  play(() => {
+    (marsh, left) = (start_marsh(), warblers(24) + [Text("Teal")])
+    report_all(marsh, marsh.bo, left.map(name => seen(9, name, hide, "08:00")))
+    report_all(marsh, marsh.bo, [seen(1, "Common Teal", hide, "08:00")])
+    tab = marsh.ann.open_tab("/counts/{marsh.id}")
+    tab.type("Rows per page", "10")
+    tab.click("Page 3")
+    tab.click("Common Teal")
+    tab.click("Count as another name")
+    tab.type("Counts as", "Teal")
+    tab.press("enter")
+    expect tab.is_visible("Common Teal now counts as Teal.")
+    expect_reachable(tab, ".species-list", left)
+  })
+}
+
+test "all that wasn't counted this time can be reached after a report leaves 25" {
+  play(() => {
+    march = start_marsh()
+    report_all(
+      march,
+      march.bo,
+      (warblers(25) + [Text("Teal")]).map(name => seen(9, name, hide, "08:00")),
+    )
+    april = repeat_of(march)
+    report_all(april, april.bo, [seen(1, "Blackcap", hide, "08:00")])
+    tab = april.ann.open_tab("/counts/{april.id}")
+    tab.type("Rows per page", "10")
+    report_all(april, april.bo, [seen(4, "Teal", hide, "08:00")])
+    expect becomes_true(15s, () => names_in(tab, ".by-species").has("Teal"))
+    wait(1s)
+    expect_reachable(tab, ".not-counted", warblers(25))
+  })
+}
