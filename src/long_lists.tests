@@ -1,11 +1,13 @@
 // However a list grows or shrinks, each of its rows can be reached without leaving the screen.
+import calls { Seen }
 import test_tabs { BrowserTab, css }
 import server/scenarios { becomes_true, wait }
 import ../share/plan { hide }
 import ./last_time { repeat_of }
 import ./main { play }
+import ./rulings { listed, marking, setting_aside }
 import ./sightings { report_all, seen }
-import ./watchers { start_marsh }
+import ./watchers { Marsh, start_marsh }
 
 with scenarios, test_tabs
 
@@ -70,5 +72,64 @@ test "all that wasn't counted this time can be reached after a report leaves 25"
     expect becomes_true(15s, () => names_in(tab, ".by-species").has("Teal"))
     wait(1s)
     expect_reachable(tab, ".not-counted", warblers(25))
+  })
+}
+
+// ## Every list that has pages
+
+table Kind    | screen: Str  | list: Str {
+  species     | ""           | ".species-list"
+  not_counted | ""           | ".not-counted"
+  sightings   | "/sightings" | "main"
+  names       | "/rulings"   | "#names"
+  set_aside   | "/rulings"   | "#set-aside"
+  doubtful    | "/rulings"   | "#doubtful"
+}
+
+fn add_row(marsh: Marsh, kind: Kind, number: Int, name: Str) {
+  if kind is :names {
+    _ = marsh.ann.send(marking(marsh, name))
+  } else {
+    report_all(marsh, marsh.bo, [seen(1, name, hide, "08:00")])
+    if kind is :set_aside { marsh.ann.send(setting_aside(marsh, number, "A decoy")) }
+  }
+}
+
+fn remove_row(marsh: Marsh, kind: Kind, number: Int) {
+  if kind is :names {
+    ruling_id = marsh.ann.send(Server.rulings.on_names(marsh.id))[number].id
+    marsh.ann.send(Server.rulings.undo(marsh.id, ruling_id))
+  } else {
+    row = listed(marsh, number)
+    marsh.bo.send(Server.sightings.delete(marsh.id, row.id, Seen.of(row.details)))
+  }
+}
+
+test "each list can be read through as it grows and shrinks past the ends of its pages" {
+  set_time_limit(5m)
+  play(() => {
+    (marsh, kind, page_size) = (start_marsh(), each(Kind.all), each(10, 25, 50))
+    shown = if kind is :not_counted { repeat_of(marsh) } else { copy marsh }
+    tab = marsh.bo.open_tab("/counts/{shown.id}{kind.screen}")
+    var rows = List<Text>()
+    for step, size in [51, 50, 26, 25, 11, 10, 1, 11, 0, 11, 26] {
+      while rows.size < size {
+        name = "Warbler{rows.size}?"
+        add_row(marsh, kind, rows.size, name)
+        rows.push(name)
+      }
+
+      while rows.size > size {
+        _ = rows.pop()
+        remove_row(marsh, kind, rows.size)
+      }
+
+      wait(15s)
+      if step == 0 {
+        tab.type(css("{kind.list} .table-footer select"), "{page_size}")
+      }
+
+      if size > 0 { expect_reachable(tab, kind.list, rows) }
+    }
   })
 }
