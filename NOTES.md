@@ -37,6 +37,7 @@ None.
 ### On the page
 - Editing or deleting a sighting, or visiting another screen, never changes the post or the typed time of a watcher's next report.
 - A count never closes over a change to its plan that's unsaved on the device that closes it. Closing is refused, from any of its tabs, until the leader saves or discards the change on the Plan tab.
+- Every row of every list can be reached. However a list grows or shrinks, it shows all of its rows, or says how many there are and has buttons for its pages.
 
 ### What's saved
 - Once a count is closed, no sighting in it is added, edited or deleted, and its plan and its rulings stay as they were. It's never reopened.

@@ -113,6 +113,7 @@ These aren't proved, but a call that would break one saves nothing:
 - That a repeat's results come in under a second, with 10,000 sightings in each count (test/large_repeat.py).
 - That the leader can vet a count on a phone, and a repeat's results fit one, with no sideways scrolling (src/vetting_screens.tests and src/last_time_screens.tests).
 - That a report has the post and the time that its watcher meant, whatever they do meanwhile (src/report_form.tests and src/next_report.tests), and that unsent reports and plans are kept (src/unsent.tests).
+- That every row of a list with pages can be reached as it grows and shrinks (src/long_lists.tests).
 - That working out the totals costs less than twelve times what listing the sightings does (test/large_count.py).
 - Lost replies, crashes, stale screens and several people at once.
 - Accounts, that a person's list has all of their counts and the right totals, and all that the page shows.

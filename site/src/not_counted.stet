@@ -2,8 +2,7 @@
 import fields
 import extra/data_table
 import ../../src/last_time { EarlierRow }
-
-const usual_page_size = data_table.Query {}.page_size
+import ./paging
 
 data Row { id: Text, name: Text, at_least: Int, is_unidentified: Bool }
 
@@ -34,7 +33,7 @@ pub view NotCounted(earlier_rows: List<EarlierRow>) {
           }
         }
       </data_table.Table>
-      if @rows.size > usual_page_size { <data_table.Footer table={@table}/> }
+      <paging.Footer table={@table}/>
     </div>
   }
 }

@@ -8,6 +8,7 @@ import ../../share/pooling { Results, Totals }
 import ./count_layout { CountLayout }
 import ./name_forms { NameButtons }
 import ./not_counted { NotCounted }
+import ./paging
 import ./species_panel { SpeciesPanel }
 import ./spreadsheet
 import ../../src/counts
@@ -106,8 +107,6 @@ view Figures(totals: Totals, earlier: LastTime?) {
   </dl>
 }
 
-const usual_page_size = data_table.Query {}.page_size
-
 data Row {
   id: Text,
   name: Text,
@@ -161,5 +160,5 @@ view SpeciesTable(pooled: Results, earlier: LastTime?, chosen_id: Text, on.choos
       }
     }
   </data_table.Table>
-  if @rows.size > usual_page_size { <data_table.Footer table={@table}/> }
+  <paging.Footer table={@table}/>
 }
