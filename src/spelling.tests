@@ -1,0 +1,43 @@
+// Which spelling names a row of the results.
+import test_tabs { css }
+import server/scenarios
+import ../share/plan { dam, hide, reeds }
+import ./main { play }
+import ./rulings { counting, rows_of, setting_aside }
+import ./sightings { report_all, seen }
+import ./vetting_screens { rows_in, spreadsheet_rows }
+import ./watchers { start_marsh }
+
+with scenarios
+
+test "one doubtful bird doesn't name the whole flock" with test_tabs {
+  play(() => {
+    marsh = start_marsh()
+    report_all(marsh, marsh.bo, [seen(1, "teal?", hide, "07:10")])
+    expect rows_of(marsh) == ["teal? 1/1 07:06–07:10 ()"]
+
+    report_all(marsh, marsh.bo, [seen(300, "Teal", reeds, "08:00"), seen(2, "TEAL", dam, "09:00")])
+    tab = marsh.bo.open_tab("/counts/{marsh.id}")
+    expect rows_in(tab, ".by-species", 3) == ["Teal | 300 | 303"]
+    expect spreadsheet_rows(tab) == ["Teal,300,303,3,07:56,08:00,,"]
+    tab.click("Rulings")
+    expect rows_in(tab, "#doubtful", 2) == ["teal? | 1"]
+
+    marsh.ann.send(setting_aside(marsh, 1, "They were decoys."))
+    expect rows_of(marsh) == ["TEAL 2/3 08:56–09:00 ()"]
+  })
+}
+
+test "the leader's spelling names a row whose own reports are all doubtful, while the ruling stands" {
+  play(() => {
+    marsh = start_marsh()
+    report_all(marsh, marsh.bo, [
+      seen(1, "teal？", hide, "07:10"),
+      seen(300, "Common Teal", reeds, "08:00"),
+    ])
+    ruling_id = marsh.ann.send(counting(marsh, "Common Teal", "Teal"))
+    expect rows_of(marsh) == ["Teal 300/301 07:56–08:00 (Common Teal)"]
+    marsh.ann.send(Server.rulings.undo(marsh.id, ruling_id))
+    expect rows_of(marsh) == ["Common Teal 300/300 07:56–08:00 ()", "teal？ 1/1 07:06–07:10 ()"]
+  })
+}
