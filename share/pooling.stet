@@ -2,6 +2,7 @@
 import ./headline
 import ./meanings { Meanings }
 import ./plan { Plan }
+import ./sighting { has_question_mark }
 import ./tally { Report, WindowSum }
 
 // A sighting, as the results need it. `name_id` is the same however the name is spelled.
@@ -57,6 +58,14 @@ pub spec fn is_pooled_from(
     and one.is_unidentified == meanings.unidentified.has(one.id)
 }
 
+// A reader takes a question mark to be about all of a row's birds. So its name has one only if
+// nobody reported that name without.
+spec fn casts_no_false_doubt(name: Str, id: Str, entries: [Entry], meanings: Meanings) -> Bool {
+  not has_question_mark(name) or every entry in entries {
+    if entry.name_id == id and meanings.species_of(entry.name_id) == id { has_question_mark(entry.name) }
+  }
+}
+
 // The most numerous species comes first, and the unidentified names follow the species.
 pub fn pool(plan: Plan, entries: [Entry], meanings: Meanings) -> Results {
   claim identical(result.plan, plan)
@@ -69,6 +78,7 @@ pub fn pool(plan: Plan, entries: [Entry], meanings: Meanings) -> Results {
   claim result.species.all_distinct(one => one.id)
 
   claim every one in result.species { is_pooled_from(one, plan, entries, meanings) }
+  claim every one in result.species { casts_no_false_doubt(one.name, one.id, entries, meanings) }
   claim result.totals.at_least
     == result.species.sum(one => if one.is_unidentified { 0 } else { one.best.birds })
   claim result.totals.raw_total == entries.sum(entry => entry.report.birds)

@@ -10,7 +10,8 @@ pub data Details { species: Species, post_id: Int, time: ClockTime, birds: BirdC
 
 pub fn Details.has_name(self) -> Bool { names.is_readable(@species, 60) }
 
-pub fn Details.is_doubtful(self) -> Bool { @species.chars.any(is_question_mark) }
+pub fn Details.is_doubtful(self) -> Bool { has_question_mark(@species) }
+pub fn has_question_mark(name: Str) -> Bool { name.chars.any(is_question_mark) }
 
 fn is_question_mark(letter: Char) -> Bool {
   letter is '?' | '？' | '﹖' | '︖' | '¿' | '؟' | '՞' | '፧' | '⸮' | '⁇' | '⁈' | '⁉' | '‽' | '❓'

@@ -1,16 +1,18 @@
 // Which spelling names a row of the results.
 import test_tabs { css }
 import server/scenarios
-import ../share/plan { dam, hide, reeds }
+import ../share/meanings { Meanings }
+import ../share/names
+import ../share/plan { dam, hide, marsh_plan, reeds }
+import ../share/pooling { Entry }
+import ../share/ruling { NameRuling }
 import ./main { play }
 import ./rulings { counting, rows_of, setting_aside }
 import ./sightings { report_all, seen }
 import ./vetting_screens { rows_in, spreadsheet_rows }
 import ./watchers { start_marsh }
 
-with scenarios
-
-test "one doubtful bird doesn't name the whole flock" with test_tabs {
+test "one doubtful bird doesn't name the whole flock" with scenarios, test_tabs {
   play(() => {
     marsh = start_marsh()
     report_all(marsh, marsh.bo, [seen(1, "teal?", hide, "07:10")])
@@ -28,7 +30,8 @@ test "one doubtful bird doesn't name the whole flock" with test_tabs {
   })
 }
 
-test "the leader's spelling names a row whose own reports are all doubtful, while the ruling stands" {
+test "the leader's spelling names a row whose own reports are all doubtful, while the ruling stands"
+    with scenarios {
   play(() => {
     marsh = start_marsh()
     report_all(marsh, marsh.bo, [
@@ -40,4 +43,35 @@ test "the leader's spelling names a row whose own reports are all doubtful, whil
     marsh.ann.send(Server.rulings.undo(marsh.id, ruling_id))
     expect rows_of(marsh) == ["Common Teal 300/300 07:56–08:00 ()", "teal？ 1/1 07:06–07:10 ()"]
   })
+}
+
+table Spelling | text: Str | is_sure: Bool {
+  plain        | "Teal"    | true
+  capitals     | "TEAL"    | true
+  asked        | "teal?"   | false
+  asked_wide   | "Teal？"  | false
+  asked_first  | "¿teal"   | false
+}
+
+fn entry(name: Str) -> Entry {
+  Entry { name_id: names.key(name), name, report: seen(1, name, hide, "08:00").report() }
+}
+
+test "a row takes its first spelling that has no question mark, or else its very first" (
+  reported: List<Spelling>,
+  typed: List<Spelling>,
+) {
+  var entries = reported.map(spelling => entry(spelling.text)), rulings = List<NameRuling>()
+  for i, spelling in typed {
+    rulings.push(NameRuling { name: "Duck {i}", verdict: :counts_as(Text(spelling.text)) })
+    entries.insert(0, entry("Duck {i}"))
+    entries.insert(0, entry("duck {i}?"))
+  }
+
+  possible = reported + typed
+  wanted = possible.first_where(spelling => spelling.is_sure) else possible.first() else return
+  [row] =
+    pooling.pool(marsh_plan(), entries, Meanings(rulings)).species else panic("that's one species")
+  expect row.name == wanted.text
+  expect row.other_names == List.filled_by(typed.size, i => "duck {i}?").reversed()
 }

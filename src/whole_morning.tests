@@ -26,7 +26,7 @@ type Person = ann | bo | cy
 // Each spelling, and the species that it means.
 const spellings: List<(Text, Text)> = [
   ("Teal", "teal"), ("TEAL", "teal"), ("Ross's Goose", "goose"), ("ross´s-goose", "goose"),
-  ("Wren", "wren"), ("wren?", "wren"), ("Duck sp.", "duck"),
+  ("Wren", "wren"), ("wren?", "wren"), ("Duck sp.", "duck"), ("teal?", "teal"), ("Wren??", "wren"),
 ]
 
 data Row { id: Text, watcher: Person, details: Details, standing: Standing = Standing {} }
@@ -184,9 +184,8 @@ fn Model.names_of(self, species: Str, seen: [Details]) -> List<Text> {
     none
   })
 
-  var found: List<Text> = [
-    (reported + typed).first_where(name => meaning(name) == species) else never,
-  ]
+  possible = (reported + typed).filter(name => meaning(name) == species)
+  var found: List<Text> = [possible.first_where(name => not name.has('?')) else possible[0]]
   for name in reported {
     if not found.any(earlier => meaning(earlier) == meaning(name)) { found.push(name) }
   }
