@@ -42,7 +42,7 @@ None.
 ### What's saved
 - Once a count is closed, no sighting in it is added, edited or deleted, and its plan and its rulings stay as they were. It's never reopened.
 - A closed count shows the results that it was closed with, for good, even if a later version compares names or counts birds differently. Those are the totals that the leader confirmed, the species and unidentified names with their spelling and order, and each one's other names, number, raw total, best window and charted reports. An open count always follows the current rules.
-- A count that was closed before results were saved keeps those that it showed then. They're saved as the server starts.
+- A count that was closed before results were saved keeps those that it showed then, with each row spelled as its first report is. They're saved as the server starts.
 - Every sighting is from one of its count's posts, within its count's hours. So the leader can't remove a post that has sightings, cut the hours short of one, or delete a count that has any.
 - No series of changes to the plan passes a name to or from a post that has sightings. Within a count, a name belongs to the post that last had it, even after that post is renamed or removed. A save that gives it to another post while either has sightings is refused whole, and the refusal says which name.
 - A post can always keep its name, take back one that belongs to it, or take one that's new to the count. A count that was saved before names were remembered, or that repeats another, starts with just its present names.
@@ -54,7 +54,7 @@ None.
 - Nothing depends on today's date. A count can be written up from notebooks days later, and stays open until the leader closes it. The leader may correct the date of an open count.
 - Nobody else can close a count or take it over, even if its leader's account is disabled. Nor can a watcher leave a count by themselves.
 - Names of species and posts are compared without case, accents, spaces, punctuation or invisible characters, though a point inside a number counts, as in "Km 1.5". Wide and narrow forms of a letter are the same.
-- The results spell a species as its own first counted report does, or else as the leader typed it in the earliest ruling that still stands. Its other names are in the order that they were first reported, among the sightings that count.
+- A row's possible spellings are those of its own counted reports, and then those that the leader typed in rulings that still stand, each earliest first. It takes the first that has no question mark, or the very first if they all have one. Its other names are spelled and ordered as they were first reported, among the sightings that count.
 - A name with a question mark, such as "Teal?", counts as Teal until the sighting is set aside. Such sightings are listed with the rulings. Other scripts' question marks, such as "？" and "¿", are listed too.
 - A ruling on a name is saved even if the name has left the results since the leader picked it. Undoing it is refused once it has been undone, so a stale screen can't undo a newer one.
 - A sighting that's corrected and then changed back has still changed. Saving it just as it was isn't a change.

@@ -37,8 +37,9 @@ The end time that's given for a window, and which reports are marked as counted,
 - Each of those sightings lands in just one row, which is a species or an unidentified name. A row's number and raw total come from all of its sightings and no others.
 - The headline "At least" is the sum of the species' numbers, without the unidentified rows. It's never more than the raw total.
 - The headline is never more than the birds that were there, on the same conditions as for one species. The rulings also have to be right, and leave each species with just one name.
+- A row's name has a question mark only if all of its counted reports under that name have one.
 
-That a row is shown under the right name, with the right other names, is only tested.
+Which characters are question marks, which spelling a row takes beyond that, and its other names, are only tested (src/spelling.tests).
 
 **Rulings** (src/vetting.stet, share/never_higher.stet, share/meanings.stet and src/rulings.stet):
 - No set of rulings makes "At least" higher than it would be with none.
@@ -52,7 +53,7 @@ That a second ruling on a name or a loop is refused, and that any other ruling i
 - They're the results from the moment before it was closed, with the totals that the leader confirmed. The leader confirms only the totals, so a row may have changed while they were being asked.
 - They're sent just as they were saved, to everyone on the count and nobody else, and aren't worked out again from its sightings or rulings.
 - Every closing saves its totals, and nothing edits, removes or adds to a count's saved results.
-- A count that an earlier release closed is given the results that this release works out for it. That the server finds each such count as it starts is only tested.
+- A count that an earlier release closed without saving its results is given those that this release works out for it, apart from the rows' spellings. That those are the ones that it showed, and that the server finds each such count as it starts, is only tested.
 
 **An unsaved plan** (site/src/app.stet):
 - No screen asks the server to close a count while the page knows of an unsaved change to its plan.

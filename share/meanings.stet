@@ -1,13 +1,14 @@
 // Works out what each name means, from the leader's rulings. A name's id is its `names.key`.
 import ./names
 import ./ruling { NameRuling }
+import ./sighting { is_surer }
 
 // With no rulings, each name is a species of its own.
 pub data Meanings {
   // The end of the chain, for each name that counts as another.
   ends: Map<Text, Text> = Map(),
 
-  // How the leader first typed each name that another counts as.
+  // How the leader typed each name that another counts as, by `is_surer` if they did so twice.
   spellings: Map<Text, Text> = Map(),
   unidentified: Set<Text> = Set(),
 }
@@ -65,7 +66,8 @@ pub fn Meanings.new(rulings: [NameRuling]) -> Meanings {
       :counts_as(species) => {
         species_id = names.key(species)
         links[names.key(ruling.name)] = species_id
-        _ = spellings.get_or_insert(species_id, species.trim())
+        edit spelling = spellings.get_or_insert(species_id, species.trim())
+        if is_surer(species.trim(), spelling) { spelling = species.trim() }
       }
       :unidentified => unidentified.add(names.key(ruling.name))
     }

@@ -2,7 +2,7 @@
 import ./headline
 import ./meanings { Meanings }
 import ./plan { Plan }
-import ./sighting { has_question_mark }
+import ./sighting { has_question_mark, is_surer }
 import ./tally { Report, WindowSum }
 
 // A sighting, as the results need it. `name_id` is the same however the name is spelled.
@@ -62,7 +62,9 @@ pub spec fn is_pooled_from(
 // nobody reported that name without.
 spec fn casts_no_false_doubt(name: Str, id: Str, entries: [Entry], meanings: Meanings) -> Bool {
   not has_question_mark(name) or every entry in entries {
-    if entry.name_id == id and meanings.species_of(entry.name_id) == id { has_question_mark(entry.name) }
+    if entry.name_id == id and meanings.species_of(entry.name_id) == id {
+      has_question_mark(entry.name)
+    }
   }
 }
 
@@ -98,6 +100,7 @@ fn each_species(plan: Plan, entries: [Entry], meanings: Meanings) -> List<Specie
 
   claim result.all_distinct(one => one.id)
   claim every one in result { is_pooled_from(one, plan, entries, meanings) }
+  claim every one in result { casts_no_false_doubt(one.name, one.id, entries, meanings) }
   claim result.sum(one => one.raw_total) == entries.sum(entry => entry.report.birds)
   claim result.sum(one => one.reports.size) == entries.size
 
@@ -117,7 +120,7 @@ fn Group.add(edit self, entry: Entry, is_own_name: Bool, is_new_other: Bool) {
 
   @reports.push(entry.report)
   if is_new_other { @other_names.push(entry.name) }
-  if is_own_name and not @is_name_reported {
+  if is_own_name and (not @is_name_reported or is_surer(entry.name, @name)) {
     @name = entry.name
     @is_name_reported = true
   }
@@ -129,6 +132,7 @@ fn group_by_species(entries: [Entry], meanings: Meanings) -> Map<Text, Group> {
     group.reports.size > 0 and group.reports == reports_of(entries, meanings, id)
   }
 
+  claim every id, group in result { casts_no_false_doubt(group.name, id, entries, meanings) }
   claim result.values().sum(group => group.reports.size) == entries.size
   claim result.values().sum(group => group.reports.sum(report => report.birds))
     == entries.sum(entry => entry.report.birds)
@@ -138,6 +142,14 @@ fn group_by_species(entries: [Entry], meanings: Meanings) -> Map<Text, Group> {
     invariant every earlier in entries[..done] { groups.has(meanings.species_of(earlier.name_id)) }
     invariant every id, group in groups {
       group.reports.size > 0 and group.reports == reports_of(entries[..done], meanings, id)
+    }
+
+    invariant every earlier in entries[..done] {
+      if meanings.species_of(earlier.name_id) == earlier.name_id
+          and groups.get(earlier.name_id) is some(group) {
+        group.is_name_reported
+          and (has_question_mark(earlier.name) or not has_question_mark(group.name))
+      }
     }
 
     invariant groups.values().sum(group => group.reports.size) == done
@@ -158,12 +170,17 @@ fn group_by_species(entries: [Entry], meanings: Meanings) -> Map<Text, Group> {
 fn result_for(plan: Plan, meanings: Meanings, id: Str, group: Group) -> SpeciesResult {
   claim result.id == id and is_permutation(result.reports, group.reports)
   claim result.reports.size == group.reports.size
+  claim has_question_mark(group.name) or not has_question_mark(result.name)
   claim result.raw_total == group.reports.sum(report => report.birds)
 
   reports = group.reports.sorted_by(report => report.minute)
   SpeciesResult {
     id,
-    name: group.name,
+    name: if meanings.spellings.get(id) is some(typed) and is_surer(typed, group.name) {
+      typed
+    } else {
+      group.name
+    },
     best: tally.best_window(plan, reports),
     raw_total: tally.raw_total(reports),
     reports,

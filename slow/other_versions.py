@@ -1,7 +1,7 @@
 #!/usr/bin/env python3
-"""Has real builds open one data folder in turn: the last that saved no results, had no rulings or
-remembered no repeats, then this one, and then a later one that counts differently. It builds what is
-committed."""
+"""Has real builds open one data folder in turn: the last that saved no results, had no rulings,
+remembered no repeats or named a row by a doubtful report, then this one, and then a later one that
+counts differently. It builds what is committed."""
 import os
 import subprocess
 import sys
@@ -14,6 +14,7 @@ from calling import add_watcher, close, count_as, joined, repeat_count, report, 
 BEFORE_RESULTS_WERE_SAVED = "cabf490"
 BEFORE_RULINGS = "a8c80ed"
 BEFORE_LAST_TIME = "b489890"
+BEFORE_SURE_SPELLINGS = "0d3d37b"
 
 # A full stop makes a new name, and a window is shown as ending a minute sooner.
 LATER_EDITS = [
@@ -56,6 +57,14 @@ def count_of_three_teals():
     add_watcher(ann, count_id, bo)
     for post, name in enumerate(["Teal", "Common Teal", "Eurasian Teal"]):
         report(bo, count_id, name, post, 8 * 60 + 20 * post, 40)
+    return count_id
+
+
+def count_of_doubt_and_flock():
+    count_id = ann.call("counts/start", plan=marsh_plan("Hide", "Reeds", "Dam"))
+    add_watcher(ann, count_id, bo)
+    report(bo, count_id, "teal?", 0, 7 * 60 + 10, 1)
+    report(bo, count_id, "Teal", 1, 8 * 60, 300)
     return count_id
 
 
@@ -147,5 +156,20 @@ with tempfile.TemporaryDirectory() as folder:
 
     with serving(later, folder):
         assert last_time(repeated_now) == (9, [None], 1)
+
+    for name, doubting in [("saved", build(BEFORE_SURE_SPELLINGS, f"{folder}/doubting")), ("unsaved", earlier)]:
+        data = f"{folder}/{name}"
+        os.mkdir(data)
+        with serving(doubting, data):
+            ann, bo = joined("ann", data), joined("bo", data)
+            closed_earlier, left_open = count_of_doubt_and_flock(), count_of_doubt_and_flock()
+            close(ann, closed_earlier)
+
+        with serving(current, data):
+            assert shown(closed_earlier) == (300, [("teal?", 301, 476, 480)])
+            assert shown(left_open) == (300, [("Teal", 301, 476, 480)])
+            repeated_now = repeat_count(ann, closed_earlier)
+            report(ann, repeated_now, "Teal", 0, 8 * 60, 50)
+            assert last_time(repeated_now) == (300, [300], 0)
 
 print("ok")

@@ -11,7 +11,9 @@ import ../share/meanings { Meanings }
 import ../share/plan { Plan, hide, marsh_plan, reeds }
 import ../share/pooling { Entry, Results, Totals }
 import ./counts
+import ./last_time { repeat_of }
 import ./results
+import ./rulings { rows_of }
 import ./sightings { report_all, seen, table_rows }
 import ./state { Count, Sighting, State, database }
 import ./main { play_beside }
@@ -60,8 +62,9 @@ fn other_version(version: Str) -> u8 {
   0
 }
 
-// Returns none for a version that saves no results. In the others, a full stop makes a new name.
+// Returns none for a version that saves no results. In most others, a full stop makes a new name.
 fn results_in(version: Str) -> Results? {
+  if version == "first-spellings" { return first_spelled() }
   (plan, reported) = match version {
     "full-stops" => (marsh_plan(), two_teal())
     "short-windows" => (Plan { ..marsh_plan(), travel_minutes: 2 }, close_teal())
@@ -83,6 +86,16 @@ fn close_teal() -> List<Details> {
 
 fn two_teal() -> List<Details> {
   [seen(9, "Teal", hide, "08:00"), seen(9, "Teal.", reeds, "08:20")]
+}
+
+fn doubt_and_flock() -> List<Details> {
+  [seen(1, "teal?", hide, "07:10"), seen(300, "Teal", reeds, "08:00")]
+}
+
+fn first_spelled() -> Results {
+  entries = doubt_and_flock()
+    .map(details => Entry { name_id: "teal", name: "teal?", report: details.report() })
+  pooling.pool(marsh_plan(), entries, Meanings {})
 }
 
 fn close_in(version: Str) {
@@ -154,5 +167,20 @@ test "a count that was closed before results were saved has them fixed as the se
       "Teal | 9 | 18 | 07:56–08:00",
       "Teal,9,18,2,07:56,08:00,,",
     ]
+  })
+}
+
+test "a count that an earlier version closed keeps a doubtful spelling, and its repeat still matches"
+    with scenarios, test_tabs {
+  play_beside(other_version, () => {
+    march = start_marsh()
+    report_all(march, march.bo, doubt_and_flock())
+    expect rows_of(march) == ["Teal 300/301 07:56–08:00 ()"]
+    close_in(each("first-spellings", "saves-no-results"))
+    expect rows_of(march) == ["teal? 300/301 07:56–08:00 ()"]
+
+    april = repeat_of(march)
+    report_all(april, april.bo, [seen(50, "Teal", hide, "08:00")])
+    expect table_rows(april.bo.open_tab("/counts/{april.id}"), columns: 3) == ["Teal | 50 | 300"]
   })
 }
