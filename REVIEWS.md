@@ -1,5 +1,7 @@
 # Reviews
 
+Bugs 1 to 3 have since been fixed. So have closing over an unsaved plan, "Set the time to now" stopping the clock, and a doubtful report naming a sure row. The question about last time is settled, as NOTES.md says.
+
 ## 8 January 2027, at 8816353
 Two bugs were found, both in the form for reporting a sighting. Either can have a flock counted twice, with no warning. Each was seen in a scene, and its first case also in Chromium against the built server. None was found in the server.
 
