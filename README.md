@@ -120,6 +120,12 @@ These aren't proved, but a call that would break one saves nothing:
 - Accounts, that a person's list has all of their counts and the right totals, and all that the page shows.
 
 ## Limits
+A count has 1 to 30 posts and a travel time of 1 to 120 minutes. A sighting is of 1 to 1,000,000 birds, and the reason for setting one aside has up to 200 characters. There's no limit on sightings, rulings or counts.
+
+A count has no time zone. A phone that's set to another zone suggests the wrong time, with no warning, and on the night that the clocks go back, the repeated hour is taken as one.
+
+Nobody but its leader can close a count, or take it over, even if the leader's account is disabled. Nor can a watcher leave a count by themselves.
+
 The app only knows that names overlap, as "Teal", "Eurasian Teal" and "duck sp." may, when the leader says so. Until then, one flock can be counted under each. It suggests the names that are already in the count, so that watchers agree.
 
 A change to the plan that's unsaved on another device isn't known, so it doesn't stop the count from being closed. Another browser counts as another device. Nor can a change call back a closing that has already been sent.
@@ -128,7 +134,7 @@ Pooled reports of males and females from one post aren't added together. If "Tea
 
 A row is matched with last time's by its own name, and not by one that it was only also reported as. If Teal counted as Eurasian Teal last time, this time's Teal gets a dash, and Eurasian Teal is listed as not counted, until the leader makes the same ruling again.
 
-The app can't know that two different names mean one place. If the leader renames Hide to North hide, and then adds a post called Old hide at the same spot, reports from the two are added together.
+The app can't know that two different names mean one place. If the leader renames Hide to North hide, and then adds a post called Old hide at the same spot, reports from the two are added together. So are those from look-alike posts that an early release saved, such as "Hide" and "Hide.".
 
 ## Parts
 The page uses Stet's look, data_table, combobox, dialog, drafts, tabs, toasts, tooltips, avatar and icons. The chart is drawn by hand, since there's no part for one. These were left:
