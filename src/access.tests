@@ -4,12 +4,15 @@ import server/scenarios { TestClient, anonymous }
 import server/two_worlds
 import ../share/plan { Plan, Post, at, hide, marsh_plan }
 import ./account { joined, signed_in }
-import ./last_time { repeat_of }
+import ./helpers/marsh {
+  Marsh, counting, putting_back, repeat_of, report_all, seen, setting_aside, start_marsh,
+}
+import ./last_time
 import ./main { play }
 import ./people { invited }
-import ./rulings { counting, putting_back, setting_aside }
-import ./sightings { report_all, seen }
-import ./watchers { Marsh, start_marsh }
+import ./rulings
+import ./sightings
+import ./watchers
 import ./counts
 
 // This fails if a user can see or change what's another's, or use what's only for staff. It finds

@@ -3,9 +3,9 @@ import test_tabs { BrowserTab, css }
 import server/scenarios { becomes_true }
 import ../share/plan { hide, marsh_plan }
 import ./account { joined }
+import ./helpers/marsh { Marsh, closing, report_all, saved_details, seen, start_marsh }
 import ./main { play }
-import ./sightings { fill_in_report, report_all, saved_details, seen }
-import ./watchers { Marsh, start_marsh }
+import ./sightings { fill_in_report }
 
 fn fill_in_plan(tab: BrowserTab) {
   tab.click("Start a count")
@@ -151,10 +151,6 @@ test "only someone who is on a count can repeat it, and only until it's deleted"
 }
 
 // ## Closing and deleting
-
-fn closing(marsh: Marsh) -> calls.ExportCall<()> {
-  Server.counts.close(marsh.id, Seen.of(marsh.ann.send(Server.counts.one(marsh.id)).totals))
-}
 
 const is_closed = "The leader has closed this count, so it can't be changed."
 

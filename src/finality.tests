@@ -11,13 +11,11 @@ import ../share/meanings { Meanings }
 import ../share/plan { Plan, hide, marsh_plan, reeds }
 import ../share/pooling { Entry, Results, Totals }
 import ./counts
-import ./last_time { repeat_of }
+import ./helpers/marsh { Marsh, repeat_of, report_all, rows_of, seen, start_marsh }
 import ./results
-import ./rulings { rows_of }
-import ./sightings { report_all, seen, table_rows }
+import ./sightings { table_rows }
 import ./state { Count, Sighting, State, database }
 import ./main { play_beside }
-import ./watchers { start_marsh }
 
 test "a closed count keeps its results when its names are compared differently, unlike an open one" {
   (ann, is_closed) = (backend.fake_user("ann"), each(true, false))

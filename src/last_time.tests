@@ -6,46 +6,12 @@ import ../share/plan { Plan, dam, hide, marsh_plan, reeds }
 import ../share/pooling { Entry }
 import ./account { joined }
 import ./counts
+import ./helpers/marsh {
+  Marsh, april_plan, closing, counting, march_marsh, repeat_of, report_april, results_of, seen,
+}
 import ./main { play }
-import ./rulings { counting, results_of }
-import ./sightings { report_all, seen }
-import ./watchers { Marsh, start_marsh }
-
-// That's 42 Teal, 25 Wigeon and 1 Smew.
-pub fn march_marsh() -> Marsh {
-  march = start_marsh()
-  report_all(march, march.bo, [
-    seen(30, "Teal", hide, "08:00"),
-    seen(12, "Teal", reeds, "08:04"),
-    seen(40, "Teal", dam, "08:30"),
-    seen(25, "Wigeon", dam, "09:00"),
-    seen(1, "Smew", hide, "07:30"),
-  ])
-  march
-}
-
-pub fn april_plan() -> Plan {
-  Plan { ..marsh_plan(), date: time.Date { year: 2027, month: 4, day: 5 } }
-}
-
-// Ann repeats it on 5 April, and Bo joins.
-pub fn repeat_of(earlier: Marsh) -> Marsh {
-  april = Marsh { ..earlier, id: earlier.ann.send(Server.counts.repeat(earlier.id, april_plan())) }
-  april.bo.send(Server.watchers.join(april.id, april.code()))
-  april
-}
-
-pub fn report_april(april: Marsh) {
-  report_all(april, april.bo, [
-    seen(50, "teal", hide, "08:00"),
-    seen(25, "Wigeon", reeds, "08:10"),
-    seen(3, "Garganey", dam, "09:00"),
-  ])
-}
-
-pub fn close(marsh: Marsh) {
-  marsh.ann.send(Server.counts.close(marsh.id, Seen.of(results_of(marsh).totals)))
-}
+import ./sightings
+import ./watchers
 
 fn last_time_for(person: TestClient, marsh: Marsh) -> LastTime? {
   person.send(Server.last_time.beside_results(marsh.id)).last_time
@@ -58,7 +24,7 @@ fn not_counted(last_time: LastTime) -> List<Text> {
 test "a repeat gets last time's numbers, and neither count's own numbers change" with scenarios {
   play(() => {
     march = march_marsh()
-    if each(false, true) { close(march) }
+    if each(false, true) { march.ann.send(closing(march)) }
     before = results_of(march)
     april = repeat_of(march)
     afresh = Marsh { ..march, id: march.ann.send(Server.counts.start(april_plan())) }
@@ -90,7 +56,7 @@ test "last time's numbers are only for those who are on the earlier count too" w
     cy.send(Server.watchers.join(april.id, april.code()))
     expect last_time_for(cy, april) is none
 
-    close(march)
+    march.ann.send(closing(march))
     cy.send(Server.watchers.join(march.id, march.code()))
     expect last_time_for(cy, april)?.at_least == 68
     march.ann.send(Server.watchers.remove(march.id, march.id_of("bo")))
@@ -117,9 +83,9 @@ test "a report in the earlier count never stops the repeat from closing at the s
     march = march_marsh()
     april = repeat_of(march)
     report_april(april)
-    before = results_of(april)
+    (before, close_april) = (results_of(april), closing(april))
     replies = simulate(only: [], () => tasks.map_index(2, i => match i {
-      0 => april.ann.post_call(Server.counts.close(april.id, Seen.of(before.totals)))
+      0 => april.ann.post_call(close_april)
       else => march.bo.post_call(Server.sightings.report(march.id, seen(2, "Wren", hide, "07:10")))
     }))
 

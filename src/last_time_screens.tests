@@ -5,13 +5,15 @@ import server/scenarios { TestClient, becomes_true, kill, start }
 import ../share/plan { Plan, dam, hide, marsh_plan, reeds }
 import ./account { joined }
 import ./counts
-import ./last_time { close, march_marsh, repeat_of, report_april }
+import ./helpers/marsh {
+  Marsh, closing, counting, listed, march_marsh, marking, repeat_of, report_all, report_april, seen,
+  setting_aside, start_marsh,
+}
 import ./main { play }
 import ./results { figures }
-import ./rulings { counting, listed, marking, setting_aside }
-import ./sightings { report_all, seen }
+import ./sightings
 import ./vetting_screens { rows_in, spreadsheet_rows }
-import ./watchers { Marsh, start_marsh }
+import ./watchers
 
 with scenarios, test_tabs
 
@@ -46,7 +48,7 @@ test "a repeat shows last time's numbers before any reports, after them and afte
   set_time_limit(2m)
   play(() => {
     march = march_marsh()
-    close(march)
+    march.ann.send(closing(march))
     march_before = results_tab(march.bo, march).screen()
     april = Marsh { ..march, id: repeat_by_form(march.ann, march, "2027-04-05") }
     april.bo.send(Server.watchers.join(april.id, april.code()))

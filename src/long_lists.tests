@@ -3,11 +3,12 @@ import calls { Seen }
 import test_tabs { BrowserTab, css }
 import server/scenarios { becomes_true, wait }
 import ../share/plan { hide }
-import ./last_time { repeat_of }
+import ./helpers/marsh {
+  Marsh, listed, marking, repeat_of, report_all, seen, setting_aside, start_marsh,
+}
 import ./main { play }
-import ./rulings { listed, marking, setting_aside }
-import ./sightings { report_all, seen }
-import ./watchers { Marsh, start_marsh }
+import ./rulings
+import ./sightings
 
 with scenarios, test_tabs
 

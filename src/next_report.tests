@@ -5,24 +5,16 @@ import server/scenarios { becomes_true, wait }
 import ../share/plan { Plan, dam, hide, marsh_plan, reeds }
 import ./account { sign_in_by_form }
 import ./counts
+import ./helpers/marsh {
+  Marsh, birds_and_species, report_all, rows_of, saved_details, second_count, seen, start_marsh,
+}
 import ./main { play }
-import ./rulings { birds_and_species, rows_of }
-import ./sightings { report_all, saved_details, seen }
-import ./watchers { Marsh, start_marsh }
 
 with scenarios, test_tabs
 
 pub const species_field = css("#new-species")
 
 pub fn form_path(marsh: Marsh) -> Text { "/counts/{marsh.id}/sightings" }
-
-// Another of Ann's counts, with the same posts, which Bo has joined too.
-pub fn second_count(first: Marsh) -> Marsh {
-  plan = Plan { ..marsh_plan(), title: "Second" }
-  second = Marsh { ..first, id: first.ann.send(Server.counts.start(plan)) }
-  second.bo.send(Server.watchers.join(second.id, second.code()))
-  second
-}
 
 pub fn type_birds(tab: BrowserTab, birds: Str, species: Str) {
   tab.type(species_field, species)

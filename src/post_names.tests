@@ -9,13 +9,12 @@ import server/scenarios
 import ../share/plan { Plan, Post, dam, hide, marsh_plan, reeds }
 import ../share/pooling { Totals }
 import ./counts
+import ./helpers/marsh { Marsh, report_all, saved_plan, saving, seen, start_marsh }
 import ./main { play }
 import ./results
-import ./sightings { report_all, seen }
+import ./sightings
 import ./state { Count, State }
-import ./watchers { Marsh, start_marsh }
-
-fn saved_plan(marsh: Marsh) -> Plan { marsh.ann.send(Server.counts.one(marsh.id)).plan }
+import ./watchers
 
 // The names are those of the posts 1, 2, 3 and so on, with "" for one that isn't in the plan.
 fn with_posts(names: [Str]) -> Plan {
@@ -25,10 +24,6 @@ fn with_posts(names: [Str]) -> Plan {
   }
 
   Plan { ..marsh_plan(), posts }
-}
-
-fn saving(marsh: Marsh, plan: Plan) -> calls.ExportCall<Plan> {
-  Server.counts.change_plan(marsh.id, Edit.of(saved_plan(marsh), plan))
 }
 
 fn expect_saved(marsh: Marsh, names: [Str]) {

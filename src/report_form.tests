@@ -4,12 +4,11 @@ import random
 import test_tabs { BrowserTab }
 import server/scenarios { wait }
 import ../share/plan { marsh_plan }
+import ./helpers/marsh { Marsh, report_all, saved_details, second_count, seen, start_marsh }
 import ./main { play }
 import ./next_report {
-  Way, correct_post, delete_sighting, discard, form_path, leave_for, second_count, species_field,
+  Way, correct_post, delete_sighting, discard, form_path, leave_for, species_field,
 }
-import ./sightings { report_all, saved_details, seen }
-import ./watchers { Marsh, start_marsh }
 
 with scenarios
 

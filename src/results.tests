@@ -5,9 +5,10 @@ import server/scenarios { becomes_true }
 import ../share/plan { Plan, dam, hide, marsh_plan, reeds }
 import ../share/pooling { Totals }
 import ./counts
+import ./helpers/marsh { Marsh, report_all, seen, start_marsh }
 import ./main { play }
-import ./sightings { report_all, seen, table_rows }
-import ./watchers { Marsh, start_marsh }
+import ./sightings { table_rows }
+import ./watchers
 
 with scenarios
 
@@ -15,7 +16,7 @@ with scenarios
 // - The geese make 30 + 12 = 42 from 08:00 to 08:04. The 40 at the dam are a minute too late to be
 //   added to the 12, and the 42 at 09:30 only tie. The raw total is 144.
 // - The coots make 3, and a raw total of 5. The wren makes 1.
-pub fn busy_marsh() -> Marsh {
+fn busy_marsh() -> Marsh {
   marsh = start_marsh()
   report_all(marsh, marsh.ann, [
     seen(1, "Wren", dam, "07:01"),

@@ -5,83 +5,15 @@ import ../share/plan { Plan, at, dam, hide, marsh_plan, reeds }
 import ../share/pooling { Results, Totals }
 import ./account { joined }
 import ./counts
+import ./helpers/marsh {
+  Marsh, birds_and_species, closing, correct, counting, gull_marsh, listed, marking, putting_back,
+  report_all, results_of, rows_of, saved_details, seen, setting_aside, slip_marsh, start_marsh,
+  teal_marsh,
+}
 import ./main { play }
-import ./results
-import ./sightings { Listed, report_all, saved_details, seen }
-import ./watchers { Marsh, start_marsh }
+import ./sightings { Listed }
 
 with scenarios
-
-pub fn counting(marsh: Marsh, name: Str, species: Str) -> calls.ExportCall<Text> {
-  Server.rulings.rule_on_name(marsh.id, NameRuling { name, verdict: :counts_as(species) })
-}
-
-pub fn marking(marsh: Marsh, name: Str) -> calls.ExportCall<Text> {
-  Server.rulings.rule_on_name(marsh.id, NameRuling { name, verdict: :unidentified })
-}
-
-// The first to be reported is number 0.
-pub fn listed(marsh: Marsh, number: Int) -> Listed {
-  marsh.ann.send(Server.sightings.list(marsh.id)).reversed()[number]
-}
-
-pub fn setting_aside(marsh: Marsh, number: Int, reason: Str) -> calls.ExportCall<()> {
-  shown = listed(marsh, number)
-  Server.rulings.set_aside(marsh.id, shown.id, Seen.of(shown.standing), reason)
-}
-
-pub fn putting_back(marsh: Marsh, number: Int) -> calls.ExportCall<()> {
-  shown = listed(marsh, number)
-  Server.rulings.put_back(marsh.id, shown.id, Seen.of(shown.standing))
-}
-
-pub fn correct(marsh: Marsh, number: Int, birds: Int) {
-  shown = listed(marsh, number)
-  var details = copy shown.details
-  details.birds = birds
-  _ = marsh.bo.send(Server.sightings.change(marsh.id, shown.id, Edit.of(shown.details, details)))
-}
-
-pub fn results_of(marsh: Marsh) -> Results { marsh.ann.send(Server.results.of_count(marsh.id)) }
-
-// Each row's name, number, raw total, best window and other names.
-pub fn rows_of(marsh: Marsh) -> List<Text> {
-  results_of(marsh).species.map(one => {
-    others = one.other_names.join("; ")
-    "{one.name} {one.best.birds}/{one.raw_total} {one.best.label()} ({others})"
-  })
-}
-
-pub fn birds_and_species(marsh: Marsh) -> (Int, Int) {
-  totals = results_of(marsh).totals
-  (totals.at_least, totals.species)
-}
-
-pub fn teal_marsh() -> Marsh {
-  marsh = start_marsh()
-  report_all(marsh, marsh.bo, [
-    seen(40, "Teal", hide, "08:00"),
-    seen(40, "Common Teal", reeds, "08:20"),
-    seen(40, "Eurasian Teal", dam, "08:40"),
-  ])
-  marsh
-}
-
-pub fn gull_marsh() -> Marsh {
-  marsh = start_marsh()
-  report_all(marsh, marsh.bo, [
-    seen(25, "Herring Gull", hide, "08:00"),
-    seen(60, "gull sp.", reeds, "08:30"),
-    seen(70, "gulls", dam, "09:00"),
-  ])
-  marsh
-}
-
-pub fn slip_marsh() -> Marsh {
-  marsh = start_marsh()
-  report_all(marsh, marsh.bo, [seen(400, "Teal", hide, "08:00"), seen(35, "Teal", reeds, "08:03")])
-  marsh
-}
 
 // ## Counting one name as another
 
@@ -226,7 +158,7 @@ test "a closed count keeps its unidentified rows, the most numerous first" {
     for name in ["gull sp.", "gulls"] { _ = marsh.ann.send(marking(marsh, name)) }
     vetted = results_of(marsh)
     expect vetted.species.map(one => Text(one.name)) == ["Herring Gull", "gulls", "gull sp."]
-    marsh.ann.send(Server.counts.close(marsh.id, Seen.of(vetted.totals)))
+    marsh.ann.send(closing(marsh))
     expect results_of(marsh) == vetted
   })
 }
@@ -350,7 +282,7 @@ test "only the leader makes or undoes a ruling, and closing fixes them with the 
     expect_no_ruling(marsh, bo, mark_id, 403)
     expect_no_ruling(marsh, mal, mark_id, 404)
 
-    ann.send(Server.counts.close(id, Seen.of(vetted.totals)))
+    ann.send(closing(marsh))
     expect_no_ruling(marsh, ann, mark_id, 403)
     kill()
     start([])
@@ -374,9 +306,9 @@ test "closing is refused if a set-aside sighting is corrected while the leader c
   play(() => {
     marsh = slip_marsh()
     marsh.ann.send(setting_aside(marsh, 0, "Did you mean 40?"))
-    closing = Server.counts.close(marsh.id, Seen.of(results_of(marsh).totals))
+    stale = closing(marsh)
     correct(marsh, 0, 40)
-    expect marsh.ann.send(closing) fails e and e.code == "changed_elsewhere"
+    expect marsh.ann.send(stale) fails e and e.code == "changed_elsewhere"
   })
 }
 

@@ -4,22 +4,10 @@ import server/scenarios { TestClient, becomes_true, kill, start, wait }
 import ../share/plan { Post, at, dam, hide, marsh_plan, reeds }
 import ./account { joined, sign_in_by_form }
 import ./counts
+import ./helpers/marsh { Marsh, report_all, saved_details, seen, start_marsh }
 import ./main { play }
-import ./watchers { Marsh, start_marsh }
 
 with scenarios
-
-pub fn seen(birds: Int, species: Str, post_id: Int, time: Str) -> Details {
-  Details { species, post_id, time: at(time), birds }
-}
-
-pub fn report_all(marsh: Marsh, watcher: TestClient, sightings: [Details]) {
-  for details in sightings { _ = watcher.send(Server.sightings.report(marsh.id, details)) }
-}
-
-pub fn saved_details(marsh: Marsh) -> List<Details> {
-  marsh.ann.send(Server.sightings.list(marsh.id)).map(listed => copy listed.details)
-}
 
 test "only its watcher can edit or delete a sighting, and not even the leader can" {
   play(() => {

@@ -6,11 +6,10 @@ import ../share/names
 import ../share/plan { dam, hide, marsh_plan, reeds }
 import ../share/pooling { Entry }
 import ../share/ruling { NameRuling }
+import ./helpers/marsh { counting, report_all, rows_of, seen, setting_aside, start_marsh }
 import ./main { play }
-import ./rulings { counting, rows_of, setting_aside }
-import ./sightings { report_all, seen }
+import ./rulings
 import ./vetting_screens { rows_in, spreadsheet_rows }
-import ./watchers { start_marsh }
 
 test "one doubtful bird doesn't name the whole flock" with scenarios, test_tabs {
   play(() => {

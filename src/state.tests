@@ -3,7 +3,7 @@
 import ../share/meanings { Meanings }
 import ../share/plan { at, hide, marsh_plan }
 import ../share/pooling
-import ./sightings { seen }
+import ./helpers/marsh { seen }
 
 // Returns the first rule that stops `user_id` making this edit, starting from a State in which Ann
 // leads one count and Bo has a sighting in it.

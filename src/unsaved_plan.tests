@@ -4,10 +4,8 @@ import test_tabs { BrowserTab, css }
 import server/scenarios { wait }
 import ../share/plan { Plan, hide, marsh_plan, reeds }
 import ./counts
+import ./helpers/marsh { Marsh, report_all, second_count, seen, start_marsh }
 import ./main { play }
-import ./next_report { second_count }
-import ./sightings { report_all, seen }
-import ./watchers { Marsh, start_marsh }
 
 with scenarios, test_tabs
 

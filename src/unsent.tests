@@ -1,13 +1,11 @@
 // What someone has entered is still there when they come back, however they left.
-import calls { Seen }
 import test_tabs { BrowserTab, css }
 import server/scenarios { TestClient, becomes_true, wait }
 import ../share/plan { hide, reeds }
 import ./account { sign_in_by_form }
-import ./counts
+import ./helpers/marsh { closing, report_all, saved_details, seen, start_marsh }
 import ./main { play }
-import ./sightings { fill_in_report, report_all, saved_details, seen }
-import ./watchers { start_marsh }
+import ./sightings { fill_in_report }
 
 with scenarios, test_tabs
 
@@ -99,8 +97,7 @@ test "a report can still be read if the count is closed before it's sent" {
     marsh = start_marsh()
     tab = marsh.bo.open_tab("/counts/{marsh.id}/sightings")
     fill_in_report(tab)
-    totals = marsh.ann.send(Server.counts.one(marsh.id)).totals
-    marsh.ann.send(Server.counts.close(marsh.id, Seen.of(totals)))
+    marsh.ann.send(closing(marsh))
     expect becomes_true(
       15s,
       () => not tab.is_visible("Report") and tab.has_text(css("body"), "Teal"),

@@ -4,14 +4,15 @@ import test_tabs { BrowserTab, css }
 import server/scenarios { becomes_true, kill, start }
 import ../share/plan { dam, hide }
 import ./counts
+import ./helpers/marsh {
+  Marsh, birds_and_species, closing, correct, counting, gull_marsh, marking, report_all, results_of,
+  seen, setting_aside, slip_marsh, start_marsh, teal_marsh,
+}
 import ./main { play }
 import ./results { figures }
-import ./rulings {
-  birds_and_species, correct, counting, gull_marsh, marking, results_of, setting_aside, slip_marsh,
-  teal_marsh,
-}
-import ./sightings { report_all, seen, table_rows }
-import ./watchers { start_marsh }
+import ./rulings
+import ./sightings { table_rows }
+import ./watchers
 
 with scenarios, test_tabs
 
@@ -54,7 +55,7 @@ test "a count that has only unidentified birds shows the same once it's closed" 
     for name in ["Larus", "gulls"] { _ = marsh.ann.send(counting(marsh, name, "gull sp.")) }
     marsh.ann.send(setting_aside(marsh, 0, "It was a decoy."))
     if each(false, true) {
-      marsh.ann.send(Server.counts.close(marsh.id, Seen.of(results_of(marsh).totals)))
+      marsh.ann.send(closing(marsh))
       kill()
       start([])
     }

@@ -3,28 +3,10 @@ import server/scenarios { TestClient, anonymous, becomes_true }
 import ../share/plan { marsh_plan }
 import ./account { join_by_form, joined, signed_in }
 import ./counts
+import ./helpers/marsh { Marsh, start_marsh }
 import ./main { play }
 
 with scenarios
-
-// Ann leads a count, and Bo has joined it.
-pub data Marsh { id: Text, ann: TestClient, bo: TestClient }
-
-pub fn start_marsh() -> Marsh {
-  ann = joined("ann")
-  marsh = Marsh { id: ann.send(Server.counts.start(marsh_plan())), ann, bo: joined("bo") }
-  marsh.bo.send(Server.watchers.join(marsh.id, marsh.code()))
-  marsh
-}
-
-pub fn Marsh.code(self) -> Text {
-  @ann.send(Server.watchers.team(@id)).link_code else panic("the leader has the link")
-}
-
-pub fn Marsh.id_of(self, name: Str) -> Text {
-  members = @ann.send(Server.watchers.team(@id)).members
-  members.first_where(member => member.name == name)?.id else panic("they aren't on the count")
-}
 
 test "a count is hidden from anyone who hasn't joined it, even an admin" {
   play(() => {
