@@ -67,7 +67,7 @@ test "nobody outside a count, even a removed watcher, can tell that its plan has
   two_worlds.run(play, worlds => {
     // The outsiders try every value that the owner is sent, so that's Cy, who isn't sent the link.
     (marsh, (cy, _)) = (start_marsh(), invited("cy"))
-    cy.send(Server.watchers.join(marsh.id, marsh.code()))
+    marsh.let_in(cy)
     _ = set_up_count("Bo's pond", marsh.bo, cy)
     marsh.ann.send(Server.watchers.remove(marsh.id, marsh.id_of("bo")))
     var secret = Plan {
@@ -107,7 +107,7 @@ test "someone who is only on a count's repeat can't tell that a bird has been re
   two_worlds.run(play, worlds => {
     (marsh, (mal, _)) = (start_marsh(), invited("mal"))
     april = repeat_of(marsh)
-    mal.send(Server.watchers.join(april.id, april.code()))
+    april.let_in(mal)
     _ = mal.send(Server.last_time.beside_results(april.id))
     marsh.ann.send(Server.watchers.replace_link(marsh.id))
     _ = worlds.secretly(
@@ -170,7 +170,7 @@ fn set_up_users(name: Str) -> Customer {
 fn set_up_count(title: Str, leader: TestClient, watcher: TestClient) -> Marsh {
   id = leader.send(Server.counts.start(Plan { ..marsh_plan(), title }))
   marsh = Marsh { id, ann: leader, bo: watcher }
-  watcher.send(Server.watchers.join(id, marsh.code()))
+  marsh.let_in(watcher)
   _ = leader.send(Server.watchers.invitation(id, marsh.code()))
   teal = seen(4, "{title} teal", hide, "08:00")
   report_all(marsh, leader, [copy teal])

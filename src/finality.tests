@@ -11,7 +11,9 @@ import ../share/meanings { Meanings }
 import ../share/plan { Plan, hide, marsh_plan, reeds }
 import ../share/pooling { Entry, Results, Totals }
 import ./counts
-import ./helpers/marsh { Marsh, repeat_of, report_all, rows_of, seen, start_marsh }
+import ./helpers/marsh {
+  Marsh, pooled_by_spelling, repeat_of, report_all, rows_of, seen, start_marsh,
+}
 import ./results
 import ./sightings { table_rows }
 import ./state { Count, Sighting, State, database }
@@ -60,25 +62,18 @@ fn other_version(version: Str) -> u8 {
   0
 }
 
-// Returns none for a version that saves no results. In most others, a full stop makes a new name.
+// Returns none for a version that saves no results.
 fn results_in(version: Str) -> Results? {
-  if version == "first-spellings" { return first_spelled() }
-  (plan, reported) = match version {
-    "full-stops" => (marsh_plan(), two_teal())
-    "short-windows" => (Plan { ..marsh_plan(), travel_minutes: 2 }, close_teal())
-    else => return none
+  match version {
+    "first-spellings" => first_spelled()
+    "full-stops" => pooled_by_spelling(two_teal())
+    "short-windows" =>
+      pooled_by_spelling(teal_minutes_apart(), Plan { ..marsh_plan(), travel_minutes: 2 })
+    else => none
   }
-
-  entries = reported.map(details => Entry {
-    name_id: details.species,
-    name: details.species,
-    report: details.report(),
-  })
-
-  pooling.pool(plan, entries, Meanings {})
 }
 
-fn close_teal() -> List<Details> {
+fn teal_minutes_apart() -> List<Details> {
   [seen(9, "Teal", hide, "08:00"), seen(4, "Teal", reeds, "08:03"), seen(2, "Teal", hide, "07:59")]
 }
 
@@ -130,7 +125,7 @@ test "a count shows the best window that it was closed with, though this version
     with scenarios, test_tabs {
   play_beside(other_version, () => {
     marsh = start_marsh()
-    report_all(marsh, marsh.bo, close_teal())
+    report_all(marsh, marsh.bo, teal_minutes_apart())
     close_in("short-windows")
     tab = marsh.bo.open_tab("/")
     expect all_that_is_shown(tab) == [

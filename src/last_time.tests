@@ -1,13 +1,12 @@
 import calls { Edit, Seen }
 import tasks
 import server/scenarios { TestClient }
-import ../share/meanings { Meanings }
 import ../share/plan { Plan, dam, hide, marsh_plan, reeds }
-import ../share/pooling { Entry }
 import ./account { joined }
 import ./counts
 import ./helpers/marsh {
-  Marsh, april_plan, closing, counting, march_marsh, repeat_of, report_april, results_of, seen,
+  Marsh, april_plan, closing, counting, march_marsh, pooled_by_spelling, repeat_of, report_april,
+  results_of, seen,
 }
 import ./main { play }
 import ./sightings
@@ -27,8 +26,7 @@ test "a repeat gets last time's numbers, and neither count's own numbers change"
     if each(false, true) { march.ann.send(closing(march)) }
     before = results_of(march)
     april = repeat_of(march)
-    afresh = Marsh { ..march, id: march.ann.send(Server.counts.start(april_plan())) }
-    afresh.bo.send(Server.watchers.join(afresh.id, afresh.code()))
+    afresh = march.also_on(march.ann.send(Server.counts.start(april_plan())))
     for marsh in [copy april, copy afresh] { report_april(marsh) }
 
     expect april.bo.send(Server.last_time.beside_results(april.id)) == Compared {
@@ -53,11 +51,11 @@ test "last time's numbers are only for those who are on the earlier count too" w
     (march, cy) = (march_marsh(), joined("cy"))
     april = repeat_of(march)
     expect cy.send(Server.last_time.beside_results(april.id)) fails e and e.kind is :not_found
-    cy.send(Server.watchers.join(april.id, april.code()))
+    april.let_in(cy)
     expect last_time_for(cy, april) is none
 
     march.ann.send(closing(march))
-    cy.send(Server.watchers.join(march.id, march.code()))
+    march.let_in(cy)
     expect last_time_for(cy, april)?.at_least == 68
     march.ann.send(Server.watchers.remove(march.id, march.id_of("bo")))
     expect last_time_for(april.bo, april) is none
@@ -94,19 +92,14 @@ test "a report in the earlier count never stops the repeat from closing at the s
   })
 }
 
-// As a version in which every spelling is a new name would have saved them.
-fn by_spelling(rows: [(Str, Int)]) -> Results {
-  entries = rows.map(((name, birds)) => Entry {
-    name_id: name,
-    name,
-    report: seen(birds, name, hide, "08:00").report(),
-  })
-
-  pooling.pool(marsh_plan(), entries, Meanings {})
-}
-
 test "rows that another version saved are matched by today's rules, and are never added together" {
-  earlier = by_spelling([("Teal", 4), ("Teal.", 9), ("Smew", 2), ("SMEW", 1)])
-  last_time = compare(by_spelling([("teal", 5), ("TEAL", 3)]).species, earlier)
+  earlier = pooled_by_spelling([
+    seen(4, "Teal", hide, "08:00"),
+    seen(9, "Teal.", hide, "08:00"),
+    seen(2, "Smew", hide, "08:00"),
+    seen(1, "SMEW", hide, "08:00"),
+  ])
+  own = pooled_by_spelling([seen(5, "teal", hide, "08:00"), seen(3, "TEAL", hide, "08:00")])
+  last_time = compare(own.species, earlier)
   expect last_time.numbers == [9, 9] and not_counted(last_time) == ["Smew 2", "SMEW 1"]
 }

@@ -6,14 +6,12 @@ import ../share/plan { Plan, dam, hide, marsh_plan, reeds }
 import ./account { joined }
 import ./counts
 import ./helpers/marsh {
-  Marsh, closing, counting, listed, march_marsh, marking, repeat_of, report_all, report_april, seen,
-  setting_aside, start_marsh,
+  Marsh, closing, counting, deleting, march_marsh, marking, repeat_of, report_all, report_april,
+  saving, seen, setting_aside, start_marsh,
 }
 import ./main { play }
 import ./results { figures }
-import ./sightings
 import ./vetting_screens { rows_in, spreadsheet_rows }
-import ./watchers
 
 with scenarios, test_tabs
 
@@ -50,8 +48,7 @@ test "a repeat shows last time's numbers before any reports, after them and afte
     march = march_marsh()
     march.ann.send(closing(march))
     march_before = results_tab(march.bo, march).screen()
-    april = Marsh { ..march, id: repeat_by_form(march.ann, march, "2027-04-05") }
-    april.bo.send(Server.watchers.join(april.id, april.code()))
+    april = march.also_on(repeat_by_form(march.ann, march, "2027-04-05"))
     tab = results_tab(each(copy april.ann, copy april.bo), april)
     expect headline(tab) == ["0", "68", in_march] and tab.is_visible("No birds have been reported")
     expect not_counted(tab) == ["Teal | 42", "Wigeon | 25", "Smew | 1"]
@@ -122,8 +119,7 @@ test "each count's own rulings name its rows, and unidentified ones match too" {
     expect not_counted(tab) == ["Eurasian Teal | 42", "Smew | 1"]
 
     _ = april.ann.send(counting(april, "teal", "Eurasian Teal"))
-    gulls = listed(april, 3)
-    april.bo.send(Server.sightings.delete(april.id, gulls.id, Seen.of(gulls.details)))
+    april.bo.send(deleting(april, 3))  // The gulls.
     tab.reload()
     expect rows(tab) == ["Eurasian Teal | 50 | 42", "Wigeon | 25 | 25", "Garganey | 3 | –"]
     expect not_counted(tab) == ["Smew | 1", "gull sp. Unidentified | 60"]
@@ -174,10 +170,10 @@ test "a watcher who isn't on the earlier count sees nothing of it" {
     (march, cy) = (march_marsh(), joined("cy"))
     april = repeat_of(march)
     report_april(april)
-    cy.send(Server.watchers.join(april.id, april.code()))
+    april.let_in(cy)
     tab = results_tab(cy, april)
     expect headline(tab) == ["78"] and not shows_last_time(tab)
-    cy.send(Server.watchers.join(march.id, march.code()))
+    march.let_in(cy)
     expect becomes_true(15s, () => headline(tab) == ["78", "68", in_march])
     expect rows(tab)[0] == "teal | 50 | 42"
   })
@@ -237,7 +233,7 @@ test "on a phone or a laptop, a repeat's numbers and best windows need no sidewa
     expect_all_fits(tab)
 
     renamed = Plan { ..marsh_plan(), title: "W".repeat(80) }
-    _ = march.ann.send(Server.counts.change_plan(march.id, Edit.of(marsh_plan(), renamed)))
+    _ = march.ann.send(saving(march, renamed))
     report_all(
       march,
       march.bo,

@@ -4,11 +4,10 @@ import test_tabs { BrowserTab, css }
 import server/scenarios { becomes_true, wait }
 import ../share/plan { hide }
 import ./helpers/marsh {
-  Marsh, listed, marking, repeat_of, report_all, seen, setting_aside, start_marsh,
+  Marsh, deleting, marking, repeat_of, report_all, seen, setting_aside, start_marsh,
 }
 import ./main { play }
 import ./rulings
-import ./sightings
 
 with scenarios, test_tabs
 
@@ -101,8 +100,7 @@ fn remove_row(marsh: Marsh, kind: Kind, number: Int) {
     ruling_id = marsh.ann.send(Server.rulings.on_names(marsh.id))[number].id
     marsh.ann.send(Server.rulings.undo(marsh.id, ruling_id))
   } else {
-    row = listed(marsh, number)
-    marsh.bo.send(Server.sightings.delete(marsh.id, row.id, Seen.of(row.details)))
+    marsh.bo.send(deleting(marsh, number))
   }
 }
 

@@ -1,12 +1,11 @@
 // The post and the time of a watcher's next report, whatever else they do meanwhile.
-import calls { Edit }
 import test_tabs { BrowserTab, css, open_tab }
 import server/scenarios { becomes_true, wait }
 import ../share/plan { Plan, dam, hide, marsh_plan, reeds }
 import ./account { sign_in_by_form }
-import ./counts
 import ./helpers/marsh {
-  Marsh, birds_and_species, report_all, rows_of, saved_details, second_count, seen, start_marsh,
+  Marsh, birds_and_species, removing_dam, report_all, rows_of, saved_details, second_count, seen,
+  start_marsh,
 }
 import ./main { play }
 
@@ -46,12 +45,6 @@ fn wait_minutes(minutes: Int) {
 // ## The post
 
 fn post_in(tab: BrowserTab) -> Int? { tab.value("Post").to_int() }
-
-fn remove_dam(marsh: Marsh) {
-  plan = marsh.ann.send(Server.counts.one(marsh.id)).plan
-  without_dam = Plan { ..plan, posts: plan.posts[..2] }
-  _ = marsh.ann.send(Server.counts.change_plan(marsh.id, Edit.of(plan, without_dam)))
-}
 
 test "deleting or correcting a sighting leaves the watcher's post as they chose it" {
   play(() => {
@@ -94,7 +87,7 @@ test "a post is kept for each count, each device and each person" {
     sign_in_by_form(phone, "bo", "a-password")
     expect post_in(phone) == hide
 
-    remove_dam(second)
+    _ = second.ann.send(removing_dam(second))
     tab.visit(form_path(second))
     expect post_in(tab) is none
 
@@ -131,7 +124,7 @@ test "a post that's removed leaves Post blank, and not at the latest report's" {
     tab.type("Post", "Dam")
     if is_begun { type_birds(tab, "30", "Teal") }
     tab.focus("How many")
-    remove_dam(marsh)
+    _ = marsh.ann.send(removing_dam(marsh))
     expect becomes_true(15s, () => post_in(tab) is none)
     report_birds(tab, "30", "Teal")
     expect saved_details(marsh).size == 1

@@ -14,7 +14,6 @@ import ./main { play }
 import ./results
 import ./sightings
 import ./state { Count, State }
-import ./watchers
 
 // The names are those of the posts 1, 2, 3 and so on, with "" for one that isn't in the plan.
 fn with_posts(names: [Str]) -> Plan {
@@ -98,8 +97,7 @@ test "a count that repeats another starts with just its present names" with scen
     tab.click("Start another like this")
     tab.click("Start the count")
     count = earlier.ann.send(Server.counts.mine()).first_where(one => one.id != earlier.id)
-    marsh = Marsh { ..earlier, id: count?.id else panic("it was started") }
-    marsh.bo.send(Server.watchers.join(marsh.id, marsh.code()))
+    marsh = earlier.also_on(count?.id else panic("it was started"))
     report_all(marsh, marsh.bo, [seen(40, "Teal", hide, "08:00")])
     expect_saved(marsh, ["North hide", "Reeds", "Dam", "Hide"])
   })

@@ -4,8 +4,7 @@ import test_tabs { BrowserTab, css }
 import server/scenarios { becomes_true }
 import ../share/plan { Plan, dam, hide, marsh_plan, reeds }
 import ../share/pooling { Totals }
-import ./counts
-import ./helpers/marsh { Marsh, report_all, seen, start_marsh }
+import ./helpers/marsh { Marsh, report_all, saving, seen, start_marsh }
 import ./main { play }
 import ./sightings { table_rows }
 import ./watchers
@@ -96,7 +95,7 @@ test "the results follow a change to the travel time" with test_tabs {
     marsh = busy_marsh()
     tab = marsh.bo.open_tab("/counts/{marsh.id}")
     slower = Plan { ..marsh_plan(), travel_minutes: 6 }
-    _ = marsh.ann.send(Server.counts.change_plan(marsh.id, Edit.of(marsh_plan(), slower)))
+    _ = marsh.ann.send(saving(marsh, slower))
     expect becomes_true(
       15s,
       () => table_rows(tab, columns: 4)[0] == "Canada Goose | 52 | 144 | 08:04–08:09",

@@ -6,9 +6,9 @@ import ../share/pooling { Results, Totals }
 import ./account { joined }
 import ./counts
 import ./helpers/marsh {
-  Marsh, birds_and_species, closing, correct, counting, gull_marsh, listed, marking, putting_back,
-  report_all, results_of, rows_of, saved_details, seen, setting_aside, slip_marsh, start_marsh,
-  teal_marsh,
+  Marsh, birds_and_species, closing, correct, counting, deleting, gull_marsh, listed, marking,
+  putting_back, report_all, results_of, rows_of, saved_details, saving, seen, setting_aside,
+  slip_marsh, start_marsh, teal_marsh,
 }
 import ./main { play }
 import ./sightings { Listed }
@@ -168,7 +168,7 @@ test "a closed count keeps its unidentified rows, the most numerous first" {
 test "a set-aside sighting still limits the plan, and doesn't count until it's put back" {
   play(() => {
     marsh = slip_marsh()
-    Marsh { id, ann, .. } = marsh
+    ann = marsh.ann
     expect birds_and_species(marsh) == (435, 1)
     ann.send(setting_aside(marsh, 0, "Did you mean 40?"))
     vetted = Totals { at_least: 35, raw_total: 35, species: 1, sightings: 1, set_aside: 1 }
@@ -180,8 +180,7 @@ test "a set-aside sighting still limits the plan, and doesn't count until it's p
       Plan { ..marsh_plan(), posts: marsh_plan().posts[1..] },
       Plan { ..marsh_plan(), starts: at("08:01") },
     ] {
-      expect ann.send(Server.counts.change_plan(id, Edit.of(marsh_plan(), plan))) fails e
-        and e.kind is :invalid
+      expect ann.send(saving(marsh, plan)) fails e and e.kind is :invalid
     }
 
     correct(marsh, 0, 400)
@@ -252,8 +251,7 @@ test "a set-aside sighting spells nothing, and its ruling goes when its watcher 
     for number in 0..2 { marsh.ann.send(setting_aside(marsh, number, "Not sure")) }
     expect rows_of(marsh) == ["teal 4/12 07:56–08:00 (Teel; TAEL)"]
 
-    first = listed(marsh, 0)
-    marsh.bo.send(Server.sightings.delete(marsh.id, first.id, Seen.of(first.details)))
+    marsh.bo.send(deleting(marsh, 0))
     expect results_of(marsh).totals.set_aside == 1 and stored_rows("set_aside").size == 1
   })
 }

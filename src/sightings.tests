@@ -4,7 +4,7 @@ import server/scenarios { TestClient, becomes_true, kill, start, wait }
 import ../share/plan { Post, at, dam, hide, marsh_plan, reeds }
 import ./account { joined, sign_in_by_form }
 import ./counts
-import ./helpers/marsh { Marsh, report_all, saved_details, seen, start_marsh }
+import ./helpers/marsh { Marsh, removing_dam, report_all, saved_details, saving, seen, start_marsh }
 import ./main { play }
 
 with scenarios
@@ -113,9 +113,7 @@ test "the leader can't change the plan so that a sighting is left out" {
         "There's a sighting at 09:30, so the hours have to include that.",
       ),
     )
-    expect marsh.ann.send(
-      Server.counts.change_plan(marsh.id, Edit.of(marsh_plan(), new_plan))
-    ) fails e and e.message == message
+    expect marsh.ann.send(saving(marsh, new_plan)) fails e and e.message == message
   })
 }
 
@@ -125,9 +123,8 @@ test "the leader can't move a watcher's sighting by swapping two posts' names" {
     report_all(marsh, marsh.bo, [seen(30, "Teal", hide, "08:00")])
     posts: List<Post> = [Post { id: hide, name: "Reeds" }, Post { id: reeds, name: "Hide" }]
     swapped = Plan { ..marsh_plan(), posts }
-    expect marsh.ann.send(
-      Server.counts.change_plan(marsh.id, Edit.of(marsh_plan(), swapped))
-    ) fails e and e.message == "Giving the name Reeds to another post would misplace sightings."
+    expect marsh.ann.send(saving(marsh, swapped)) fails e
+      and e.message == "Giving the name Reeds to another post would misplace sightings."
     expect marsh.bo.send(Server.sightings.list(marsh.id))[0].post_name == "Hide"
   })
 }
@@ -135,9 +132,9 @@ test "the leader can't move a watcher's sighting by swapping two posts' names" {
 test "of a report and the removal of its post at the same time, just one is saved" {
   play(() => {
     marsh = start_marsh()
-    without_dam = Edit.of(marsh_plan(), Plan { ..marsh_plan(), posts: marsh_plan().posts[..2] })
+    without_dam = removing_dam(marsh)
     replies = simulate(only: [], () => tasks.map_index(2, i => match i {
-      0 => marsh.ann.post_call(Server.counts.change_plan(marsh.id, without_dam))
+      0 => marsh.ann.post_call(without_dam)
       else => marsh.bo.post_call(Server.sightings.report(marsh.id, seen(4, "Teal", dam, "08:00")))
     }))
 

@@ -1,9 +1,8 @@
 // These tests break each rule in `State.rules` on purpose. The mutations never do, so nothing else
 // would notice if a rule were weakened or removed.
-import ../share/meanings { Meanings }
 import ../share/plan { at, hide, marsh_plan }
 import ../share/pooling
-import ./helpers/marsh { seen }
+import ./helpers/marsh { pooled_by_spelling, seen }
 
 // Returns the first rule that stops `user_id` making this edit, starting from a State in which Ann
 // leads one count and Bo has a sighting in it.
@@ -152,7 +151,7 @@ test "only a closed count has final results, and they never change" {
 
 test "a final species is only saved along with its count's totals" {
   (place, is_closed) = (each(0, 1), each(true, false))
-  species = Private("marsh", FinalSpecies { species: results_of(5).species[0] })
+  species = Private("marsh", FinalSpecies { species: results_for_teal(5).species[0] })
   expect broken_rule(
     "ann",
     is_closed: is_closed,
@@ -222,13 +221,12 @@ fn vet(edit db: State, kind: Int) {
   }
 }
 
-fn results_of(birds: Int) -> pooling.Results {
-  report = seen(birds, "Teal", hide, "08:00").report()
-  pooling.pool(marsh_plan(), [pooling.Entry { name_id: "teal", name: "Teal", report }], Meanings {})
+fn results_for_teal(birds: Int) -> pooling.Results {
+  pooled_by_spelling([seen(birds, "Teal", hide, "08:00")])
 }
 
 fn save_results(edit db: State, birds: Int) {
-  pooled = results_of(birds)
+  pooled = results_for_teal(birds)
   db.final_totals.put("marsh", Private("marsh", FinalTotals { totals: pooled.totals }))
   db.final_species.put(("marsh", 0), Private("marsh", FinalSpecies { species: pooled.species[0] }))
 }

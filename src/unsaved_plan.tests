@@ -4,7 +4,7 @@ import test_tabs { BrowserTab, css }
 import server/scenarios { wait }
 import ../share/plan { Plan, hide, marsh_plan, reeds }
 import ./counts
-import ./helpers/marsh { Marsh, report_all, second_count, seen, start_marsh }
+import ./helpers/marsh { Marsh, report_all, saving, second_count, seen, start_marsh }
 import ./main { play }
 
 with scenarios, test_tabs
@@ -141,7 +141,7 @@ test "a change that another device has since saved can be cleared from the Plan 
     tab.type(travel_field, "3")
     tab.click("Results")
     faster = Plan { ..marsh_plan(), travel_minutes: 3 }
-    _ = marsh.ann.send(Server.counts.change_plan(marsh.id, Edit.of(marsh_plan(), faster)))
+    _ = marsh.ann.send(saving(marsh, faster))
     tab.click("Plan")
     tab.click(each("Save the plan", "Discard the change"))
     try_to_close(tab)

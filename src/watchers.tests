@@ -54,7 +54,7 @@ test "a watcher who is removed loses the count, and can't come back by the old l
 test "joining twice puts someone on the count once" {
   play(() => {
     marsh = start_marsh()
-    marsh.bo.send(Server.watchers.join(marsh.id, marsh.code()))
+    marsh.let_in(marsh.bo)
     members = marsh.bo.send(Server.watchers.team(marsh.id)).members
     expect members.map(member => Text(member.name)) == ["ann", "bo"]
   })

@@ -10,6 +10,7 @@ import ../share/pooling { Totals }
 import ../share/ruling { NameRuling, Standing }
 import ../share/sighting { Details }
 import ./counts
+import ./helpers/marsh { correct, current_code }
 import ./last_time
 import ./main { play }
 import ./people { invited }
@@ -326,10 +327,6 @@ fn send(client: TestClient, model: Model, action: Action, accounts: [Account]) -
     :close => client.post_call(Server.counts.close(id, Seen.of(model.totals())))
     :delete => client.post_call(Server.counts.delete(id))
   }
-}
-
-fn current_code(leader: TestClient, id: Str) -> Text {
-  leader.send(Server.watchers.team(id)).link_code else panic("the leader has the link")
 }
 
 fn expect_same_view(client: TestClient, person: Person, model: Model) {

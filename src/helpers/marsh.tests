@@ -3,8 +3,9 @@
 import calls { Edit, Seen }
 import time
 import server/scenarios { TestClient }
+import ../../share/meanings { Meanings }
 import ../../share/plan { Plan, at, dam, hide, marsh_plan, reeds }
-import ../../share/pooling { Results }
+import ../../share/pooling { Entry, Results }
 import ../../share/ruling { NameRuling }
 import ../../share/sighting { Details }
 import ../account { joined }
@@ -22,12 +23,22 @@ pub data Marsh { id: Text, ann: TestClient, bo: TestClient }
 pub fn start_marsh() -> Marsh {
   ann = joined("ann")
   marsh = Marsh { id: ann.send(Server.counts.start(marsh_plan())), ann, bo: joined("bo") }
-  marsh.bo.send(Server.watchers.join(marsh.id, marsh.code()))
+  marsh.let_in(marsh.bo)
   marsh
 }
 
-pub fn Marsh.code(self) -> Text {
-  @ann.send(Server.watchers.team(@id)).link_code else panic("the leader has the link")
+pub fn current_code(leader: TestClient, count_id: Str) -> Text {
+  leader.send(Server.watchers.team(count_id)).link_code else panic("the leader has the link")
+}
+
+pub fn Marsh.code(self) -> Text { current_code(@ann, @id) }
+pub fn Marsh.let_in(self, person: TestClient) { person.send(Server.watchers.join(@id, @code())) }
+
+// Has Bo join another of Ann's counts.
+pub fn Marsh.also_on(self, id: Text) -> Marsh {
+  other = Marsh { ..self, id }
+  other.let_in(@bo)
+  other
 }
 
 pub fn Marsh.id_of(self, name: Str) -> Text {
@@ -37,10 +48,7 @@ pub fn Marsh.id_of(self, name: Str) -> Text {
 
 // Another of Ann's counts, with the same posts, which Bo has joined too.
 pub fn second_count(first: Marsh) -> Marsh {
-  plan = Plan { ..marsh_plan(), title: "Second" }
-  second = Marsh { ..first, id: first.ann.send(Server.counts.start(plan)) }
-  second.bo.send(Server.watchers.join(second.id, second.code()))
-  second
+  first.also_on(first.ann.send(Server.counts.start(Plan { ..marsh_plan(), title: "Second" })))
 }
 
 pub fn april_plan() -> Plan {
@@ -49,15 +57,18 @@ pub fn april_plan() -> Plan {
 
 // Ann repeats it on 5 April, and Bo joins.
 pub fn repeat_of(earlier: Marsh) -> Marsh {
-  april = Marsh { ..earlier, id: earlier.ann.send(Server.counts.repeat(earlier.id, april_plan())) }
-  april.bo.send(Server.watchers.join(april.id, april.code()))
-  april
+  earlier.also_on(earlier.ann.send(Server.counts.repeat(earlier.id, april_plan())))
 }
 
 pub fn saved_plan(marsh: Marsh) -> Plan { marsh.ann.send(Server.counts.one(marsh.id)).plan }
 
 pub fn saving(marsh: Marsh, plan: Plan) -> calls.ExportCall<Plan> {
   Server.counts.change_plan(marsh.id, Edit.of(saved_plan(marsh), plan))
+}
+
+pub fn removing_dam(marsh: Marsh) -> calls.ExportCall<Plan> {
+  plan = saved_plan(marsh)
+  saving(marsh, Plan { ..plan, posts: plan.posts.filter(post => post.id != dam) })
 }
 
 // Closes it with the totals as they are now.
@@ -89,6 +100,11 @@ pub fn correct(marsh: Marsh, number: Int, birds: Int) {
   var details = copy shown.details
   details.birds = birds
   _ = marsh.bo.send(Server.sightings.change(marsh.id, shown.id, Edit.of(shown.details, details)))
+}
+
+pub fn deleting(marsh: Marsh, number: Int) -> calls.ExportCall<()> {
+  shown = listed(marsh, number)
+  Server.sightings.delete(marsh.id, shown.id, Seen.of(shown.details))
 }
 
 // ## Rulings
@@ -126,6 +142,17 @@ pub fn rows_of(marsh: Marsh) -> List<Text> {
 pub fn birds_and_species(marsh: Marsh) -> (Int, Int) {
   totals = results_of(marsh).totals
   (totals.at_least, totals.species)
+}
+
+// The results that a version in which every spelling is a new name would give.
+pub fn pooled_by_spelling(reported: [Details], plan: Plan = marsh_plan()) -> Results {
+  entries = reported.map(details => Entry {
+    name_id: details.species,
+    name: details.species,
+    report: details.report(),
+  })
+
+  pooling.pool(plan, entries, Meanings {})
 }
 
 // ## Mornings that several files use
