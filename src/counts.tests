@@ -4,8 +4,9 @@ import server/scenarios { becomes_true }
 import ../share/plan { hide, marsh_plan }
 import ./account { joined }
 import ./helpers/marsh { Marsh, closing, report_all, saved_details, seen, start_marsh }
+import ./helpers/screens { fill_in_report }
 import ./main { play }
-import ./sightings { fill_in_report }
+import ./sightings
 
 fn fill_in_plan(tab: BrowserTab) {
   tab.click("Start a count")

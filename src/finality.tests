@@ -14,8 +14,9 @@ import ./counts
 import ./helpers/marsh {
   Marsh, pooled_by_spelling, repeat_of, report_all, rows_of, seen, start_marsh,
 }
+import ./helpers/screens { spreadsheet_rows, table_rows }
 import ./results
-import ./sightings { table_rows }
+import ./sightings
 import ./state { Count, Sighting, State, database }
 import ./main { play_beside }
 
@@ -101,9 +102,7 @@ fn close_in(version: Str) {
 fn all_that_is_shown(tab: BrowserTab) -> List<Text> {
   home = tab.texts(css(".count-card .totals > *"))
   tab.click("Mill Marsh")
-  tab.click("Download a spreadsheet")
-  sheet = tab.downloads()[0].text().replace("\"", "").lines()[1..].map(line => Text(line.trim()))
-  home + tab.texts(css(".stats dt + dd")) + table_rows(tab, columns: 4) + sheet
+  home + tab.texts(css(".stats dt + dd")) + table_rows(tab, columns: 4) + spreadsheet_rows(tab)
 }
 
 test "a count shows what it was closed with, though this version would make one species of it"

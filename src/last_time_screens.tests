@@ -9,9 +9,10 @@ import ./helpers/marsh {
   Marsh, closing, counting, deleting, march_marsh, marking, repeat_of, report_all, report_april,
   saving, seen, setting_aside, start_marsh,
 }
+import ./helpers/screens {
+  expect_no_sideways_scrolling, figures, repeat_by_form, spreadsheet_rows, table_rows,
+}
 import ./main { play }
-import ./results { figures }
-import ./vetting_screens { rows_in, spreadsheet_rows }
 
 with scenarios, test_tabs
 
@@ -22,22 +23,14 @@ fn results_tab(person: TestClient, marsh: Marsh) -> BrowserTab {
 // "At least", and then last time's total with its title and date.
 fn headline(tab: BrowserTab) -> List<Text> { tab.texts(css(".headline dt + dd, .last-time dd")) }
 
-fn rows(tab: BrowserTab) -> List<Text> { rows_in(tab, ".by-species", 3) }
-fn not_counted(tab: BrowserTab) -> List<Text> { rows_in(tab, ".not-counted", 2) }
+fn rows(tab: BrowserTab) -> List<Text> { table_rows(tab, columns: 3, inside: ".by-species") }
+
+fn not_counted(tab: BrowserTab) -> List<Text> {
+  table_rows(tab, columns: 2, inside: ".not-counted")
+}
 
 fn shows_last_time(tab: BrowserTab) -> Bool {
   tab.screen().contains("Last time") or tab.screen().contains("Not counted")
-}
-
-// Returns the new count's id.
-fn repeat_by_form(person: TestClient, earlier: Marsh, date: Str) -> Text {
-  tab = person.open_tab("/counts/{earlier.id}/plan")
-  tab.click("Start another like this")
-  tab.type("Date", date)
-  tab.click("Start the count")
-  id = tab.address().split('/').list()[2]
-  tab.close()
-  id
 }
 
 const in_march = "Mill Marsh, Mar 1, 2027"
@@ -161,7 +154,7 @@ test "nothing of last time is shown on a count that's started afresh, or once it
     empty.ann.send(Server.counts.delete(empty.id))
     expect becomes_true(15s, () => not shows_last_time(tab))
     expect headline(tab) == ["4"]
-      and rows_in(tab, ".by-species", 4) == ["Wren | 4 | 4 | 07:56–08:00"]
+      and table_rows(tab, columns: 4, inside: ".by-species") == ["Wren | 4 | 4 | 07:56–08:00"]
   })
 }
 
@@ -223,14 +216,15 @@ test "on a phone or a laptop, a repeat's numbers and best windows need no sidewa
     report_april(april)
     tab = results_tab(april.ann, april)
     tab.resize(each(390, 1024), 800)
-    expect rows_in(tab, ".by-species", 5) == [
+    boxes: [Str] = [".last-time", ".by-species:has(> table)", ".not-counted :has(> table)"]
+    expect table_rows(tab, inside: ".by-species") == [
       "teal | 50 | 42 | 50 | 07:56–08:00",
       "Wigeon | 25 | 25 | 25 | 08:06–08:10",
       "Garganey | 3 | – | 3 | 08:56–09:00",
     ]
 
     expect headline(tab) == ["78", "68", in_march] and not_counted(tab) == ["Smew | 1"]
-    expect_all_fits(tab)
+    expect_no_sideways_scrolling(tab, boxes)
 
     renamed = Plan { ..marsh_plan(), title: "W".repeat(80) }
     _ = march.ann.send(saving(march, renamed))
@@ -243,12 +237,6 @@ test "on a phone or a laptop, a repeat's numbers and best windows need no sidewa
     _ = april.ann.send(marking(april, "Garganey"))
     tab.reload()
     expect headline(tab)[1] == "2,000,068"
-    expect_all_fits(tab)
+    expect_no_sideways_scrolling(tab, boxes)
   })
-}
-
-fn expect_all_fits(tab: BrowserTab) {
-  for box in ["html", ".last-time", ".by-species:has(> table)", ".not-counted :has(> table)"] {
-    expect not tab.overflows_horizontally(css(box))
-  }
 }

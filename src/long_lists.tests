@@ -6,6 +6,7 @@ import ../share/plan { hide }
 import ./helpers/marsh {
   Marsh, deleting, marking, repeat_of, report_all, seen, setting_aside, start_marsh,
 }
+import ./helpers/screens { count_as, table_rows }
 import ./main { play }
 import ./rulings
 
@@ -13,7 +14,7 @@ with scenarios, test_tabs
 
 // The first word of each row that's showing.
 fn names_in(tab: BrowserTab, list: Str) -> List<Text> {
-  tab.texts(css("{list} tbody tr > :first-child")).map(cell => Text(cell.cut(' ').0))
+  table_rows(tab, columns: 1, inside: list).map(cell => Text(cell.cut(' ').0))
 }
 
 // Returns false if there's no such page.
@@ -47,10 +48,7 @@ test "all the species can be reached after a ruling leaves 25" {
     tab = marsh.ann.open_tab("/counts/{marsh.id}")
     tab.type("Rows per page", "10")
     tab.click("Page 3")
-    tab.click("Common Teal")
-    tab.click("Count as another name")
-    tab.type("Counts as", "Teal")
-    tab.press("enter")
+    count_as(tab, "Common Teal", "Teal")
     expect tab.is_visible("Common Teal now counts as Teal.")
     expect_reachable(tab, ".species-list", left)
   })

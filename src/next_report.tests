@@ -4,43 +4,16 @@ import server/scenarios { becomes_true, wait }
 import ../share/plan { Plan, dam, hide, marsh_plan, reeds }
 import ./account { sign_in_by_form }
 import ./helpers/marsh {
-  Marsh, birds_and_species, removing_dam, report_all, rows_of, saved_details, second_count, seen,
+  birds_and_species, removing_dam, report_all, rows_of, saved_details, second_count, seen,
   start_marsh,
+}
+import ./helpers/screens {
+  Way, correct_post, delete_sighting, discard, form_path, leave_and_return, report_birds,
+  species_field, type_birds, wait_minutes,
 }
 import ./main { play }
 
 with scenarios, test_tabs
-
-pub const species_field = css("#new-species")
-
-pub fn form_path(marsh: Marsh) -> Text { "/counts/{marsh.id}/sightings" }
-
-pub fn type_birds(tab: BrowserTab, birds: Str, species: Str) {
-  tab.type(species_field, species)
-  tab.press("escape")  // The list of species covers the buttons.
-  tab.type("How many", birds)
-}
-
-fn report_birds(tab: BrowserTab, birds: Str, species: Str) {
-  type_birds(tab, birds, species)
-  tab.click("Report")
-}
-
-pub fn delete_sighting(tab: BrowserTab, summary: Str) {
-  tab.click("Delete {summary}")
-  tab.click("Delete")
-}
-
-pub fn correct_post(tab: BrowserTab, summary: Str, post: Str) {
-  tab.click("Edit {summary}")
-  tab.type(css("dialog select"), post)
-  tab.click("Save")
-}
-
-// A longer wait would jump over the form's timer, and leave its clock up to a second behind.
-fn wait_minutes(minutes: Int) {
-  for _ in 0..minutes { wait(1m) }
-}
 
 // ## The post
 
@@ -167,20 +140,6 @@ test "a post that the last release kept is still the watcher's" {
 
 // ## The time
 
-pub type Way = by_results | by_reload
-
-pub fn leave_for(tab: BrowserTab, minutes: Int, way: Way) {
-  if way is :by_results { tab.click("Results") }
-  wait_minutes(minutes)
-  if way is :by_results { tab.click("Sightings") } else { tab.reload() }
-}
-
-// A report that's in the form may be asked about first.
-pub fn discard(tab: BrowserTab) {
-  tab.click("Discard")
-  if tab.is_visible("Discard them all") { tab.click("Discard them all") }
-}
-
 fn expect_clock_followed(tab: BrowserTab, minutes_past_nine: Int) {
   expect tab.value("Time") == "09:{minutes_past_nine.zero_pad(2)}"
   wait(1m)
@@ -191,9 +150,9 @@ test "a typed time outlasts a look at another screen" {
   play(() => {
     (marsh, minutes) = (start_marsh(), each(0, 1))
     report_all(marsh, marsh.ann, [seen(30, "Teal", reeds, "09:00")])
-    tab = marsh.bo.open_tab(form_path(marsh))
+    var tab = marsh.bo.open_tab(form_path(marsh))
     tab.type("Time", "08:00")
-    leave_for(tab, minutes, each(Way.all))
+    tab = leave_and_return(marsh.bo, tab, minutes, each(Way.all))
     tab.type("Post", "Hide")
     report_birds(tab, "30", "Teal")
     expect saved_details(marsh)[0] == seen(30, "Teal", hide, "08:00")
@@ -206,10 +165,10 @@ test "a typed time outlasts retyping a kept report" {
   play(() => {
     marsh = start_marsh()
     report_all(marsh, marsh.ann, [seen(30, "Teal", reeds, "09:00")])
-    tab = marsh.bo.open_tab(form_path(marsh))
+    var tab = marsh.bo.open_tab(form_path(marsh))
     tab.type("Time", "08:00")
     type_birds(tab, "3", "Teel")
-    leave_for(tab, 1, each(Way.all))
+    tab = leave_and_return(marsh.bo, tab, 1, each(Way.all))
     tab.click("Continue here")
     type_birds(tab, "", "")
     tab.type("Post", "Hide")
@@ -223,7 +182,7 @@ test "a typed time outlasts retyping a kept report" {
 test "a typed time goes when its report is discarded" {
   play(() => {
     marsh = start_marsh()
-    tab = marsh.bo.open_tab(form_path(marsh))
+    var tab = marsh.bo.open_tab(form_path(marsh))
     tab.type("Time", "08:00")
     if each(false, true) {
       tab.type(species_field, "Teel")
@@ -232,7 +191,7 @@ test "a typed time goes when its report is discarded" {
       tab.click(css("[role=option]", text: "Bald Eagle"))
     }
 
-    leave_for(tab, 1, :by_reload)
+    tab = leave_and_return(marsh.bo, tab, 1, :by_reload)
     if each(false, true) { tab.click("Continue here") }
     discard(tab)
     expect_clock_followed(tab, 1)
@@ -242,11 +201,11 @@ test "a typed time goes when its report is discarded" {
 test "each of two kept reports has its own typed time" {
   play(() => {
     marsh = start_marsh()
-    tab = marsh.bo.open_tab(form_path(marsh))
+    var tab = marsh.bo.open_tab(form_path(marsh))
     tab.type("Post", "Hide")
     tab.type("Time", "08:00")
     type_birds(tab, "3", "Teel")
-    leave_for(tab, 1, :by_reload)
+    tab = leave_and_return(marsh.bo, tab, 1, :by_reload)
     tab.type("Time", "08:30")
     type_birds(tab, "2", "Cot")
     wait(1m)
@@ -267,15 +226,15 @@ test "a time that's typed a key at a time in Chromium is kept" {
   set_time_limit(2m)
   play(() => {
     marsh = start_marsh()
-    tab = marsh.bo.open_tab(form_path(marsh))
+    var tab = marsh.bo.open_tab(form_path(marsh))
     expect not tab.overflows_horizontally(css("html"))  // The simulated browser can't tell.
     tab.focus("Time")
     for key in ["0", "8", "4", "5"] { tab.press(key) }
-    leave_for(tab, 1, :by_reload)
+    tab = leave_and_return(marsh.bo, tab, 1, :by_reload)
     expect tab.value("Time") == "08:45" and not tab.is_visible("Continue here")
     tab.type("Post", "Hide")
     type_birds(tab, "3", "Teel")
-    leave_for(tab, 1, :by_results)
+    tab = leave_and_return(marsh.bo, tab, 1, :by_results)
     tab.click("Continue here")
     type_birds(tab, "", "")
     report_birds(tab, "30", "Teal")

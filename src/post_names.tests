@@ -10,6 +10,7 @@ import ../share/plan { Plan, Post, dam, hide, marsh_plan, reeds }
 import ../share/pooling { Totals }
 import ./counts
 import ./helpers/marsh { Marsh, report_all, saved_plan, saving, seen, start_marsh }
+import ./helpers/screens { repeat_by_form }
 import ./main { play }
 import ./results
 import ./sightings
@@ -93,11 +94,7 @@ test "a count that repeats another starts with just its present names" with scen
   play(() => {
     earlier = teal_at_the_hide()
     expect_saved(earlier, ["North hide", "Reeds", "Dam"])
-    tab = earlier.ann.open_tab("/counts/{earlier.id}/plan")
-    tab.click("Start another like this")
-    tab.click("Start the count")
-    count = earlier.ann.send(Server.counts.mine()).first_where(one => one.id != earlier.id)
-    marsh = earlier.also_on(count?.id else panic("it was started"))
+    marsh = earlier.also_on(repeat_by_form(earlier.ann, earlier, "2027-03-01"))
     report_all(marsh, marsh.bo, [seen(40, "Teal", hide, "08:00")])
     expect_saved(marsh, ["North hide", "Reeds", "Dam", "Hide"])
   })

@@ -5,10 +5,10 @@ import test_tabs { BrowserTab }
 import server/scenarios { wait }
 import ../share/plan { marsh_plan }
 import ./helpers/marsh { Marsh, report_all, saved_details, second_count, seen, start_marsh }
-import ./main { play }
-import ./next_report {
-  Way, correct_post, delete_sighting, discard, form_path, leave_for, species_field,
+import ./helpers/screens {
+  Way, correct_post, delete_sighting, discard, form_path, leave_and_return, species_field,
 }
+import ./main { play }
 
 with scenarios
 
@@ -31,6 +31,8 @@ type Step =
   | stay_away
   | take_up_kept
   | discard_kept
+
+const ways: List<Way> = [:by_results, :by_reload]
 
 data Meant {
   species: Text = "",
@@ -69,7 +71,7 @@ test "a report has the watcher's post, and the time that they typed or began it"
       (own_post, meant.post_id) = (post_id, post_id)
     }
 
-    tab = marsh.bo.open_tab(form_path(marsh))
+    var tab = marsh.bo.open_tab(form_path(marsh))
     other_tab = marsh.bo.open_tab(form_path(second_count(marsh)))
     for _ in 0..50 {
       post = copy marsh_plan().posts[rng.below(3)]
@@ -136,12 +138,12 @@ test "a report has the watcher's post, and the time that they typed or began it"
         // here.
         :glance_away => {
           if kept is not none { continue }
-          leave_for(tab, 0, Way.all[rng.below(2)])
+          tab = leave_and_return(marsh.bo, tab, 0, ways[rng.below(2)])
           if meant.is_begun() and tab.is_visible("Continue here") { tab.click("Continue here") }
         }
         :stay_away => {
           if kept is not none and meant.is_begun() { continue }
-          leave_for(tab, 1, Way.all[rng.below(2)])
+          tab = leave_and_return(marsh.bo, tab, 1, ways[rng.below(2)])
           minutes += 1
           if meant.is_begun() { kept = replace(edit meant, Meant { post_id: own_post }) }
         }

@@ -5,8 +5,9 @@ import server/scenarios { becomes_true }
 import ../share/plan { Plan, dam, hide, marsh_plan, reeds }
 import ../share/pooling { Totals }
 import ./helpers/marsh { Marsh, report_all, saving, seen, start_marsh }
+import ./helpers/screens { figures, table_rows }
 import ./main { play }
-import ./sightings { table_rows }
+import ./sightings
 import ./watchers
 
 with scenarios
@@ -31,8 +32,6 @@ fn busy_marsh() -> Marsh {
   ])
   marsh
 }
-
-pub fn figures(tab: BrowserTab) -> List<Text> { tab.texts(css(".stats dt, .stats dt + dd")) }
 
 test "everyone sees each species' best window beside its raw total" with test_tabs {
   play(() => {

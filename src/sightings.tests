@@ -5,6 +5,7 @@ import ../share/plan { Post, at, dam, hide, marsh_plan, reeds }
 import ./account { joined, sign_in_by_form }
 import ./counts
 import ./helpers/marsh { Marsh, removing_dam, report_all, saved_details, saving, seen, start_marsh }
+import ./helpers/screens { fill_in_report, species_field, table_rows }
 import ./main { play }
 
 with scenarios
@@ -156,22 +157,6 @@ test "a sighting is saved once, even if the server crashes or its disk fails, an
 
 // ## Through the page
 // A scene starts at 09:00 on the day of the count.
-
-// The table has a heading with the same words as this field's label.
-const species_field = css("#new-species")
-
-pub fn fill_in_report(tab: BrowserTab) {
-  tab.type(species_field, "Teal")
-  tab.type("How many", "12")
-  tab.type("Post", "Reeds")
-}
-
-// Returns the first cells of each row in the screen's table.
-pub fn table_rows(tab: BrowserTab, columns: Int = 5) -> List<Text> {
-  tab.texts(css("tbody tr > :nth-child(-n+{columns})"))
-    .chunks(columns)
-    .map(cells => cells.join(" | "))
-}
 
 test "the form keeps the watcher's post and follows the clock, and others see each report"
     with test_tabs {

@@ -7,9 +7,9 @@ import ../share/plan { dam, hide, marsh_plan, reeds }
 import ../share/pooling { Entry }
 import ../share/ruling { NameRuling }
 import ./helpers/marsh { counting, report_all, rows_of, seen, setting_aside, start_marsh }
+import ./helpers/screens { spreadsheet_rows, table_rows }
 import ./main { play }
 import ./rulings
-import ./vetting_screens { rows_in, spreadsheet_rows }
 
 test "one doubtful bird doesn't name the whole flock" with scenarios, test_tabs {
   play(() => {
@@ -19,10 +19,10 @@ test "one doubtful bird doesn't name the whole flock" with scenarios, test_tabs 
 
     report_all(marsh, marsh.bo, [seen(300, "Teal", reeds, "08:00"), seen(2, "TEAL", dam, "09:00")])
     tab = marsh.bo.open_tab("/counts/{marsh.id}")
-    expect rows_in(tab, ".by-species", 3) == ["Teal | 300 | 303"]
+    expect table_rows(tab, columns: 3, inside: ".by-species") == ["Teal | 300 | 303"]
     expect spreadsheet_rows(tab) == ["Teal,300,303,3,07:56,08:00,,"]
     tab.click("Rulings")
-    expect rows_in(tab, "#doubtful", 2) == ["teal? | 1"]
+    expect table_rows(tab, columns: 2, inside: "#doubtful") == ["teal? | 1"]
 
     marsh.ann.send(setting_aside(marsh, 1, "They were decoys."))
     expect rows_of(marsh) == ["TEAL 2/3 08:56–09:00 ()"]

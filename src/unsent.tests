@@ -4,40 +4,19 @@ import server/scenarios { TestClient, becomes_true, wait }
 import ../share/plan { hide, reeds }
 import ./account { sign_in_by_form }
 import ./helpers/marsh { closing, report_all, saved_details, seen, start_marsh }
+import ./helpers/screens { Way, fill_in_report, form_path, leave_and_return, species_field }
 import ./main { play }
-import ./sightings { fill_in_report }
 
 with scenarios, test_tabs
-
-type Way = by_another_section | by_link | by_reload | by_closing_the_tab
-
-fn leave_and_return(person: TestClient, tab: BrowserTab, path: Str, way: Way) -> BrowserTab {
-  match way {
-    :by_another_section => tab.click("Results")
-    :by_link => tab.click("Your account")
-    :by_reload => {}
-    :by_closing_the_tab => tab.close()
-  }
-
-  wait(1m)
-  match way {
-    :by_another_section | :by_link => tab.back()
-    :by_reload => tab.reload()
-    :by_closing_the_tab => return person.open_tab(path)
-  }
-
-  tab
-}
 
 test "a report is kept with its post and its time, and is gone once it's sent" {
   play(() => {
     marsh = start_marsh()
     report_all(marsh, marsh.bo, [seen(1, "Wren", hide, "08:00")])
-    path = "/counts/{marsh.id}/sightings"
-    first = marsh.bo.open_tab(path)
+    first = marsh.bo.open_tab(form_path(marsh))
     first.type("Post", "Reeds")
     fill_in_report(first)
-    tab = leave_and_return(marsh.bo, first, path, each(Way.all))
+    tab = leave_and_return(marsh.bo, first, 1, each(Way.all))
     tab.click("Continue here")
     tab.click("Report")
     expect saved_details(marsh)[0] == seen(12, "Teal", reeds, "09:00")
@@ -49,12 +28,11 @@ test "a report is kept with its post and its time, and is gone once it's sent" {
 test "a report that's kept isn't erased by choosing a post, or by sending another" {
   play(() => {
     marsh = start_marsh()
-    path = "/counts/{marsh.id}/sightings"
-    first = marsh.bo.open_tab(path)
+    first = marsh.bo.open_tab(form_path(marsh))
     fill_in_report(first)
-    tab = leave_and_return(marsh.bo, first, path, :by_reload)
+    tab = leave_and_return(marsh.bo, first, 1, :by_reload)
     tab.type("Post", "Hide")
-    tab.type(css("#new-species"), "Coot")
+    tab.type(species_field, "Coot")
     tab.type("How many", "3")
     tab.click("Report")
     wait(1s)
@@ -69,10 +47,9 @@ test "a post is kept before anything has been reported from it" {
   play(() => {
     marsh = start_marsh()
     report_all(marsh, marsh.bo, [seen(1, "Wren", hide, "08:00")])
-    path = "/counts/{marsh.id}/sightings"
-    first = marsh.bo.open_tab(path)
+    first = marsh.bo.open_tab(form_path(marsh))
     first.type("Post", "Reeds")
-    tab = leave_and_return(marsh.bo, first, path, each(Way.all))
+    tab = leave_and_return(marsh.bo, first, 1, each(Way.all))
     expect tab.value("Post") == "{reeds}" and tab.value("Time").starts_with("09:01")
   })
 }
@@ -82,12 +59,12 @@ test "a plan is kept with the posts that were added to it" {
   play(() => {
     marsh = start_marsh()
     (path, way) = (each("/counts/{marsh.id}/plan", "/repeat/{marsh.id}"), each(Way.all))
-    if way is :by_another_section and path.starts_with("/repeat") { return }
+    if way is :by_results | :by_results_and_back and path.starts_with("/repeat") { return }
     first = marsh.ann.open_tab(path)
     first.type("Travel time in minutes", "8")
     first.click("Add a post")
     first.type("Post 4", "Gate")
-    tab = leave_and_return(marsh.ann, first, path, way)
+    tab = leave_and_return(marsh.ann, first, 1, way)
     expect tab.value("Travel time in minutes") == "8" and tab.value("Post 4") == "Gate"
   })
 }

@@ -8,25 +8,14 @@ import ./helpers/marsh {
   Marsh, birds_and_species, closing, correct, counting, gull_marsh, marking, report_all, results_of,
   seen, setting_aside, slip_marsh, start_marsh, teal_marsh,
 }
+import ./helpers/screens {
+  count_as, expect_no_sideways_scrolling, figures, spreadsheet_rows, table_rows,
+}
 import ./main { play }
-import ./results { figures }
 import ./rulings
-import ./sightings { table_rows }
 import ./watchers
 
 with scenarios, test_tabs
-
-pub fn spreadsheet_rows(tab: BrowserTab) -> List<Text> {
-  tab.click("Download a spreadsheet")
-  files = tab.downloads()
-  files[files.size - 1].text().replace("\"", "").lines()[1..].map(line => Text(line.trim()))
-}
-
-// The first cells of each row in one of a screen's tables.
-pub fn rows_in(tab: BrowserTab, section: Str, columns: Int) -> List<Text> {
-  cells = tab.texts(css("{section} tbody tr > :nth-child(-n+{columns})"))
-  cells.chunks(columns).map(row => row.join(" | "))
-}
 
 // ## The results
 
@@ -109,13 +98,6 @@ test "the question before closing says what the leader may still want to look at
 
 // ## Rulings on names
 
-fn count_as(tab: BrowserTab, name: Str, typed: Str) {
-  tab.click(css(".row-link", text: name))
-  tab.click("Count as another name")
-  tab.type("Counts as", typed)
-  tab.press("enter")
-}
-
 test "the leader counts one name as another and undoes it, while a watcher reads along" {
   play(() => {
     marsh = teal_marsh()
@@ -135,12 +117,12 @@ test "the leader counts one name as another and undoes it, while a watcher reads
     expect table_rows(ann, columns: 4) == ["Eurasian Teal | 40 | 120 | 07:56–08:00"]
     expect ann.is_visible("Also reported as Teal; Common Teal")
     both: List<Text> = ["Common Teal | Counts as Teal", "Teal | Counts as Eurasian Teal"]
-    expect becomes_true(15s, () => rows_in(bo, "#names", 2) == both)
+    expect becomes_true(15s, () => table_rows(bo, columns: 2, inside: "#names") == both)
     expect not bo.is_visible("Undo the ruling on Teal")
 
     ann.click("Rulings")
     ann.click("Undo the ruling on Teal")
-    expect rows_in(ann, "#names", 2) == both[..1]
+    expect table_rows(ann, columns: 2, inside: "#names") == both[..1]
   })
 }
 
@@ -190,7 +172,7 @@ test "the leader marks a name as unidentified, and can't undo that once the coun
     expect tab.is_visible("Undo the ruling on gull sp.")
     tab.click("Close the count")
     tab.click("Close it")
-    expect rows_in(tab, "#names", 2) == ["gull sp. | Unidentified"]
+    expect table_rows(tab, columns: 2, inside: "#names") == ["gull sp. | Unidentified"]
     expect not tab.is_visible("Undo the ruling on gull sp.")
     tab.click("Results")
     expect not tab.is_visible("Count as another name")
@@ -227,7 +209,7 @@ test "a watcher sees why their sighting is set aside and corrects it, and the le
     bo.type(css("dialog [inputmode=numeric]"), "40")
     bo.click("Save")
     bo.click("Rulings")
-    expect rows_in(bo, "#set-aside", 5)
+    expect table_rows(bo, inside: "#set-aside")
       == ["Teal Set aside Changed since Did you mean 40? | 40 | Hide | 08:00 | You"]
     expect birds_and_species(marsh) == (35, 1)
 
@@ -255,7 +237,7 @@ test "a ruling is refused if the sighting is corrected meanwhile, and a removed 
 
     marsh.ann.send(Server.watchers.remove(marsh.id, marsh.id_of("bo")))
     tab.click("Rulings")
-    expect rows_in(tab, "#doubtful", 5) == ["Smew? | 1 | Dam | 09:00 | bo"]
+    expect table_rows(tab, inside: "#doubtful") == ["Smew? | 1 | Dam | 09:00 | bo"]
     tab.click("Set aside 1 Smew? at 09:00")
     give_reason(tab, "Nobody else saw it.")
     expect tab.is_visible("No counted sighting has a question mark.")
@@ -280,12 +262,6 @@ test "a correction that comes just before the leader puts a sighting back stops 
 
 // ## On a phone
 
-fn expect_no_sideways_scrolling(tab: BrowserTab) {
-  for box in ["html", "[role=tablist]", ":has(> table)", "dialog[open]"] {
-    expect tab.count(css(box)) == 0 or not tab.overflows_horizontally(css(box))
-  }
-}
-
 test "on a phone, the species and their windows come first, and each ruling can be made and undone" {
   set_time_limit(2m)
   play(() => {
@@ -300,26 +276,27 @@ test "on a phone, the species and their windows come first, and each ruling can 
     unvetted = results_of(marsh)
     tab = marsh.ann.open_tab("/counts/{marsh.id}")
     tab.resize(390, 800)
+    boxes: [Str] = ["[role=tablist]", ":has(> table)"]
     expect table_rows(tab, columns: 4)[..2]
       == ["{longest} | 3000000 | 30000000 | 07:56–08:00", "gulls | 70 | 70 | 08:56–09:00"]
     (list, chart) = (tab.bounding_box(css("table")), tab.bounding_box(css("#chart")))
     expect list.y + list.height < chart.y
-    expect_no_sideways_scrolling(tab)
+    expect_no_sideways_scrolling(tab, boxes)
 
     tab.click("gull sp.")
     tab.click("Mark as unidentified")
     tab.click("Mark it")
     count_as(tab, longest, "M".repeat(60))
-    expect_no_sideways_scrolling(tab)
+    expect_no_sideways_scrolling(tab, boxes)
     tab.click("Sightings")
     tab.click("Set aside 70 gulls at 09:00")
-    expect_no_sideways_scrolling(tab)
+    expect_no_sideways_scrolling(tab, boxes)
     give_reason(tab, "W".repeat(200))
-    expect_no_sideways_scrolling(tab)
+    expect_no_sideways_scrolling(tab, boxes)
     expect birds_and_species(marsh) == (3_000_055, 32)
 
     tab.click("Rulings")
-    expect_no_sideways_scrolling(tab)
+    expect_no_sideways_scrolling(tab, boxes)
     tab.click("Undo the ruling on gull sp.")
     tab.click("Undo the ruling on {longest}")
     tab.click("Put back 70 gulls at 09:00")
