@@ -1,165 +1,475 @@
-// A watcher fills in reports in a drawn order, with pauses and errands. The form has to hold what
-// they mean, since a wrong time or post can have a flock counted twice.
-import random
-import test_tabs { BrowserTab }
-import server/scenarios { wait }
-import ../share/plan { marsh_plan }
-import ./helpers/marsh { Marsh, report_all, saved_details, second_count, seen, start_marsh }
+// The form for reporting a sighting. A scene starts at 09:00 on the day of the count.
+// report_form_model.tests tries these steps in any order.
+import test_tabs { BrowserTab, css, open_blank_tab, open_tab }
+import server/scenarios { becomes_true, wait }
+import ../share/plan { Plan, dam, hide, marsh_plan, reeds }
+import ./account { joined, sign_in_by_form }
+import ./counts
+import ./helpers/marsh {
+  Marsh, birds_and_species, closing, removing_dam, report_all, rows_of, saved_details, second_count,
+  seen, start_marsh,
+}
 import ./helpers/screens {
-  Way, correct_post, delete_sighting, discard, form_path, leave_and_return, species_field,
+  Way, correct_post, delete_sighting, discard, fill_in_report, form_path, leave_and_return,
+  report_birds, species_field, table_rows, type_birds, wait_minutes,
 }
 import ./main { play }
 
-with scenarios
+with scenarios, test_tabs
 
-// A run takes seconds.
-type Seed = u32 where it < 24
+// ## Sending
 
-type Step =
-  | pause
-  | choose_post
-  | type_species
-  | type_number
-  | type_time
-  | set_to_now
-  | erase
-  | send
-  | correct_latest
-  | delete_latest
-  | use_other_count
-  | glance_away
-  | stay_away
-  | take_up_kept
-  | discard_kept
+test "the form keeps the watcher's post and follows the clock, and others see each report" {
+  play(() => {
+    Marsh { id, ann, bo } = start_marsh()
+    (leader, tab) = (ann.open_tab("/counts/{id}/sightings"), bo.open_tab("/counts/{id}/sightings"))
+    expect tab.is_visible("Nobody has reported a bird yet.")
+    fill_in_report(tab)
+    tab.click("Report")
+    expect tab.is_visible("Reported 12 Teal from Reeds at 09:00.")
+      and tab.value(species_field) == ""
 
-const ways: List<Way> = [:by_results, :by_reload]
+    wait(2m)
+    tab.type(species_field, "mall")
+    tab.click("Mallard")
+    tab.type("How many", "3")
+    expect tab.value("Time").starts_with("09:02")
+    wait(1m)
+    tab.click("Set the time to now, 09:03")
+    tab.click("Report")
 
-data Meant {
-  species: Text = "",
-  birds: Text = "",
-  post_id: Int? = none,
-  began_at: Text? = none,  // Or when its time was last set to now.
-  typed_time: Text? = none,
+    expect table_rows(tab)
+      == ["Mallard | 3 | Reeds | 09:03 | You", "Teal | 12 | Reeds | 09:00 | You"]
+    expect becomes_true(
+      15s,
+      () => table_rows(leader)
+        == ["Mallard | 3 | Reeds | 09:03 | bo", "Teal | 12 | Reeds | 09:00 | bo"],
+    )
+    expect not leader.is_visible("Edit 12 Teal at 09:00") and leader.value("Post") == ""
+  })
 }
 
-fn Meant.is_begun(self) -> Bool { @began_at is not none }
-fn Meant.time(self, now: Str) -> Text { @typed_time else @began_at else now }
-
-// A scene starts at 09:00.
-fn clock_after(minutes: Int) -> Text { "09:{minutes.zero_pad(2)}" }
-
-fn expect_form(tab: BrowserTab, meant: Meant, now: Str) {
-  expect tab.value(species_field) == meant.species and tab.value("How many") == meant.birds
-  expect tab.value("Post").to_int() == meant.post_id
-  expect tab.value("Time").first_bytes(5) == meant.time(now)
+test "a mistake is explained, and what was typed stays" {
+  play(() => {
+    (field, typed, message) = each(
+      (species_field, " - ", "Name the species, in up to 60 characters."),
+      ("How many", "0", "Enter a number from 1 to 1,000,000."),
+      ("Time", "19:10", "Enter a time within the count's hours, 07:00–10:00."),
+    )
+    marsh = start_marsh()
+    tab = marsh.bo.open_tab("/counts/{marsh.id}/sightings")
+    fill_in_report(tab)
+    tab.type(field, typed)
+    tab.press("escape")  // The list of species covers the button.
+    tab.click("Report")
+    expect tab.texts(css(".field-error")) == [message] and tab.value(field) == typed
+    expect saved_details(marsh).is_empty()
+  })
 }
 
-fn latest_summary(marsh: Marsh) -> Text? { saved_details(marsh).first()?.summary() }
-
-test "a report has the watcher's post, and the time that they typed or began it" (seed: Seed)
-    with test_tabs {
-  set_time_limit(5m)
+test "a sighting is reported once, whatever the network does" {
   play(() => {
     marsh = start_marsh()
-    var rng = random.new(seed), meant = Meant {}, minutes = 0, names = 0
-    var own_post: Int? = none, kept: Meant? = none
+    tab = marsh.bo.open_tab("/counts/{marsh.id}/sightings")
+    fill_in_report(tab)
+    tab.set_network(each(:lost_request(1), :lost_reply(1), :repeat(5s)))
+    tab.click("Report")
+    wait(45s)
+    expect saved_details(marsh) == [seen(12, "Teal", reeds, "09:00")]
+  })
+}
 
-    // The watcher may have reported from another device.
-    for earlier in 0..rng.below(4) {
-      post_id = marsh_plan().posts[rng.below(3)].id
-      report_all(marsh, marsh.bo, [seen(1, "Wren {earlier}", post_id, "07:00")])
-      (own_post, meant.post_id) = (post_id, post_id)
+// ## Unsent reports
+
+test "an unsent report and its time outlast a look at the results" {
+  play(() => {
+    marsh = start_marsh()
+    tab = marsh.bo.open_tab("/counts/{marsh.id}/sightings")
+    fill_in_report(tab)
+    tab.click("Results")
+    wait(2m)
+    tab.back()
+    tab.click("Continue here")
+    tab.click("Report")
+    expect saved_details(marsh) == [seen(12, "Teal", reeds, "09:00")]
+  })
+}
+
+test "a report is kept with its post and its time, and is gone once it's sent" {
+  play(() => {
+    marsh = start_marsh()
+    report_all(marsh, marsh.bo, [seen(1, "Wren", hide, "08:00")])
+    first = marsh.bo.open_tab(form_path(marsh))
+    first.type("Post", "Reeds")
+    fill_in_report(first)
+    tab = leave_and_return(marsh.bo, first, 1, each(Way.all))
+    tab.click("Continue here")
+    tab.click("Report")
+    expect saved_details(marsh)[0] == seen(12, "Teal", reeds, "09:00")
+    tab.reload()
+    expect tab.value("How many") == "" and not tab.is_visible("Discard")
+  })
+}
+
+test "a report that's kept isn't erased by choosing a post, or by sending another" {
+  play(() => {
+    marsh = start_marsh()
+    first = marsh.bo.open_tab(form_path(marsh))
+    fill_in_report(first)
+    tab = leave_and_return(marsh.bo, first, 1, :by_reload)
+    tab.type("Post", "Hide")
+    tab.type(species_field, "Coot")
+    tab.type("How many", "3")
+    tab.click("Report")
+    wait(1s)
+    tab.click("Continue here")
+    tab.click("Report")
+    expect saved_details(marsh)
+      == [seen(12, "Teal", reeds, "09:00"), seen(3, "Coot", hide, "09:01")]
+  })
+}
+
+test "a report can still be read if the count is closed before it's sent" {
+  play(() => {
+    marsh = start_marsh()
+    tab = marsh.bo.open_tab("/counts/{marsh.id}/sightings")
+    fill_in_report(tab)
+    marsh.ann.send(closing(marsh))
+    expect becomes_true(
+      15s,
+      () => not tab.is_visible("Report") and tab.has_text(css("body"), "Teal"),
+    )
+  })
+}
+
+// ## The post
+
+fn post_in(tab: BrowserTab) -> Int? { tab.value("Post").to_int() }
+
+test "deleting or correcting a sighting leaves the watcher's post as they chose it" {
+  play(() => {
+    marsh = start_marsh()
+    tab = marsh.bo.open_tab(form_path(marsh))
+    tab.type("Post", "Hide")
+    report_birds(tab, "1", "Wren")
+    report_birds(tab, "2", "Coot")
+    tab.type("Post", "Reeds")
+    delete_sighting(tab, "2 Coot at 09:00")
+    wait_minutes(11)
+    report_birds(tab, "30", "Teal")
+    report_all(marsh, marsh.ann, [seen(30, "Teal", reeds, "09:11")])
+    expect rows_of(marsh)[0] == "Teal 30/60 09:07–09:11 ()" and birds_and_species(marsh) == (31, 2)
+    expect tab.is_visible("Reported 30 Teal from Reeds at 09:11.")
+
+    tab.reload()
+    correct_post(tab, "30 Teal at 09:11", "Dam")
+    expect saved_details(marsh)[1].post_id == dam and post_in(tab) == reeds
+    tab.reload()
+    expect post_in(tab) == reeds
+  })
+}
+
+test "a post is kept for each count, each device and each person" {
+  play(() => {
+    first = start_marsh()
+    second = second_count(first)
+    tab = first.bo.open_tab(form_path(first))
+    tab.type("Post", "Hide")
+    report_birds(tab, "1", "Wren")
+    tab.type("Post", "Reeds")
+    tab.visit(form_path(second))
+    tab.type("Post", "Dam")
+    tab.type(species_field, "Teal")
+    tab.visit(form_path(first))
+    expect post_in(tab) == reeds
+
+    phone = open_tab(form_path(first), browser: "phone")
+    sign_in_by_form(phone, "bo", "a-password")
+    expect post_in(phone) == hide
+
+    _ = second.ann.send(removing_dam(second))
+    tab.visit(form_path(second))
+    expect post_in(tab) is none
+
+    tab.click("Sign out")
+    sign_in_by_form(tab, "ann", "a-password")
+    for marsh in [copy first, copy second] {
+      tab.visit(form_path(marsh))
+      expect post_in(tab) is none
+    }
+  })
+}
+
+test "a post that began as the latest report's stays, though that report is changed" {
+  play(() => {
+    marsh = start_marsh()
+    report_all(marsh, marsh.bo, [seen(1, "Wren", hide, "08:00"), seen(2, "Coot?", reeds, "08:10")])
+    tab = marsh.bo.open_tab("/counts/{marsh.id}/{each("sightings", "rulings")}")
+    if each(false, true) {
+      delete_sighting(tab, "2 Coot? at 08:10")
+    } else {
+      correct_post(tab, "2 Coot? at 08:10", "Dam")
     }
 
+    tab.visit(form_path(marsh))
+    expect post_in(tab) == reeds
+  })
+}
+
+test "a post that's removed leaves Post blank, and not at the latest report's" {
+  play(() => {
+    marsh = start_marsh()
+    report_all(marsh, marsh.bo, [seen(1, "Wren", hide, "08:00")])
+    (tab, is_begun) = (marsh.bo.open_tab(form_path(marsh)), each(false, true))
+    tab.type("Post", "Dam")
+    if is_begun { type_birds(tab, "30", "Teal") }
+    tab.focus("How many")
+    _ = marsh.ann.send(removing_dam(marsh))
+    expect becomes_true(15s, () => post_in(tab) is none)
+    report_birds(tab, "30", "Teal")
+    expect saved_details(marsh).size == 1
+    tab.type("Post", "Reeds")
+    tab.click("Report")
+    expect saved_details(marsh)[0] == seen(30, "Teal", reeds, "09:00")
+  })
+}
+
+test "a kept report has its own post, even once it's erased, and the next has the watcher's" {
+  play(() => {
+    marsh = start_marsh()
+    tab = marsh.bo.open_tab(form_path(marsh))
+    tab.type("Post", "Reeds")
+    type_birds(tab, "3", "Teel")
+    wait(1m)
+    tab.reload()
+    tab.type("Post", "Hide")
+    tab.click("Continue here")
+    if each(false, true) {
+      type_birds(tab, "", "")
+      tab.reload()
+    }
+
+    report_birds(tab, "30", "Teal")
+    expect saved_details(marsh)[0].post_id == reeds and post_in(tab) == hide
+  })
+}
+
+test "a post that the last release kept is still the watcher's" {
+  play(() => {
+    marsh = start_marsh()
+    tab = marsh.bo.open_tab("/")
+    kept = `{"count_id":"` + marsh.id + `","latest_id":null,"post_id":2}`
+    tab.store(:local, "chosen-post", kept)
+    tab.visit(form_path(marsh))
+    expect post_in(tab) == reeds
+  })
+}
+
+test "a report that's begun while the last is being sent is from the same post" {
+  play(() => {
+    marsh = start_marsh()
+    report_all(marsh, marsh.bo, [seen(1, "Coot", hide, "08:00")])
+    tab = marsh.bo.open_tab("/counts/{marsh.id}/sightings")
+    fill_in_report(tab)
+    tab.set_network(:late_request(5s))
+    tab.click("Report")
+    tab.type(species_field, "Wren")
+    tab.set_network(:ok)
+    wait(10s)
+    tab.type("How many", "2")
+    tab.click("Report")
+    expect saved_details(marsh)[0] == seen(2, "Wren", reeds, "09:00")
+  })
+}
+
+test "a post is kept before anything has been reported from it" {
+  play(() => {
+    marsh = start_marsh()
+    report_all(marsh, marsh.bo, [seen(1, "Wren", hide, "08:00")])
+    first = marsh.bo.open_tab(form_path(marsh))
+    first.type("Post", "Reeds")
+    tab = leave_and_return(marsh.bo, first, 1, each(Way.all))
+    expect tab.value("Post") == "{reeds}" and tab.value("Time").starts_with("09:01")
+  })
+}
+
+// ## The time
+
+fn expect_clock_followed(tab: BrowserTab, minutes_past_nine: Int) {
+  expect tab.value("Time") == "09:{minutes_past_nine.zero_pad(2)}"
+  wait(1m)
+  expect tab.value("Time") == "09:{(minutes_past_nine + 1).zero_pad(2)}"
+}
+
+test "the suggested time is the one on the watcher's own clock" {
+  play(() => {
+    marsh = start_marsh()
+    tab = open_blank_tab()
+    tab.set_time_zone("Atlantic/Azores")
+    tab.visit("/counts/{marsh.id}/sightings")
+    sign_in_by_form(tab, "bo", "a-password")
+    expect tab.value("Time").starts_with("08:00")
+  })
+}
+
+test "a count from another day can be written up, and no time is suggested" {
+  play(() => {
+    ann = joined("ann")
+    date = marsh_plan().date.plus_days(each(-1, 1)) else never
+    id = ann.send(Server.counts.start(Plan { ..marsh_plan(), date }))
+    tab = ann.open_tab("/counts/{id}/sightings")
+    expect tab.value("Time") == ""
+    fill_in_report(tab)
+    tab.type("Time", "07:45")
+    tab.click("Report")
+    expect table_rows(tab) == ["Teal | 12 | Reeds | 07:45 | You"]
+  })
+}
+
+test "choosing a post doesn't stop the time from following the clock" {
+  play(() => {
+    marsh = start_marsh()
+    tab = marsh.bo.open_tab("/counts/{marsh.id}/sightings")
+    tab.type("Post", "Reeds")
+    wait(2m)
+    tab.type(species_field, "Teal")
+    tab.type("How many", "12")
+    tab.click("Report")
+    expect saved_details(marsh) == [seen(12, "Teal", reeds, "09:02")]
+  })
+}
+
+test "a report that's made with no signal keeps its time until it can be sent" {
+  play(() => {
+    marsh = start_marsh()
+    tab = marsh.bo.open_tab("/counts/{marsh.id}/sightings")
+    fill_in_report(tab)
+    tab.set_network(:offline)
+    tab.click("Report")
+    wait(3m)
+    tab.set_network(:ok)
+    tab.click("Report")
+    expect saved_details(marsh) == [seen(12, "Teal", reeds, "09:00")]
+  })
+}
+
+test "a typed time outlasts a look at another screen" {
+  play(() => {
+    (marsh, minutes) = (start_marsh(), each(0, 1))
+    report_all(marsh, marsh.ann, [seen(30, "Teal", reeds, "09:00")])
     var tab = marsh.bo.open_tab(form_path(marsh))
-    other_tab = marsh.bo.open_tab(form_path(second_count(marsh)))
-    for _ in 0..50 {
-      post = copy marsh_plan().posts[rng.below(3)]
-      match Step.all[rng.below(Step.all.size)] {
-        :pause => {
-          wait(1m)
-          minutes += 1
-        }
-        :choose_post => {
-          tab.type("Post", post.name)
+    tab.type("Time", "08:00")
+    tab = leave_and_return(marsh.bo, tab, minutes, each(Way.all))
+    tab.type("Post", "Hide")
+    report_birds(tab, "30", "Teal")
+    expect saved_details(marsh)[0] == seen(30, "Teal", hide, "08:00")
+    expect birds_and_species(marsh) == (30, 1) and not tab.is_visible("Continue here")
+    expect_clock_followed(tab, minutes)
+  })
+}
 
-          // A browser doesn't tell the page if they pick the one that it's already showing.
-          if meant.post_id != post.id { (own_post, meant.post_id) = (post.id, post.id) }
-        }
-        :type_species => {
-          names += 1  // No two sightings have the same buttons.
-          meant.species = "Bird {names}"
-          meant.began_at = meant.began_at else clock_after(minutes)
-          tab.type(species_field, meant.species)
-        }
-        :type_number => {
-          meant.birds = "{rng.below(9) + 1}"
-          meant.began_at = meant.began_at else clock_after(minutes)
-          tab.type("How many", meant.birds)
-        }
-        :type_time => {
-          // They may type the very time that the clock has.
-          time = if rng.below(3) == 0 { clock_after(minutes) } else { "08:0{rng.below(9)}" }
-          tab.type("Time", "07:00")
-          tab.type("Time", time)
-          meant.typed_time = time
-        }
-        :set_to_now => {
-          now = clock_after(minutes)
-          if meant.time(now) == now { continue }
-          tab.click("Set the time to now, {now}")
-          meant.typed_time = none
-          if meant.is_begun() { meant.began_at = now }
-        }
-        :erase => {
-          tab.type(species_field, "")
-          tab.press("escape")
-          tab.type("How many", "")
-          meant = Meant { post_id: meant.post_id, typed_time: meant.typed_time }
-        }
-        :send => {
-          (some(birds), some(post_id)) = (meant.birds.to_int(), meant.post_id) else continue
-          if meant.species.is_empty() { continue }
-          tab.click("Report")
-          expect saved_details(marsh)[0]
-            == seen(birds, meant.species, post_id, meant.time(clock_after(minutes)))
-          meant = Meant { post_id: own_post }
-        }
+test "a typed time outlasts retyping a kept report" {
+  play(() => {
+    marsh = start_marsh()
+    report_all(marsh, marsh.ann, [seen(30, "Teal", reeds, "09:00")])
+    var tab = marsh.bo.open_tab(form_path(marsh))
+    tab.type("Time", "08:00")
+    type_birds(tab, "3", "Teel")
+    tab = leave_and_return(marsh.bo, tab, 1, each(Way.all))
+    tab.click("Continue here")
+    type_birds(tab, "", "")
+    tab.type("Post", "Hide")
+    report_birds(tab, "30", "Teal")
+    expect saved_details(marsh)[0] == seen(30, "Teal", hide, "08:00")
+    expect birds_and_species(marsh) == (30, 1)
+    expect_clock_followed(tab, 1)
+  })
+}
 
-        // These are no part of the next report.
-        :correct_latest => correct_post(tab, latest_summary(marsh) else continue, post.name)
-        :delete_latest => delete_sighting(tab, latest_summary(marsh) else continue)
-        :use_other_count => {
-          other_tab.type("Post", post.name)
-          other_tab.type("Time", "07:3{rng.below(9)}")
-        }
-
-        // A report that's begun is kept, and may wait to be taken up. Only one waits at a time
-        // here.
-        :glance_away => {
-          if kept is not none { continue }
-          tab = leave_and_return(marsh.bo, tab, 0, ways[rng.below(2)])
-          if meant.is_begun() and tab.is_visible("Continue here") { tab.click("Continue here") }
-        }
-        :stay_away => {
-          if kept is not none and meant.is_begun() { continue }
-          tab = leave_and_return(marsh.bo, tab, 1, ways[rng.below(2)])
-          minutes += 1
-          if meant.is_begun() { kept = replace(edit meant, Meant { post_id: own_post }) }
-        }
-        :take_up_kept => {
-          if meant.is_begun() or meant.typed_time is not none { continue }
-          meant = kept.take() else continue
-          tab.click("Continue here")
-        }
-        :discard_kept => {
-          if meant.is_begun() or kept.take() is none { continue }
-          discard(tab)
-        }
-      }
-
-      expect_form(tab, meant, clock_after(minutes))
-      expect tab.is_visible("Continue here") == (kept is not none)
+test "a typed time goes when its report is discarded" {
+  play(() => {
+    marsh = start_marsh()
+    var tab = marsh.bo.open_tab(form_path(marsh))
+    tab.type("Time", "08:00")
+    if each(false, true) {
+      tab.type(species_field, "Teel")
+    } else {
+      tab.press_in(species_field, "down")
+      tab.click(css("[role=option]", text: "Bald Eagle"))
     }
+
+    tab = leave_and_return(marsh.bo, tab, 1, :by_reload)
+    if each(false, true) { tab.click("Continue here") }
+    discard(tab)
+    expect_clock_followed(tab, 1)
+  })
+}
+
+test "each of two kept reports has its own typed time" {
+  play(() => {
+    marsh = start_marsh()
+    var tab = marsh.bo.open_tab(form_path(marsh))
+    tab.type("Post", "Hide")
+    tab.type("Time", "08:00")
+    type_birds(tab, "3", "Teel")
+    tab = leave_and_return(marsh.bo, tab, 1, :by_reload)
+    tab.type("Time", "08:30")
+    type_birds(tab, "2", "Cot")
+    wait(1m)
+    for (birds, species) in [("30", "Teal"), ("2", "Coot")] {
+      tab.click("Continue here")
+      type_birds(tab, "", "")
+      report_birds(tab, birds, species)
+      wait(1s)
+    }
+
+    expect saved_details(marsh) == [seen(2, "Coot", hide, "08:30"), seen(30, "Teal", hide, "08:00")]
+    expect_clock_followed(tab, 2)
+  })
+}
+
+// This goes by what a real browser's field gives, and does while it's being typed in.
+test "a time that's typed a key at a time in Chromium is kept" {
+  set_time_limit(2m)
+  play(() => {
+    marsh = start_marsh()
+    var tab = marsh.bo.open_tab(form_path(marsh))
+    expect not tab.overflows_horizontally(css("html"))  // The simulated browser can't tell.
+    tab.focus("Time")
+    for key in ["0", "8", "4", "5"] { tab.press(key) }
+    tab = leave_and_return(marsh.bo, tab, 1, :by_reload)
+    expect tab.value("Time") == "08:45" and not tab.is_visible("Continue here")
+    tab.type("Post", "Hide")
+    type_birds(tab, "3", "Teel")
+    tab = leave_and_return(marsh.bo, tab, 1, :by_results)
+    tab.click("Continue here")
+    type_birds(tab, "", "")
+    report_birds(tab, "30", "Teal")
+    expect saved_details(marsh) == [seen(30, "Teal", hide, "08:45")]
+    expect_clock_followed(tab, 2)
+  })
+}
+
+test "once it's set to now, the time is as if none had been typed" {
+  set_time_limit(2m)
+  play(() => {
+    marsh = start_marsh()
+    tab = marsh.bo.open_tab(form_path(marsh))
+    wait_minutes(11)
+    tab.type("Post", "Hide")
+    tab.type("Time", "08:00")
+    tab.click("Set the time to now, 09:11")
+    wait_minutes(20)
+    type_birds(tab, "30", "Teal")
+    wait(2m)
+    tab.click("Report")
+
+    wait(7m)
+    type_birds(tab, "2", "Coot")
+    wait(2m)
+    tab.click("Set the time to now, 09:42")
+    wait(2m)
+    tab.click("Report")
+    expect saved_details(marsh) == [seen(2, "Coot", hide, "09:42"), seen(30, "Teal", hide, "09:31")]
   })
 }

@@ -5,7 +5,7 @@ import ../share/plan { Post, at, dam, hide, marsh_plan, reeds }
 import ./account { joined, sign_in_by_form }
 import ./counts
 import ./helpers/marsh { Marsh, removing_dam, report_all, saved_details, saving, seen, start_marsh }
-import ./helpers/screens { fill_in_report, species_field, table_rows }
+import ./helpers/screens { table_rows }
 import ./main { play }
 
 with scenarios
@@ -156,151 +156,7 @@ test "a sighting is saved once, even if the server crashes or its disk fails, an
 }
 
 // ## Through the page
-// A scene starts at 09:00 on the day of the count.
-
-test "the form keeps the watcher's post and follows the clock, and others see each report"
-    with test_tabs {
-  play(() => {
-    Marsh { id, ann, bo } = start_marsh()
-    (leader, tab) = (ann.open_tab("/counts/{id}/sightings"), bo.open_tab("/counts/{id}/sightings"))
-    expect tab.is_visible("Nobody has reported a bird yet.")
-    fill_in_report(tab)
-    tab.click("Report")
-    expect tab.is_visible("Reported 12 Teal from Reeds at 09:00.")
-      and tab.value(species_field) == ""
-
-    wait(2m)
-    tab.type(species_field, "mall")
-    tab.click("Mallard")
-    tab.type("How many", "3")
-    expect tab.value("Time").starts_with("09:02")
-    wait(1m)
-    tab.click("Set the time to now, 09:03")
-    tab.click("Report")
-
-    expect table_rows(tab)
-      == ["Mallard | 3 | Reeds | 09:03 | You", "Teal | 12 | Reeds | 09:00 | You"]
-    expect becomes_true(
-      15s,
-      () => table_rows(leader)
-        == ["Mallard | 3 | Reeds | 09:03 | bo", "Teal | 12 | Reeds | 09:00 | bo"],
-    )
-    expect not leader.is_visible("Edit 12 Teal at 09:00") and leader.value("Post") == ""
-  })
-}
-
-test "choosing a post doesn't stop the time from following the clock" with test_tabs {
-  play(() => {
-    marsh = start_marsh()
-    tab = marsh.bo.open_tab("/counts/{marsh.id}/sightings")
-    tab.type("Post", "Reeds")
-    wait(2m)
-    tab.type(species_field, "Teal")
-    tab.type("How many", "12")
-    tab.click("Report")
-    expect saved_details(marsh) == [seen(12, "Teal", reeds, "09:02")]
-  })
-}
-
-test "a report that's begun while the last is being sent is from the same post" with test_tabs {
-  play(() => {
-    marsh = start_marsh()
-    report_all(marsh, marsh.bo, [seen(1, "Coot", hide, "08:00")])
-    tab = marsh.bo.open_tab("/counts/{marsh.id}/sightings")
-    fill_in_report(tab)
-    tab.set_network(:late_request(5s))
-    tab.click("Report")
-    tab.type(species_field, "Wren")
-    tab.set_network(:ok)
-    wait(10s)
-    tab.type("How many", "2")
-    tab.click("Report")
-    expect saved_details(marsh)[0] == seen(2, "Wren", reeds, "09:00")
-  })
-}
-
-test "a count from another day can be written up, and no time is suggested" with test_tabs {
-  play(() => {
-    ann = joined("ann")
-    date = marsh_plan().date.plus_days(each(-1, 1)) else never
-    id = ann.send(Server.counts.start(Plan { ..marsh_plan(), date }))
-    tab = ann.open_tab("/counts/{id}/sightings")
-    expect tab.value("Time") == ""
-    fill_in_report(tab)
-    tab.type("Time", "07:45")
-    tab.click("Report")
-    expect table_rows(tab) == ["Teal | 12 | Reeds | 07:45 | You"]
-  })
-}
-
-test "the suggested time is the one on the watcher's own clock" with test_tabs {
-  play(() => {
-    marsh = start_marsh()
-    tab = open_blank_tab()
-    tab.set_time_zone("Atlantic/Azores")
-    tab.visit("/counts/{marsh.id}/sightings")
-    sign_in_by_form(tab, "bo", "a-password")
-    expect tab.value("Time").starts_with("08:00")
-  })
-}
-
-test "a mistake is explained, and what was typed stays" with test_tabs {
-  play(() => {
-    (field, typed, message) = each(
-      (species_field, " - ", "Name the species, in up to 60 characters."),
-      ("How many", "0", "Enter a number from 1 to 1,000,000."),
-      ("Time", "19:10", "Enter a time within the count's hours, 07:00–10:00."),
-    )
-    marsh = start_marsh()
-    tab = marsh.bo.open_tab("/counts/{marsh.id}/sightings")
-    fill_in_report(tab)
-    tab.type(field, typed)
-    tab.press("escape")  // The list of species covers the button.
-    tab.click("Report")
-    expect tab.texts(css(".field-error")) == [message] and tab.value(field) == typed
-    expect saved_details(marsh).is_empty()
-  })
-}
-
-test "a sighting is reported once, whatever the network does" with test_tabs {
-  play(() => {
-    marsh = start_marsh()
-    tab = marsh.bo.open_tab("/counts/{marsh.id}/sightings")
-    fill_in_report(tab)
-    tab.set_network(each(:lost_request(1), :lost_reply(1), :repeat(5s)))
-    tab.click("Report")
-    wait(45s)
-    expect saved_details(marsh) == [seen(12, "Teal", reeds, "09:00")]
-  })
-}
-
-test "a report that's made with no signal keeps its time until it can be sent" with test_tabs {
-  play(() => {
-    marsh = start_marsh()
-    tab = marsh.bo.open_tab("/counts/{marsh.id}/sightings")
-    fill_in_report(tab)
-    tab.set_network(:offline)
-    tab.click("Report")
-    wait(3m)
-    tab.set_network(:ok)
-    tab.click("Report")
-    expect saved_details(marsh) == [seen(12, "Teal", reeds, "09:00")]
-  })
-}
-
-test "an unsent report and its time outlast a look at the results" with test_tabs {
-  play(() => {
-    marsh = start_marsh()
-    tab = marsh.bo.open_tab("/counts/{marsh.id}/sightings")
-    fill_in_report(tab)
-    tab.click("Results")
-    wait(2m)
-    tab.back()
-    tab.click("Continue here")
-    tab.click("Report")
-    expect saved_details(marsh) == [seen(12, "Teal", reeds, "09:00")]
-  })
-}
+// The form for a new one is in report_form.tests.
 
 test "a watcher corrects a sighting, and then deletes it" with test_tabs {
   play(() => {

@@ -1,15 +1,48 @@
-// A count can't be closed from a device that holds an unsaved change to its plan.
+// An unsaved plan stays on the device, and its count can't be closed from there meanwhile.
 import calls { Edit }
 import test_tabs { BrowserTab, css }
 import server/scenarios { wait }
 import ../share/plan { Plan, hide, marsh_plan, reeds }
+import ./account { sign_in_by_form }
 import ./counts
 import ./helpers/marsh { Marsh, report_all, saving, second_count, seen, start_marsh }
+import ./helpers/screens { Way, leave_and_return }
 import ./main { play }
 
 with scenarios, test_tabs
 
 const travel_field = "Travel time in minutes"
+
+// ## Keeping it
+
+test "a plan is kept with the posts that were added to it" {
+  set_time_limit(2m)
+  play(() => {
+    marsh = start_marsh()
+    (path, way) = (each("/counts/{marsh.id}/plan", "/repeat/{marsh.id}"), each(Way.all))
+    if way is :by_results | :by_results_and_back and path.starts_with("/repeat") { return }
+    first = marsh.ann.open_tab(path)
+    first.type(travel_field, "8")
+    first.click("Add a post")
+    first.type("Post 4", "Gate")
+    tab = leave_and_return(marsh.ann, first, 1, way)
+    expect tab.value(travel_field) == "8" and tab.value("Post 4") == "Gate"
+  })
+}
+
+test "canceling or signing out erases what was typed" {
+  play(() => {
+    tab = start_marsh().bo.open_tab("/new")
+    tab.type("Name of the count", "Bittern watch")
+    button = each("Cancel", "Sign out")
+    tab.click(button)
+    if button == "Sign out" { sign_in_by_form(tab, "bo", "a-password") }
+    tab.click("Start a count")
+    expect tab.value("Name of the count") == "" and not tab.is_visible("Discard")
+  })
+}
+
+// ## Closing
 
 // That's 60 with 5 minutes of travel, and 30 with 3.
 fn moving_flock() -> Marsh {

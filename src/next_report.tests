@@ -1,268 +1,0 @@
-// The post and the time of a watcher's next report, whatever else they do meanwhile.
-import test_tabs { BrowserTab, css, open_tab }
-import server/scenarios { becomes_true, wait }
-import ../share/plan { Plan, dam, hide, marsh_plan, reeds }
-import ./account { sign_in_by_form }
-import ./helpers/marsh {
-  birds_and_species, removing_dam, report_all, rows_of, saved_details, second_count, seen,
-  start_marsh,
-}
-import ./helpers/screens {
-  Way, correct_post, delete_sighting, discard, form_path, leave_and_return, report_birds,
-  species_field, type_birds, wait_minutes,
-}
-import ./main { play }
-
-with scenarios, test_tabs
-
-// ## The post
-
-fn post_in(tab: BrowserTab) -> Int? { tab.value("Post").to_int() }
-
-test "deleting or correcting a sighting leaves the watcher's post as they chose it" {
-  play(() => {
-    marsh = start_marsh()
-    tab = marsh.bo.open_tab(form_path(marsh))
-    tab.type("Post", "Hide")
-    report_birds(tab, "1", "Wren")
-    report_birds(tab, "2", "Coot")
-    tab.type("Post", "Reeds")
-    delete_sighting(tab, "2 Coot at 09:00")
-    wait_minutes(11)
-    report_birds(tab, "30", "Teal")
-    report_all(marsh, marsh.ann, [seen(30, "Teal", reeds, "09:11")])
-    expect rows_of(marsh)[0] == "Teal 30/60 09:07–09:11 ()" and birds_and_species(marsh) == (31, 2)
-    expect tab.is_visible("Reported 30 Teal from Reeds at 09:11.")
-
-    tab.reload()
-    correct_post(tab, "30 Teal at 09:11", "Dam")
-    expect saved_details(marsh)[1].post_id == dam and post_in(tab) == reeds
-    tab.reload()
-    expect post_in(tab) == reeds
-  })
-}
-
-test "a post is kept for each count, each device and each person" {
-  play(() => {
-    first = start_marsh()
-    second = second_count(first)
-    tab = first.bo.open_tab(form_path(first))
-    tab.type("Post", "Hide")
-    report_birds(tab, "1", "Wren")
-    tab.type("Post", "Reeds")
-    tab.visit(form_path(second))
-    tab.type("Post", "Dam")
-    tab.type(species_field, "Teal")
-    tab.visit(form_path(first))
-    expect post_in(tab) == reeds
-
-    phone = open_tab(form_path(first), browser: "phone")
-    sign_in_by_form(phone, "bo", "a-password")
-    expect post_in(phone) == hide
-
-    _ = second.ann.send(removing_dam(second))
-    tab.visit(form_path(second))
-    expect post_in(tab) is none
-
-    tab.click("Sign out")
-    sign_in_by_form(tab, "ann", "a-password")
-    for marsh in [copy first, copy second] {
-      tab.visit(form_path(marsh))
-      expect post_in(tab) is none
-    }
-  })
-}
-
-test "a post that began as the latest report's stays, though that report is changed" {
-  play(() => {
-    marsh = start_marsh()
-    report_all(marsh, marsh.bo, [seen(1, "Wren", hide, "08:00"), seen(2, "Coot?", reeds, "08:10")])
-    tab = marsh.bo.open_tab("/counts/{marsh.id}/{each("sightings", "rulings")}")
-    if each(false, true) {
-      delete_sighting(tab, "2 Coot? at 08:10")
-    } else {
-      correct_post(tab, "2 Coot? at 08:10", "Dam")
-    }
-
-    tab.visit(form_path(marsh))
-    expect post_in(tab) == reeds
-  })
-}
-
-test "a post that's removed leaves Post blank, and not at the latest report's" {
-  play(() => {
-    marsh = start_marsh()
-    report_all(marsh, marsh.bo, [seen(1, "Wren", hide, "08:00")])
-    (tab, is_begun) = (marsh.bo.open_tab(form_path(marsh)), each(false, true))
-    tab.type("Post", "Dam")
-    if is_begun { type_birds(tab, "30", "Teal") }
-    tab.focus("How many")
-    _ = marsh.ann.send(removing_dam(marsh))
-    expect becomes_true(15s, () => post_in(tab) is none)
-    report_birds(tab, "30", "Teal")
-    expect saved_details(marsh).size == 1
-    tab.type("Post", "Reeds")
-    tab.click("Report")
-    expect saved_details(marsh)[0] == seen(30, "Teal", reeds, "09:00")
-  })
-}
-
-test "a kept report has its own post, even once it's erased, and the next has the watcher's" {
-  play(() => {
-    marsh = start_marsh()
-    tab = marsh.bo.open_tab(form_path(marsh))
-    tab.type("Post", "Reeds")
-    type_birds(tab, "3", "Teel")
-    wait(1m)
-    tab.reload()
-    tab.type("Post", "Hide")
-    tab.click("Continue here")
-    if each(false, true) {
-      type_birds(tab, "", "")
-      tab.reload()
-    }
-
-    report_birds(tab, "30", "Teal")
-    expect saved_details(marsh)[0].post_id == reeds and post_in(tab) == hide
-  })
-}
-
-test "a post that the last release kept is still the watcher's" {
-  play(() => {
-    marsh = start_marsh()
-    tab = marsh.bo.open_tab("/")
-    kept = `{"count_id":"` + marsh.id + `","latest_id":null,"post_id":2}`
-    tab.store(:local, "chosen-post", kept)
-    tab.visit(form_path(marsh))
-    expect post_in(tab) == reeds
-  })
-}
-
-// ## The time
-
-fn expect_clock_followed(tab: BrowserTab, minutes_past_nine: Int) {
-  expect tab.value("Time") == "09:{minutes_past_nine.zero_pad(2)}"
-  wait(1m)
-  expect tab.value("Time") == "09:{(minutes_past_nine + 1).zero_pad(2)}"
-}
-
-test "a typed time outlasts a look at another screen" {
-  play(() => {
-    (marsh, minutes) = (start_marsh(), each(0, 1))
-    report_all(marsh, marsh.ann, [seen(30, "Teal", reeds, "09:00")])
-    var tab = marsh.bo.open_tab(form_path(marsh))
-    tab.type("Time", "08:00")
-    tab = leave_and_return(marsh.bo, tab, minutes, each(Way.all))
-    tab.type("Post", "Hide")
-    report_birds(tab, "30", "Teal")
-    expect saved_details(marsh)[0] == seen(30, "Teal", hide, "08:00")
-    expect birds_and_species(marsh) == (30, 1) and not tab.is_visible("Continue here")
-    expect_clock_followed(tab, minutes)
-  })
-}
-
-test "a typed time outlasts retyping a kept report" {
-  play(() => {
-    marsh = start_marsh()
-    report_all(marsh, marsh.ann, [seen(30, "Teal", reeds, "09:00")])
-    var tab = marsh.bo.open_tab(form_path(marsh))
-    tab.type("Time", "08:00")
-    type_birds(tab, "3", "Teel")
-    tab = leave_and_return(marsh.bo, tab, 1, each(Way.all))
-    tab.click("Continue here")
-    type_birds(tab, "", "")
-    tab.type("Post", "Hide")
-    report_birds(tab, "30", "Teal")
-    expect saved_details(marsh)[0] == seen(30, "Teal", hide, "08:00")
-    expect birds_and_species(marsh) == (30, 1)
-    expect_clock_followed(tab, 1)
-  })
-}
-
-test "a typed time goes when its report is discarded" {
-  play(() => {
-    marsh = start_marsh()
-    var tab = marsh.bo.open_tab(form_path(marsh))
-    tab.type("Time", "08:00")
-    if each(false, true) {
-      tab.type(species_field, "Teel")
-    } else {
-      tab.press_in(species_field, "down")
-      tab.click(css("[role=option]", text: "Bald Eagle"))
-    }
-
-    tab = leave_and_return(marsh.bo, tab, 1, :by_reload)
-    if each(false, true) { tab.click("Continue here") }
-    discard(tab)
-    expect_clock_followed(tab, 1)
-  })
-}
-
-test "each of two kept reports has its own typed time" {
-  play(() => {
-    marsh = start_marsh()
-    var tab = marsh.bo.open_tab(form_path(marsh))
-    tab.type("Post", "Hide")
-    tab.type("Time", "08:00")
-    type_birds(tab, "3", "Teel")
-    tab = leave_and_return(marsh.bo, tab, 1, :by_reload)
-    tab.type("Time", "08:30")
-    type_birds(tab, "2", "Cot")
-    wait(1m)
-    for (birds, species) in [("30", "Teal"), ("2", "Coot")] {
-      tab.click("Continue here")
-      type_birds(tab, "", "")
-      report_birds(tab, birds, species)
-      wait(1s)
-    }
-
-    expect saved_details(marsh) == [seen(2, "Coot", hide, "08:30"), seen(30, "Teal", hide, "08:00")]
-    expect_clock_followed(tab, 2)
-  })
-}
-
-// This goes by what a real browser's field gives, and does while it's being typed in.
-test "a time that's typed a key at a time in Chromium is kept" {
-  set_time_limit(2m)
-  play(() => {
-    marsh = start_marsh()
-    var tab = marsh.bo.open_tab(form_path(marsh))
-    expect not tab.overflows_horizontally(css("html"))  // The simulated browser can't tell.
-    tab.focus("Time")
-    for key in ["0", "8", "4", "5"] { tab.press(key) }
-    tab = leave_and_return(marsh.bo, tab, 1, :by_reload)
-    expect tab.value("Time") == "08:45" and not tab.is_visible("Continue here")
-    tab.type("Post", "Hide")
-    type_birds(tab, "3", "Teel")
-    tab = leave_and_return(marsh.bo, tab, 1, :by_results)
-    tab.click("Continue here")
-    type_birds(tab, "", "")
-    report_birds(tab, "30", "Teal")
-    expect saved_details(marsh) == [seen(30, "Teal", hide, "08:45")]
-    expect_clock_followed(tab, 2)
-  })
-}
-
-test "once it's set to now, the time is as if none had been typed" {
-  set_time_limit(2m)
-  play(() => {
-    marsh = start_marsh()
-    tab = marsh.bo.open_tab(form_path(marsh))
-    wait_minutes(11)
-    tab.type("Post", "Hide")
-    tab.type("Time", "08:00")
-    tab.click("Set the time to now, 09:11")
-    wait_minutes(20)
-    type_birds(tab, "30", "Teal")
-    wait(2m)
-    tab.click("Report")
-
-    wait(7m)
-    type_birds(tab, "2", "Coot")
-    wait(2m)
-    tab.click("Set the time to now, 09:42")
-    wait(2m)
-    tab.click("Report")
-    expect saved_details(marsh) == [seen(2, "Coot", hide, "09:42"), seen(30, "Teal", hide, "09:31")]
-  })
-}
