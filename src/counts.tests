@@ -67,41 +67,6 @@ test "the server refuses a plan that the form wouldn't send" with scenarios {
   })
 }
 
-test "two posts can't differ only by a character that nobody can see" with scenarios {
-  play(() => {
-    Marsh { id, ann, .. } = start_marsh()
-    var twice = marsh_plan()
-    twice.posts[2].name = "\u{feff}Hide"
-    expect ann.send(Server.counts.start(twice)) fails e
-      and e.message == "Give each post a name of its own."
-    expect ann.send(Server.counts.repeat(id, twice)) fails e
-      and e.message == "Give each post a name of its own."
-    expect ann.send(Server.counts.change_plan(id, Edit.of(marsh_plan(), twice))) fails e
-      and e.message == "Give each post a name of its own."
-  })
-}
-
-test "a post needs a name that can be read" with scenarios {
-  play(() => {
-    Marsh { id, ann, .. } = start_marsh()
-    var nameless = marsh_plan()
-    nameless.posts[2].name = "\u{feff}"
-    expect ann.send(Server.counts.start(nameless)) fails e
-      and e.message == "Give each post a name of its own."
-    expect ann.send(Server.counts.change_plan(id, Edit.of(marsh_plan(), nameless))) fails e
-      and e.message == "Give each post a name of its own."
-  })
-}
-
-test "either of two look-alike posts that an earlier release saved can be renamed" {
-  var old_plan = marsh_plan()
-  old_plan.posts[1].name = "Hide."
-  var new_plan = copy old_plan
-  new_plan.posts[each(0, 1)].name = "Gate"
-  saved = Sighting { watcher_id: "bo", details: seen(4, "Teal", hide, "08:00") }
-  post_names.check_none_passes(State {}, "marsh", [("first", saved)], old_plan, new_plan)
-}
-
 test "the leader changes the plan, and a watcher can only read it" with scenarios, test_tabs {
   play(() => {
     marsh = start_marsh()

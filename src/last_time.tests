@@ -1,7 +1,7 @@
-import calls { Edit, Seen }
+import calls
 import tasks
 import server/scenarios { TestClient }
-import ../share/plan { Plan, dam, hide, marsh_plan, reeds }
+import ../share/plan { hide, marsh_plan }
 import ./account { joined }
 import ./counts
 import ./helpers/marsh {

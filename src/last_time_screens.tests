@@ -1,5 +1,5 @@
 // Last time's numbers, as the page shows them.
-import calls { Edit, Seen }
+import calls
 import test_tabs { BrowserTab, css }
 import server/scenarios { TestClient, becomes_true, kill, start }
 import ../share/plan { Plan, dam, hide, marsh_plan, reeds }

@@ -1,5 +1,5 @@
 // However a list grows or shrinks, each of its rows can be reached without leaving the screen.
-import calls { Seen }
+import calls
 import test_tabs { BrowserTab, css }
 import server/scenarios { becomes_true, wait }
 import ../share/plan { hide }

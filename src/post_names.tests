@@ -1,4 +1,4 @@
-// Which post a name belongs to, through a series of changes to the plan.
+// Which names a post may have, and which post a name belongs to through a series of plans.
 import calls { Edit, Seen }
 import random
 import tasks
@@ -6,7 +6,7 @@ import test_tabs { css }
 import server/backend
 import server/saved_state
 import server/scenarios
-import ../share/plan { Plan, Post, dam, hide, marsh_plan, reeds }
+import ../share/plan { Plan, Post, hide, marsh_plan, reeds }
 import ../share/pooling { Totals }
 import ./counts
 import ./helpers/marsh { Marsh, report_all, saved_plan, saving, seen, start_marsh }
@@ -15,6 +15,36 @@ import ./main { play }
 import ./results
 import ./sightings
 import ./state { Count, State }
+
+// ## A name of its own
+
+test "two posts can't differ only by a character that nobody can see" with scenarios {
+  play(() => {
+    Marsh { id, ann, .. } = start_marsh()
+    var twice = marsh_plan()
+    twice.posts[2].name = "\u{feff}Hide"
+    expect ann.send(Server.counts.start(twice)) fails e
+      and e.message == "Give each post a name of its own."
+    expect ann.send(Server.counts.repeat(id, twice)) fails e
+      and e.message == "Give each post a name of its own."
+    expect ann.send(Server.counts.change_plan(id, Edit.of(marsh_plan(), twice))) fails e
+      and e.message == "Give each post a name of its own."
+  })
+}
+
+test "a post needs a name that can be read" with scenarios {
+  play(() => {
+    Marsh { id, ann, .. } = start_marsh()
+    var nameless = marsh_plan()
+    nameless.posts[2].name = "\u{feff}"
+    expect ann.send(Server.counts.start(nameless)) fails e
+      and e.message == "Give each post a name of its own."
+    expect ann.send(Server.counts.change_plan(id, Edit.of(marsh_plan(), nameless))) fails e
+      and e.message == "Give each post a name of its own."
+  })
+}
+
+// ## Passing a name on
 
 // The names are those of the posts 1, 2, 3 and so on, with "" for one that isn't in the plan.
 fn with_posts(names: [Str]) -> Plan {
@@ -42,6 +72,18 @@ fn teal_at_the_hide() -> Marsh {
   marsh = start_marsh()
   report_all(marsh, marsh.bo, [seen(40, "Teal", hide, "08:00")])
   marsh
+}
+
+test "the leader can't move a watcher's sighting by swapping two posts' names" with scenarios {
+  play(() => {
+    marsh = start_marsh()
+    report_all(marsh, marsh.bo, [seen(30, "Teal", hide, "08:00")])
+    posts: List<Post> = [Post { id: hide, name: "Reeds" }, Post { id: reeds, name: "Hide" }]
+    swapped = Plan { ..marsh_plan(), posts }
+    expect marsh.ann.send(saving(marsh, swapped)) fails e
+      and e.message == "Giving the name Reeds to another post would misplace sightings."
+    expect marsh.bo.send(Server.sightings.list(marsh.id))[0].post_name == "Hide"
+  })
 }
 
 test "two posts can't swap names in two saves, even with a restart between" with scenarios {
@@ -121,6 +163,15 @@ test "of two plans that are saved at once, only the accepted one's names are tak
     expect_refused(marsh, ["Gate", won, "Dam"], won)
     expect_refused(marsh, ["Gate", "Hide", "Dam"], "Hide")
   })
+}
+
+test "either of two look-alike posts that an earlier release saved can be renamed" {
+  var old_plan = marsh_plan()
+  old_plan.posts[1].name = "Hide."
+  var new_plan = copy old_plan
+  new_plan.posts[each(0, 1)].name = "Gate"
+  saved = Sighting { watcher_id: "bo", details: seen(4, "Teal", hide, "08:00") }
+  check_none_passes(State {}, "marsh", [("first", saved)], old_plan, new_plan)
 }
 
 test "the plan's form says which name was refused" with scenarios, test_tabs {

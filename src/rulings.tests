@@ -2,7 +2,7 @@ import calls { Edit, Seen }
 import tasks
 import server/scenarios { kill, start, stored_rows }
 import ../share/plan { Plan, at, dam, hide, marsh_plan, reeds }
-import ../share/pooling { Results, Totals }
+import ../share/pooling { Totals }
 import ./account { joined }
 import ./counts
 import ./helpers/marsh {
@@ -11,7 +11,7 @@ import ./helpers/marsh {
   slip_marsh, start_marsh, teal_marsh,
 }
 import ./main { play }
-import ./sightings { Listed }
+import ./sightings
 
 with scenarios
 

@@ -1,8 +1,8 @@
 import tasks
-import test_tabs { BrowserTab, css, open_blank_tab }
-import server/scenarios { TestClient, becomes_true, kill, start, wait }
-import ../share/plan { Post, at, dam, hide, marsh_plan, reeds }
-import ./account { joined, sign_in_by_form }
+import test_tabs { css }
+import server/scenarios { kill, start }
+import ../share/plan { at, dam, hide, marsh_plan, reeds }
+import ./account { joined }
 import ./counts
 import ./helpers/marsh { Marsh, removing_dam, report_all, saved_details, saving, seen, start_marsh }
 import ./helpers/screens { table_rows }
@@ -115,18 +115,6 @@ test "the leader can't change the plan so that a sighting is left out" {
       ),
     )
     expect marsh.ann.send(saving(marsh, new_plan)) fails e and e.message == message
-  })
-}
-
-test "the leader can't move a watcher's sighting by swapping two posts' names" {
-  play(() => {
-    marsh = start_marsh()
-    report_all(marsh, marsh.bo, [seen(30, "Teal", hide, "08:00")])
-    posts: List<Post> = [Post { id: hide, name: "Reeds" }, Post { id: reeds, name: "Hide" }]
-    swapped = Plan { ..marsh_plan(), posts }
-    expect marsh.ann.send(saving(marsh, swapped)) fails e
-      and e.message == "Giving the name Reeds to another post would misplace sightings."
-    expect marsh.bo.send(Server.sightings.list(marsh.id))[0].post_name == "Hide"
   })
 }
 

@@ -1,5 +1,5 @@
 // Which spelling names a row of the results.
-import test_tabs { css }
+import test_tabs
 import server/scenarios
 import ../share/meanings { Meanings }
 import ../share/names

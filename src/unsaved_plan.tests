@@ -1,5 +1,5 @@
 // An unsaved plan stays on the device, and its count can't be closed from there meanwhile.
-import calls { Edit }
+import calls
 import test_tabs { BrowserTab, css }
 import server/scenarios { wait }
 import ../share/plan { Plan, hide, marsh_plan, reeds }

@@ -1,5 +1,5 @@
 // Vetting a count through the page.
-import calls { Seen }
+import calls
 import test_tabs { BrowserTab, css }
 import server/scenarios { becomes_true, kill, start }
 import ../share/plan { dam, hide }

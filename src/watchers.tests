@@ -1,5 +1,5 @@
 import test_tabs { css, open_tab }
-import server/scenarios { TestClient, anonymous, becomes_true }
+import server/scenarios { anonymous, becomes_true }
 import ../share/plan { marsh_plan }
 import ./account { join_by_form, joined, signed_in }
 import ./counts
