@@ -3,7 +3,7 @@ import test_tabs { BrowserTab, css }
 import server/scenarios { becomes_true }
 import ../share/plan { hide, marsh_plan }
 import ./account { joined }
-import ./helpers/marsh { Marsh, closing, report_all, saved_details, seen, start_marsh }
+import ./helpers/marsh { Marsh, closing, report_all, saved_details, saved_plan, seen, start_marsh }
 import ./helpers/screens { fill_in_report }
 import ./main { play }
 import ./sightings
@@ -80,6 +80,38 @@ test "the leader changes the plan, and a watcher can only read it" with scenario
     expect bo.texts(css(".facts li"))
       == ["Mar 1, 2027, 07:00–10:00", "3 posts, 8 min of travel", "Led by ann"]
     expect not bo.is_visible("Save the plan")
+  })
+}
+
+test "the plan's form keeps to between 1 and 30 posts" with scenarios, test_tabs {
+  play(() => {
+    marsh = start_marsh()
+    tab = marsh.ann.open_tab("/counts/{marsh.id}/plan")
+    for _ in 0..2 { tab.click("Remove post 1") }
+    expect tab.count(css(".post-field")) == 1 and tab.is_disabled("Remove post 1")
+    for _ in 0..29 { tab.click("Add a post") }
+    expect tab.count(css(".post-field")) == 30 and tab.is_disabled("Add a post")
+  })
+}
+
+test "a count's name may have 80 letters and a post's 40, but no more" with scenarios, test_tabs {
+  play(() => {
+    marsh = start_marsh()
+    (title, post) = ("T".repeat(80), "P".repeat(40))
+    tab = marsh.ann.open_tab("/counts/{marsh.id}/plan")
+    for (field, longest, message) in [
+      ("Name of the count", title[..], "Name the count, in up to 80 characters."),
+      ("Post 1", post[..], "Name the post, in up to 40 characters."),
+    ] {
+      before = saved_plan(marsh)
+      tab.type(field, "{longest}x")
+      tab.click("Save the plan")
+      expect tab.texts(css(".field-error")) == [message] and saved_plan(marsh) == before
+      tab.type(field, longest)
+      tab.click("Save the plan")
+    }
+
+    expect saved_plan(marsh).title == title and saved_plan(marsh).post_name(hide) == post
   })
 }
 

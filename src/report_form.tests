@@ -473,3 +473,57 @@ test "once it's set to now, the time is as if none had been typed" {
     expect saved_details(marsh) == [seen(2, "Coot", hide, "09:42"), seen(30, "Teal", hide, "09:31")]
   })
 }
+
+test "after the count's hours, a typed time outlasts a look at the results, and goes once it's sent" {
+  play(() => {
+    marsh = start_marsh()
+    wait(5h)
+    var tab = marsh.bo.open_tab(form_path(marsh))
+    expect tab.value("Time") == ""
+    tab.type("Time", "08:00")
+    tab = leave_and_return(marsh.bo, tab, 2, :by_results)
+    expect tab.value("Time") == "08:00" and not tab.is_visible("Continue here")
+    expect not tab.screen().contains("Set the time to now")
+    tab.type("Post", "Reeds")
+    report_birds(tab, "30", "Teal")
+    expect saved_details(marsh) == [seen(30, "Teal", reeds, "08:00")]
+    expect tab.value("Time") == "" and post_in(tab) == reeds
+  })
+}
+
+// ## Both together
+
+test "each count has its own post and typed time, even in one of the browser's tabs" {
+  play(() => {
+    first = start_marsh()
+    second = second_count(first)
+    tab = first.bo.open_tab(form_path(first))
+    tab.type("Post", "Hide")
+    tab.type("Time", "08:00")
+    tab.visit(form_path(second))
+    expect post_in(tab) is none and tab.value("Time") == "09:00"
+    tab.type("Post", "Dam")
+    report_birds(tab, "2", "Coot")
+    expect saved_details(second) == [seen(2, "Coot", dam, "09:00")]
+
+    tab.visit(form_path(first))
+    report_birds(tab, "30", "Teal")
+    expect saved_details(first) == [seen(30, "Teal", hide, "08:00")]
+  })
+}
+
+test "a correction that's canceled changes neither its sighting nor the next report" {
+  play(() => {
+    (marsh, teal) = (start_marsh(), seen(4, "Teal", hide, "08:00"))
+    report_all(marsh, marsh.bo, [copy teal])
+    tab = marsh.bo.open_tab(form_path(marsh))
+    tab.type("Post", "Reeds")
+    tab.type("Time", "08:10")
+    tab.click("Edit 4 Teal at 08:00")
+    tab.type(css("dialog select"), "Dam")
+    tab.type(css("dialog [type=time]"), "07:30")
+    tab.click("Cancel")
+    expect saved_details(marsh) == [teal]
+    expect post_in(tab) == reeds and tab.value("Time") == "08:10"
+  })
+}

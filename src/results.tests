@@ -1,4 +1,5 @@
 import calls
+import csv
 import tasks
 import test_tabs { BrowserTab, css }
 import server/scenarios { becomes_true }
@@ -132,6 +133,21 @@ test "the spreadsheet has each species' result" with test_tabs {
       "American Coot,3,5,2,08:56,09:00,,",
       "Wren,1,1,1,07:00,07:04,,",
     ]
+  })
+}
+
+test "a name can't add a cell to the spreadsheet, or be run as a formula" with test_tabs {
+  play(() => {
+    (marsh, goose) = (start_marsh(), `Goose, "feral"`)
+    report_all(marsh, marsh.bo, [seen(3, goose, hide, "08:00"), seen(2, "=1+1", hide, "08:00")])
+    tab = marsh.bo.open_tab("/counts/{marsh.id}")
+    tab.click("Download a spreadsheet")
+    rows = csv.rows(tab.downloads()[0].text(), ',')
+    expect rows[0].size == 8
+      and rows[1..] == [
+        [goose, "3", "3", "1", "07:56", "08:00", "", ""],
+        ["'=1+1", "2", "2", "1", "07:56", "08:00", "", ""],
+      ]
   })
 }
 

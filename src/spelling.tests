@@ -6,8 +6,10 @@ import ../share/names
 import ../share/plan { dam, hide, marsh_plan, reeds }
 import ../share/pooling { Entry }
 import ../share/ruling { NameRuling }
-import ./helpers/marsh { counting, report_all, rows_of, seen, setting_aside, start_marsh }
-import ./helpers/screens { spreadsheet_rows, table_rows }
+import ./helpers/marsh {
+  closing, counting, marking, report_all, results_of, rows_of, seen, setting_aside, start_marsh,
+}
+import ./helpers/screens { figures, spreadsheet_rows, table_rows }
 import ./main { play }
 import ./rulings
 
@@ -41,6 +43,30 @@ test "the leader's spelling names a row whose own reports are all doubtful, whil
     expect rows_of(marsh) == ["Teal 300/301 07:56–08:00 (Common Teal)"]
     marsh.ann.send(Server.rulings.undo(marsh.id, ruling_id))
     expect rows_of(marsh) == ["Common Teal 300/300 07:56–08:00 ()", "teal？ 1/1 07:06–07:10 ()"]
+  })
+}
+
+test "an unidentified row is spelled as any other is, and stays so once it's closed"
+    with scenarios, test_tabs {
+  play(() => {
+    marsh = start_marsh()
+    report_all(marsh, marsh.bo, [
+      seen(1, "gull sp?", hide, "07:10"),
+      seen(70, "gulls", dam, "09:00"),
+    ])
+    _ = marsh.ann.send(marking(marsh, "gull sp?"))
+    _ = marsh.ann.send(counting(marsh, "gulls", "Gull sp."))
+    expect rows_of(marsh) == ["Gull sp. 70/71 08:56–09:00 (gulls)"]
+    expect results_of(marsh).species[0].is_unidentified
+
+    report_all(marsh, marsh.bo, [seen(60, "GULL SP", reeds, "08:30")])
+    expect rows_of(marsh) == ["GULL SP 70/131 08:56–09:00 (gulls)"]
+    before = results_of(marsh)
+    marsh.ann.send(closing(marsh))
+    expect results_of(marsh) == before
+    tab = marsh.bo.open_tab("/counts/{marsh.id}")
+    expect table_rows(tab, columns: 3) == ["GULL SP Unidentified | 70 | 131"]
+    expect figures(tab) == ["At least", "0", "Raw total", "131", "Species", "0", "Sightings", "3"]
   })
 }
 

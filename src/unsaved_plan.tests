@@ -5,7 +5,7 @@ import server/scenarios { wait }
 import ../share/plan { Plan, hide, marsh_plan, reeds }
 import ./account { sign_in_by_form }
 import ./counts
-import ./helpers/marsh { Marsh, report_all, saving, second_count, seen, start_marsh }
+import ./helpers/marsh { Marsh, report_all, rows_of, saving, second_count, seen, start_marsh }
 import ./helpers/screens { Way, leave_and_return }
 import ./main { play }
 
@@ -194,5 +194,30 @@ test "the plan can't be edited while the closing is on its way, and can again if
     expect tab.count(css("form[inert]")) == 0
     tab.type(travel_field, "3")
     expect standing(marsh) == (false, 61)
+  })
+}
+
+test "the plan can be changed and saved after the leader decides not to close yet" {
+  play(() => {
+    marsh = moving_flock()
+    tab = plan_tab(marsh)
+    tab.click("Close the count")
+    tab.click("Not yet")
+    tab.type(travel_field, "3")
+    tab.click("Save the plan")
+    expect tab.is_visible("The plan has been saved.")
+    expect standing(marsh) == (false, 30) and rows_of(marsh) == ["Teal 30/60 07:58–08:00 ()"]
+  })
+}
+
+test "an unsaved change doesn't stop a count from being deleted" {
+  play(() => {
+    marsh = start_marsh()
+    tab = plan_tab(marsh)
+    tab.type(travel_field, "3")
+    tab.click("Delete this count")
+    tab.click("Delete")
+    expect tab.is_visible("You aren't on a count yet")
+    expect marsh.ann.send(Server.counts.mine()).is_empty()
   })
 }

@@ -4,6 +4,7 @@ import ../share/plan { marsh_plan }
 import ./account { join_by_form, joined, signed_in }
 import ./counts
 import ./helpers/marsh { Marsh, start_marsh }
+import ./helpers/screens { form_path }
 import ./main { play }
 
 with scenarios
@@ -100,5 +101,18 @@ test "a link that has been replaced says so" with test_tabs {
     ann.click("Replace")
     cy.reload()
     expect cy.is_visible("That link doesn't work. Ask the count's leader for a new one.")
+  })
+}
+
+test "a watcher who follows the link again is taken to the count, but isn't shown the link"
+    with test_tabs {
+  play(() => {
+    marsh = start_marsh()
+    tab = marsh.bo.open_tab("/join/{marsh.id}/{marsh.code()}")
+    expect not tab.is_visible("Join the count")
+    tab.click("Open the count")
+    expect tab.address() == form_path(marsh)
+    tab.click("Watchers")
+    expect tab.is_visible("2 watchers") and tab.is_visible("Ask the leader for the count's link.")
   })
 }
