@@ -265,6 +265,18 @@ test "a post that the last release kept is still the watcher's" {
   })
 }
 
+test "a watcher's post and an erased report's are read as devices have them saved" {
+  play(() => {
+    marsh = start_marsh()
+    tab = marsh.bo.open_tab("/")
+    kept = `{"stet_version":2,"own":{"ID":2},"held":{"ID":3}}`.replace("ID", marsh.id)
+    tab.store(:local, "chosen-post", kept)
+    tab.visit(form_path(marsh))
+    report_birds(tab, "30", "Teal")
+    expect saved_details(marsh)[0].post_id == dam and post_in(tab) == reeds
+  })
+}
+
 test "a report that's begun while the last is being sent is from the same post" {
   play(() => {
     marsh = start_marsh()

@@ -12,22 +12,16 @@ import ../../src/counts { Overview }
 import ../../src/sightings { Listed }
 import ./common_birds
 import ./layout { Field }
-import ./posts
+import ./next_post
 
 // `all` has the count's sightings so far, and `reported` has their species.
 pub view ReportForm(count: Overview, all: List<Listed>, reported: List<Text>) {
   var now = time_in_count(count.plan)
-  live post_id = posts.for_next_report(count.id, all)
+  live post_id = next_post.in_count(count.id, all)
   var draft =
     Draft<Details>.blank().preset((edit new) => suggest(edit new, count.plan, @post_id, @now))
   live is_empty = @draft.species.text().is_empty() and @draft.birds.text().is_empty()
   live is_begun = is_typed(@draft.time, @now) or not @is_empty
-
-  task settle_post {
-    restart on all
-
-    posts.settle(count.id, all)
-  }
 
   // A kept report that has no species and no number doesn't wait for "Continue here".
   task take_up_typed_time {
@@ -55,7 +49,9 @@ pub view ReportForm(count: Overview, all: List<Listed>, reported: List<Text>) {
     edits={edit @draft}
     key={count.id}
     on.input={
-      if @is_empty { posts.hold(count.id, @draft.post_id.value()) }
+      if @is_empty {
+        next_post.hold_for_erased_report(count.id, @draft.post_id.value())
+      }
 
       // Any edit stops a draft from following its preset, and so the time from following the clock.
       if not @is_begun { form.reset() }
@@ -63,19 +59,20 @@ pub view ReportForm(count: Overview, all: List<Listed>, reported: List<Text>) {
     on.submit={
       _ = await Server.sightings.report(count.id, form)
       if @draft.value() is some(sent) { toasts.show(receipt(sent, count.plan), kind: :success) }
-      posts.release(count.id)
+      next_post.return_to_own(count.id)
       form.reset()
       Window.focus("new-species")
     }
   >
     <h2>"What have you seen?"</h2>
     <drafts.Autosave name="report"/>
+    <next_post.PinWhileShown count_id={count.id} all={all}/>
     <SightingFields
       details={edit @draft}
       plan={count.plan}
       reported={reported}
       species_id="new-species"
-      on.choose_post={posts.choose(count.id, @draft.post_id.value())}
+      on.choose_post={next_post.choose(count.id, @draft.post_id.value())}
       on.type_time={mark_as_typed(edit @draft.time)}
     />
     <div class="row">

@@ -9,7 +9,7 @@ import ../../src/counts { Overview }
 import ../../src/rulings
 import ../../src/sightings { Listed }
 import ./layout { Field }
-import ./posts
+import ./next_post
 import ./sighting_forms { SightingEditor }
 
 data Row {
@@ -87,10 +87,11 @@ pub view SightingTable(
         } else if all.first_where(listed => listed.id == row.id) is some(shown) {
           <span class="row-buttons">
             if shown.may_edit {
+              // The Rulings tab has these buttons too, and no form to have pinned the post.
               <OwnButtons
                 count_id={count.id}
                 listed={shown}
-                on.press={posts.settle(count.id, all)}
+                on.before_change={next_post.pin_starting_post(count.id, all)}
                 on.edit={@editing_id = row.id}
               />
             }
@@ -117,7 +118,7 @@ pub view SightingTable(
   }
 }
 
-view OwnButtons(count_id: Text, listed: Listed, on.press, on.edit) {
+view OwnButtons(count_id: Text, listed: Listed, on.before_change, on.edit) {
   live decision = calls.deciding_on(listed.details)
   live summary = listed.details.summary()
 
@@ -125,7 +126,7 @@ view OwnButtons(count_id: Text, listed: Listed, on.press, on.edit) {
     class="ghost icon small"
     aria-label="Edit {@summary}"
     on.click={
-      on.press()
+      on.before_change()
       on.edit()
     }
   >
@@ -135,7 +136,7 @@ view OwnButtons(count_id: Text, listed: Listed, on.press, on.edit) {
     class="ghost icon small"
     aria-label="Delete {@summary}"
     on.click={
-      on.press()
+      on.before_change()
       if await dialog.confirm("Delete {@summary}?", accept: "Delete", is_destructive: true) {
         await Server.sightings.delete(count_id, listed.id, @decision.seen)
       }
