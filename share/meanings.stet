@@ -1,15 +1,14 @@
 // Works out what each name means, from the leader's rulings. A name's id is its `names.key`.
 import ./names
 import ./ruling { NameRuling }
-import ./sighting { is_surer }
 
 // With no rulings, each name is a species of its own.
 pub data Meanings {
   // The end of the chain, for each name that counts as another.
   ends: Map<Text, Text> = Map(),
 
-  // How the leader typed each name that another counts as, by `is_surer` if they did so twice.
-  spellings: Map<Text, Text> = Map(),
+  // Each way that the leader typed a name that another counts as, earliest first.
+  typed_spellings: Map<Text, List<Text>> = Map(),
   unidentified: Set<Text> = Set(),
 }
 
@@ -46,13 +45,19 @@ pub fn Meanings.new(rulings: [NameRuling]) -> Meanings {
   claim if rulings.is_empty() { identical(result, Meanings {}) }
 
   proof maps_go_by_entries()
-  var links = Map<Text, Text>(), spellings = Map<Text, Text>(), unidentified = Set<Text>()
+  var links = Map<Text, Text>(), typed = Map<Text, List<Text>>(), unidentified = Set<Text>()
   for done, ruling in rulings {
     invariant if rulings.all_distinct(one => names.key(one.name)) {
       every i in 0..done {
         if rulings[i].verdict is :counts_as(species) {
           links.get(names.key(rulings[i].name)) == names.key(species)
         }
+      }
+    }
+
+    invariant every id, _ in links {
+      any i in 0..done {
+        names.key(rulings[i].name) == id and rulings[i].verdict is :counts_as(_)
       }
     }
 
@@ -66,14 +71,13 @@ pub fn Meanings.new(rulings: [NameRuling]) -> Meanings {
       :counts_as(species) => {
         species_id = names.key(species)
         links[names.key(ruling.name)] = species_id
-        edit spelling = spellings.get_or_insert(species_id, species.trim())
-        if is_surer(species.trim(), spelling) { spelling = species.trim() }
+        typed.get_or_insert(species_id, []).push(species.trim())
       }
       :unidentified => unidentified.add(names.key(ruling.name))
     }
   }
 
-  Meanings { ends: follow_chains(links), spellings, unidentified }
+  Meanings { ends: follow_chains(links), typed_spellings: typed, unidentified }
 }
 
 // Each link is followed once, however long its chain is.

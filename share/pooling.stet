@@ -2,7 +2,8 @@
 import ./headline
 import ./meanings { Meanings }
 import ./plan { Plan }
-import ./sighting { has_question_mark, is_surer }
+import ./sighting { has_question_mark }
+import ./spelling
 import ./tally { Report, WindowSum }
 
 // A sighting, as the results need it. `name_id` is the same however the name is spelled.
@@ -107,23 +108,21 @@ fn each_species(plan: Plan, entries: [Entry], meanings: Meanings) -> List<Specie
   group_by_species(entries, meanings).map((id, group) => result_for(plan, meanings, id, group))
 }
 
-// `name` is as the leader typed it, until it's reported.
+// One species' sightings, in the order that they were reported.
 data Group {
-  name: Text,
-  is_name_reported: Bool = false,
+  own_spellings: List<Str> = [],  // From each report that's under the species' own name.
   other_names: List<Text> = [],
   reports: List<Report> = [],
 }
 
 fn Group.add(edit self, entry: Entry, is_own_name: Bool, is_new_other: Bool) {
+  from entry
+
   claim @reports == old @reports + [entry.report]
 
   @reports.push(entry.report)
+  if is_own_name { @own_spellings.push(entry.name) }
   if is_new_other { @other_names.push(entry.name) }
-  if is_own_name and (not @is_name_reported or is_surer(entry.name, @name)) {
-    @name = entry.name
-    @is_name_reported = true
-  }
 }
 
 fn group_by_species(entries: [Entry], meanings: Meanings) -> Map<Text, Group> {
@@ -132,7 +131,13 @@ fn group_by_species(entries: [Entry], meanings: Meanings) -> Map<Text, Group> {
     group.reports.size > 0 and group.reports == reports_of(entries, meanings, id)
   }
 
-  claim every id, group in result { casts_no_false_doubt(group.name, id, entries, meanings) }
+  claim every entry in entries {
+    if meanings.species_of(entry.name_id) == entry.name_id
+        and result.get(entry.name_id) is some(group) {
+      group.own_spellings.has(entry.name)
+    }
+  }
+
   claim result.values().sum(group => group.reports.size) == entries.size
   claim result.values().sum(group => group.reports.sum(report => report.birds))
     == entries.sum(entry => entry.report.birds)
@@ -147,8 +152,7 @@ fn group_by_species(entries: [Entry], meanings: Meanings) -> Map<Text, Group> {
     invariant every earlier in entries[..done] {
       if meanings.species_of(earlier.name_id) == earlier.name_id
           and groups.get(earlier.name_id) is some(group) {
-        group.is_name_reported
-          and (has_question_mark(earlier.name) or not has_question_mark(group.name))
+        group.own_spellings.has(earlier.name)
       }
     }
 
@@ -159,9 +163,7 @@ fn group_by_species(entries: [Entry], meanings: Meanings) -> Map<Text, Group> {
     species_id = meanings.species_of(entry.name_id)
     is_own_name = entry.name_id == species_id
     is_new_other = not is_own_name and other_ids.add(entry.name_id)
-    groups.get_or_insert(species_id, Group {
-      name: meanings.spellings.get(species_id) else entry.name,
-    }).add(entry, is_own_name, is_new_other)
+    groups.get_or_insert(species_id, Group {}).add(entry, is_own_name, is_new_other)
   }
 
   groups
@@ -170,17 +172,13 @@ fn group_by_species(entries: [Entry], meanings: Meanings) -> Map<Text, Group> {
 fn result_for(plan: Plan, meanings: Meanings, id: Str, group: Group) -> SpeciesResult {
   claim result.id == id and is_permutation(result.reports, group.reports)
   claim result.reports.size == group.reports.size
-  claim has_question_mark(group.name) or not has_question_mark(result.name)
+  claim if has_question_mark(result.name) { group.own_spellings.all(has_question_mark) }
   claim result.raw_total == group.reports.sum(report => report.birds)
 
   reports = group.reports.sorted_by(report => report.minute)
   SpeciesResult {
     id,
-    name: if meanings.spellings.get(id) is some(typed) and is_surer(typed, group.name) {
-      typed
-    } else {
-      group.name
-    },
+    name: spelling.of_row(group.own_spellings, meanings.typed_spellings.get(id) else []),
     best: tally.best_window(plan, reports),
     raw_total: tally.raw_total(reports),
     reports,

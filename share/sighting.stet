@@ -13,11 +13,6 @@ pub fn Details.has_name(self) -> Bool { names.is_readable(@species, 60) }
 pub fn Details.is_doubtful(self) -> Bool { has_question_mark(@species) }
 pub fn has_question_mark(name: Str) -> Bool { name.chars.any(is_question_mark) }
 
-// A row is named by its first spelling that has no question mark, or else by its very first.
-pub fn is_surer(later: Str, earlier: Str) -> Bool {
-  has_question_mark(earlier) and not has_question_mark(later)
-}
-
 fn is_question_mark(letter: Char) -> Bool {
   letter is '?' | '？' | '﹖' | '︖' | '¿' | '؟' | '՞' | '፧' | '⸮' | '⁇' | '⁈' | '⁉' | '‽' | '❓'
     | '❔'
