@@ -37,7 +37,8 @@ pub fn open_leader(db: State, user: User, count_id: Str) -> Viewer {
   found
 }
 
-// The server has no user as it starts, so it reads as the leader. main.stet says what may use this.
+// The server has no user as it starts, so it reads as the leader. main.stet keeps this to
+// earlier_closings.stet.
 pub fn viewer_at_start(count_id: Str, count: Count) -> Viewer {
   Viewer { reader: private_rows.read_as(count_id), user_id: count.leader_id, count }
 }

@@ -143,7 +143,7 @@ test "a count shows the best window that it was closed with, though this version
   })
 }
 
-// A release that changes these answers has to keep today's rules for `finish_closing`.
+// A release that changes these answers has to keep today's rules for earlier_closings.stet.
 test "a count that was closed before results were saved has them fixed as the server starts"
     with scenarios, test_tabs {
   play_beside(other_version, () => {

@@ -13,6 +13,7 @@ import server/http
 import server/private_rows
 import server/saved_state
 import ./access
+import ./earlier_closings
 import ./finality
 import ./people
 import ./privacy
@@ -23,10 +24,10 @@ import ./state { database }
 import ./vetting
 
 // Only someone who is on a count can look inside its private rows, apart from the rules and
-// `finish_closing`, which show nothing.
+// `earlier_closings.finish`, which show nothing.
 claim never uses private_rows.read_as except [
   access.viewer,
-  results.finish_closing,
+  earlier_closings.finish,
   state.State.rules,
 ]
 
@@ -40,7 +41,7 @@ fn main() {
     // After a deploy, a returning visitor then downloads only what has changed in the scripts.
     earlier_pages.remember(edit page, database.upload_folder().path)
     people.add_first_admin()
-    results.finish_earlier_closings()
+    earlier_closings.finish_all()
 
     // Up to four cores serve requests. They share what's provided above, and each has its own
     // copy of anything that's created inside this call (stet doc SERVICE.cores).

@@ -1,12 +1,11 @@
 // The results that a count's watchers are sent.
 import server/backend { User }
 import server/private_rows { Private }
-import server/rules
 import ../share/meanings { Meanings }
 import ../share/names
-import ../share/pooling { Entry, Results, SpeciesResult, Totals }
+import ../share/pooling { Entry, Results, Totals }
 import ./access { Viewer }
-import ./state { FinalSpecies, FinalTotals, Sighting, State, database }
+import ./state { FinalSpecies, FinalTotals, Sighting, State }
 
 export query of_count(user: User, db: State, id: Text) -> Results {
   claim succeeds == (db.counts.has(id) and db.watchers.has((id, user.id)))
@@ -97,53 +96,4 @@ pub fn make_final(edit db: State, id: Str, pooled: Results) {
   for place, species in pooled.species {
     db.final_species.insert((id, place), Private(id, FinalSpecies { species }))
   }
-}
-
-// Earlier releases closed a count without saving its results. This is done before any request, so
-// that they're fixed even if nobody looks at them until the rules have changed.
-pub fn finish_earlier_closings() {
-  for id in database.state().counts.all().keys() {
-    if lacks_final_results(database.state(), id) {
-      database.change(rules.no_caller(), (db, _) => finish_closing(edit db, id))
-    }
-  }
-}
-
-fn lacks_final_results(db: State, id: Str) -> Bool {
-  db.counts.get(id)?.is_closed == true and not db.final_totals.has(id)
-}
-
-pub fn finish_closing(edit db: State, id: Str) {
-  claim if (old db).counts.row(id) is some(count)
-      and count.is_closed
-      and not (old db).final_totals.has(id) {
-    are_saved_as_final(db, id, as_shown_then(old db, access.viewer_at_start(id, count)))
-  }
-
-  if lacks_final_results(db, id) and db.counts.get(id) is some(count) {
-    make_final(edit db, id, as_shown_then(db, access.viewer_at_start(id, count)))
-  }
-}
-
-// Those releases spelled a row as its first report does, even with a question mark.
-fn as_shown_then(db: State, viewer: Viewer) -> Results {
-  spec today = work_out(db, viewer)
-  claim identical(result, Results { ..today, species: result.species })
-  claim result.species.size == today.species.size
-  claim every i in 0..today.species.size {
-    result.species[i] == SpeciesResult { ..today.species[i], name: result.species[i].name }
-  }
-
-  var first_spellings = Map<Text, Text>()
-  for entry in entries_for(counted(db, viewer)) {
-    _ = first_spellings.get_or_insert(entry.name_id, entry.name)
-  }
-
-  pooled = work_out(db, viewer)
-  species = pooled.species.map(one => SpeciesResult {
-    ..one,
-    name: first_spellings.get(one.id) else one.name,
-  })
-
-  Results { ..pooled, species }
 }
