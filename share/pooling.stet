@@ -178,7 +178,9 @@ fn result_for(plan: Plan, meanings: Meanings, id: Str, group: Group) -> SpeciesR
   reports = group.reports.sorted_by(report => report.minute)
   SpeciesResult {
     id,
-    name: spelling.of_row(group.own_spellings, meanings.typed_spellings.get(id) else []),
+
+    // Real rulings always leave a spelling, but the proofs ask for an answer with any Meanings.
+    name: spelling.of_row(group.own_spellings, meanings.typed_spellings.get(id) else []) else id,
     best: tally.best_window(plan, reports),
     raw_total: tally.raw_total(reports),
     reports,
