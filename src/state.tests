@@ -1,5 +1,5 @@
-// These tests break each rule in `State.rules` on purpose. The mutations never do, so nothing else
-// would notice if a rule were weakened or removed.
+// These tests break each rule in state_rules.stet on purpose. The mutations never do, so nothing
+// else would notice if a rule were weakened or removed.
 import ../share/plan { at, hide, marsh_plan }
 import ../share/pooling
 import ./helpers/marsh { pooled_by_spelling, seen }
@@ -35,11 +35,7 @@ fn is_allowed(
   broken_rule(user_id, role, is_closed, make_edit) is none
 }
 
-test "only staff can set someone else's name" {
-  expect is_allowed("ann", db => db.names.put("ann", "Ann"))
-  expect not is_allowed("bo", db => db.names.put("ann", "Ann"))
-  expect is_allowed("bo", Role.staff.rank(), db => db.names.put("ann", "Ann"))
-}
+// ## Counts
 
 test "whoever starts a count leads it, and only they can change it" {
   expect is_allowed("bo", db => start_count(edit db, "bo"))
@@ -60,6 +56,8 @@ test "a count can only repeat one that its leader was on, and never forgets whic
   })) == rule
 }
 
+// ## Watchers
+
 test "people join for themselves, and only the leader removes them" {
   expect is_allowed("cy", db => join(edit db, "cy"))
   expect not is_allowed("ann", db => join(edit db, "cy"))
@@ -67,6 +65,14 @@ test "people join for themselves, and only the leader removes them" {
   expect broken_rule("bo", db => db.watchers.remove(("marsh", each("ann", "bo"))))
     == "people join for themselves, and only the leader removes them"
 }
+
+test "a count's leader is one of its watchers" {
+  rule = "a count's leader is one of its watchers"
+  expect broken_rule("ann", db => remove(edit db, "ann")) == rule
+  expect broken_rule("bo", db => db.counts.put("new", led_by("bo"))) == rule
+}
+
+// ## Links
 
 test "joining a count takes its current link" {
   link_code: Private<Text>? = each(none, some(link("old")), some(Private("lake", Text("current"))))
@@ -77,10 +83,10 @@ test "joining a count takes its current link" {
   })) == "joining a count takes its current link"
 }
 
-test "a count's leader is one of its watchers" {
-  rule = "a count's leader is one of its watchers"
-  expect broken_rule("ann", db => remove(edit db, "ann")) == rule
-  expect broken_rule("bo", db => db.counts.put("new", led_by("bo"))) == rule
+test "only the leader can replace a count's link" {
+  code = Private("marsh", Text("a code"))
+  expect is_allowed("ann", db => db.link_codes.put("marsh", code))
+  expect not is_allowed("bo", db => db.link_codes.put("marsh", code))
 }
 
 test "removing a watcher ends the link that they had" {
@@ -88,11 +94,7 @@ test "removing a watcher ends the link that they had" {
     == "removing a watcher ends the link that they had"
 }
 
-test "only the leader can replace a count's link" {
-  code = Private("marsh", Text("a code"))
-  expect is_allowed("ann", db => db.link_codes.put("marsh", code))
-  expect not is_allowed("bo", db => db.link_codes.put("marsh", code))
-}
+// ## Sightings
 
 test "a count's watchers add, edit and delete only their own sightings" {
   key = ("marsh", each("first", "new"))
@@ -104,17 +106,19 @@ test "a count's watchers add, edit and delete only their own sightings" {
   expect not is_allowed("ann", db => db.sightings.remove(("marsh", "first")))
 }
 
-test "a closed count and its sightings never change" {
-  key = ("marsh", each("first", "new"))
-  expect not is_allowed(
-    "bo",
-    is_closed: true,
-    db => db.sightings.put(key, teal_from("bo", time: "09:00")),
-  )
-  expect not is_allowed("bo", is_closed: true, db => db.sightings.remove(("marsh", "first")))
-  expect not is_allowed("ann", is_closed: true, db => slow_down(edit db, "marsh"))
-  expect not is_allowed("ann", is_closed: true, db => db.counts.put("marsh", led_by("ann")))
+test "a sighting is from one of its count's posts, within its hours" {
+  stray = each(teal_from("bo", time: "10:01"), teal_from("bo", post_id: 99))
+  expect not is_allowed("bo", db => db.sightings.put(("marsh", "new"), stray))
 }
+
+test "a change to a count leaves none of its sightings out" {
+  var count = led_by("ann")
+  if each(true, false) { count.plan.starts = at("08:01") } else { count.plan.posts[0].id = 99 }
+  expect not is_allowed("ann", db => db.counts.put("marsh", count))
+  expect not is_allowed("ann", db => db.counts.remove("marsh"))
+}
+
+// ## Rulings
 
 test "only the leader of an open count makes or undoes a ruling" {
   (rule, kind) = ("only the leader of an open count makes or undoes a ruling", each(0..4))
@@ -135,6 +139,20 @@ test "a ruling never changes a sighting, even the leader's own" {
     vet(edit db, each(0..4))
     db.sightings.put(("marsh", "new"), teal_from("ann"))
   }) == "a ruling never changes a sighting"
+}
+
+// ## Closed counts
+
+test "a closed count and its sightings never change" {
+  key = ("marsh", each("first", "new"))
+  expect not is_allowed(
+    "bo",
+    is_closed: true,
+    db => db.sightings.put(key, teal_from("bo", time: "09:00")),
+  )
+  expect not is_allowed("bo", is_closed: true, db => db.sightings.remove(("marsh", "first")))
+  expect not is_allowed("ann", is_closed: true, db => slow_down(edit db, "marsh"))
+  expect not is_allowed("ann", is_closed: true, db => db.counts.put("marsh", led_by("ann")))
 }
 
 test "only a closed count has final results, and they never change" {
@@ -159,17 +177,7 @@ test "a final species is only saved along with its count's totals" {
   ) == "only a closed count has final results, and they never change"
 }
 
-test "a sighting is from one of its count's posts, within its hours" {
-  stray = each(teal_from("bo", time: "10:01"), teal_from("bo", post_id: 99))
-  expect not is_allowed("bo", db => db.sightings.put(("marsh", "new"), stray))
-}
-
-test "a change to a count leaves none of its sightings out" {
-  var count = led_by("ann")
-  if each(true, false) { count.plan.starts = at("08:01") } else { count.plan.posts[0].id = 99 }
-  expect not is_allowed("ann", db => db.counts.put("marsh", count))
-  expect not is_allowed("ann", db => db.counts.remove("marsh"))
-}
+// ## Names
 
 test "only the leader changes a count's former names" {
   expect is_allowed("ann", db => db.former_names.put(("marsh", "Gate"), hide))
@@ -196,6 +204,14 @@ test "a count that an earlier release saved with look-alike posts can still be c
   saved_state.run_rules(before, after, edit tx)
   expect tx.broken_rule is none
 }
+
+test "only staff can set someone else's name" {
+  expect is_allowed("ann", db => db.names.put("ann", "Ann"))
+  expect not is_allowed("bo", db => db.names.put("ann", "Ann"))
+  expect is_allowed("bo", Role.staff.rank(), db => db.names.put("ann", "Ann"))
+}
+
+// ## Rows and edits to try
 
 fn teal_from(watcher_id: Str, post_id: Int = hide, time: Str = "08:00") -> Private<Sighting> {
   Private("marsh", Sighting { watcher_id, details: seen(4, "Teal", post_id, time) })
