@@ -19,6 +19,8 @@ pub fn time_at(minute: Minute) -> ClockTime {
 
 pub fn label(minute: Minute) -> Text { "{(minute / 60).zero_pad(2)}:{(minute % 60).zero_pad(2)}" }
 
+pub fn time_label(clock_time: time.TimeOfDay) -> Text { label(minute_of(clock_time)) }
+
 pub fn span_label(first: Minute, last: Minute) -> Text {
   if first == last { label(first) } else { "{label(first)}–{label(last)}" }
 }

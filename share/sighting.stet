@@ -45,5 +45,5 @@ spec fn is_no_later(one: ClockTime, other: ClockTime) -> Bool {
 }
 
 pub fn Details.summary(self) -> Text {
-  "{@birds.with_commas()} {@species.trim()} at {clock.label(clock.minute_of(@time))}"
+  "{@birds.with_commas()} {@species.trim()} at {clock.time_label(@time)}"
 }

@@ -30,7 +30,8 @@ pub fn leader(db: State, user: User, count_id: Str) -> Viewer {
   found
 }
 
-// Only they may make or undo a ruling.
+// The leader of a count that hasn't been closed. Only they may change its plan or its rulings, or
+// delete it.
 pub fn open_leader(db: State, user: User, count_id: Str) -> Viewer {
   found = leader(db, user, count_id)
   found.check_open()

@@ -101,8 +101,7 @@ export mutation change_plan(user: User, edit db: State, id: Text, change: Edit<P
     post_names.keeps_owners(old db, db, id, was.plan, result)
   }
 
-  viewer = access.leader(db, user, id)
-  viewer.check_open()
+  viewer = access.open_leader(db, user, id)
   new_plan = change.over(viewer.count.plan)
   check_post_names(new_plan)
   sightings = access.sightings(db, viewer)
@@ -139,7 +138,7 @@ export mutation close(user: User, edit db: State, id: Text, seen: Seen<Totals>) 
 
 // For a count that was started by mistake, or rained off.
 export mutation delete(user: User, edit db: State, id: Text) {
-  access.leader(db, user, id).check_open()
+  _ = access.open_leader(db, user, id)
   if db.sightings.count_under(id) > 0 {
     fail calls.invalid("This count has sightings, so it can't be deleted.")
   }
@@ -171,7 +170,7 @@ fn check_still_fits(details: Details, old_plan: Plan, new_plan: Plan) {
   }
 
   if not new_plan.has_time(details.time) {
-    time = clock.label(clock.minute_of(details.time))
+    time = clock.time_label(details.time)
     fail calls.invalid("There's a sighting at {time}, so the hours have to include that.")
   }
 }

@@ -51,14 +51,12 @@ pub view Timekeeper(plan: Plan, edit draft: Draft<Details>, edit now: ClockTime?
 // without seconds, and `set` writes the clock's with them.
 
 pub fn mark_as_typed(edit time: Draft<ClockTime>) {
-  if time.value() is some(typed) {
-    editing.enter(edit time, clock.label(clock.minute_of(typed)))
-  }
+  if time.value() is some(typed) { editing.enter(edit time, clock.time_label(typed)) }
 }
 
 pub fn set_as_untyped(edit time: Draft<ClockTime>, now: ClockTime) { time.set(now) }
 
 fn is_typed(time: Draft<ClockTime>, now: ClockTime?) -> Bool {
   shown = time.value() else return now is not none  // During the count, only a watcher blanks it.
-  time.text() == clock.label(clock.minute_of(shown))
+  time.text() == clock.time_label(shown)
 }

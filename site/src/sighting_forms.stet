@@ -66,7 +66,7 @@ pub view ReportForm(count: Overview, all: List<Listed>, reported: List<Text>) {
             if next_time.should_follow_clock(@draft, now) { form.reset() }
           }
         >
-          "Set the time to now, {clock.label(clock.minute_of(now))}"
+          "Set the time to now, {clock.time_label(now)}"
         </button>
       }
       <small class="muted">"Give the most that you saw at once. Repeats do no harm."</small>
@@ -80,7 +80,7 @@ fn suggest(edit draft: Draft<Details>, plan: Plan, post_id: Int?, now: ClockTime
 }
 
 fn receipt(sent: Details, plan: Plan) -> Text {
-  (post, time) = (plan.post_name(sent.post_id), clock.label(clock.minute_of(sent.time)))
+  (post, time) = (plan.post_name(sent.post_id), clock.time_label(sent.time))
   "Reported {sent.birds.with_commas()} {sent.species.trim()} from {post} at {time}."
 }
 

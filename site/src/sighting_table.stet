@@ -31,7 +31,7 @@ fn Row.new(listed: Listed) -> Row {
     species: listed.details.species,
     birds: listed.details.birds,
     post: listed.post_name,
-    time: clock.label(clock.minute_of(listed.details.time)),
+    time: clock.time_label(listed.details.time),
     watcher: if listed.is_mine { "You" } else { listed.watcher_name },
     reason: listed.standing.reason,
     has_changed: listed.standing.has_changed,
