@@ -50,16 +50,21 @@ table is_ignored(letter: Char) -> Bool {
   else                                       => false
 }
 
-// A ligature can stand for many letters, and each one costs time whenever the results are read.
-pub fn is_readable(name: Str, max_letters: Int) -> Bool {
-  1 <= key(name).char_count() <= max_letters
+// The saved types ask only this, so that a name that an earlier release accepted can still be read.
+pub fn is_loosely_valid(name: Str, max_letters: Int) -> Bool {
+  name.char_count() <= max_letters and not rough_key(name).is_empty()
 }
 
-pub fn is_valid(name: Str, max_letters: Int) -> Bool {
-  name.char_count() <= max_letters and not rough_key(name).is_empty()
+// The server asks this too of each new name. A ligature can stand for many letters, and each one
+// costs time whenever the results are read.
+pub fn is_strictly_valid(name: Str, max_letters: Int) -> Bool {
+  1 <= key(name).char_count() <= max_letters
 }
 
 expect key("Black-headed Gull") == key(" black headed\u{a0}gull ")
 expect key("Rüppell’s Warbler") == key("ruppells warbler")
 expect key("Great Tit") != key("Great Tern")
-expect not is_valid(" - ", 10) and is_valid("Tūī", 3) and not is_valid("Wren", 3)
+
+expect not is_loosely_valid(" - ", 10)
+  and is_loosely_valid("Tūī", 3)
+  and not is_loosely_valid("Wren", 3)

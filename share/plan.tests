@@ -22,7 +22,10 @@ pub fn marsh_plan() -> Plan {
 pub fn at(label: Str) -> ClockTime { time.TimeOfDay.parse(label) else panic("that isn't a time") }
 
 test "posts need different ids as well as different names" {
-  expect are_distinct(marsh_plan().posts)
-  expect not are_distinct([Post { id: 1, name: "Hide" }, Post { id: 1, name: "Dam" }])
-  expect not are_distinct([Post { id: 1, name: "Reed bed" }, Post { id: 2, name: "reedbed" }])
+  expect are_loosely_distinct(marsh_plan().posts)
+  expect not are_loosely_distinct([Post { id: 1, name: "Hide" }, Post { id: 1, name: "Dam" }])
+  expect not are_loosely_distinct([
+    Post { id: 1, name: "Reed bed" },
+    Post { id: 2, name: "reedbed" },
+  ])
 }

@@ -4,11 +4,19 @@ import ./names
 import ./plan { Plan }
 import ./tally { BirdCount, Report }
 
-pub type Species = Text where names.is_valid(it, 60), "Name the species, in up to 60 characters."
+const max_species_letters = 60
+
+pub type Species = Text
+  where names.is_loosely_valid(it, max_species_letters), "Name the species, in up to 60 characters."
+
+// The same words, for the server's stricter check. A `where` can't take them from a constant.
+pub const species_message = "Name the species, in up to {max_species_letters} characters."
+
+pub fn is_strictly_valid_species(name: Str) -> Bool {
+  names.is_strictly_valid(name, max_species_letters)
+}
 
 pub data Details { species: Species, post_id: Int, time: ClockTime, birds: BirdCount }
-
-pub fn Details.has_name(self) -> Bool { names.is_readable(@species, 60) }
 
 pub fn Details.is_doubtful(self) -> Bool { has_question_mark(@species) }
 pub fn has_question_mark(name: Str) -> Bool { name.chars.any(is_question_mark) }

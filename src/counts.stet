@@ -72,7 +72,7 @@ export mutation repeat(user: User, edit db: State, edit tx: Tx, id: Text, plan: 
   claim succeeds
     == ((old db).counts.has(id)
       and (old db).watchers.has((id, user.id))
-      and plan.has_distinct_names())
+      and plan.has_strictly_distinct_posts())
   claim if succeeds {
     db.counts.row(result) == Count { leader_id: user.id, plan, repeats: id }
   }
@@ -151,7 +151,9 @@ export mutation delete(user: User, edit db: State, id: Text) {
 }
 
 fn check_post_names(plan: Plan) {
-  if not plan.has_distinct_names() { fail calls.invalid("Give each post a name of its own.") }
+  if not plan.has_strictly_distinct_posts() {
+    fail calls.invalid("Give each post a name of its own.")
+  }
 }
 
 fn check_all_still_fit(sightings: [(Text, Sighting)], old_plan: Plan, new_plan: Plan) {

@@ -33,7 +33,7 @@ pub fn check_none_passes(
 fn owners_of(db: State, count_id: Str, plan: Plan, key: Str) -> List<Int> {
   claim every id: Int { result.has(id) == is_owner(db, count_id, plan, key, id) }
 
-  if plan.has_name(key) {
+  if plan.has_post_named(key) {
     plan.posts.filter(post => names.key(post.name) == key).map(post => post.id)
   } else {
     db.former_names.all_with_key(it => it.name, (count_id, key)).values()
@@ -59,7 +59,7 @@ pub fn remember(edit db: State, count_id: Str, old_plan: Plan, new_plan: Plan) {
     }
 
     post_key = names.key(post.name)
-    if not new_plan.has_name(post_key) { give_up(edit db, count_id, old_plan, post_key) }
+    if not new_plan.has_post_named(post_key) { give_up(edit db, count_id, old_plan, post_key) }
   }
 }
 

@@ -6,6 +6,7 @@ import ../share/meanings { Meanings }
 import ../share/names
 import ../share/ruling { NameRuling, Reason, Standing }
 import ./access { Viewer }
+import ./sightings
 import ./state { SavedRuling, SetAside, State }
 
 // ## Names
@@ -60,10 +61,7 @@ fn check_ruling(standing: [NameRuling], ruling: NameRuling) {
   }
 
   :counts_as(species) = ruling.verdict else return
-  if not names.is_readable(species, 60) {
-    fail calls.invalid("Name the species, in up to 60 characters.", field: "species")
-  }
-
+  sightings.check_species(species)
   if Meanings(standing).species_of(names.key(species)) == name_id {
     fail calls.invalid("That would lead {name} back to itself.", field: "species")
   }

@@ -4,7 +4,7 @@ import server/backend { Tx, User }
 import server/private_rows { Private }
 import ../share/plan { Plan }
 import ../share/ruling { Standing }
-import ../share/sighting { Details }
+import ../share/sighting { Details, is_strictly_valid_species, species_message }
 import ./access
 import ./account
 import ./state { Sighting, State }
@@ -46,7 +46,7 @@ export mutation report(
     == ((old db).watchers.has((id, user.id))
       and (old db).counts.row(id) is some(count)
       and not count.is_closed
-      and details.has_name()
+      and is_strictly_valid_species(details.species)
       and details.is_within(count.plan))
   claim if succeeds {
     db.sightings.row((id, result)) == Private(id, Sighting { watcher_id: user.id, details })
@@ -104,12 +104,9 @@ export mutation delete(
 }
 
 fn check_details(plan: Plan, details: Details) {
-  claim succeeds == (details.has_name() and details.fits(plan))
+  claim succeeds == (is_strictly_valid_species(details.species) and details.fits(plan))
 
-  if not details.has_name() {
-    fail calls.invalid("Name the species, in up to 60 characters.", field: "species")
-  }
-
+  check_species(details.species)
   if not plan.has_post(details.post_id) {
     fail calls.invalid("That post is no longer on the count. Choose another.", field: "post_id")
   }
@@ -117,4 +114,8 @@ fn check_details(plan: Plan, details: Details) {
   if not plan.has_time(details.time) {
     fail calls.invalid("Enter a time within the count's hours, {plan.hours()}.", field: "time")
   }
+}
+
+pub fn check_species(name: Str) {
+  if not is_strictly_valid_species(name) { fail calls.invalid(species_message, field: "species") }
 }

@@ -11,7 +11,7 @@ import ../share/names
 import ../share/plan { Plan }
 import ../share/pooling { SpeciesResult, Totals }
 import ../share/ruling { NameRuling, Reason }
-import ../share/sighting { Details }
+import ../share/sighting { Details, is_strictly_valid_species }
 import ./roles { Role }
 
 // A form shows the message that follows each `where`.

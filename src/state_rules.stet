@@ -249,11 +249,15 @@ fn name_rules(before: State, after: State, edit tx: saved_state.Tx) {
   proved require kept_only_leader_names
 
   // Only checked. The types let a few more names through, so that old rows stay readable.
-  posts_are_named =
-    counts.all_new_values(before.counts, count => count.plan, plan => plan.has_distinct_names())
+  posts_are_named = counts.all_new_values(
+    before.counts,
+    count => count.plan,
+    plan => plan.has_strictly_distinct_posts(),
+  )
   species_are_named = sightings.all_changes(before.sightings, ((count_id, _), _, new_row) => {
     stored = new_row else return true
-    stored.read(private_rows.read_as(count_id)) is some(saved) and saved.details.has_name()
+    stored.read(private_rows.read_as(count_id)) is some(saved)
+      and is_strictly_valid_species(saved.details.species)
   })
 
   tx.guard_rule(
